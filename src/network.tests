@@ -1,0 +1,75 @@
+const point_count = 5
+
+type Point = Int where 0 <= it < point_count
+type Small = Int where -9 <= it <= 9
+
+fn links_of(drawn: [(Point, Point, Small)]) -> List<Link> {
+  drawn.map(((from, to, gap)) => Link { from, to, gap })
+}
+
+// The model: the largest total gap along any chain of links from each point to each other one.
+fn longest_chains(links: [Link]) -> List<List<Int?>> {
+  var longest = List.filled(point_count, List<Int?>.filled(point_count, none))
+  for point in 0..point_count { longest[point][point] = 0 }
+  for link in links {
+    longest[link.from][link.to] = max(longest[link.from][link.to] else link.gap, link.gap)
+  }
+
+  for via in 0..point_count {
+    for from in 0..point_count {
+      for to in 0..point_count {
+        total = (longest[from][via] else continue) + (longest[via][to] else continue)
+        longest[from][to] = max(longest[from][to] else total, total)
+      }
+    }
+  }
+
+  longest
+}
+
+fn is_possible(links: [Link]) -> Bool {
+  longest = longest_chains(links)
+  every point in 0..point_count { longest[point][point] == 0 }
+}
+
+test "a bound is carried along the links, with its source" {
+  // The second point is 7 to 9 after the first, and the third is after the second.
+  links = links_of([(0, 1, 7), (1, 0, -9), (1, 2, 0)])
+  known: List<Bound?> = [none, Bound { time: 100, source: 4 }, none]
+  expect earliest(links, known).map(floor => floor?.time) == [some(91), some(100), some(100)]
+  expect latest(links, known).map(ceiling => ceiling?.time) == [some(93), some(100), none]
+  expect earliest(links, known).all(floor => floor?.source == 4)
+}
+
+test "the bounds are the tightest that follow" (
+  drawn: List<(Point, Point, Small)>,
+  given: [Small?; 5],
+) {
+  var links = List<Link>()
+  for link in links_of(drawn) {
+    if is_possible(links + [link]) { links.push(link) }
+  }
+
+  known = List<Bound?>.filled_by(point_count, i => given[i].map(time => Bound { time, source: i }))
+  (floors, ceilings, longest) =
+    (earliest(links, known), latest(links, known), longest_chains(links))
+  for point in 0..point_count {
+    others = List.filled_by(point_count, other => other)
+    highest = others.filter_map(other => (try given[other]) + (try longest[other][point])).max()
+    lowest = others.filter_map(other => (try given[other]) - (try longest[point][other])).min()
+    expect floors[point].map(floor => Int(floor.time)) == highest
+    expect ceilings[point].map(ceiling => Int(ceiling.time)) == lowest
+  }
+}
+
+test "impossible loops are found exactly when there are some" (drawn: List<(Point, Point, Small)>) {
+  links = links_of(drawn)
+  loops = impossible_loops(point_count, links)
+  expect loops.is_empty() == is_possible(links)
+  for found in loops {
+    expect found.sum(at => links[at].gap) > 0
+    for i, at in found {
+      expect links[at].from == links[found[(i + 1) % found.size]].to
+    }
+  }
+}

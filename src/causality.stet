@@ -1,0 +1,92 @@
+// Which events are known to come before which without any clock: each computer's events are in
+// order, and a message is received after it's sent. An event is named by its position in the list.
+import graph { Graph }
+import ./event { Event }
+
+pub type Causality {
+  pub readonly previous: List<Size?>,  // The same computer's event before each one.
+  pub readonly sender: List<Size?>,    // The send that each receipt is paired with.
+  pub readonly order: List<Size>,      // Every event, each after its causes.
+  pub readonly rank: List<Size>,       // Each event's position in `order`.
+
+  // A receipt is disputed if it comes before its own send. It's then paired with nothing.
+  pub readonly is_disputed: List<Bool>,
+
+  // The sends and receipts of each group of messages that are disputed together.
+  pub readonly loops: List<List<Size>>,
+}
+  where previous.size == rank.size and sender.size == rank.size and order.size == rank.size,
+    every at in 0..rank.size { rank[at] < order.size and order[rank[at]] == at },
+    every at in 0..rank.size { is_ranked_before(previous[at], at, rank) },
+    every at in 0..rank.size { is_ranked_before(sender[at], at, rank) }
+
+fn is_ranked_before(cause: Size?, effect: Int, rank: [Size]) -> Bool {
+  cause is not some(at) or (at < rank.size and rank[at] < rank[effect])
+}
+
+pub fn Causality.new(events: [Event]) -> Causality {
+  require event.is_in_order(events)
+
+  previous = List<Size?>.filled_by(events.size, at => previous_of(events, at))
+  var sender = pair_messages(events), is_disputed = List.filled(events.size, false)
+
+  // A message is on a loop if its two ends can each be reached from the other.
+  component = graph_of_causes(previous, sender).strongly_connected_components().labels
+  var loops = Map<u32, Set<Size>>()
+  for receipt in 0..events.size {
+    send = sender[receipt] else continue
+    if component[send] != component[receipt] { continue }
+    loops.get_or_insert(component[send], Set()).extend([send, receipt])
+    sender[receipt] = none
+    is_disputed[receipt] = true
+  }
+
+  sorted = graph_of_causes(previous, sender).reverse_toposort() catch _ {
+    panic("every loop had a message, which is now unpaired")
+  }
+
+  var rank = List<Size>.filled(events.size, 0)
+  for position, at in sorted { rank[at] = position }
+  Causality {
+    previous,
+    sender,
+    order: sorted.map(at => Size(at)),
+    rank,
+    is_disputed,
+    loops: loops.map((_, members) => members.keys().sorted()),
+  }
+}
+
+fn previous_of(events: [Event], at: Size) -> Size? {
+  if at > 0 and events[at - 1].id.computer == events[at].id.computer { at - 1 } else { none }
+}
+
+// If a message was sent more than once, any copy may be the one that arrived. So a receipt is only
+// known to come after the first.
+fn pair_messages(events: [Event]) -> List<Size?> {
+  var first_sends = Map<(Text, Text), Size>()
+  for at, each in events {
+    if each.kind is :sent(message) {
+      _ = first_sends.get_or_insert((each.id.computer, message), at)
+    }
+  }
+
+  events.map(each => {
+    if each.kind is :received(from, message) { first_sends.get((from, message)) } else { none }
+  })
+}
+
+fn graph_of_causes(previous: [Size?], sender: [Size?]) -> Graph {
+  Graph.filled_by(previous.size, (causes, at) => {
+    if previous[at] is some(cause) { causes.add(cause) }
+    if sender[at] is some(cause) { causes.add(cause) }
+  })
+}
+
+// Flags the events from which a chain of messages and same-computer steps leads to `effect`.
+pub fn Causality.causes_of(self, effect: Size) -> List<Bool> {
+  // allow(slow-guard): the list that's checked has one item.
+  var is_cause = graph_of_causes(@previous, @sender).reached([effect])
+  is_cause[effect] = false
+  is_cause
+}

@@ -1,0 +1,62 @@
+// What a computer reports, and how each event is named.
+
+// A computer's name goes in paths and in its events' ids.
+pub type Name = Text where is_name(it), "must be 1 to 63 of a-z, 0-9, - and _"
+
+fn is_name(text: Str) -> Bool {
+  1 <= text.size <= 63 and text.bytes.all(byte => byte is 'a'..='z' | '0'..='9' | '-' | '_')
+}
+
+pub type BootNumber = Int where 0 <= it <= 1_000_000_000_000_000
+
+// Up to 31 years, so that it fits in an Int as nanoseconds.
+pub type UptimeMs = Int where 0 <= it <= 1_000_000_000_000
+
+// Numbers the events of one boot that have the same uptime, in the order that they were posted.
+pub type Tie = Int where 0 <= it < 1_000
+
+// Ids sort in the order that each computer's events happened. As text, one is like "pi:3:1500:0".
+pub data EventId { computer: Name, boot: BootNumber, uptime_ms: UptimeMs, tie: Tie }
+pub EventId is Ordered
+
+pub EventId is Shown {
+  fn text(self) -> Text { "{@computer}:{@boot}:{@uptime_ms}:{@tie}" }
+}
+
+pub EventId is FromText {
+  fn read(text: Str) -> EventId? {
+    [computer, boot, uptime_ms, tie] = text.split(':').list() else return none
+    EventId {
+      computer: try Name.of(computer),
+      boot: try BootNumber.of(try boot.to_int()),
+      uptime_ms: try UptimeMs.of(try uptime_ms.to_int()),
+      tie: try Tie.of(try tie.to_int()),
+    }
+  }
+}
+
+pub type MessageId = Text where 1 <= it.size <= 128
+pub type ErrorMs = Int where 0 <= it <= 86_400_000
+
+pub type Kind =
+  | log
+  | failure
+  | shutdown
+  | sent(message: MessageId)
+  | received(from: Name, message: MessageId)
+  | clock_check(time: Moment, error_ms: ErrorMs)  // The true time was within `error_ms` of `time`.
+
+pub type DriftPpm = Int where 0 <= it <= 100_000
+pub type TickMs = Int where 1 <= it <= 60_000
+
+// How good a computer's uptime counter is. It may gain or lose `drift_ppm` parts in a million, and
+// its readings may be behind by up to `tick_ms`.
+pub data Counter { drift_ppm: DriftPpm, tick_ms: TickMs }
+
+// All that's known about when an event happened. It had been posted by `posted_by`, which is none
+// if the service's clock isn't trusted.
+pub data Event { id: EventId, kind: Kind, counter: Counter, posted_by: Moment? }
+
+pub fn is_in_order(events: [Event]) -> Bool {
+  every i in 1..events.size { events[i - 1].id < events[i].id }
+}

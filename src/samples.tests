@@ -10,3 +10,9 @@ pub fn on(computer: Name, boot: BootNumber, uptime_ms: UptimeMs, take kind: Kind
     posted_by: none,
   }
 }
+
+// A time early in 1970, which keeps the numbers in tests small.
+pub fn ms(since_1970: Int) -> Moment { Moment.from_ms(since_1970) }
+
+// A clock check with no error.
+pub fn exactly(since_1970: Int) -> Kind { :clock_check(ms(since_1970), 0) }

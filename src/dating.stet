@@ -1,0 +1,122 @@
+// Puts dates on the network's points, from clock checks and from when events were posted, and
+// decides what to set aside when those disagree.
+import ./event { Event }
+import ./network { Bound, Nanos }
+import ./timing { Timing }
+
+// Something that tells the date: the clock check at a position, or the service's own clock.
+pub type Witness = check(Size) | service
+
+// The clock check at `check` needs the event at `other` to be later than `witness` allows, by
+// `by_nanos`. That witness is either `other` itself, or the service, which it had been posted to.
+pub data Disagreement { check: Size, other: Size, witness: Witness, by_nanos: Nanos }
+
+pub data Dating {
+  floors: List<Bound?>,
+  ceilings: List<Bound?>,
+  disagreements: List<Disagreement> = [],
+  set_aside: Set<Witness> = Set(),
+}
+
+pub spec fn Dating.follows(self, timing: Timing) -> Bool {
+  every link in timing.links {
+    network.carries_floor(link, @floors) and network.carries_ceiling(link, @ceilings)
+  }
+}
+
+pub fn Dating.new(events: [Event], timing: Timing) -> Dating {
+  claim result.follows(timing)
+
+  all_heard = dating_without(Set(), events, timing)
+  disagreements = all_heard.find_disagreements(events)
+  first = disagreements.first() else return all_heard
+  contradicted = all_heard.contradicted(events)
+
+  // A lone witness is outvoted by two or more that agree. It would be in every disagreement.
+  if contradicted.size > 2 {
+    for suspect in [Witness.check(first.check), first.witness] {
+      dating = dating_without(Set.of([suspect]), events, timing)
+      if dating.contradicted(events).is_empty() { return Dating { ..dating, disagreements } }
+    }
+  }
+
+  // Otherwise there's no telling who's wrong, so none of them is used.
+  Dating { ..dating_without(contradicted, events, timing), disagreements }
+}
+
+// A bound's source is the position of its clock check. For a posting, it's the event's position
+// plus the number of events.
+fn dating_without(take set_aside: Set<Witness>, events: [Event], timing: Timing) -> Dating {
+  claim result.follows(timing)
+
+  var floors = List<Bound?>.filled(timing.point_count, none), ceilings = copy floors
+  for at, each in events {
+    if each.posted_by is some(posted) and not set_aside.has(:service) {
+      ceilings[at] = Bound { time: nanos_of(posted), source: events.size + at }
+    }
+
+    if checked_range(each) is some((low, high)) and not set_aside.has(:check(at)) {
+      floors[at] = Bound { time: low, source: at }
+      if ceilings[at] is some(ceiling) and ceiling.time < high { continue }
+      ceilings[at] = Bound { time: high, source: at }
+    }
+  }
+
+  Dating {
+    floors: network.earliest(timing.links, floors),
+    ceilings: network.latest(timing.links, ceilings),
+    set_aside,
+  }
+}
+
+fn nanos_of(moment: Moment) -> Nanos { i128(moment.micros()) * 1_000 }
+
+// When a clock check says that it happened.
+fn checked_range(checked: Event) -> (Nanos, Nanos)? {
+  :clock_check(time, error_ms) = checked.kind else return none
+  error = error_ms * 1_000_000
+  (nanos_of(time) - error, nanos_of(time) + error)
+}
+
+// The witnesses in use whose word doesn't fit the bounds that the others give.
+fn Dating.contradicted(self, events: [Event]) -> Set<Witness> {
+  var found = Set<Witness>()
+  for at, each in events {
+    if not @set_aside.has(:service)
+        and each.posted_by is some(posted)
+        and @floors[at] is some(floor)
+        and floor.time > nanos_of(posted) {
+      found.add(:service)
+    }
+
+    if not @set_aside.has(:check(at)) and not @disagreements_with(at, events).is_empty() {
+      found.add(:check(at))
+    }
+  }
+
+  found
+}
+
+// Pairs each contradicted check with whichever witness it misses by the most.
+fn Dating.find_disagreements(self, events: [Event]) -> List<Disagreement> {
+  var found = Set<Disagreement>()
+  for at in 0..events.size { found.extend(@disagreements_with(at, events)) }
+  found.keys()
+}
+
+fn Dating.disagreements_with(self, at: Size, events: [Event]) -> List<Disagreement> {
+  (low, high) = checked_range(events[at]) else return []
+  var found = List<Disagreement>()
+  if @ceilings[at] is some(ceiling) and low > ceiling.time {
+    other = ceiling.source % events.size
+    witness: Witness = if ceiling.source < events.size { :check(other) } else { :service }
+    found.push(Disagreement { check: at, other, witness, by_nanos: low - ceiling.time })
+  }
+
+  if @floors[at] is some(floor) and floor.time > high {
+    by_nanos = floor.time - high
+    found.push(Disagreement { check: floor.source, other: at, witness: :check(at), by_nanos })
+  }
+
+  found
+}

@@ -1,0 +1,39 @@
+// The stretch of time within which something happened.
+import ./network { Bound }
+
+// Both ends are included, and none means that there's no limit on that side.
+pub data Span { earliest: Moment?, latest: Moment? }
+
+pub spec fn Span.has(self, time: Moment) -> Bool {
+  (@earliest is not some(earliest) or earliest <= time)
+    and (@latest is not some(latest) or time <= latest)
+}
+
+// Whether neither end is later than the same end of `other`.
+pub spec fn Span.is_no_later_than(self, other: Span) -> Bool {
+  (@earliest is not some(mine) or (other.earliest is some(theirs) and mine <= theirs))
+    and (other.latest is not some(theirs) or (@latest is some(mine) and mine <= theirs))
+}
+
+// The years 0 to 9999, which are all that a timestamp's text can hold.
+const first_ms = -62_167_219_200_000
+const last_ms = 253_402_300_799_999
+
+// Rounds outward to whole milliseconds. A bound beyond the years that can be written is loosened to
+// one that can be, or to none.
+pub fn Span.of_bounds(floor: Bound?, ceiling: Bound?) -> Span {
+  claim if result.earliest is some(shown) { floor is some(bound) and shown.micros() * 1_000 <= bound.time }
+  claim if result.latest is some(shown) { ceiling is some(bound) and shown.micros() * 1_000 >= bound.time }
+
+  Span { earliest: round_down(floor), latest: round_up(ceiling) }
+}
+
+fn round_down(floor: Bound?) -> Moment? {
+  ms = (try floor).time.floor_div(1_000_000)
+  if ms < first_ms { none } else { Moment.from_ms(Int(min(ms, last_ms))) }
+}
+
+fn round_up(ceiling: Bound?) -> Moment? {
+  ms = ((try ceiling).time + 999_999).floor_div(1_000_000)
+  if ms > last_ms { none } else { Moment.from_ms(Int(max(ms, first_ms))) }
+}

@@ -1,0 +1,66 @@
+// Gives every event of a cluster its earliest and latest time, and lists the events in order.
+import ./causality { Causality }
+import ./dating { Dating }
+import ./event { Event }
+import ./span { Span }
+import ./timing { Timing }
+
+// An event is named by its position in `events`.
+pub type Timeline {
+  pub readonly events: List<Event>,
+  pub readonly causality: Causality,
+  pub readonly timing: Timing,
+  pub readonly dating: Dating,
+  pub readonly spans: List<Span>,
+}
+  claim @spans.size == @causality.rank.size
+
+  // A message is never shown as received before it was sent.
+  claim follows_causes(@spans, @causality.sender)
+
+  // A computer's events keep their order.
+  claim follows_causes(@spans, @causality.previous)
+
+spec fn follows_causes(spans: [Span], causes: [Size?]) -> Bool {
+  every at in 0..causes.size {
+    if causes[at] is some(cause) {
+      cause < spans.size and at < spans.size and spans[cause].is_no_later_than(spans[at])
+    }
+  }
+}
+
+// `events` has to be in the order of their ids.
+pub fn Timeline.new(take events: List<Event>) -> Timeline {
+  // allow(slow-guard): one pass over the events is little beside the rest.
+  causality = Causality(events)
+  timing = Timing(events, causality)
+  dating = Dating(events, timing)
+  spans = List.filled_by(
+    causality.rank.size,
+    at => Span.of_bounds(dating.floors[at], dating.ceilings[at]),
+  )
+  Timeline { events, causality, timing, dating, spans }
+}
+
+// Lists every event by its latest time, and then by its earliest. Where spans overlap, that's one
+// of several orders that they could have happened in.
+pub fn Timeline.in_order(self) -> List<Size> {
+  claim result.size == @spans.size
+
+  // No event is listed before the send that it received, or its computer's previous event.
+  claim every i in 0..result.size {
+    every j in i + 1..result.size {
+      @causality.sender[result[i]] != result[j] and @causality.previous[result[i]] != result[j]
+    }
+  }
+
+  List<Size>.filled_by(@spans.size, at => at).sorted_by(at => @sort_key(at))
+}
+
+fn Timeline.sort_key(self, at: Size) -> (Int, Int, Int) {
+  (
+    @spans[at].latest?.micros() else Int.max_value(),
+    @spans[at].earliest?.micros() else Int.min_value(),
+    @causality.rank[at],
+  )
+}

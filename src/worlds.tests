@@ -1,0 +1,80 @@
+// Makes up a cluster's true history, and the events that its computers would honestly report.
+import random
+import ./event { Counter, Event, EventId, Kind }
+
+// `true_nanos` has the time when each event really happened.
+pub data World { events: List<Event>, true_nanos: List<Int> }
+
+// `nanos_per_ms` is how long its counter really takes to count a millisecond.
+data Computer { name: Text, counter: Counter, nanos_per_ms: Int, boot: Int, started_at: Int }
+
+fn new_computer(name: Str, edit rng: random.Rng, now: Int) -> Computer {
+  counter = Counter { drift_ppm: [0, 500, 100_000][rng.below(3)], tick_ms: [1, 10, 1_000][rng.below(3)] }
+  drift = counter.drift_ppm * (rng.below(3) - 1)  // The extremes are the likeliest to show a slip.
+  Computer { name, counter, nanos_per_ms: 1_000_000 + drift, boot: 0, started_at: now }
+}
+
+fn Computer.uptime_ms(self, now: Int) -> Int {
+  counted = (now - @started_at) / @nanos_per_ms
+  counted - counted % @counter.tick_ms
+}
+
+fn pause(edit rng: random.Rng) -> Int {
+  rng.below([1, 300_000, 20_000_000, 90_000_000_000][rng.below(4)])
+}
+
+pub fn honest_world(seed: Int, steps: Int) -> World {
+  var rng = random.new(seed), now = 1_800_000_000_000_000_000
+  var computers = List<Computer>()
+  for name in ["a", "b", "c"] { computers.push(new_computer(name, edit rng, now)) }
+  var sent = List<(Text, Text)>(), happened = List<(Event, Int)>()
+  for step in 0..steps {
+    now += pause(edit rng)
+    edit computer = computers[rng.below(3)]
+    var kind = Kind.log
+    match rng.below(10) {
+      0 => {
+        computer.boot += 1 + rng.below(2)
+        computer.started_at = now
+        continue
+      }
+      1 => {
+        error_ms = 1 + rng.below(50)
+        off_ms = rng.below(2 * error_ms) - error_ms + 1
+        kind = :clock_check(Moment.from_ms(now / 1_000_000 + off_ms), error_ms)
+      }
+      2..=4 => {
+        kind = :sent("{step}")
+        sent.push((computer.name, "{step}"))
+      }
+      5..=8 => if rng.choice(sent.last_items(3)) is some((from, message)) { kind = :received(from, message) }
+      else => {}
+    }
+
+    id = EventId { computer: computer.name, boot: computer.boot, uptime_ms: computer.uptime_ms(now), tie: step }
+    posted_by = Moment.from_ms((now + pause(edit rng)) / 1_000_000 + 1)
+    is_posting_known = rng.below(4) == 0
+    happened.push((
+      Event { id, kind, counter: computer.counter, posted_by: if is_posting_known { posted_by } else { none } },
+      now,
+    ))
+  }
+
+  happened.sort_by(((reported, _)) => reported.id)
+  World { events: happened.map(((reported, _)) => reported), true_nanos: happened.map(((_, at)) => at) }
+}
+
+// The same events, with some of their uptimes, boots and dates scrambled.
+pub fn garbled_events(seed: Int, steps: Int) -> List<Event> {
+  var rng = random.stream(seed, 1), events = honest_world(seed, steps).events
+  for edit each in events {
+    match rng.below(12) {
+      0 => each.id.uptime_ms = rng.below([100, 1_000_000, 1_000_000_000_001][rng.below(3)])
+      1 => each.id.boot = rng.below(3)
+      2 => each.kind = :clock_check(Moment.from_ms(rng.below(253_402_300_800_000)), 0)
+      else => {}
+    }
+  }
+
+  events.sorted_by(each => each.id)
+}

@@ -8,10 +8,15 @@ import server/auth
 import server/config
 import server/http
 import server/members
+import server/private_rows
 import server/saved_state
+import ./access
 import ./accounts
 import ./clusters
 import ./state { database }
+
+// A cluster's rows can only be read for those whom these functions' claims let in.
+claim never uses private_rows.read_as except [access.viewer_for, access.owner_for]
 
 fn add_routes(edit router: http.Router<Text>) {
   accounts.add_routes(edit router)

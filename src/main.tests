@@ -1,12 +1,26 @@
 // These tests run the real server on a simulated network, disk and clock.
-import server/scenarios { TestClient, anonymous, as_user }
+import server/access_test { Customer }
+import server/request_search
+import server/scenarios { anonymous }
+import ./scenes { new_home, sign_up }
 
 with scenarios
 
 fn with_server(scenario: fn()) { scenarios.run(main, scenario) }
 
-fn sign_up(name: Str) -> TestClient {
-  as_user(name).with_login(anonymous().post("/join", "name={name}&password={name}+password", :form))
+// The next two tests find each route by themselves, starting from what this does.
+fn set_up_customer(name: Str) -> Customer {
+  home = new_home(name)
+  Customer { people: [home.owner] }
+}
+
+test "each route keeps clusters apart" {
+  set_time_limit(5m)
+  access_test.run(with_server, set_up_customer)
+}
+
+test "no sequence of requests breaks a rule, panics or gets a 500" (seed: request_search.Seed) {
+  request_search.run(with_server, seed, set_up_customer)
 }
 
 test "a member creates a cluster" {
@@ -16,5 +30,25 @@ test "a member creates a cluster" {
     expect created.status() == 201 and created.int_at("server_clock_error_ms") == 2_000
     expect ann.post("/clusters", `{"name":""}`).status() == 400
     expect anonymous().post("/clusters", `{"name":"attic"}`).status() == 401
+
+    for _ in 1..10 {
+      expect ann.post("/clusters", `{"name":"more"}`).status() == 201
+    }
+
+    expect ann.post("/clusters", `{"name":"eleventh"}`).status() == 409
+  })
+}
+
+test "an owner changes one setting at a time, and a stranger can't" {
+  with_server(() => {
+    (home, bo) = (new_home("ann"), sign_up("bo"))
+    expect home.owner.patch(home.path, `{"server_clock_error_ms":null}`).status() == 200
+    expect home.owner.patch(home.path, `{"name":"cellar"}`).status() == 200
+    expect bo.patch(home.path, `{"name":"mine"}`).status() == 404
+
+    listed = home.owner.get("/clusters")
+    expect listed.text_at("clusters.0.name") == "cellar"
+    expect listed.json_at("clusters.0.server_clock_error_ms") == "null"
+    expect bo.get("/clusters").int_at("clusters.size") == 0
   })
 }

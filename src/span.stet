@@ -22,8 +22,13 @@ const last_ms = 253_402_300_799_999
 // Rounds outward to whole milliseconds. A bound beyond the years that can be written is loosened to
 // one that can be, or to none.
 pub fn Span.of_bounds(floor: Bound?, ceiling: Bound?) -> Span {
-  claim if result.earliest is some(shown) { floor is some(bound) and shown.micros() * 1_000 <= bound.time }
-  claim if result.latest is some(shown) { ceiling is some(bound) and shown.micros() * 1_000 >= bound.time }
+  claim if result.earliest is some(shown) {
+    floor is some(bound) and shown.micros() * 1_000 <= bound.time
+  }
+
+  claim if result.latest is some(shown) {
+    ceiling is some(bound) and shown.micros() * 1_000 >= bound.time
+  }
 
   Span { earliest: round_down(floor), latest: round_up(ceiling) }
 }

@@ -12,12 +12,37 @@ pub type ServerClockErrorMs = Int where 0 <= it <= 86_400_000
 // With no `server_clock_error_ms`, the service's clock isn't used as evidence.
 pub data Cluster { name: Label, server_clock_error_ms: ServerClockErrorMs? }
 
-// Every `Private` row belongs to a cluster, and can only be read through access.stet.
-pub type State { pub clusters: store.Table<Text, Private<Cluster>> = store.Table() }
+pub type Role = owner | helper
+
+data RoleIndexes { member: store.Index<Text> }
+
+RoleIndexes is store.Indexes<(Text, Text), Role> {
+  fn add_keys(edit self, key: (Text, Text), _role: Role) { @member.add(key.1) }
+}
+
+// Every key begins with a cluster's id. A `Private` row belongs to that cluster, and can only be
+// read through access.stet.
+pub type State {
+  pub clusters: store.Table<Text, Private<Cluster>> = store.Table(),
+
+  // By cluster and member.
+  pub roles: store.Table<(Text, Text), Role, store.InMemory, RoleIndexes> = store.Table(),
+}
 
 pub State is store.Tables
 
 pub const database = saved_state.Database<State>.new()
+
+pub fn State.role_of(self, member: Str, cluster: Str) -> Role? { @roles.get((cluster, member)) }
+
+pub fn State.is_owner(self, member: Str, cluster: Str) -> Bool {
+  @role_of(member, cluster) is some(:owner)
+}
+
+// The clusters that a member owns or helps with.
+pub fn State.clusters_of(self, member: Str) -> List<Text> {
+  @roles.all_with_key(it => it.member, member).keys().map(((cluster, _)) => cluster)
+}
 
 pub State is saved_state.Stored {
   keeps_members = true
@@ -26,10 +51,22 @@ pub State is saved_state.Stored {
   // saved.
   fn rules(before: State, after: State, edit tx: Tx) {
     // A new table won't compile until it's listed here.
-    State { clusters } = after
+    State { clusters, roles } = after
 
     filed_rightly = clusters.all_changes(before.clusters, (id, _, row) => is_filed_under(id, row))
     tx.guard_rule("a row belongs to the cluster in its key", filed_rightly)
+
+    only_owner = clusters.all_changes(
+      before.clusters,
+      (id, was, _) => was is none or before.is_owner(tx.user_id, id),
+    )
+    tx.guard_rule("only its owner changes a cluster", only_owner)
+
+    roles_are_earned = roles.all_changes(before.roles, ((cluster, member), _, role) => {
+      member == tx.user_id and role == :owner and not before.clusters.has(cluster)
+    })
+
+    tx.guard_rule("a member only gets into a cluster by creating it", roles_are_earned)
   }
 }
 

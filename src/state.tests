@@ -1,9 +1,9 @@
 // These tests break each rule in `State.rules` on purpose. The routes never do, so nothing else
 // would notice if a rule were weakened or removed.
 
-// Returns whether the rules let `user_id` make this edit.
+// Returns whether the rules let `user_id` make this edit, starting from Ann's cluster "c".
 fn is_allowed(user_id: Str, make_edit: fn(edit State)) -> Bool {
-  before = State {}
+  before = anns_cluster()
   var after = copy before, tx = saved_state.fake_tx(user_id, Moment.epoch())
   make_edit(edit after)
   saved_state.run_rules(before, after, edit tx)
@@ -12,7 +12,26 @@ fn is_allowed(user_id: Str, make_edit: fn(edit State)) -> Bool {
 
 const attic = Cluster { name: "attic", server_clock_error_ms: none }
 
+fn anns_cluster() -> State {
+  var state = State {}
+  state.clusters.put("c", Private("c", attic))
+  state.roles.put(("c", "ann"), :owner)
+  state
+}
+
 test "a row belongs to the cluster in its key" {
   expect is_allowed("ann", state => state.clusters.put("c", Private("c", attic)))
   expect not is_allowed("ann", state => state.clusters.put("c", Private("other", attic)))
+}
+
+test "only its owner changes a cluster" {
+  renamed = Private("c", Cluster { ..attic, name: "cellar" })
+  expect is_allowed("ann", state => state.clusters.put("c", renamed))
+  expect not is_allowed("bo", state => state.clusters.put("c", renamed))
+  expect not is_allowed("bo", state => state.clusters.remove("c"))
+}
+
+test "a member can't just walk into a cluster" {
+  expect is_allowed("bo", state => state.roles.put(("new", "bo"), :owner))
+  expect not is_allowed("bo", state => state.roles.put(("c", "bo"), each(Role.all)))
 }

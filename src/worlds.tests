@@ -9,7 +9,11 @@ pub data World { events: List<Event>, true_nanos: List<Int> }
 data Computer { name: Text, counter: Counter, nanos_per_ms: Int, boot: Int, started_at: Int }
 
 fn new_computer(name: Str, edit rng: random.Rng, now: Int) -> Computer {
-  counter = Counter { drift_ppm: [0, 500, 100_000][rng.below(3)], tick_ms: [1, 10, 1_000][rng.below(3)] }
+  counter = Counter {
+    drift_ppm: [0, 500, 100_000][rng.below(3)],
+    tick_ms: [1, 10, 1_000][rng.below(3)],
+  }
+
   drift = counter.drift_ppm * (rng.below(3) - 1)  // The extremes are the likeliest to show a slip.
   Computer { name, counter, nanos_per_ms: 1_000_000 + drift, boot: 0, started_at: now }
 }
@@ -47,21 +51,39 @@ pub fn honest_world(seed: Int, steps: Int) -> World {
         kind = :sent("{step}")
         sent.push((computer.name, "{step}"))
       }
-      5..=8 => if rng.choice(sent.last_items(3)) is some((from, message)) { kind = :received(from, message) }
+      5..=8 => if rng.choice(sent.last_items(3)) is some((from, message)) {
+        kind = :received(from, message)
+      }
       else => {}
     }
 
-    id = EventId { computer: computer.name, boot: computer.boot, uptime_ms: computer.uptime_ms(now), tie: step }
+    id = EventId {
+      computer: computer.name,
+      boot: computer.boot,
+      uptime_ms: computer.uptime_ms(now),
+      tie: step,
+    }
+
     posted_by = Moment.from_ms((now + pause(edit rng)) / 1_000_000 + 1)
     is_posting_known = rng.below(4) == 0
-    happened.push((
-      Event { id, kind, counter: computer.counter, posted_by: if is_posting_known { posted_by } else { none } },
-      now,
-    ))
+    happened.push(
+      (
+        Event {
+          id,
+          kind,
+          counter: computer.counter,
+          posted_by: if is_posting_known { posted_by } else { none },
+        },
+        now,
+      )
+    )
   }
 
   happened.sort_by(((reported, _)) => reported.id)
-  World { events: happened.map(((reported, _)) => reported), true_nanos: happened.map(((_, at)) => at) }
+  World {
+    events: happened.map(((reported, _)) => reported),
+    true_nanos: happened.map(((_, at)) => at),
+  }
 }
 
 // The same events, with some of their uptimes, boots and dates scrambled.

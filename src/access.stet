@@ -1,0 +1,43 @@
+// Who may do what. Handlers look inside rows only through these functions, and don't test the
+// caller themselves.
+import error
+import server/http
+import server/private_rows { Private, Reader }
+import server/saved_state { Tx }
+import ./state { Cluster, Role, State }
+
+// Someone who may read all of one cluster: its owner, or a helper.
+pub check Viewer { reader: Reader, pub readonly role: Role }
+
+// Anyone else gets 404, as if the cluster didn't exist.
+pub fn viewer_for(state: State, caller: http.SignedIn<Text>, cluster: Str) -> Viewer {
+  claim succeeds == (state.role_of(caller.id, cluster) is not none)
+  claim if succeeds { result.reader.owner == cluster }
+
+  role = error.found(state.role_of(caller.id, cluster))
+  Viewer { reader: private_rows.read_as(cluster), role }
+}
+
+// The same for a change, which only the owner may make. A helper gets 403.
+pub fn owner_for(state: State, tx: Tx, cluster: Str) -> Viewer {
+  claim succeeds == state.is_owner(tx.user_id, cluster)
+  claim if succeeds { result.reader.owner == cluster }
+
+  role = error.found(state.role_of(tx.user_id, cluster))
+  if role is not :owner { fail error.forbidden("only the cluster's owner may do that") }
+  Viewer { reader: private_rows.read_as(cluster), role }
+}
+
+pub fn Viewer.cluster_id(self) -> Str { @reader.owner }
+
+// Opens a row that was found under this viewer's cluster.
+pub fn Viewer.open<T>(self, stored: Private<T>) -> read T {
+  claim stored.owner == @reader.owner
+
+  stored.read(@reader) else panic("the row is another cluster's")
+}
+
+pub fn Viewer.cluster(self, state: State) -> Cluster {
+  stored = state.clusters.get(@cluster_id()) else panic("a role ends with its cluster")
+  @open(stored)
+}

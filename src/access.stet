@@ -4,7 +4,8 @@ import error
 import server/http
 import server/private_rows { Private, Reader }
 import server/saved_state { Tx }
-import ./state { Cluster, Role, State }
+import ./event { Name }
+import ./state { Cluster, Computer, Role, State }
 
 // Someone who may read all of one cluster: its owner, or a helper.
 pub check Viewer { reader: Reader, pub readonly role: Role }
@@ -39,5 +40,11 @@ pub fn Viewer.open<T>(self, stored: Private<T>) -> read T {
 
 pub fn Viewer.cluster(self, state: State) -> Cluster {
   stored = state.clusters.get(@cluster_id()) else panic("a role ends with its cluster")
+  @open(stored)
+}
+
+// Fails with 404 if the cluster has no such computer.
+pub fn Viewer.computer(self, state: State, name: Name) -> Computer {
+  stored = error.found(state.computers.get((@cluster_id(), name)))
   @open(stored)
 }

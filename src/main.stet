@@ -13,6 +13,7 @@ import server/saved_state
 import ./access
 import ./accounts
 import ./clusters
+import ./computers
 import ./state { database }
 
 // A cluster's rows can only be read for those whom these functions' claims let in.
@@ -21,6 +22,7 @@ claim never uses private_rows.read_as except [access.viewer_for, access.owner_fo
 fn add_routes(edit router: http.Router<Text>) {
   accounts.add_routes(edit router)
   clusters.add_routes(edit router)
+  computers.add_routes(edit router)
   router.health("/healthz", () => true)
 }
 

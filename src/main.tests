@@ -11,6 +11,7 @@ fn with_server(scenario: fn()) { scenarios.run(main, scenario) }
 // The next two tests find each route by themselves, starting from what this does.
 fn set_up_customer(name: Str) -> Customer {
   home = new_home(name)
+  _ = home.add_computer("{name}-pi")
   Customer { people: [home.owner] }
 }
 
@@ -50,5 +51,29 @@ test "an owner changes one setting at a time, and a stranger can't" {
     expect listed.text_at("clusters.0.name") == "cellar"
     expect listed.json_at("clusters.0.server_clock_error_ms") == "null"
     expect bo.get("/clusters").int_at("clusters.size") == 0
+  })
+}
+
+test "an owner adds computers, and adjusts their counters" {
+  with_server(() => {
+    home = new_home("ann")
+    path = "{home.path}/computers"
+    added = home.owner.post(path, `{"name":"pi"}`)
+    expect added.status() == 201 and added.text_at("key").size >= 32
+    expect home.owner.post(path, `{"name":"pi"}`).status() == 409
+    expect home.owner.post(path, `{"name":"a:b"}`).status() == 400
+    expect home.owner.patch("{path}/pi", `{"drift_ppm":50}`).status() == 200
+    expect home.owner.patch("{path}/nas", `{"drift_ppm":50}`).status() == 404
+    expect home.get("/computers").json_at("computers")
+      == `[{"name":"pi","drift_ppm":50,"tick_ms":10}]`
+  })
+}
+
+test "a cluster that's full of computers can still replace a key" {
+  with_server(() => {
+    home = new_home("ann")
+    for i in 0..100 { _ = home.add_computer("pi{i}") }
+    expect home.owner.post("{home.path}/computers", `{"name":"extra"}`).status() == 409
+    expect home.owner.post("{home.path}/computers/pi0/key", "").status() == 201
   })
 }

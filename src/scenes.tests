@@ -1,4 +1,5 @@
 // Steps that the tests of the running server share.
+import json
 import server/scenarios { TestClient, anonymous, as_user }
 
 pub fn sign_up(name: Str) -> TestClient {
@@ -15,3 +16,9 @@ pub fn new_home(name: Str) -> Home {
 }
 
 pub fn Home.get(self, rest: Str) -> scenarios.Reply { @owner.get("{@path}{rest}") }
+
+// Adds a computer whose counter doesn't drift, and returns a client that has its key.
+pub fn Home.add_computer(self, name: Str) -> TestClient {
+  body = json.object().put("name", name).put("drift_ppm", 0).put("tick_ms", 1).finish()
+  as_user(name).with_login(@owner.post("{@path}/computers", body), token_at: "key")
+}

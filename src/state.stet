@@ -3,6 +3,7 @@
 import server/private_rows { Private }
 import server/saved_state { Tx }
 import server/store
+import ./event { Counter, Name }
 
 pub type Label = Text where 1 <= it.char_count() <= 100
 
@@ -20,6 +21,9 @@ RoleIndexes is store.Indexes<(Text, Text), Role> {
   fn add_keys(edit self, key: (Text, Text), _role: Role) { @member.add(key.1) }
 }
 
+// `key_id` names the API key that it posts with.
+pub data Computer { counter: Counter, key_id: Text }
+
 // Every key begins with a cluster's id. A `Private` row belongs to that cluster, and can only be
 // read through access.stet.
 pub type State {
@@ -27,6 +31,8 @@ pub type State {
 
   // By cluster and member.
   pub roles: store.Table<(Text, Text), Role, store.InMemory, RoleIndexes> = store.Table(),
+
+  pub computers: store.Table<(Text, Name), Private<Computer>> = store.Table(),
 }
 
 pub State is store.Tables
@@ -51,9 +57,10 @@ pub State is saved_state.Stored {
   // saved.
   fn rules(before: State, after: State, edit tx: Tx) {
     // A new table won't compile until it's listed here.
-    State { clusters, roles } = after
+    State { clusters, roles, computers } = after
 
     filed_rightly = clusters.all_changes(before.clusters, (id, _, row) => is_filed_under(id, row))
+      and computers.all_changes(before.computers, ((id, _), _, row) => is_filed_under(id, row))
     tx.guard_rule("a row belongs to the cluster in its key", filed_rightly)
 
     only_owner = clusters.all_changes(
@@ -61,6 +68,10 @@ pub State is saved_state.Stored {
       (id, was, _) => was is none or before.is_owner(tx.user_id, id),
     )
     tx.guard_rule("only its owner changes a cluster", only_owner)
+
+    only_owners_computers =
+      computers.all_changes(before.computers, ((id, _), _, _) => before.is_owner(tx.user_id, id))
+    tx.guard_rule("only its owner changes a cluster's computers", only_owners_computers)
 
     roles_are_earned = roles.all_changes(before.roles, ((cluster, member), _, role) => {
       member == tx.user_id and role == :owner and not before.clusters.has(cluster)

@@ -12,6 +12,8 @@ fn is_allowed(user_id: Str, make_edit: fn(edit State)) -> Bool {
 
 const attic = Cluster { name: "attic", server_clock_error_ms: none }
 
+const pi = Computer { counter: Counter { drift_ppm: 0, tick_ms: 1 }, key_id: "k" }
+
 fn anns_cluster() -> State {
   var state = State {}
   state.clusters.put("c", Private("c", attic))
@@ -22,6 +24,7 @@ fn anns_cluster() -> State {
 test "a row belongs to the cluster in its key" {
   expect is_allowed("ann", state => state.clusters.put("c", Private("c", attic)))
   expect not is_allowed("ann", state => state.clusters.put("c", Private("other", attic)))
+  expect not is_allowed("ann", state => state.computers.put(("c", "pi"), Private("other", pi)))
 }
 
 test "only its owner changes a cluster" {
@@ -34,4 +37,9 @@ test "only its owner changes a cluster" {
 test "a member can't just walk into a cluster" {
   expect is_allowed("bo", state => state.roles.put(("new", "bo"), :owner))
   expect not is_allowed("bo", state => state.roles.put(("c", "bo"), each(Role.all)))
+}
+
+test "only its owner changes a cluster's computers" {
+  expect is_allowed("ann", state => state.computers.put(("c", "new"), Private("c", pi)))
+  expect not is_allowed("bo", state => state.computers.put(("c", "new"), Private("c", pi)))
 }

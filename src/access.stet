@@ -4,8 +4,8 @@ import error
 import server/http
 import server/private_rows { Private, Reader }
 import server/saved_state { Tx }
-import ./event { Name }
-import ./state { Cluster, Computer, Role, State }
+import ./event { BootNumber, Name, Tie, UptimeMs }
+import ./state { Cluster, Computer, Report, Role, State }
 
 // Someone who may read all of one cluster: its owner, or a helper.
 pub check Viewer { reader: Reader, pub readonly role: Role }
@@ -47,4 +47,31 @@ pub fn Viewer.cluster(self, state: State) -> Cluster {
 pub fn Viewer.computer(self, state: State, name: Name) -> Computer {
   stored = error.found(state.computers.get((@cluster_id(), name)))
   @open(stored)
+}
+
+// A computer that has signed in with its key. It can only read what it has posted itself.
+pub check Poster { reader: Reader, pub readonly computer: Name }
+
+pub fn poster_for(state: State, tx: Tx) -> Poster {
+  claim if succeeds {
+    state.computer_signed_in_as(tx.user_id) == (result.reader.owner, result.computer)
+  }
+
+  (cluster, computer) = state.computer_signed_in_as(tx.user_id) else fail error.forbidden()
+  Poster { reader: private_rows.read_as(cluster), computer }
+}
+
+pub fn Poster.cluster_id(self) -> Str { @reader.owner }
+
+pub fn Poster.reports_at(
+  self,
+  state: State,
+  boot: BootNumber,
+  uptime_ms: UptimeMs,
+) -> List<(Tie, Report)> {
+  state.events.all().under((@cluster_id(), @computer, boot, uptime_ms)).map(row => {
+    stored = row.value()
+    saved = stored.read(@reader) else panic("the row is another cluster's")
+    (row.key().4, saved.report)
+  })
 }

@@ -46,6 +46,9 @@ pub type Kind =
   | received(from: Name, message: MessageId)
   | clock_check(time: Moment, error_ms: ErrorMs)  // The true time was within `error_ms` of `time`.
 
+// How requests and replies name a kind.
+pub type KindName = log | failure | shutdown | sent | received | clock_check
+
 pub type DriftPpm = Int where 0 <= it <= 100_000
 pub type TickMs = Int where 1 <= it <= 60_000
 

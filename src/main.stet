@@ -14,15 +14,21 @@ import ./access
 import ./accounts
 import ./clusters
 import ./computers
+import ./posting
 import ./state { database }
 
 // A cluster's rows can only be read for those whom these functions' claims let in.
-claim never uses private_rows.read_as except [access.viewer_for, access.owner_for]
+claim never uses private_rows.read_as except [
+  access.viewer_for,
+  access.owner_for,
+  access.poster_for,
+]
 
 fn add_routes(edit router: http.Router<Text>) {
   accounts.add_routes(edit router)
   clusters.add_routes(edit router)
   computers.add_routes(edit router)
+  posting.add_routes(edit router)
   router.health("/healthz", () => true)
 }
 

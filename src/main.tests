@@ -1,8 +1,9 @@
 // These tests run the real server on a simulated network, disk and clock.
+import json
 import server/access_test { Customer }
 import server/request_search
 import server/scenarios { anonymous }
-import ./scenes { new_home, sign_up }
+import ./scenes { new_home, post_events, sign_up }
 
 with scenarios
 
@@ -11,8 +12,9 @@ fn with_server(scenario: fn()) { scenarios.run(main, scenario) }
 // The next two tests find each route by themselves, starting from what this does.
 fn set_up_customer(name: Str) -> Customer {
   home = new_home(name)
-  _ = home.add_computer("{name}-pi")
-  Customer { people: [home.owner] }
+  pi = home.add_computer("{name}-pi")
+  _ = post_events(pi, [json.object().put("boot", 1).put("uptime_ms", 5).put("text", name).finish()])
+  Customer { people: [home.owner, pi] }
 }
 
 test "each route keeps clusters apart" {

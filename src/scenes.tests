@@ -22,3 +22,8 @@ pub fn Home.add_computer(self, name: Str) -> TestClient {
   body = json.object().put("name", name).put("drift_ppm", 0).put("tick_ms", 1).finish()
   as_user(name).with_login(@owner.post("{@path}/computers", body), token_at: "key")
 }
+
+// Posts events, which are written as JSON objects.
+pub fn post_events(computer: TestClient, events: [Str]) -> scenarios.Reply {
+  computer.post("/events", "\{\"events\":[{events.join(",")}]}")
+}

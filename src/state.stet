@@ -3,7 +3,7 @@
 import server/private_rows { Private }
 import server/saved_state { Tx }
 import server/store
-import ./event { Counter, Name }
+import ./event { BootNumber, Counter, EventId, Kind, Name, Tie, UptimeMs }
 
 pub type Label = Text where 1 <= it.char_count() <= 100
 
@@ -24,6 +24,30 @@ RoleIndexes is store.Indexes<(Text, Text), Role> {
 // `key_id` names the API key that it posts with.
 pub data Computer { counter: Counter, key_id: Text }
 
+data ComputerIndexes { caller_id: store.Index<Text> }
+
+ComputerIndexes is store.Indexes<(Text, Name), Private<Computer>> {
+  fn add_keys(edit self, _key: (Text, Name), stored: Private<Computer>) {
+    @caller_id.add_unique("key:{stored.read_for_index(@caller_id).key_id}")
+  }
+}
+
+pub type EventText = Text where it.size <= 2_000
+
+// What a computer said about an event, apart from when it happened.
+pub data Report { kind: Kind, text: EventText }
+
+// `posted_at` is by the service's clock.
+pub data SavedEvent { report: Report, posted_at: Moment }
+
+// A cluster's id and then the parts of an EventId, so a cluster's rows are in the order of their
+// ids.
+pub type EventKey = (Text, Name, BootNumber, UptimeMs, Tie)
+
+pub fn event_key(cluster: Str, id: EventId) -> EventKey {
+  (cluster, id.computer, id.boot, id.uptime_ms, id.tie)
+}
+
 // Every key begins with a cluster's id. A `Private` row belongs to that cluster, and can only be
 // read through access.stet.
 pub type State {
@@ -32,7 +56,9 @@ pub type State {
   // By cluster and member.
   pub roles: store.Table<(Text, Text), Role, store.InMemory, RoleIndexes> = store.Table(),
 
-  pub computers: store.Table<(Text, Name), Private<Computer>> = store.Table(),
+  pub computers: store.Table<(Text, Name), Private<Computer>, store.InMemory, ComputerIndexes> =
+    store.Table(),
+  pub events: store.Table<EventKey, Private<SavedEvent>> = store.Table(),
 }
 
 pub State is store.Tables
@@ -50,6 +76,11 @@ pub fn State.clusters_of(self, member: Str) -> List<Text> {
   @roles.all_with_key(it => it.member, member).keys().map(((cluster, _)) => cluster)
 }
 
+// The cluster and the name of the computer whose key has this caller's id.
+pub fn State.computer_signed_in_as(self, caller_id: Str) -> (Text, Name)? {
+  (try @computers.find(it => it.caller_id, caller_id)).0
+}
+
 pub State is saved_state.Stored {
   keeps_members = true
 
@@ -57,10 +88,11 @@ pub State is saved_state.Stored {
   // saved.
   fn rules(before: State, after: State, edit tx: Tx) {
     // A new table won't compile until it's listed here.
-    State { clusters, roles, computers } = after
+    State { clusters, roles, computers, events } = after
 
     filed_rightly = clusters.all_changes(before.clusters, (id, _, row) => is_filed_under(id, row))
       and computers.all_changes(before.computers, ((id, _), _, row) => is_filed_under(id, row))
+      and events.all_changes(before.events, (key, _, row) => is_filed_under(key.0, row))
     tx.guard_rule("a row belongs to the cluster in its key", filed_rightly)
 
     only_owner = clusters.all_changes(
@@ -72,6 +104,12 @@ pub State is saved_state.Stored {
     only_owners_computers =
       computers.all_changes(before.computers, ((id, _), _, _) => before.is_owner(tx.user_id, id))
     tx.guard_rule("only its owner changes a cluster's computers", only_owners_computers)
+
+    only_own_events = events.all_changes(before.events, ((cluster, computer, _, _, _), was, _) => {
+      was is none and before.computer_signed_in_as(tx.user_id) == (cluster, computer)
+    })
+
+    tx.guard_rule("only its computer adds an event, and nobody edits one", only_own_events)
 
     roles_are_earned = roles.all_changes(before.roles, ((cluster, member), _, role) => {
       member == tx.user_id and role == :owner and not before.clusters.has(cluster)

@@ -14,10 +14,23 @@ const attic = Cluster { name: "attic", server_clock_error_ms: none }
 
 const pi = Computer { counter: Counter { drift_ppm: 0, tick_ms: 1 }, key_id: "k" }
 
+fn put_event(
+  edit state: State,
+  computer: Name,
+  uptime_ms: UptimeMs,
+  text: EventText,
+  owner: Str = "c",
+) {
+  saved = SavedEvent { report: Report { kind: :log, text }, posted_at: Moment.epoch() }
+  state.events.put(("c", computer, 1, uptime_ms, 0), Private(owner, saved))
+}
+
 fn anns_cluster() -> State {
   var state = State {}
   state.clusters.put("c", Private("c", attic))
   state.roles.put(("c", "ann"), :owner)
+  state.computers.put(("c", "pi"), Private("c", pi))
+  put_event(edit state, "pi", 5, "first")
   state
 }
 
@@ -25,6 +38,7 @@ test "a row belongs to the cluster in its key" {
   expect is_allowed("ann", state => state.clusters.put("c", Private("c", attic)))
   expect not is_allowed("ann", state => state.clusters.put("c", Private("other", attic)))
   expect not is_allowed("ann", state => state.computers.put(("c", "pi"), Private("other", pi)))
+  expect not is_allowed("key:k", state => put_event(edit state, "pi", 6, "", owner: "other"))
 }
 
 test "only its owner changes a cluster" {
@@ -40,6 +54,14 @@ test "a member can't just walk into a cluster" {
 }
 
 test "only its owner changes a cluster's computers" {
-  expect is_allowed("ann", state => state.computers.put(("c", "new"), Private("c", pi)))
-  expect not is_allowed("bo", state => state.computers.put(("c", "new"), Private("c", pi)))
+  nas = Private("c", Computer { ..pi, key_id: "other" })
+  expect is_allowed("ann", state => state.computers.put(("c", "nas"), nas))
+  expect not is_allowed("bo", state => state.computers.put(("c", "nas"), nas))
+}
+
+test "only its computer adds an event, and nobody edits one" {
+  expect is_allowed("key:k", state => put_event(edit state, "pi", 6, "second"))
+  expect not is_allowed("key:k", state => put_event(edit state, "nas", 6, "second"))
+  expect not is_allowed("ann", state => put_event(edit state, "pi", 6, "second"))
+  expect not is_allowed(each("ann", "key:k"), state => put_event(edit state, "pi", 5, "edited"))
 }

@@ -15,6 +15,7 @@ import ./accounts
 import ./clusters
 import ./computers
 import ./posting
+import ./queries
 import ./state { database }
 
 // A cluster's rows can only be read for those whom these functions' claims let in.
@@ -29,6 +30,7 @@ fn add_routes(edit router: http.Router<Text>) {
   clusters.add_routes(edit router)
   computers.add_routes(edit router)
   posting.add_routes(edit router)
+  queries.add_routes(edit router)
   router.health("/healthz", () => true)
 }
 

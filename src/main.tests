@@ -14,6 +14,11 @@ fn set_up_customer(name: Str) -> Customer {
   home = new_home(name)
   pi = home.add_computer("{name}-pi")
   _ = post_events(pi, [json.object().put("boot", 1).put("uptime_ms", 5).put("text", name).finish()])
+  _ = post_events(pi, [
+    `{"boot":1,"uptime_ms":6,"kind":"sent","message":"m"}`,
+    `{"boot":1,"uptime_ms":7,"kind":"received","from":"nas","message":"m"}`,
+    `{"boot":2,"uptime_ms":8,"kind":"clock_check","time":"2027-02-01T00:00:00Z","error_ms":5}`,
+  ])
   Customer { people: [home.owner, pi] }
 }
 

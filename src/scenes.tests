@@ -27,3 +27,32 @@ pub fn Home.add_computer(self, name: Str) -> TestClient {
 pub fn post_events(computer: TestClient, events: [Str]) -> scenarios.Reply {
   computer.post("/events", "\{\"events\":[{events.join(",")}]}")
 }
+
+// The night of 28 February 2027. The power fails soon after 02:00, and comes back at 03:00. Only
+// "nas" ever checks its clock, and "cam" exchanges no message after the cut.
+pub fn power_cut(name: Str) -> Home {
+  home = new_home(name)
+  _ = post_events(home.add_computer("nas"), [
+    `{"boot":1,"uptime_ms":1000,"kind":"clock_check","time":"2027-02-28T02:00:00Z","error_ms":0}`,
+    `{"boot":1,"uptime_ms":2000,"kind":"received","from":"pi","message":"p1"}`,
+    `{"boot":1,"uptime_ms":2010,"kind":"sent","message":"n1"}`,
+    `{"boot":2,"uptime_ms":20000,"text":"checking the disk"}`,
+    `{"boot":2,"uptime_ms":30000,"kind":"received","from":"pi","message":"p2"}`,
+    `{"boot":2,"uptime_ms":30010,"kind":"sent","message":"n2"}`,
+    `{"boot":2,"uptime_ms":90000,"kind":"clock_check","time":"2027-02-28T03:01:30Z","error_ms":0}`,
+  ])
+  _ = post_events(home.add_computer("pi"), [
+    `{"boot":7,"uptime_ms":500000,"kind":"sent","message":"p1"}`,
+    `{"boot":7,"uptime_ms":500100,"kind":"received","from":"nas","message":"n1"}`,
+    `{"boot":8,"uptime_ms":25000,"kind":"sent","message":"p2"}`,
+    `{"boot":8,"uptime_ms":25100,"kind":"received","from":"nas","message":"n2"}`,
+    `{"boot":8,"uptime_ms":95000,"kind":"failure","text":"can't mount the share"}`,
+  ])
+  _ = post_events(home.add_computer("cam"), [`{"boot":3,"uptime_ms":4000,"text":"lens is dark"}`])
+  home
+}
+
+// One field of each item in a reply's list.
+pub fn column(reply: scenarios.Reply, list: Str, field: Str) -> List<Text> {
+  List.filled_by(reply.int_at("{list}.size"), i => reply.text_at("{list}.{i}.{field}"))
+}

@@ -42,3 +42,35 @@ fn round_up(ceiling: Bound?) -> Moment? {
   ms = ((try ceiling).time + 999_999).floor_div(1_000_000)
   if ms > last_ms { none } else { Moment.from_ms(Int(max(ms, first_ms))) }
 }
+
+// From `from` up to but not including `to`, so that ranges which meet don't overlap. None means
+// that there's no limit on that side.
+pub data Range { from: Moment?, to: Moment? }
+  where from is not some(start) or to is not some(end) or start < end
+
+pub spec fn Range.has(self, time: Moment) -> Bool {
+  (@from is not some(from) or from <= time) and (@to is not some(to) or time < to)
+}
+
+// Whether something is inside a range.
+pub type Inside = definitely | possibly | no
+
+pub fn Span.inside(self, range: Range) -> Inside {
+  claim if result is :definitely {
+    every time: Moment {
+      if @has(time) { range.has(time) }
+    }
+  }
+
+  claim if result is :no {
+    every time: Moment {
+      if @has(time) { not range.has(time) }
+    }
+  }
+
+  if range.from is some(from) and @latest is some(latest) and latest < from { return :no }
+  if range.to is some(to) and @earliest is some(earliest) and earliest >= to { return :no }
+  starts_inside = range.from is not some(from) or (@earliest is some(earliest) and earliest >= from)
+  ends_inside = range.to is not some(to) or (@latest is some(latest) and latest < to)
+  if starts_inside and ends_inside { :definitely } else { :possibly }
+}

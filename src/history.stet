@@ -1,0 +1,105 @@
+// A cluster's timeline as one viewer reads it, and how its events are shown in replies.
+import json { Json }
+import ./access { Viewer }
+import ./event { Event, EventId }
+import ./state { event_key, State }
+import ./timeline { Timeline }
+
+// Works out the timeline from the saved events. It isn't kept, since any new event may change it
+// all.
+pub fn timeline_for(state: State, viewer: Viewer) -> Timeline {
+  cluster = viewer.cluster_id()
+
+  // A saved time is cut to whole milliseconds, hence the extra one.
+  allowance = viewer.cluster(state).server_clock_error_ms.map(ms => Duration.from_ms(ms + 1))
+  var events = List<Event>()
+  for ((_, computer), stored) in state.computers.all().under(cluster).to_list() {
+    counter = viewer.open(stored).counter
+    for row in state.events.all().under((cluster, computer)) {
+      ((_, _, boot, uptime_ms, tie), stored_event) = (row.key(), row.value())
+      saved = viewer.open(stored_event)
+      events.push(Event {
+        id: EventId { computer, boot, uptime_ms, tie },
+        kind: saved.report.kind,
+        counter,
+        posted_by: allowance.map(extra => saved.posted_at + extra),
+      })
+    }
+  }
+
+  Timeline(events)
+}
+
+// A disputed receipt would have come before its own send, so it isn't shown as a receipt.
+pub type ShownKind = log | failure | shutdown | sent | received | disputed_receipt | clock_check
+
+// A `T??` is left out unless it goes with the event's kind.
+pub data EventView {
+  id: EventId,
+  computer: Text,
+  boot: Int,
+  uptime_ms: Int,
+  kind: ShownKind,
+  earliest: Moment?,
+  latest: Moment?,
+  text: Text,
+  message: Text?? = none,
+  from: Text?? = none,
+  send: EventId?? = none,
+  time: Moment?? = none,
+  error_ms: Int?? = none,
+  set_aside: Bool?? = none,
+}
+
+pub EventView is Json { writes_null = true }
+
+pub fn shown_kind(timeline: Timeline, at: Size) -> ShownKind {
+  match timeline.events[at].kind {
+    :log => :log
+    :failure => :failure
+    :shutdown => :shutdown
+    :sent(_) => :sent
+    :received(_, _) => if timeline.causality.is_disputed[at] {
+      :disputed_receipt
+    } else {
+      :received
+    }
+    :clock_check(_, _) => :clock_check
+  }
+}
+
+pub fn view(state: State, viewer: Viewer, timeline: Timeline, at: Size) -> EventView {
+  claim result.earliest == timeline.spans[at].earliest
+    and result.latest == timeline.spans[at].latest
+
+  id = timeline.events[at].id
+  stored = state.events.get(event_key(viewer.cluster_id(), id))
+    else panic("the timeline came from this state")
+  var shown = EventView {
+    id,
+    computer: id.computer,
+    boot: id.boot,
+    uptime_ms: id.uptime_ms,
+    kind: shown_kind(timeline, at),
+    earliest: timeline.spans[at].earliest,
+    latest: timeline.spans[at].latest,
+    text: viewer.open(stored).report.text,
+  }
+
+  match timeline.events[at].kind {
+    :log | :failure | :shutdown => {}
+    :sent(message) => shown.message = some(message)
+    :received(from, message) => {
+      shown.message = some(message)
+      shown.from = some(from)
+      shown.send = some(timeline.causality.sender[at].map(send => timeline.events[send].id))
+    }
+    :clock_check(time, error_ms) => {
+      shown.time = some(time)
+      shown.error_ms = some(error_ms)
+      shown.set_aside = some(timeline.dating.set_aside.has(:check(at)))
+    }
+  }
+
+  shown
+}

@@ -1,0 +1,52 @@
+import server/scenarios { kill, start }
+import ./main
+import ./scenes { column, new_home, post_events, power_cut }
+
+with scenarios
+
+test "each event is dated through the messages, and outlasts a restart" {
+  scenarios.run(main.main, () => {
+    home = power_cut("ann")
+    kill()
+    start([])
+    expect column(home.get("/events?limit=4"), "events", "event.id")
+      == ["nas:1:1000:0", "pi:7:500000:0", "nas:1:2000:0", "nas:1:2010:0"]
+
+    failure = home.get("/events?kind=failure")
+    expect failure.text_at("events.0.event.text") == "can't mount the share"
+    expect failure.text_at("events.0.event.earliest") == "2027-02-28T03:01:39.908Z"
+    expect failure.text_at("events.0.event.latest") == "2027-02-28T03:01:40.002Z"
+    expect column(home.get("/events?computer=pi&kind=received"), "events", "event.send")
+      == ["nas:1:2010:0", "nas:2:30010:0"]
+  })
+}
+
+test "a range counts the events that are definitely inside apart from those that possibly are" {
+  scenarios.run(main.main, () => {
+    home = power_cut("ann")
+    path = "/events?from=2027-02-28T03:00:00Z&to=2027-02-28T03:00:30.050Z"
+    found = home.get(path)
+    expect found.int_at("definitely_inside") == 4 and found.int_at("possibly_inside") == 2
+    expect column(found, "events", "inside")[3..] == ["definitely", "possibly", "possibly"]
+    expect column(found, "events", "event.id")[4..] == ["pi:8:25100:0", "cam:3:4000:0"]
+
+    (first, last) = (home.get("{path}&limit=4"), home.get("{path}&limit=4&offset=4"))
+    expect first.int_at("next") == 4 and last.json_at("next") == "null"
+    expect last.int_at("events.size") == 2 and last.int_at("definitely_inside") == 4
+    expect home.get("{path}&offset=99").int_at("events.size") == 0
+    expect home.get("/events?from=2027-02-28T03:00:00Z&to=2027-02-28T03:00:00Z").status() == 400
+  })
+}
+
+test "an event with no other evidence happened before it was posted, unless that's turned off" {
+  scenarios.run(main.main, () => {
+    home = new_home("ann")
+    expect home.get("/events").int_at("events.size") == 0
+    _ = post_events(home.add_computer("pi"), [`{"boot":1,"uptime_ms":5}`])
+    expect home.get("/events").json_at("events.0.event.earliest") == "null"
+    expect home.get("/events").text_at("events.0.event.latest").starts_with("2027-03-01T09:00:02")
+
+    _ = home.owner.patch(home.path, `{"server_clock_error_ms":null}`)
+    expect home.get("/events").json_at("events.0.event.latest") == "null"
+  })
+}

@@ -4,15 +4,18 @@ import json { Json }
 import server/http { Request, SignedIn }
 import server/verbs { Verbs }
 import ./access
-import ./event { Name }
+import ./event { EventId, Name }
 import ./history { EventView, ShownKind }
+import ./precedence { Reason }
 import ./span { Inside, Range }
 import ./state { database }
+import ./timeline { Timeline }
 
 pub fn add_routes(edit router: http.Router<Text>) {
   // Each of these works out the whole timeline.
   router.with(http.Options { cpu: 20s, memory: 512 << 20 }, group => {
     group.read("GET /clusters/:cluster/events", events_in_range)
+    group.read("GET /clusters/:cluster/events/:id/preceding", preceding)
   })
 }
 
@@ -37,6 +40,11 @@ fn When.range(self) -> Range {
 }
 
 data Filter is http.Query { computer: Name?, kind: ShownKind? }
+
+fn Filter.passes(self, timeline: Timeline, at: Size) -> Bool {
+  (@computer is not some(name) or name == timeline.events[at].id.computer)
+    and (@kind is not some(kind) or kind == history.shown_kind(timeline, at))
+}
 
 data EventInRange { inside: Inside, event: EventView }
 
@@ -63,9 +71,7 @@ fn events_in_range(
     viewer = access.viewer_for(state, caller, cluster)
     timeline = history.timeline_for(state, viewer)
     found = timeline.in_order().filter(at => {
-      timeline.spans[at].inside(range) is not :no
-        and (filter.computer is not some(name) or name == timeline.events[at].id.computer)
-        and (filter.kind is not some(kind) or kind == history.shown_kind(timeline, at))
+      timeline.spans[at].inside(range) is not :no and filter.passes(timeline, at)
     })
 
     EventsInRange {
@@ -74,6 +80,38 @@ fn events_in_range(
       events: paging.items_of(found).map(at => EventInRange {
         inside: timeline.spans[at].inside(range),
         event: history.view(state, viewer, timeline, at),
+      }),
+      next: paging.next(found.size),
+    }
+  })
+}
+
+data EarlierEvent { because: Reason, at_least_ms_before: Int, event: EventView }
+
+data Preceding { of: EventView, total: Int, events: List<EarlierEvent>, next: Int? }
+Preceding is Json { writes_null = true }
+
+fn preceding(
+  caller: SignedIn<Text>,
+  request: Request,
+  cluster: Str,
+  id: EventId,
+  filter: Filter,
+  paging: Paging,
+) -> Preceding {
+  database.read(request, state => {
+    viewer = access.viewer_for(state, caller, cluster)
+    timeline = history.timeline_for(state, viewer)
+    target = error.found(timeline.find(id))
+    found =
+      precedence.predecessors(timeline, target).filter(each => filter.passes(timeline, each.at))
+    Preceding {
+      of: history.view(state, viewer, timeline, target),
+      total: found.size,
+      events: paging.items_of(found).map(each => EarlierEvent {
+        because: each.reason,
+        at_least_ms_before: each.lead_ms,
+        event: history.view(state, viewer, timeline, each.at),
       }),
       next: paging.next(found.size),
     }

@@ -50,3 +50,17 @@ test "an event with no other evidence happened before it was posted, unless that
     expect home.get("/events").json_at("events.0.event.latest") == "null"
   })
 }
+
+test "what preceded a failure comes nearest first, and leaves out what only might have" {
+  scenarios.run(main.main, () => {
+    home = power_cut("ann")
+    found = home.get("/events/pi:8:95000:0/preceding")
+    expect found.text_at("of.kind") == "failure" and found.int_at("total") == 11
+    expect column(found, "events", "event.id")[..2] == ["nas:2:90000:0", "pi:8:25100:0"]
+    expect column(found, "events", "because")[..2] == ["clocks", "order"]
+    expect found.int_at("events.0.at_least_ms_before") == 9_908
+    expect home.get("/events/pi:8:95000:0/preceding?computer=cam").int_at("total") == 0
+    expect home.get("/events/pi:8:95001:0/preceding").status() == 404
+    expect home.get("/events/nonsense/preceding").status() == 404
+  })
+}

@@ -1,7 +1,7 @@
 // Gives every event of a cluster its earliest and latest time, and lists the events in order.
 import ./causality { Causality }
 import ./dating { Dating }
-import ./event { Event }
+import ./event { Event, EventId }
 import ./span { Span }
 import ./timing { Timing }
 
@@ -41,6 +41,8 @@ pub fn Timeline.new(take events: List<Event>) -> Timeline {
   )
   Timeline { events, causality, timing, dating, spans }
 }
+
+pub fn Timeline.find(self, id: EventId) -> Size? { @events.find_where(each => each.id == id) }
 
 // Lists every event by its latest time, and then by its earliest. Where spans overlap, that's one
 // of several orders that they could have happened in.

@@ -1,9 +1,13 @@
 // A cluster's timeline as one viewer reads it, and how its events are shown in replies.
 import json { Json }
+import server/http
 import ./access { Viewer }
 import ./event { Event, EventId }
 import ./state { event_key, State }
 import ./timeline { Timeline }
+
+// For the routes that call `timeline_for`.
+pub const limits = http.Options { cpu: 20s, memory: 512 << 20 }
 
 // Works out the timeline from the saved events. It isn't kept, since any new event may change it
 // all.

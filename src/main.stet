@@ -14,6 +14,7 @@ import ./access
 import ./accounts
 import ./clusters
 import ./computers
+import ./outage_routes
 import ./posting
 import ./queries
 import ./state { database }
@@ -31,6 +32,7 @@ fn add_routes(edit router: http.Router<Text>) {
   computers.add_routes(edit router)
   posting.add_routes(edit router)
   queries.add_routes(edit router)
+  outage_routes.add_routes(edit router)
   router.health("/healthz", () => true)
 }
 

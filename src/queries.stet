@@ -6,37 +6,17 @@ import server/verbs { Verbs }
 import ./access
 import ./event { EventId, Name }
 import ./history { EventView, ShownKind }
+import ./parameters { Paging, When }
 import ./precedence { Reason }
-import ./span { Inside, Range }
+import ./span { Inside }
 import ./state { database }
 import ./timeline { Timeline }
 
 pub fn add_routes(edit router: http.Router<Text>) {
-  // Each of these works out the whole timeline.
-  router.with(http.Options { cpu: 20s, memory: 512 << 20 }, group => {
+  router.with(history.limits, group => {
     group.read("GET /clusters/:cluster/events", events_in_range)
     group.read("GET /clusters/:cluster/events/:id/preceding", preceding)
   })
-}
-
-type PageSize = Int where 1 <= it <= 1_000
-data Paging is http.Query { offset: Size = 0, limit: PageSize = 100 }
-
-fn Paging.items_of<T>(self, all: [T]) -> [T] { all[min(@offset, all.size)..].first_items(@limit) }
-
-// The offset of the next page, if there is one.
-fn Paging.next(self, total: Size) -> Int? {
-  if @offset + @limit < total { @offset + @limit } else { none }
-}
-
-data When is http.Query { from: Moment?, to: Moment? }
-
-fn When.range(self) -> Range {
-  if @from is some(from) and @to is some(to) and from >= to {
-    fail error.bad_request("from has to be before to")
-  }
-
-  Range { from: @from, to: @to }
 }
 
 data Filter is http.Query { computer: Name?, kind: ShownKind? }

@@ -1,8 +1,10 @@
 // The stretch of time within which something happened.
+import json { Json }
 import ./network { Bound }
 
 // Both ends are included, and none means that there's no limit on that side.
 pub data Span { earliest: Moment?, latest: Moment? }
+pub Span is Json { writes_null = true }
 
 pub spec fn Span.has(self, time: Moment) -> Bool {
   (@earliest is not some(earliest) or earliest <= time)

@@ -59,7 +59,7 @@ pub fn Timeline.in_order(self) -> List<Size> {
   List<Size>.filled_by(@spans.size, at => at).sorted_by(at => @sort_key(at))
 }
 
-fn Timeline.sort_key(self, at: Size) -> (Int, Int, Int) {
+pub fn Timeline.sort_key(self, at: Size) -> (Int, Int, Int) {
   (
     @spans[at].latest?.micros() else Int.max_value(),
     @spans[at].earliest?.micros() else Int.min_value(),

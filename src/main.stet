@@ -14,6 +14,7 @@ import ./access
 import ./accounts
 import ./clusters
 import ./computers
+import ./contradictions
 import ./outage_routes
 import ./posting
 import ./queries
@@ -33,6 +34,7 @@ fn add_routes(edit router: http.Router<Text>) {
   posting.add_routes(edit router)
   queries.add_routes(edit router)
   outage_routes.add_routes(edit router)
+  contradictions.add_routes(edit router)
   router.health("/healthz", () => true)
 }
 

@@ -12,13 +12,25 @@ fn with_server(scenario: fn()) { scenarios.run(main, scenario) }
 // The next two tests find each route by themselves, starting from what this does.
 fn set_up_customer(name: Str) -> Customer {
   home = new_home(name)
-  pi = home.add_computer("{name}-pi")
-  _ = post_events(pi, [json.object().put("boot", 1).put("uptime_ms", 5).put("text", name).finish()])
-  _ = post_events(pi, [
-    `{"boot":1,"uptime_ms":6,"kind":"sent","message":"m"}`,
-    `{"boot":1,"uptime_ms":7,"kind":"received","from":"nas","message":"m"}`,
-    `{"boot":2,"uptime_ms":8,"kind":"clock_check","time":"2027-02-01T00:00:00Z","error_ms":5}`,
-  ])
+  (pi, nas) = (home.add_computer("{name}-pi"), home.add_computer("{name}-nas"))
+  for (computer, own_name) in [(pi, "{name}-pi"), (nas, "{name}-nas")] {
+    // Each has an outage, and a message that it received before it sent it.
+    receipt = json.object()
+      .put("boot", 1)
+      .put("uptime_ms", 5)
+      .put("text", name)
+      .put("kind", "received")
+      .put("from", own_name)
+      .put("message", "m")
+      .finish()
+    _ = post_events(computer, [
+      receipt,
+      `{"boot":1,"uptime_ms":6,"kind":"sent","message":"m"}`,
+      `{"boot":1,"uptime_ms":7,"kind":"clock_check","time":"2027-02-01T00:00:00Z","error_ms":5}`,
+      `{"boot":2,"uptime_ms":8,"kind":"clock_check","time":"2027-02-02T00:00:00Z"}`,
+    ])
+  }
+
   Customer { people: [home.owner, pi] }
 }
 

@@ -55,7 +55,13 @@ data ComputerSummary {
   last_heard: Span,
 }
 
-data Outages { computers: List<ComputerSummary>, outages: List<OutageInRange>, next: Int? }
+data Outages {
+  computers: List<ComputerSummary>,
+  outages: List<OutageInRange>,
+  contradictions: Int,
+  next: Int?,
+}
+
 Outages is Json { writes_null = true }
 
 fn list(
@@ -92,13 +98,18 @@ fn list(
       outage: view(timeline, each),
     })
 
-    Outages { computers, outages, next: paging.next(in_order.size) }
+    Outages {
+      computers,
+      outages,
+      contradictions: timeline.contradiction_count(),
+      next: paging.next(in_order.size),
+    }
   })
 }
 
 data SharedOutage { from: Moment, to: Moment, computers: List<Text> }
 
-data SharedOutages { total: Int, outages: List<SharedOutage>, next: Int? }
+data SharedOutages { total: Int, outages: List<SharedOutage>, contradictions: Int, next: Int? }
 SharedOutages is Json { writes_null = true }
 
 fn list_shared(
@@ -125,6 +136,11 @@ fn list_shared(
       }
     })
 
-    SharedOutages { total: found.size, outages, next: paging.next(found.size) }
+    SharedOutages {
+      total: found.size,
+      outages,
+      contradictions: timeline.contradiction_count(),
+      next: paging.next(found.size),
+    }
   })
 }

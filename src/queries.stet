@@ -33,6 +33,7 @@ data EventsInRange {
   definitely_inside: Int,
   possibly_inside: Int,
   events: List<EventInRange>,
+  contradictions: Int,
   next: Int?,
 }
 
@@ -61,6 +62,7 @@ fn events_in_range(
         inside: timeline.spans[at].inside(range),
         event: history.view(state, viewer, timeline, at),
       }),
+      contradictions: timeline.contradiction_count(),
       next: paging.next(found.size),
     }
   })
@@ -68,7 +70,14 @@ fn events_in_range(
 
 data EarlierEvent { because: Reason, at_least_ms_before: Int, event: EventView }
 
-data Preceding { of: EventView, total: Int, events: List<EarlierEvent>, next: Int? }
+data Preceding {
+  of: EventView,
+  total: Int,
+  events: List<EarlierEvent>,
+  contradictions: Int,
+  next: Int?,
+}
+
 Preceding is Json { writes_null = true }
 
 fn preceding(
@@ -93,6 +102,7 @@ fn preceding(
         at_least_ms_before: each.lead_ms,
         event: history.view(state, viewer, timeline, each.at),
       }),
+      contradictions: timeline.contradiction_count(),
       next: paging.next(found.size),
     }
   })

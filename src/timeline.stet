@@ -44,6 +44,10 @@ pub fn Timeline.new(take events: List<Event>) -> Timeline {
 
 pub fn Timeline.find(self, id: EventId) -> Size? { @events.find_where(each => each.id == id) }
 
+pub fn Timeline.contradiction_count(self) -> Int {
+  @causality.loops.size + @timing.clashes.size + @dating.disagreements.size
+}
+
 // Lists every event by its latest time, and then by its earliest. Where spans overlap, that's one
 // of several orders that they could have happened in.
 pub fn Timeline.in_order(self) -> List<Size> {

@@ -1,0 +1,78 @@
+import server/scenarios
+import ./main
+import ./scenes { column, new_home, post_events, power_cut }
+
+with scenarios
+
+test "clock checks that disagree are reported, and the other queries say so" {
+  scenarios.run(main.main, () => {
+    home = new_home("ann")
+    _ = post_events(home.add_computer("nas"), [
+      `{"boot":1,"uptime_ms":10,"kind":"clock_check","time":"2027-02-28T02:00:00Z","error_ms":0}`,
+      `{"boot":1,"uptime_ms":20,"kind":"sent","message":"m"}`,
+    ])
+    expect home.get("/contradictions").int_at("total") == 0
+
+    _ = post_events(home.add_computer("pi"), [
+      `{"boot":1,"uptime_ms":10,"kind":"received","from":"nas","message":"m"}`,
+      `{"boot":1,"uptime_ms":20,"kind":"clock_check","time":"2027-02-28T01:00:00Z","error_ms":0}`,
+    ])
+    found = home.get("/contradictions")
+    expect column(found, "contradictions", "kind") == ["checks_disagree"]
+    expect found.int_at("contradictions.0.by_ms") == 3_600_018
+    expect column(found, "contradictions.0.events", "id") == ["nas:1:10:0", "pi:1:20:0"]
+    expect found.json_at("contradictions.0.set_aside")
+      == `["clock check nas:1:10:0","clock check pi:1:20:0"]`
+    for path in ["/events", "/events/pi:1:20:0/preceding", "/outages", "/shared-outages"] {
+      expect home.get(path).int_at("contradictions") == 1
+    }
+  })
+}
+
+test "a check from the future is reported, and leaves the rest of the timeline alone" {
+  scenarios.run(main.main, () => {
+    home = power_cut("ann")
+    before = home.get("/events?kind=failure").json_at("events")
+    _ = post_events(home.add_computer("tv"), [
+      `{"boot":1,"uptime_ms":10,"kind":"received","from":"nas","message":"n2"}`,
+      `{"boot":1,"uptime_ms":20,"kind":"clock_check","time":"2036-02-07T06:28:16Z"}`,
+    ])
+    expect column(home.get("/contradictions"), "contradictions", "kind") == ["check_after_posting"]
+    expect home.get("/events?kind=failure").json_at("events") == before
+  })
+}
+
+test "a receipt that comes before its own send is reported, and isn't shown as a receipt" {
+  scenarios.run(main.main, () => {
+    home = new_home("ann")
+    _ = post_events(home.add_computer("pi"), [
+      `{"boot":1,"uptime_ms":10,"kind":"received","from":"pi","message":"m"}`,
+      `{"boot":1,"uptime_ms":20,"kind":"sent","message":"m"}`,
+    ])
+    found = home.get("/contradictions")
+    expect column(found, "contradictions", "kind") == ["message_loop"]
+    expect column(found, "contradictions.0.events", "kind") == ["disputed_receipt", "sent"]
+    expect home.get("/events?kind=received").int_at("events.size") == 0
+  })
+}
+
+test "uptimes that don't fit a round trip are reported until the counter's settings allow them" {
+  scenarios.run(main.main, () => {
+    home = new_home("ann")
+    _ = post_events(home.add_computer("nas"), [
+      `{"boot":1,"uptime_ms":1000,"kind":"sent","message":"ping"}`,
+      `{"boot":1,"uptime_ms":1000,"kind":"received","from":"pi","message":"pong"}`,
+    ])
+    _ = post_events(home.add_computer("pi"), [
+      `{"boot":4,"uptime_ms":10,"kind":"received","from":"nas","message":"ping"}`,
+      `{"boot":4,"uptime_ms":400,"kind":"sent","message":"pong"}`,
+    ])
+    found = home.get("/contradictions")
+    expect found.text_at("contradictions.0.kind") == "uptimes_disagree"
+    expect found.int_at("contradictions.0.event_count") == 4
+    expect found.json_at("contradictions.0.set_aside") == `["uptimes of nas:1","uptimes of pi:4"]`
+
+    _ = home.owner.patch("{home.path}/computers/nas", `{"tick_ms":1000}`)
+    expect home.get("/contradictions").int_at("total") == 0
+  })
+}

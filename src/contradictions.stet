@@ -8,6 +8,7 @@ import ./history { EventView }
 import ./parameters { Paging }
 import ./state { database }
 import ./timeline { Timeline }
+import ./timing { Clash }
 
 pub fn add_routes(edit router: http.Router<Text>) {
   router.with(history.limits, group => group.read("GET /clusters/:cluster/contradictions", list))
@@ -23,20 +24,25 @@ table Kind            | explanation: Str {
 // `set_aside` names what the timeline leaves out because of it.
 data Contradiction { kind: Kind, events: List<Size>, by_ms: Int? = none, set_aside: List<Text> }
 
-fn all_in(timeline: Timeline) -> List<Contradiction> {
-  loops = timeline.causality.loops.map(events => {
-    disputed = events.filter(at => timeline.causality.is_disputed[at])
-    set_aside = disputed.first_items(max_events_shown).map(at => "receipt {timeline.events[at].id}")
-    Contradiction { kind: :message_loop, events, set_aside }
-  })
+// Loops come first, then clashes and then disagreements. Only those on the page that's asked for
+// are worked out, since tracing one may take a walk through the whole timeline.
+fn nth(timeline: Timeline, position: Size) -> Contradiction {
+  (loops, clashes) = (timeline.causality.loops[..], timeline.timing.clashes[..])
+  if loops.get(position) is some(events) { return of_loop(timeline, events) }
+  if clashes.get(position - loops.size) is some(clash) { return of_clash(timeline, clash) }
+  of_clocks(timeline, timeline.dating.disagreements[position - loops.size - clashes.size])
+}
 
-  clashes = timeline.timing.clashes.map(clash => {
-    ids = clash.boots.map(boot => timeline.events[timeline.timing.boots[boot].first].id)
-    set_aside = ids.map(id => "uptimes of {id.computer}:{id.boot}")
-    Contradiction { kind: :uptimes_disagree, events: clash.messages, set_aside }
-  })
+fn of_loop(timeline: Timeline, events: [Size]) -> Contradiction {
+  disputed = events.filter(at => timeline.causality.is_disputed[at])
+  set_aside = disputed.map(at => "receipt {timeline.events[at].id}")
+  Contradiction { kind: :message_loop, events, set_aside }
+}
 
-  loops + clashes + timeline.dating.disagreements.map(found => of_clocks(timeline, found))
+fn of_clash(timeline: Timeline, clash: Clash) -> Contradiction {
+  ids = clash.boots.map(boot => timeline.events[timeline.timing.boots[boot].first].id)
+  set_aside = ids.map(id => "uptimes of {id.computer}:{id.boot}")
+  Contradiction { kind: :uptimes_disagree, events: clash.messages, set_aside }
 }
 
 fn of_clocks(timeline: Timeline, found: Disagreement) -> Contradiction {
@@ -50,7 +56,7 @@ fn of_clocks(timeline: Timeline, found: Disagreement) -> Contradiction {
 
   Contradiction {
     kind: if found.witness is :service { :check_after_posting } else { :checks_disagree },
-    events: Set.of([found.check, found.other]).keys(),
+    events: timeline.events_involved(found),
     by_ms: Int((found.by_nanos + 999_999) / 1_000_000),
     set_aside,
   }
@@ -75,17 +81,20 @@ fn list(caller: SignedIn<Text>, request: Request, cluster: Str, paging: Paging) 
   database.read(request, state => {
     viewer = access.viewer_for(state, caller, cluster)
     timeline = history.timeline_for(state, viewer)
-    found = all_in(timeline)
-    contradictions = paging.items_of(found).map(each => ContradictionView {
-      kind: each.kind,
-      explanation: each.kind.explanation,
-      by_ms: each.by_ms,
-      set_aside: each.set_aside,
-      event_count: each.events.size,
-      events: each.events.first_items(max_events_shown)
-        .map(at => history.view(state, viewer, timeline, at)),
+    total = timeline.contradiction_count()
+    contradictions = paging.items_of(List<Size>.filled_by(total, at => at)).map(position => {
+      found = nth(timeline, position)
+      ContradictionView {
+        kind: found.kind,
+        explanation: found.kind.explanation,
+        by_ms: found.by_ms,
+        set_aside: found.set_aside,
+        event_count: found.events.size,
+        events: found.events.first_items(max_events_shown)
+          .map(at => history.view(state, viewer, timeline, at)),
+      }
     })
 
-    Contradictions { total: found.size, contradictions, next: paging.next(found.size) }
+    Contradictions { total, contradictions, next: paging.next(total) }
   })
 }

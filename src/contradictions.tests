@@ -20,7 +20,8 @@ test "clock checks that disagree are reported, and the other queries say so" {
     found = home.get("/contradictions")
     expect column(found, "contradictions", "kind") == ["checks_disagree"]
     expect found.int_at("contradictions.0.by_ms") == 3_600_018
-    expect column(found, "contradictions.0.events", "id") == ["nas:1:10:0", "pi:1:20:0"]
+    expect column(found, "contradictions.0.events", "id")
+      == ["nas:1:10:0", "pi:1:20:0", "nas:1:20:0", "pi:1:10:0"]
     expect found.json_at("contradictions.0.set_aside")
       == `["clock check nas:1:10:0","clock check pi:1:20:0"]`
     for path in ["/events", "/events/pi:1:20:0/preceding", "/outages", "/shared-outages"] {

@@ -16,6 +16,10 @@ pub data Dating {
   ceilings: List<Bound?>,
   disagreements: List<Disagreement> = [],
   set_aside: Set<Witness> = Set(),
+
+  // If there are disagreements, the bounds that showed them, before anything was set aside.
+  disputed_floors: List<Bound?> = [],
+  disputed_ceilings: List<Bound?> = [],
 }
 
 pub spec fn Dating.follows(self, timing: Timing) -> Bool {
@@ -30,18 +34,39 @@ pub fn Dating.new(events: [Event], timing: Timing) -> Dating {
   all_heard = dating_without(Set(), events, timing)
   disagreements = all_heard.find_disagreements(events)
   first = disagreements.first() else return all_heard
-  contradicted = all_heard.contradicted(events)
+  Dating {
+    ..settle(first, all_heard.contradicted(events), events, timing),
+    disagreements,
+    disputed_floors: all_heard.floors,
+    disputed_ceilings: all_heard.ceilings,
+  }
+}
+
+fn settle(
+  first: Disagreement,
+  take contradicted: Set<Witness>,
+  events: [Event],
+  timing: Timing,
+) -> Dating {
+  claim result.follows(timing)
 
   // A lone witness is outvoted by two or more that agree. It would be in every disagreement.
   if contradicted.size > 2 {
     for suspect in [Witness.check(first.check), first.witness] {
       dating = dating_without(Set.of([suspect]), events, timing)
-      if dating.contradicted(events).is_empty() { return Dating { ..dating, disagreements } }
+      if dating.contradicted(events).is_empty() { return dating }
     }
   }
 
   // Otherwise there's no telling who's wrong, so none of them is used.
-  Dating { ..dating_without(contradicted, events, timing), disagreements }
+  dating_without(contradicted, events, timing)
+}
+
+// The chain of points that leads from a disagreement's check to its other event.
+pub fn Dating.chain_of(self, found: Disagreement) -> List<Size> {
+  by_ceilings = network.trail(@disputed_ceilings, found.check)
+  if by_ceilings.last() == found.other { return by_ceilings }
+  network.trail(@disputed_floors, found.other).reversed()
 }
 
 // A bound's source is the position of its clock check. For a posting, it's the event's position

@@ -9,8 +9,9 @@ pub type Nanos = i128
 pub data Link { from: Size, to: Size, gap: Int }
 
 // A limit on a point's time. `source` is the caller's number for the evidence that it comes from,
-// which every bound that follows from this one inherits.
-pub data Bound { time: Nanos, source: Size }
+// which every bound that follows from this one inherits. `via` is the point that it was carried
+// from, if it wasn't given.
+pub data Bound { time: Nanos, source: Size, via: Size? = none }
 
 // Whether `times` could be the true time of each point.
 pub spec fn obeys(times: [Int], links: [Link]) -> Bool {
@@ -85,7 +86,7 @@ pub fn earliest(links: [Link], known: [Bound?]) -> List<Bound?> {
       start = from else continue
       time = start.time + link.gap
       if to is some(end) and end.time >= time { continue }
-      floors[link.to] = Bound { time, source: start.source }
+      floors[link.to] = Bound { time, source: start.source, via: link.from }
       is_settled = false
     }
 
@@ -125,12 +126,22 @@ pub fn latest(links: [Link], known: [Bound?]) -> List<Bound?> {
       end = to else continue
       time = end.time - link.gap
       if from is some(start) and start.time <= time { continue }
-      ceilings[link.from] = Bound { time, source: end.source }
+      ceilings[link.from] = Bound { time, source: end.source, via: link.to }
       is_settled = false
     }
 
     if is_settled { return ceilings }
   }
+}
+
+// The points that a bound came through, from `point` back to the one that it was given for.
+pub fn trail(bounds: [Bound?], point: Size) -> List<Size> {
+  var points: List<Size> = [point]
+  while bounds[points[points.size - 1]] is some(bound) and bound.via is some(via) {
+    points.push(via)
+  }
+
+  points
 }
 
 // Returns loops of links that would put a point after itself, each as the positions of its links.

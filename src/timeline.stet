@@ -1,6 +1,6 @@
 // Gives every event of a cluster its earliest and latest time, and lists the events in order.
 import ./causality { Causality }
-import ./dating { Dating }
+import ./dating { Dating, Disagreement }
 import ./event { Event, EventId }
 import ./span { Span }
 import ./timing { Timing }
@@ -46,6 +46,18 @@ pub fn Timeline.find(self, id: EventId) -> Size? { @events.find_where(each => ea
 
 pub fn Timeline.contradiction_count(self) -> Int {
   @causality.loops.size + @timing.clashes.size + @dating.disagreements.size
+}
+
+// The two events that disagree, and then the sends and receipts that connect them.
+pub fn Timeline.events_involved(self, found: Disagreement) -> List<Size> {
+  var involved = Set.of([found.check, found.other])
+  chain = @dating.chain_of(found)
+  for i in 1..chain.size {
+    (from, to) = (chain[i - 1], chain[i])
+    if to < @events.size and @causality.sender[to] == from { involved.extend([from, to]) }
+  }
+
+  involved.keys()
 }
 
 // Lists every event by its latest time, and then by its earliest. Where spans overlap, that's one

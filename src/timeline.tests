@@ -70,3 +70,14 @@ test "a bound that's too far off to write is loosened" {
   expect "{spans[0].latest else ms(0)}" == "0000-01-01T00:00:00.000Z"
   expect "{spans[699].earliest else ms(0)}" == "9999-12-31T23:59:59.999Z"
 }
+
+test "a disagreement's chain runs along links from one of its events to the other" (seed: Int) {
+  timeline = Timeline(garbled_events(seed, 40))
+  for found in timeline.dating.disagreements {
+    chain = timeline.dating.chain_of(found)
+    expect chain.first() == found.check and chain.last() == found.other
+    for i in 1..chain.size {
+      expect timeline.timing.links.any(link => link.from == chain[i - 1] and link.to == chain[i])
+    }
+  }
+}

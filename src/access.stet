@@ -29,6 +29,15 @@ pub fn owner_for(state: State, tx: Tx, cluster: Str) -> Viewer {
   Viewer { reader: private_rows.read_as(cluster), role }
 }
 
+pub type Removal = leaving | by_owner
+
+// Anyone may take themselves out of a cluster, but only its owner may take out someone else.
+pub fn check_removal(state: State, tx: Tx, cluster: Str, member: Str) -> Removal {
+  if member == tx.user_id { return :leaving }
+  _ = owner_for(state, tx, cluster)
+  :by_owner
+}
+
 pub fn Viewer.cluster_id(self) -> Str { @reader.owner }
 
 // Opens a row that was found under this viewer's cluster.

@@ -15,6 +15,7 @@ import ./accounts
 import ./clusters
 import ./computers
 import ./contradictions
+import ./helpers
 import ./outage_routes
 import ./posting
 import ./queries
@@ -35,6 +36,7 @@ fn add_routes(edit router: http.Router<Text>) {
   queries.add_routes(edit router)
   outage_routes.add_routes(edit router)
   contradictions.add_routes(edit router)
+  helpers.add_routes(edit router)
   router.health("/healthz", () => true)
 }
 

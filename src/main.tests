@@ -3,7 +3,7 @@ import json
 import server/access_test { Customer }
 import server/request_search
 import server/scenarios { anonymous }
-import ./scenes { new_home, post_events, sign_up }
+import ./scenes { accept_code, new_home, post_events, sign_up }
 
 with scenarios
 
@@ -31,12 +31,21 @@ fn set_up_customer(name: Str) -> Customer {
     ])
   }
 
-  Customer { people: [home.owner, pi] }
+  (helper, spare) = (sign_up("{name}-helper"), sign_up("{name}-spare"))
+  for member in [helper, spare] { _ = accept_code(member, home.invite()) }
+  spare_id = home.get("/members").text_at("members.2.id")
+  Customer {
+    people: [home.owner, helper, pi],
+    refused: [(helper, "POST PUT PATCH DELETE /clusters/:cluster/*")],
+    leavers: [(spare, home.owner.new_request("DELETE", "{home.path}/members/{spare_id}", ""))],
+  }
 }
 
 test "each route keeps clusters apart" {
   set_time_limit(5m)
-  access_test.run(with_server, set_up_customer)
+
+  // An invitation is meant to work for whoever has its code.
+  access_test.run(with_server, set_up_customer, [:shared_input("POST /invitations/accept", "code")])
 }
 
 test "no sequence of requests breaks a rule, panics or gets a 500" (seed: request_search.Seed) {

@@ -56,3 +56,9 @@ pub fn power_cut(name: Str) -> Home {
 pub fn column(reply: scenarios.Reply, list: Str, field: Str) -> List<Text> {
   List.filled_by(reply.int_at("{list}.size"), i => reply.text_at("{list}.{i}.{field}"))
 }
+
+pub fn Home.invite(self) -> Text { @owner.post("{@path}/invitations", "").text_at("code") }
+
+pub fn accept_code(member: TestClient, code: Str) -> scenarios.Reply {
+  member.post("/invitations/accept", json.object().put("code", code).finish())
+}

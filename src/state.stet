@@ -21,6 +21,16 @@ RoleIndexes is store.Indexes<(Text, Text), Role> {
   fn add_keys(edit self, key: (Text, Text), _role: Role) { @member.add(key.1) }
 }
 
+pub data Invitation { code_hash: [u8; 32], expires_at: Moment }
+
+pub data InvitationIndexes { code_hash: store.Index<[u8; 32]> }
+
+pub InvitationIndexes is store.Indexes<(Text, Text), Invitation> {
+  fn add_keys(edit self, _key: (Text, Text), invitation: Invitation) {
+    @code_hash.add_unique(invitation.code_hash)
+  }
+}
+
 // `key_id` names the API key that it posts with.
 pub data Computer { counter: Counter, key_id: Text }
 
@@ -56,6 +66,8 @@ pub type State {
   // By cluster and member.
   pub roles: store.Table<(Text, Text), Role, store.InMemory, RoleIndexes> = store.Table(),
 
+  pub invitations: store.Table<(Text, Text), Invitation, store.InMemory, InvitationIndexes> =
+    store.Table(),
   pub computers: store.Table<(Text, Name), Private<Computer>, store.InMemory, ComputerIndexes> =
     store.Table(),
   pub events: store.Table<EventKey, Private<SavedEvent>> = store.Table(),
@@ -88,7 +100,7 @@ pub State is saved_state.Stored {
   // saved.
   fn rules(before: State, after: State, edit tx: Tx) {
     // A new table won't compile until it's listed here.
-    State { clusters, roles, computers, events } = after
+    State { clusters, roles, invitations, computers, events } = after
 
     filed_rightly = clusters.all_changes(before.clusters, (id, _, row) => is_filed_under(id, row))
       and computers.all_changes(before.computers, ((id, _), _, row) => is_filed_under(id, row))
@@ -111,11 +123,28 @@ pub State is saved_state.Stored {
 
     tx.guard_rule("only its computer adds an event, and nobody edits one", only_own_events)
 
-    roles_are_earned = roles.all_changes(before.roles, ((cluster, member), _, role) => {
-      member == tx.user_id and role == :owner and not before.clusters.has(cluster)
+    roles_are_earned = roles.all_changes(before.roles, ((cluster, member), was, role) => {
+      is_self = member == tx.user_id
+      match (was, role) {
+        (none, some(:owner)) => is_self and not before.clusters.has(cluster)
+        (none, some(:helper)) =>
+          is_self and invitations.count_under(cluster) < before.invitations.count_under(cluster)
+        (some(:helper), none) => is_self or before.is_owner(tx.user_id, cluster)
+        else => false
+      }
     })
 
-    tx.guard_rule("a member only gets into a cluster by creating it", roles_are_earned)
+    tx.guard_rule("a role comes from creating a cluster or using an invitation", roles_are_earned)
+
+    only_owner_invites = invitations.all_changes(
+      before.invitations,
+      ((cluster, _), _, invitation) => {
+        is_joining =
+          not before.roles.has((cluster, tx.user_id)) and roles.has((cluster, tx.user_id))
+        before.is_owner(tx.user_id, cluster) or (invitation is none and is_joining)
+      },
+    )
+    tx.guard_rule("only a cluster's owner invites", only_owner_invites)
   }
 }
 

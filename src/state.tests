@@ -25,12 +25,18 @@ fn put_event(
   state.events.put(("c", computer, 1, uptime_ms, 0), Private(owner, saved))
 }
 
+fn invitation(code: u8) -> Invitation {
+  Invitation { code_hash: [code; 32], expires_at: Moment.epoch() }
+}
+
 fn anns_cluster() -> State {
   var state = State {}
   state.clusters.put("c", Private("c", attic))
   state.roles.put(("c", "ann"), :owner)
   state.computers.put(("c", "pi"), Private("c", pi))
   put_event(edit state, "pi", 5, "first")
+  state.roles.put(("c", "helper"), :helper)
+  state.invitations.put(("c", "open"), invitation(0))
   state
 }
 
@@ -64,4 +70,22 @@ test "only its computer adds an event, and nobody edits one" {
   expect not is_allowed("key:k", state => put_event(edit state, "nas", 6, "second"))
   expect not is_allowed("ann", state => put_event(edit state, "pi", 6, "second"))
   expect not is_allowed(each("ann", "key:k"), state => put_event(edit state, "pi", 5, "edited"))
+}
+
+test "a helper joins with an invitation, and is taken out by themselves or the owner" {
+  expect is_allowed("bo", state => {
+    state.invitations.remove(("c", "open"))
+    state.roles.put(("c", "bo"), :helper)
+  })
+
+  expect is_allowed(each("ann", "helper"), state => state.roles.remove(("c", "helper")))
+  expect not is_allowed("bo", state => state.roles.remove(("c", "helper")))
+  expect not is_allowed("helper", state => state.roles.put(("c", "helper"), :owner))
+  expect not is_allowed(each("ann", "helper"), state => state.roles.remove(("c", "ann")))
+}
+
+test "only a cluster's owner invites" {
+  expect is_allowed("ann", state => state.invitations.put(("c", "new"), invitation(1)))
+  expect not is_allowed("helper", state => state.invitations.put(("c", "new"), invitation(1)))
+  expect not is_allowed("helper", state => state.invitations.remove(("c", "open")))
 }

@@ -1,7 +1,9 @@
-// Signing up, and logging in and out.
+// Signing up, logging in and leaving.
+import server/account
 import server/http { Anyone, NoLimit, Request, Response, SignedIn }
 import server/members
 import server/verbs { Verbs }
+import ./deleting
 import ./state { database }
 
 pub fn add_routes(edit router: http.Router<Text>) {
@@ -11,7 +13,10 @@ pub fn add_routes(edit router: http.Router<Text>) {
   router.with(members.slow, group => {
     group.write("POST /join", join)
     group.write("POST /login", log_in)
+    group.write("DELETE /me", leave)
   })
+
+  members.on_removed(edit router, database, deleting.remove_member)
 }
 
 // server/members limits these two itself.
@@ -25,4 +30,10 @@ fn log_in(_: Anyone<NoLimit>, request: Request) -> Response {
 
 fn log_out(caller: SignedIn<Text>, request: Request) -> Response {
   members.log_out(request, caller, database)
+}
+
+// Ten minutes after logging in, a member has to send their password to do this.
+fn leave(caller: SignedIn<Text>, request: Request) -> Response {
+  password = account.password_if_sent(request)
+  members.delete_account(request, caller, password, database, password_grace: 600s)
 }

@@ -15,6 +15,7 @@ import ./accounts
 import ./clusters
 import ./computers
 import ./contradictions
+import ./deleting
 import ./helpers
 import ./outage_routes
 import ./posting
@@ -37,6 +38,7 @@ fn add_routes(edit router: http.Router<Text>) {
   outage_routes.add_routes(edit router)
   contradictions.add_routes(edit router)
   helpers.add_routes(edit router)
+  deleting.add_routes(edit router)
   router.health("/healthz", () => true)
 }
 

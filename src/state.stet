@@ -58,6 +58,12 @@ pub fn event_key(cluster: Str, id: EventId) -> EventKey {
   (cluster, id.computer, id.boot, id.uptime_ms, id.tie)
 }
 
+pub data PurgeIndexes { due: store.Due }
+
+pub PurgeIndexes is store.Indexes<Text, Moment> {
+  fn add_keys(edit self, _cluster: Text, due: Moment) { @due.add(due) }
+}
+
 // Every key begins with a cluster's id. A `Private` row belongs to that cluster, and can only be
 // read through access.stet.
 pub type State {
@@ -71,6 +77,9 @@ pub type State {
   pub computers: store.Table<(Text, Name), Private<Computer>, store.InMemory, ComputerIndexes> =
     store.Table(),
   pub events: store.Table<EventKey, Private<SavedEvent>> = store.Table(),
+
+  // The deleted clusters that may still have events, and when to remove the next batch.
+  pub purges: store.Table<Text, Moment, store.InMemory, PurgeIndexes> = store.Table(),
 }
 
 pub State is store.Tables
@@ -100,7 +109,7 @@ pub State is saved_state.Stored {
   // saved.
   fn rules(before: State, after: State, edit tx: Tx) {
     // A new table won't compile until it's listed here.
-    State { clusters, roles, invitations, computers, events } = after
+    State { clusters, roles, invitations, computers, events, purges: _ } = after
 
     filed_rightly = clusters.all_changes(before.clusters, (id, _, row) => is_filed_under(id, row))
       and computers.all_changes(before.computers, ((id, _), _, row) => is_filed_under(id, row))
@@ -117,11 +126,20 @@ pub State is saved_state.Stored {
       computers.all_changes(before.computers, ((id, _), _, _) => before.is_owner(tx.user_id, id))
     tx.guard_rule("only its owner changes a cluster's computers", only_owners_computers)
 
-    only_own_events = events.all_changes(before.events, ((cluster, computer, _, _, _), was, _) => {
-      was is none and before.computer_signed_in_as(tx.user_id) == (cluster, computer)
+    only_own_events = events.all_changes(
+      before.events,
+      ((cluster, computer, _, _, _), was, row) => {
+        row is none
+          or (was is none and before.computer_signed_in_as(tx.user_id) == (cluster, computer))
+      },
+    )
+    tx.guard_rule("only its computer adds an event, and nobody edits one", only_own_events)
+
+    only_owner_deletes = events.all_changes(before.events, (key, _, row) => {
+      row is not none or before.is_owner(tx.user_id, key.0) or not before.clusters.has(key.0)
     })
 
-    tx.guard_rule("only its computer adds an event, and nobody edits one", only_own_events)
+    tx.guard_rule("an event is kept until its cluster's owner deletes it", only_owner_deletes)
 
     roles_are_earned = roles.all_changes(before.roles, ((cluster, member), was, role) => {
       is_self = member == tx.user_id
@@ -130,6 +148,7 @@ pub State is saved_state.Stored {
         (none, some(:helper)) =>
           is_self and invitations.count_under(cluster) < before.invitations.count_under(cluster)
         (some(:helper), none) => is_self or before.is_owner(tx.user_id, cluster)
+        (some(:owner), none) => is_self and not clusters.has(cluster)
         else => false
       }
     })

@@ -89,3 +89,11 @@ test "only a cluster's owner invites" {
   expect not is_allowed("helper", state => state.invitations.put(("c", "new"), invitation(1)))
   expect not is_allowed("helper", state => state.invitations.remove(("c", "open")))
 }
+
+test "an event is kept until its cluster's owner deletes it" {
+  expect is_allowed("ann", state => state.events.remove(("c", "pi", 1, 5, 0)))
+  expect not is_allowed(
+    each("helper", "key:k", ""),
+    state => state.events.remove(("c", "pi", 1, 5, 0)),
+  )
+}

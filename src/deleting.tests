@@ -1,0 +1,84 @@
+import server/private_rows { Private }
+import server/scenarios { wait }
+import ./main
+import ./scenes { accept_code, column, new_home, post_events, power_cut, sign_up }
+import ./state { Report, SavedEvent }
+
+with scenarios
+
+test "deleting the wrong clock check settles a contradiction" {
+  scenarios.run(main.main, () => {
+    home = new_home("ann")
+    _ = post_events(home.add_computer("pi"), [
+      `{"boot":1,"uptime_ms":10,"kind":"clock_check","time":"2027-02-28T02:00:00Z"}`,
+      `{"boot":1,"uptime_ms":20,"kind":"clock_check","time":"1970-01-01T00:00:00Z"}`,
+    ])
+    expect home.get("/events").json_at("events.0.event.earliest") == "null"
+    expect home.owner.delete("{home.path}/events/pi:1:20:0").status() == 204
+    expect home.owner.delete("{home.path}/events/pi:1:20:0").status() == 404
+    expect home.get("/events").int_at("contradictions") == 0
+    expect home.get("/events").text_at("events.0.event.earliest") == "2027-02-28T01:59:59.000Z"
+  })
+}
+
+test "old events are deleted up to a cutoff, and a computer only once it has none" {
+  scenarios.run(main.main, () => {
+    home = power_cut("ann")
+    path = "{home.path}/computers/pi"
+    expect home.owner.delete("{path}/events").status() == 400
+    expect home.owner.delete("{path}/events?before_boot=8&before_uptime_ms=25100").body
+      == `{"deleted":3,"has_more":false}`
+    expect column(home.get("/events?computer=pi"), "events", "event.id")
+      == ["pi:8:25100:0", "pi:8:95000:0"]
+    expect home.owner.delete(path).status() == 409
+
+    _ = home.owner.delete("{path}/events?before_boot=9")
+    expect home.owner.delete(path).status() == 204
+    expect home.get("/events").int_at("definitely_inside") == 8
+  })
+}
+
+test "a cluster ends for everyone when it's deleted, or when its owner leaves" {
+  by_leaving = each(false, true)
+  scenarios.run(main.main, () => {
+    (home, bo) = (new_home("ann"), sign_up("bo"))
+    pi = home.add_computer("pi")
+    _ = post_events(pi, [`{"boot":1,"uptime_ms":5}`])
+    _ = accept_code(bo, home.invite())
+    spare = home.invite()
+
+    expect home.owner.delete(if by_leaving { "/me" } else { home.path }).status() == 204
+    wait(1m)
+    expect bo.get("{home.path}/events").status() == 404 and accept_code(bo, spare).status() == 404
+    expect post_events(pi, [`{"boot":1,"uptime_ms":6}`]).status() == 401
+  })
+}
+
+test "a helper who closes their account leaves the cluster as it was" {
+  scenarios.run(main.main, () => {
+    (home, bo) = (power_cut("ann"), sign_up("bo"))
+    _ = accept_code(bo, home.invite())
+    expect bo.delete("/me").status() == 204
+    wait(1m)
+    expect column(home.get("/members"), "members", "name") == ["ann"]
+    expect home.get("/events").int_at("definitely_inside") == 13
+  })
+}
+
+test "a deleted cluster's events are purged in steps, and no others are" {
+  var state = State {}, tx = saved_state.fake_tx("", Moment.epoch())
+  saved = SavedEvent { report: Report { kind: :log, text: "" }, posted_at: Moment.epoch() }
+  for uptime_ms in 0..=events_per_change {
+    state.events.put(("c", "pi", 1, uptime_ms, 0), Private("c", saved))
+  }
+
+  state.events.put(("c2", "pi", 1, 0, 0), Private("c2", saved))
+  state.purges.put("c", Moment.epoch())
+
+  purge(edit state, edit tx, "c")
+  expect state.events.size() == 2 and state.purges.get("c") == Moment.from_ms(1)
+  purge(edit state, edit tx, "c")
+  expect state.events.count_under("c2") == 1
+    and state.events.size() == 1
+    and state.purges.size() == 0
+}

@@ -13,24 +13,27 @@ pub data Link { from: Size, to: Size, gap: Int }
 // from, if it wasn't given.
 pub data Bound { time: Nanos, source: Size, via: Size? = none }
 
-// Whether `times` could be the true time of each point.
-pub spec fn obeys(times: [Int], links: [Link]) -> Bool {
+// The true time of each point. Unlike an ordinary list's, its numbers have no limit.
+pub spec data Truth { times: List<Int> }
+
+// Whether the links allow these times.
+pub spec fn obeys(truth: Truth, links: [Link]) -> Bool {
   every link in links {
-    link.from < times.size
-      and link.to < times.size
-      and times[link.to] >= times[link.from] + link.gap
+    link.from < truth.times.size
+      and link.to < truth.times.size
+      and truth.times[link.to] >= truth.times[link.from] + link.gap
   }
 }
 
-pub spec fn is_above(times: [Int], floors: [Bound?]) -> Bool {
-  times.size == floors.size and every point in 0..floors.size {
-    if floors[point] is some(floor) { floor.time <= times[point] }
+pub spec fn is_above(truth: Truth, floors: [Bound?]) -> Bool {
+  truth.times.size == floors.size and every point in 0..floors.size {
+    if floors[point] is some(floor) { floor.time <= truth.times[point] }
   }
 }
 
-pub spec fn is_below(times: [Int], ceilings: [Bound?]) -> Bool {
-  times.size == ceilings.size and every point in 0..ceilings.size {
-    if ceilings[point] is some(ceiling) { times[point] <= ceiling.time }
+pub spec fn is_below(truth: Truth, ceilings: [Bound?]) -> Bool {
+  truth.times.size == ceilings.size and every point in 0..ceilings.size {
+    if ceilings[point] is some(ceiling) { truth.times[point] <= ceiling.time }
   }
 }
 
@@ -54,84 +57,189 @@ pub spec fn carries_ceiling(link: Link, ceilings: [Bound?]) -> Bool {
 // Returns each point's earliest time, given the floors that are known for some of them.
 //
 // This is Bellman and Ford's method. It ends only if the links can all hold at once, so remove any
-// impossible loops first. It takes a few passes if most chains of links run in the list's order.
+// impossible loops first. It's fast if the links are listed roughly in the order of time.
 pub fn earliest(links: [Link], known: [Bound?]) -> List<Bound?> {
   claim result.size == known.size
   claim every link in links { carries_floor(link, result) }
-
-  // It rules out no timing that the evidence allows.
-  claim every times: [Int] {
-    if obeys(times, links) and is_above(times, known) { is_above(times, result) }
-  }
+  claim follows_from(result, known, links)
 
   var floors = copy known
   loop {
-    invariant floors.size == known.size
-    invariant every times: [Int] {
-      if obeys(times, links) and is_above(times, known) { is_above(times, floors) }
-    }
+    invariant follows_from(floors, known, links)
 
-    var is_settled = true
-    for at, link in links {
-      invariant floors.size == known.size
-      invariant if is_settled {
-        every i in 0..at { carries_floor(links[i], floors) }
-      }
-
-      invariant every times: [Int] {
-        if obeys(times, links) and is_above(times, known) { is_above(times, floors) }
-      }
-
-      (from, to) = (floors[link.from], floors[link.to])
-      start = from else continue
-      time = start.time + link.gap
-      if to is some(end) and end.time >= time { continue }
-      floors[link.to] = Bound { time, source: start.source, via: link.from }
-      is_settled = false
-    }
-
-    if is_settled { return floors }
+    raise_by_stretches(edit floors, links)
+    if not raise_forward(edit floors, links) { return floors }
   }
 }
 
-// The mirror image of `earliest`. Ceilings travel against the links, so it reads them last to
-// first.
+// Whether `raised` rules out no timing that the links and `floors` allow.
+pub spec fn follows_from(raised: [Bound?], floors: [Bound?], links: [Link]) -> Bool {
+  raised.size == floors.size and every truth: Truth {
+    if obeys(truth, links) and is_above(truth, floors) { is_above(truth, raised) }
+  }
+}
+
+// A bound often has to zigzag, as when it's handed from one computer to another at each reboot. If
+// each turn took a pass over all the links, that would be quadratic. So this settles a short
+// stretch of them before it moves on to the next, which overlaps it, and goes through them both
+// ways.
+fn raise_by_stretches(edit floors: [Bound?], links: [Link]) {
+  claim follows_from(floors, old floors, links)
+
+  steps = links.size.ceil_div(stretch_size / 2)
+  for step in 0..2 * steps {
+    invariant follows_from(floors, old floors, links)
+
+    start = min(step, 2 * steps - 1 - step) * (stretch_size / 2)
+    stretch = links[start..min(start + stretch_size, links.size)]
+    for _ in 0..max_turns_per_stretch {
+      invariant follows_from(floors, old floors, links)
+
+      raised_forward = raise_forward(edit floors, stretch)
+      raised_backward = raise_backward(edit floors, stretch)
+      if not raised_forward and not raised_backward { break }
+    }
+  }
+}
+
+const stretch_size = 1_024
+const max_turns_per_stretch = 32
+
+// Each of these three returns whether it raised a floor.
+fn raise_forward(edit floors: [Bound?], links: [Link]) -> Bool {
+  claim follows_from(floors, old floors, links)
+  claim result or every link in links { carries_floor(link, floors) }
+
+  var has_raised = false
+  for at, link in links {
+    invariant follows_from(floors, old floors, links)
+    invariant has_raised or every i in 0..at { carries_floor(links[i], floors) }
+
+    if raise(edit floors, link) { has_raised = true }
+  }
+
+  has_raised
+}
+
+fn raise_backward(edit floors: [Bound?], links: [Link]) -> Bool {
+  claim follows_from(floors, old floors, links)
+
+  var has_raised = false
+  for link in reverse links {
+    invariant follows_from(floors, old floors, links)
+
+    if raise(edit floors, link) { has_raised = true }
+  }
+
+  has_raised
+}
+
+inline fn raise(edit floors: [Bound?], link: Link) -> Bool {
+  (from, to) = (floors[link.from], floors[link.to])
+  start = from else return false
+  time = start.time + link.gap
+  if to is some(end) and end.time >= time { return false }
+  floors[link.to] = Bound { time, source: start.source, via: link.from }
+  true
+}
+
+// Returns each point's latest time. With time running backward, a ceiling is a floor.
 pub fn latest(links: [Link], known: [Bound?]) -> List<Bound?> {
   claim result.size == known.size
   claim every link in links { carries_ceiling(link, result) }
-
-  claim every times: [Int] {
-    if obeys(times, links) and is_below(times, known) { is_below(times, result) }
+  claim every truth: Truth {
+    if obeys(truth, links) and is_below(truth, known) { is_below(truth, result) }
   }
 
-  var ceilings = copy known
-  loop {
-    invariant ceilings.size == known.size
-    invariant every times: [Int] {
-      if obeys(times, links) and is_below(times, known) { is_below(times, ceilings) }
+  turned = turn_around(links)
+  given = mirrored(known)
+  floors = earliest(turned, given)
+  ceilings = mirrored(floors)
+  prove every truth: Truth {
+    if obeys(truth, links) and is_below(truth, known) { is_below(truth, ceilings) }
+  } by {
+    if obeys(truth, links) and is_below(truth, known) {
+      holds_backward(truth, 0, links, turned, given, floors)
     }
-
-    var is_settled = true
-    for at, link in reverse links {
-      invariant ceilings.size == known.size
-      invariant if is_settled {
-        every i in at..links.size { carries_ceiling(links[i], ceilings) }
-      }
-
-      invariant every times: [Int] {
-        if obeys(times, links) and is_below(times, known) { is_below(times, ceilings) }
-      }
-
-      (from, to) = (ceilings[link.from], ceilings[link.to])
-      end = to else continue
-      time = end.time - link.gap
-      if from is some(start) and start.time <= time { continue }
-      ceilings[link.from] = Bound { time, source: end.source, via: link.to }
-      is_settled = false
-    }
-
-    if is_settled { return ceilings }
   }
+
+  ceilings
+}
+
+fn turn_around(links: [Link]) -> List<Link> {
+  claim is_turned(result, links)
+
+  links.map(link => Link { from: link.to, to: link.from, gap: link.gap })
+}
+
+fn mirrored(bounds: [Bound?]) -> List<Bound?> {
+  bounds.map(each => each.map(bound => Bound { ..bound, time: -bound.time }))
+}
+
+// Floors that were raised along turned links hold for any timing, read backward from `zero`.
+proof fn holds_backward(
+  truth: Truth,
+  zero: Int,
+  links: [Link],
+  turned: [Link],
+  given: [Bound?],
+  floors: [Bound?],
+) {
+  require obeys(truth, links), is_turned(turned, links), follows_from(floors, given, turned)
+  require is_above_backward(truth, zero, given)
+  claim is_above_backward(truth, zero, floors)
+
+  backward = Truth { times: truth.times.map(time => zero - time) }
+  prove every i in 0..truth.times.size { backward.times[i] == zero - truth.times[i] }
+  prove obeys(backward, turned)
+  prove is_above(backward, given)
+  prove is_above(backward, floors)
+}
+
+spec fn is_turned(turned: [Link], links: [Link]) -> Bool {
+  turned.size == links.size and every i in 0..links.size {
+    turned[i].from == links[i].to
+      and turned[i].to == links[i].from
+      and turned[i].gap == links[i].gap
+  }
+}
+
+spec fn is_above_backward(truth: Truth, zero: Int, floors: [Bound?]) -> Bool {
+  truth.times.size == floors.size and every point in 0..floors.size {
+    if floors[point] is some(floor) { floor.time <= zero - truth.times[point] }
+  }
+}
+
+// For each point, the least time from it to `target` that the links call for, if there's a least.
+pub fn leads_over(target: Size, point_count: Size, links: [Link]) -> List<Nanos?> {
+  claim result.size == point_count
+  claim every truth: Truth {
+    if obeys(truth, links) and truth.times.size == point_count { has_leads(truth, target, result) }
+  }
+
+  // Time runs backward here too, from a zero at the target.
+  turned = turn_around(links)
+  var given = List<Bound?>.filled(point_count, none)
+  given[target] = Bound { time: 0, source: target }
+  floors = earliest(turned, given)
+  leads = floors.map(each => each.map(floor => floor.time))
+  prove every truth: Truth {
+    if obeys(truth, links) and truth.times.size == point_count { has_leads(truth, target, leads) }
+  } by {
+    if obeys(truth, links) and truth.times.size == point_count {
+      holds_backward(truth, truth.times[target], links, turned, given, floors)
+    }
+  }
+
+  leads
+}
+
+pub spec fn has_leads(truth: Truth, target: Int, leads: [Nanos?]) -> Bool {
+  truth.times.size == leads.size
+    and 0 <= target < truth.times.size
+    and every point in 0..leads.size {
+      if leads[point] is some(lead) { truth.times[point] + lead <= truth.times[target] }
+    }
 }
 
 // The points that a bound came through, from `point` back to the one that it was given for.
@@ -144,50 +252,41 @@ pub fn trail(bounds: [Bound?], point: Size) -> List<Size> {
   points
 }
 
-// Returns loops of links that would put a point after itself, each as the positions of its links.
-// They share no point. It may not return every such loop, but returns none only if there's none.
+// Returns loops of links that would put a point after itself, each as its points in the links'
+// order. They share no point. It may not return every such loop, but is empty only if there's none.
 pub fn impossible_loops(point_count: Size, links: [Link]) -> List<List<Size>> {
-  var times = List.filled(point_count, Nanos(0)), raised_by = List<Size?>.filled(point_count, none)
+  var floors = List<Bound?>.filled(point_count, Bound { time: 0, source: 0 })
   loop {
-    var is_settled = true
-    for at, link in links {
-      time = times[link.from] + link.gap
-      if time <= times[link.to] { continue }
-      times[link.to] = time
-      raised_by[link.to] = at
-      is_settled = false
-    }
-
-    if is_settled { return [] }
+    raise_by_stretches(edit floors, links)
 
     // Points can only have raised each other in a circle if the gaps add up to more than 0.
-    loops = circles(links, raised_by)
+    loops = circles(floors.map(floor => (try floor).via))
     if not loops.is_empty() { return loops }
+    if not raise_forward(edit floors, links) { return [] }
   }
 }
 
 // Follows `raised_by` back from every point, and returns the circles that this runs into.
-fn circles(links: [Link], raised_by: [Size?]) -> List<List<Size>> {
+fn circles(raised_by: [Size?]) -> List<List<Size>> {
   var reached_from = List<Size?>.filled(raised_by.size, none), found = List<List<Size>>()
   for start in 0..raised_by.size {
     var point: Size = start
-    while reached_from[point] is none and raised_by[point] is some(at) {
+    while reached_from[point] is none and raised_by[point] is some(via) {
       reached_from[point] = start
-      point = links[at].from
+      point = via
     }
 
-    if reached_from[point] == start { found.push(circle_through(point, links, raised_by)) }
+    if reached_from[point] == start { found.push(circle_through(point, raised_by)) }
   }
 
   found
 }
 
-fn circle_through(start: Size, links: [Link], raised_by: [Size?]) -> List<Size> {
+fn circle_through(start: Size, raised_by: [Size?]) -> List<Size> {
   var circle = List<Size>(), point = start
   loop {
-    at = raised_by[point] else panic("each point of a circle was raised")
-    circle.push(at)
-    point = links[at].from
-    if point == start { return circle }
+    point = raised_by[point] else panic("each point of a circle was raised")
+    circle.push(point)
+    if point == start { return circle.reversed() }
   }
 }

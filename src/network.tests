@@ -68,9 +68,12 @@ test "impossible loops are found exactly when there are some" (drawn: List<(Poin
   loops = impossible_loops(point_count, links)
   expect loops.is_empty() == is_possible(links)
   for found in loops {
-    expect found.sum(at => links[at].gap) > 0
-    for i, at in found {
-      expect links[at].from == links[found[(i + 1) % found.size]].to
+    var total = 0
+    for i, from in found {
+      joining = links.filter(link => link.from == from and link.to == found[(i + 1) % found.size])
+      total += joining.map(link => link.gap).max() else panic("no link joins these points")
     }
+
+    expect total > 0
   }
 }

@@ -1,5 +1,5 @@
 // What definitely happened before a given event.
-import ./network { Bound, Link, Nanos }
+import ./network { Bound, Link, Nanos, Truth }
 import ./timeline { Timeline }
 
 // `order` means that a chain of messages and same-computer steps leads from it to the event, which
@@ -28,39 +28,17 @@ pub fn predecessors(timeline: Timeline, target: Size) -> List<Predecessor> {
 // For each point, the least time from it to `target`, if there is a least. Comparing spans isn't
 // enough: two events may be uncertain by an hour, and yet be known to be a second apart.
 fn leads_over(target: Size, links: [Link], floors: [Bound?], ceilings: [Bound?]) -> List<Nanos?> {
-  claim every times: [Int] {
-    if network.obeys(times, links)
-        and network.is_above(times, floors)
-        and network.is_below(times, ceilings) {
-      every point in 0..result.size {
-        if result[point] is some(lead) { times[point] + lead <= times[target] }
-      }
+  claim every truth: Truth {
+    if network.obeys(truth, links)
+        and network.is_above(truth, floors)
+        and network.is_below(truth, ceilings) {
+      network.has_leads(truth, target, result)
     }
   }
 
-  // These are ceilings on a scale whose zero is the target.
-  var known = List<Bound?>.filled(ceilings.size, none)
-  known[target] = Bound { time: 0, source: target }
-  relative = network.latest(links, known)
-  prove every times: [Int] {
-    if network.obeys(times, links) and times.size == known.size {
-      every point in 0..times.size {
-        if relative[point] is some(ceiling) { times[point] - times[target] <= ceiling.time }
-      }
-    }
-  } by {
-    if network.obeys(times, links) and times.size == known.size {
-      spec shifted = times.map(time => time - times[target])
-      prove network.obeys(shifted, links) and network.is_below(shifted, known)
-      prove network.is_below(shifted, relative)
-    }
-  }
-
+  by_links = network.leads_over(target, ceilings.size, links)
   floor = floors[target]
-  List.filled_by(
-    ceilings.size,
-    point => larger(relative[point].map(ceiling => -ceiling.time), gap(ceilings[point], floor)),
-  )
+  List.filled_by(ceilings.size, point => larger(by_links[point], gap(ceilings[point], floor)))
 }
 
 fn gap(ceiling: Bound?, floor: Bound?) -> Nanos? { (try floor).time - (try ceiling).time }

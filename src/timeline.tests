@@ -81,3 +81,10 @@ test "a disagreement's chain runs along links from one of its events to the othe
     }
   }
 }
+
+test "a history that fills many of the solver's stretches is as sound" {
+  world = honest_world(each(0..10), 1_000)
+  timeline = Timeline(world.events)
+  expect timeline.contradiction_count() == 0
+  for at, span in timeline.spans { expect span.has_nanos(world.true_nanos[at]) }
+}

@@ -52,8 +52,7 @@ pub fn Timing.new(events: [Event], causality: Causality) -> Timing {
     }
 
     // Such a loop has a gap above 0, which only a trusted boot gives, so this makes progress.
-    for found in loops {
-      clash = layout.clash_of(found.map(at => links[at]), causality)
+    for clash in loops.map(points => layout.clash_of(points, causality)) {
       for boot in clash.boots { layout.is_trusted[boot] = false }
       clashes.push(clash)
     }
@@ -83,13 +82,10 @@ fn Layout.new(events: [Event]) -> Layout {
 fn Layout.reading_point(self, at: Size) -> Size { @boot_of.size + at }
 fn Layout.start_point(self, boot: Size) -> Size { 2 * @boot_of.size + boot }
 
-fn Layout.boot_of_point(self, point: Size) -> Size {
-  first_start = @start_point(0)
-  if point >= first_start { point - first_start } else { @boot_of[point % @boot_of.size] }
-}
+// Returns none if the point isn't a reading.
+fn Layout.boot_of_reading(self, point: Size) -> Size? { @boot_of.get(point - @boot_of.size) }
 
-// The links that go forward in time come first, in the order of cause and effect, and then those
-// that go back, in reverse. The solver can then follow a long chain in one pass.
+// The links are listed in the order of cause and effect, which makes the solver fast.
 fn Layout.links(self, events: [Event], causality: Causality) -> List<Link> {
   claim links_causes(result, causality.previous) and links_causes(result, causality.sender)
 
@@ -109,14 +105,8 @@ fn Layout.links(self, events: [Event], causality: Causality) -> List<Link> {
     links.push(Link { from: reading, to: at, gap: 0 })
     if @is_trusted[boot] {
       links.push(Link { from: at, to: reading, gap: -longest_nanos(counter.tick_ms, counter) })
+      links.push(Link { from: reading, to: earlier, gap: -longest_nanos(counted_ms, counter) })
     }
-  }
-
-  for at in reverse causality.order {
-    if not @is_trusted[@boot_of[at]] { continue }
-    (earlier, counted_ms) = @reading_before(events, at)
-    gap = -longest_nanos(counted_ms, events[at].counter)
-    links.push(Link { from: @reading_point(at), to: earlier, gap })
   }
 
   links
@@ -138,14 +128,12 @@ fn longest_nanos(counted_ms: UptimeMs, counter: Counter) -> Int {
   counted_ms * (1_000_000 + counter.drift_ppm)
 }
 
-fn Layout.clash_of(self, links: [Link], causality: Causality) -> Clash {
+fn Layout.clash_of(self, points: [Size], causality: Causality) -> Clash {
   var messages = Set<Size>(), boots = Set<Size>()
-  for link in links {
-    if link.gap != 0 {
-      boots.add(@boot_of_point(link.to))
-    } else if link.to < @boot_of.size and causality.sender[link.to] == link.from {
-      messages.extend([link.from, link.to])
-    }
+  for i, from in points {
+    to = points[(i + 1) % points.size]
+    if to < @boot_of.size and causality.sender[to] == from { messages.extend([from, to]) }
+    if @boot_of_reading(to) is some(boot) and @is_trusted[boot] { boots.add(boot) }
   }
 
   Clash { messages: messages.keys().sorted(), boots: boots.keys().sorted() }

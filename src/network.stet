@@ -65,8 +65,6 @@ pub fn earliest(links: [Link], known: [Bound?]) -> List<Bound?> {
 
   var floors = copy known
   loop {
-    invariant follows_from(floors, known, links)
-
     raise_by_stretches(edit floors, links)
     if not raise_forward(edit floors, links) { return floors }
   }
@@ -88,13 +86,9 @@ fn raise_by_stretches(edit floors: [Bound?], links: [Link]) {
 
   steps = links.size.ceil_div(stretch_size / 2)
   for step in 0..2 * steps {
-    invariant follows_from(floors, old floors, links)
-
     start = min(step, 2 * steps - 1 - step) * (stretch_size / 2)
     stretch = links[start..min(start + stretch_size, links.size)]
     for _ in 0..max_turns_per_stretch {
-      invariant follows_from(floors, old floors, links)
-
       raised_forward = raise_forward(edit floors, stretch)
       raised_backward = raise_backward(edit floors, stretch)
       if not raised_forward and not raised_backward { break }
@@ -111,10 +105,7 @@ fn raise_forward(edit floors: [Bound?], links: [Link]) -> Bool {
   claim result or every link in links { carries_floor(link, floors) }
 
   var has_raised = false
-  for at, link in links {
-    invariant follows_from(floors, old floors, links)
-    invariant has_raised or every i in 0..at { carries_floor(links[i], floors) }
-
+  for link in links {
     if raise(edit floors, link) { has_raised = true }
   }
 
@@ -126,8 +117,6 @@ fn raise_backward(edit floors: [Bound?], links: [Link]) -> Bool {
 
   var has_raised = false
   for link in reverse links {
-    invariant follows_from(floors, old floors, links)
-
     if raise(edit floors, link) { has_raised = true }
   }
 

@@ -8,8 +8,18 @@ import web
 
 data Login is Json { name: Text, password: Text }
 data Joined is Json { token: Text }
-data NewCluster is Json { name: Text }
 data Cluster is Json { id: Text }
+data Computer is Json { key: Text }
+data Saved is Json { added: Int }
+data Counts is Json { definitely_inside: Int, possibly_inside: Int, contradictions: Int }
+data Total is Json { total: Int }
+data Outages is Json { next: Int }
+data Deleted is Json { deleted: Int, has_more: Bool }
+
+// Two computers fill a cluster with round trips. They take turns to reboot, and only the first
+// event has a date, so that has to be handed back and forth 2,500 times.
+const events_each = 100_000
+const events_per_boot = 80
 
 // Starts the server, and waits until it says that it's ready.
 fn start() -> exec.Child {
@@ -20,14 +30,106 @@ fn start() -> exec.Child {
   server
 }
 
+// Computer 0 sends a ping every two seconds, and computer 1 answers it at once.
+fn event_json(computer: Int, number: Int) -> Text {
+  shifted = number + computer * events_per_boot / 2
+  uptime_ms = shifted % events_per_boot / 2 * 2_000 + 500
+  (ping, is_first) = (number / 2, number % 2 == 0)
+  text = if number < 1_000 { "x".repeat(2_000) } else { "round trip {ping}" }
+  start = json.object()
+    .put("boot", shifted / events_per_boot)
+    .put("uptime_ms", uptime_ms)
+    .put("text", text)
+  if computer == 0 and number == 0 {
+    return start.put("kind", "clock_check").put("time", "2020-01-01T00:00:00Z").finish()
+  }
+
+  if is_first == (computer == 0) {
+    return start.put("kind", "sent").put("message", "{ping}").finish()
+  }
+
+  start.put("kind", "received").put("from", "c{1 - computer}").put("message", "{ping}").finish()
+}
+
+fn batch(computer: Int, from: Int, count: Size) -> Text {
+  "\{\"events\":[{List.filled_by(count, i => event_json(computer, from + i)).join(",")}]}"
+}
+
+fn check_that(is_true: Bool, what: Literal) {
+  if not is_true { panic(what) }
+}
+
 fn main() {
   url = settings.url("URL") else panic("URL isn't set")
-  var api = web.Client { site: web.site(url) }
-  server = start()
+  var api = web.Client { site: web.site(url) }, server = start()
   login = Login { name: "ann", password: "a long password" }
   token = api.post_json<Joined>("/join", json.encode(login)).token
   api.auth = web.bearer_from_secret(copy token, url)
-  _ = api.post_json<Cluster>("/clusters", json.encode(NewCluster { name: "attic" }))
+  id = api.post_json<Cluster>("/clusters", `{"name":"attic"}`).id
+
+  var computers = List<web.Client>()
+  for number in 0..2 {
+    key = api.post_json<Computer>(
+      "/clusters/{id}/computers",
+      json.object().put("name", "c{number}").finish(),
+    ).key
+    computer = web.Client { site: web.site(url), auth: web.bearer_from_secret(copy key, url) }
+    for from in 0..events_each by 1_000 {
+      check_that(
+        computer.post_json<Saved>("/events", batch(number, from, 1_000)).added == 1_000,
+        "an event wasn't added",
+      )
+    }
+
+    computers.push(computer)
+  }
+
+  // A full cluster refuses a new event, but still acknowledges a repeat.
+  one_more = web.Request { method: "POST", body: :json(batch(0, events_each, 1)) }
+  check_that(computers[0].send("/events", one_more).status() == 409, "the quota wasn't kept")
+  check_that(
+    computers[0].post_json<Saved>("/events", batch(0, 0, 1)).added == 0,
+    "a repeat was added",
+  )
+
+  // The events are really on the disk.
+  _ = exec.stop(server, :kill, 0s)
+  server = start()
+  counts = api.get_json<Counts>(
+    "/clusters/{id}/events?from=2019-12-31T00:00:00Z&to=2020-01-03T00:00:00Z&limit=1000"
+  )
+  check_that(counts.contradictions == 0, "honest events contradict each other")
+  check_that(
+    counts.definitely_inside + counts.possibly_inside == 2 * events_each,
+    "an event is lost",
+  )
+  check_that(counts.possibly_inside == 0, "the date didn't reach every event")
+
+  preceding = api.get_json<Total>("/clusters/{id}/events/c0:1249:78500:1/preceding?limit=1000")
+  check_that(preceding.total == 2 * events_each - 1, "not everything preceded the last event")
+  check_that(
+    api.get_json<Outages>("/clusters/{id}/outages?limit=1000").next == 1_000,
+    "outages are missing",
+  )
+  check_that(
+    api.get_json<Total>("/clusters/{id}/shared-outages").total == 0,
+    "they were never down together",
+  )
+  check_that(
+    api.get_json<Total>("/clusters/{id}/contradictions").total == 0,
+    "nothing is contradicted",
+  )
+
+  // Deleting makes room.
+  reply = api.request("/clusters/{id}/computers/c1/events?before_boot=1000", web.Request {
+    method: "DELETE",
+  })
+
+  check_that(
+    json.decode<Deleted>(reply.body) == Deleted { deleted: 10_000, has_more: true },
+    "the wrong events were deleted",
+  )
+  check_that(computers[0].send("/events", one_more).status() == 200, "there's still no room")
 
   // On Windows, :term is a kill.
   stopped = exec.stop(server, :term, 10s)

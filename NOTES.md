@@ -3,12 +3,14 @@
 ## Open questions
 SPEC.md is a short brief, so these were decided here. The owner may want them otherwise.
 
-- **Which of two contradictory clock checks is right?** The service doesn't guess. It reports both
-  and uses neither until the owner dismisses one, so one bad check can widen many events' bounds.
+- **Which of two contradictory clock checks is right?** If just one clock disagrees with two or
+  more that agree, it's outvoted. Otherwise the service doesn't guess: it uses none of the clocks
+  that disagree until the owner deletes the wrong checks, which can widen many events' bounds.
 - **What's an event's earliest time if no clock check reaches it?** It's `null`, and not a made-up
   date.
 - **May the service's own clock count as evidence?** Yes: an event happened before it was posted.
-  An owner who runs the service on a computer with an unreliable clock can turn that off.
+  It has one vote, like a clock check. An owner who runs the service on a computer with an
+  unreliable clock can turn that off.
 - **What if a message could only have been received before it was sent,** as when a boot number was
   used twice? The events are kept, the loop is reported, and its receipts are shown as disputed, not
   as receipts. Refusing them would lose the logs that the owner most needs.
@@ -19,8 +21,32 @@ SPEC.md is a short brief, so these were decided here. The owner may want them ot
 3. If my computers told the truth, each event really happened between its earliest and latest time.
 4. "Definitely" means definitely: an event that might be outside a range isn't counted as
    definitely inside, and one that might have come later isn't said to have preceded a failure.
-5. Evidence that contradicts other evidence is reported with the events involved, and no answer
-   rests on it.
+5. Contradictory clock evidence is reported with the events involved, and I'm told what was left
+   out of the timeline because of it.
 6. Only I and the helpers I've invited see my cluster. Helpers change nothing, and a computer's key
    only posts that computer's events.
 7. An event that was acknowledged is kept until I delete it, and posting it again doesn't double it.
+
+## Other rules
+- Events with the same boot and uptime are in the order that they were posted. One that's identical
+  to an event from an earlier batch is taken for a repeat, but two in one batch are both kept.
+- A batch with one bad event is refused whole.
+- A message id that's sent twice counts as a resend, so its receipts are only known to follow the
+  first send. A receipt whose send is unknown is shown with a `send` of `null`.
+- If messages don't fit the uptimes of the boots that exchanged them, those boots' uptimes only put
+  their events in order. When clocks disagree, it's the clocks that are set aside, not the uptimes.
+- A contradiction shows its first 20 events, and `event_count` says how many there are.
+- Events are listed by latest time, and then by earliest. New evidence can move them between pages.
+- Bounds are rounded outward to milliseconds, and loosened if they're outside the years 0 to 9999.
+- An outage's `silent_ms` runs from the last event heard, so the computer may have been down for
+  less. Totals count the whole of each outage that may touch the range.
+- Deleting an event also deletes its evidence, so other events' bounds may widen. If its computer
+  posts it again, it comes back.
+- A computer can only be deleted once it has no events. Closing an account deletes its clusters.
+- An invitation works once, for a week, for whoever has its code. Removing a helper withdraws all
+  open invitations, since they might be holding one.
+- A stranger gets 404 for a cluster, and a helper who tries to change one gets 403.
+- Quotas, which give 409: 10 clusters for an owner; 100 computers, 100 helpers and open invitations,
+  and 200,000 events in a cluster; 1,000 events at one uptime. Nothing is dropped to make room.
+- A computer's name is 1 to 63 of a-z, 0-9, - and _. A message id is up to 128 bytes, and an uptime
+  up to 31 years.

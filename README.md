@@ -1,3 +1,104 @@
 # Home Cluster Event Timeline
 
-An HTTP service that orders events from small computers with unreliable clocks. SPEC.md describes it.
+An HTTP service that orders events from small computers with unreliable clocks. Each computer posts
+its boot number and uptime with every event, including the messages that it sends and receives and
+its clock checks. From those, the service works out the earliest and latest time of every event.
+
+## Running it
+
+    stet build
+    tmp/main
+
+It listens on http://127.0.0.1:8080 and keeps its data in data/. `HOST`, `PORT` and `DATA` change
+those, and `HOSTS` lists the names that it's called by. Anyone who can reach it can sign up.
+
+This signs up, adds a computer, posts three events and asks what came before the failure:
+
+    field() { python3 -c "import json, sys; print(json.load(sys.stdin)['$1'])"; }
+    send() { curl -s "127.0.0.1:8080$2" -H "Authorization: Bearer $1" ${3:+--json "$3"}; }
+
+    TOKEN=$(curl -s 127.0.0.1:8080/join --json '{"name": "ann", "password": "a long password"}' | field token)
+    CLUSTER=$(send $TOKEN /clusters '{"name": "attic"}' | field id)
+    KEY=$(send $TOKEN /clusters/$CLUSTER/computers '{"name": "pi"}' | field key)
+    send $KEY /events '{"events": [
+      {"boot": 8, "uptime_ms": 4000, "text": "disk is slow"},
+      {"boot": 8, "uptime_ms": 9000, "kind": "failure", "text": "mount failed"},
+      {"boot": 8, "uptime_ms": 60000, "kind": "clock_check", "time": "2026-12-01T03:01:00Z", "error_ms": 50}
+    ]}'
+    send $TOKEN /clusters/$CLUSTER/events/pi:8:9000:0/preceding
+
+## Posting events
+A computer sends `POST /events` with its key, and up to 1,000 events in 4 MiB. Each has a `boot`
+number that goes up at every boot, its `uptime_ms`, which has to include any time spent suspended,
+and a `text` of up to 2,000 bytes if you like. Posting an event again is harmless.
+
+| `kind` | Its other fields |
+|-|-|
+| `log` (the default), `failure`, `shutdown` | None |
+| `sent` | `message`, an id that this computer never uses for another message, even in a later boot |
+| `received` | `from`, the sender's name, and its `message` |
+| `clock_check` | `time`, the true time of this event, give or take `error_ms` (1,000 by default) |
+
+## Queries
+The owner and helpers may `GET` these under `/clusters/:id`. An `earliest` or `latest` of `null`
+means that no evidence limits that side.
+
+| Path | Answer |
+|-|-|
+| `/events?from=&to=&computer=&kind=` | The events in order, with counts of those `definitely_inside` the range and those only `possibly_inside` it |
+| `/events/:event/preceding?computer=&kind=` | What definitely came before an event, nearest first, and by at least how long. It's `because` of the `order` of messages and boots, or of the `clocks` |
+| `/outages?from=&to=` | Each gap from a boot's last event to the next boot, with totals for each computer |
+| `/shared-outages?from=&to=` | When several computers were certainly silent together, as in a power cut |
+| `/contradictions` | Evidence that can't all be true, the events involved, and what was `set_aside`. The other queries say how many there are |
+| `/computers`, `/members` | The cluster's computers, and its owner and helpers |
+
+Times are RFC 3339, and a range includes `from` but not `to`. Every parameter is optional. The first
+five take `limit` (100, and at most 1,000) and `offset`, and give the next offset as `next`.
+
+## Managing a cluster
+| Request | What it does |
+|-|-|
+| `POST /join`, `/login`, `/logout`, `DELETE /me` | Accounts, with a `name` and a `password` |
+| `POST /clusters`, `GET /clusters` | Creates a cluster, and lists those that you own or help with |
+| `PATCH`, `DELETE /clusters/:id` | Changes its `name` or `server_clock_error_ms`, or deletes it |
+| `POST …/computers`, `PATCH`, `DELETE …/computers/:name` | Adds, changes or deletes a computer |
+| `POST …/computers/:name/key` | Replaces its key |
+| `POST`, `DELETE …/invitations` | Makes a `code` for one helper, or withdraws all open codes |
+| `POST /invitations/accept` | Joins with a `code` |
+| `DELETE …/members/:member` | Removes a helper, who may also do this to leave |
+| `DELETE …/events/:event` | Deletes one event, such as a wrong clock check |
+| `DELETE …/computers/:name/events?before_boot=&before_uptime_ms=` | Deletes up to 10,000 old events. Repeat it while `has_more` is true |
+
+The bounds are only as true as three settings. A computer's uptime may gain or lose `drift_ppm`
+(500), and be read up to `tick_ms` (10) late. The service's clock may be `server_clock_error_ms`
+(2,000) slow, and `null` stops it from being used.
+
+A cluster holds 200,000 events. Each query works out the whole timeline, which for a full cluster
+took about half a second, and up to three with thousands of contradictions.
+
+## What's proved, and what isn't
+**Proved**
+- Neither bound of a receipt is earlier than that of the send it's paired with, and the same goes
+  for an event and its computer's previous one. No event is sorted ahead of that send or that
+  previous event. Finding those pairs is only tested, and the order that breaks ties is checked on
+  every query.
+- The solver's earliest and latest times, and its "at least this long before", rule out no timing
+  that fits the constraints it's given. Turning uptimes and clock checks into those constraints is
+  only tested.
+- A span of time that's called definitely inside a range has no moment outside it, and one that's
+  called outside has no moment inside. If an outage's two ends are within their bounds, so is its
+  length.
+- What's saved in a cluster's events, computers and settings can only be opened for its owner, its
+  helpers or one of its computers' keys. This trusts sign-in and the store. Keeping names, event ids
+  and the list of members from strangers is only tested.
+
+**Checked on every change:** only the owner changes a cluster, invites or deletes events, only a
+computer's own key adds its events, and no event is edited.
+
+**Only tested**
+- In made-up histories with drifting clocks, every event really happened within its bounds, and
+  before whatever it's said to precede.
+- The solver's bounds are the tightest possible, and "possibly" is said only when it has to be.
+- Contradictions are found and reported, and the solver then ends.
+- Counts, pages, outage totals and shared outages are right.
+- An acknowledged event survives crashes and disk faults, and a retry doesn't double it.

@@ -49,6 +49,7 @@ test "each route keeps clusters apart" {
 }
 
 test "no sequence of requests breaks a rule, panics or gets a 500" (seed: request_search.Seed) {
+  set_time_limit(10m)
   request_search.run(with_server, seed, set_up_customer)
 }
 

@@ -1,6 +1,6 @@
 import server/scenarios
 import ./main
-import ./scenes { column, power_cut }
+import ./scenes { column, new_home, post_events, power_cut }
 
 with scenarios
 
@@ -19,6 +19,8 @@ test "a power cut shows as an outage of each computer that came back" {
 
     partly = home.get("/outages?from=2027-02-28T02:00:00Z&to=2027-02-28T03:00:01Z")
     expect column(partly, "outages", "inside") == ["definitely", "possibly"]
+    expect column(partly, "computers", "definitely_inside") == ["0", "1", "0"]
+    expect column(partly, "computers", "possibly_inside") == ["0", "0", "1"]
     expect home.get("/outages?from=2027-02-28T04:00:00Z").int_at("outages.size") == 0
   })
 }
@@ -29,5 +31,43 @@ test "computers that were silent together are listed together" {
     expect home.get("/shared-outages").json_at("outages")
       == `[{"from":"2027-02-28T02:00:01.102Z","to":"2027-02-28T02:59:59.999Z","computers":["nas","pi"]}]`
     expect home.get("/shared-outages?to=2027-02-28T02:00:00Z").int_at("total") == 0
+  })
+}
+
+test "a shared outage leaves out the computers that had come back, or were still up" {
+  scenarios.run(main.main, () => {
+    home = new_home("ann")
+    for (name, down, up) in [("a", 1, 7), ("b", 2, 3), ("c", 4, 5)] {
+      _ = post_events(home.add_computer(name), [check_at(1, down), check_at(2, up)])
+    }
+
+    found = home.get("/shared-outages")
+    expect found.int_at("total") == 2
+    expect found.json_at("outages.0.computers") == `["a","b"]`
+    expect found.json_at("outages.1.computers") == `["a","c"]`
+  })
+}
+
+// A clock check at the very start of a boot.
+fn check_at(boot: Int, hour: Int) -> Text {
+  json.object()
+    .put("boot", boot)
+    .put("uptime_ms", 0)
+    .put("kind", "clock_check")
+    .put("time", "2027-02-28T0{hour}:00:00Z")
+    .finish()
+}
+
+test "an outage counts the boots that it skips, and says whether it began with a shutdown" {
+  scenarios.run(main.main, () => {
+    home = new_home("ann")
+    _ = post_events(home.add_computer("pi"), [
+      `{"boot":1,"uptime_ms":5,"kind":"shutdown"}`,
+      `{"boot":2,"uptime_ms":5}`,
+      `{"boot":6,"uptime_ms":5}`,
+    ])
+    found = home.get("/outages")
+    expect column(found, "outages", "outage.unreported_boots") == ["0", "3"]
+    expect column(found, "outages", "outage.was_shut_down") == ["true", "false"]
   })
 }

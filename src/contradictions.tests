@@ -43,6 +43,20 @@ test "a check from the future is reported, and leaves the rest of the timeline a
   })
 }
 
+test "the service's clock is named when it's set aside, though checks contradict each other more" {
+  scenarios.run(main.main, () => {
+    home = new_home("ann")
+    _ = post_events(home.add_computer("pi"), [
+      `{"boot":1,"uptime_ms":1000,"kind":"clock_check","time":"2036-02-28T02:00:01Z"}`,
+      `{"boot":1,"uptime_ms":2000,"kind":"clock_check","time":"2036-02-28T02:00:02Z"}`,
+      `{"boot":1,"uptime_ms":3000,"kind":"clock_check","time":"2027-02-28T02:00:03Z"}`,
+      `{"boot":1,"uptime_ms":4000,"kind":"clock_check","time":"2027-02-28T02:00:04Z"}`,
+    ])
+    expect home.get("/events").json_at("events.0.event.latest") == "null"
+    expect home.get("/contradictions").contains("the service's clock")
+  })
+}
+
 test "a receipt that comes before its own send is reported, and isn't shown as a receipt" {
   scenarios.run(main.main, () => {
     home = new_home("ann")

@@ -106,14 +106,8 @@ fn checked_range(checked: Event) -> (Nanos, Nanos)? {
 // The witnesses in use whose word doesn't fit the bounds that the others give.
 fn Dating.contradicted(self, events: [Event]) -> Set<Witness> {
   var found = Set<Witness>()
-  for at, each in events {
-    if not @set_aside.has(:service)
-        and each.posted_by is some(posted)
-        and @floors[at] is some(floor)
-        and floor.time > nanos_of(posted) {
-      found.add(:service)
-    }
-
+  if not @set_aside.has(:service) and @worst_posting(events) is not none { found.add(:service) }
+  for at in 0..events.size {
     if not @set_aside.has(:check(at)) and not @disagreements_with(at, events).is_empty() {
       found.add(:check(at))
     }
@@ -122,11 +116,31 @@ fn Dating.contradicted(self, events: [Event]) -> Set<Witness> {
   found
 }
 
-// Pairs each contradicted check with whichever witness it misses by the most.
+// Pairs each contradicted witness with whichever one it misses by the most.
 fn Dating.find_disagreements(self, events: [Event]) -> List<Disagreement> {
   var found = Set<Disagreement>()
   for at in 0..events.size { found.extend(@disagreements_with(at, events)) }
+
+  // The checks that contradict the service may all miss other checks by more.
+  if not found.any(each => each.witness is :service) and @worst_posting(events) is some(worst) {
+    found.add(worst)
+  }
+
   found.keys()
+}
+
+// The event that the checks put furthest after its own posting, if they put any after it.
+fn Dating.worst_posting(self, events: [Event]) -> Disagreement? {
+  var worst: Disagreement? = none
+  for at, each in events {
+    (posted, floor) = (each.posted_by else continue, @floors[at] else continue)
+    by_nanos = floor.time - nanos_of(posted)
+    if by_nanos > (worst?.by_nanos else 0) {
+      worst = Disagreement { check: floor.source, other: at, witness: :service, by_nanos }
+    }
+  }
+
+  worst
 }
 
 fn Dating.disagreements_with(self, at: Size, events: [Event]) -> List<Disagreement> {

@@ -14,6 +14,10 @@ SPEC.md is a short brief, so these were decided here. The owner may want them ot
 - **What if a message could only have been received before it was sent,** as when a boot number was
   used twice? The events are kept, the loop is reported, and its receipts are shown as disputed, not
   as receipts. Refusing them would lose the logs that the owner most needs.
+- **What if a message was resent, and its first send is missing?** If the owner deletes it while a
+  resend is saved, its receipts are paired with nothing. But if it was never posted, or was deleted
+  before the resend was posted, the resend passes for the first send, and a receipt can be dated too
+  late. Ruling that out would take a flag on resends, or a new id for each.
 
 ## Rules that must always hold
 1. A message is never shown as received before it was sent.

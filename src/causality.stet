@@ -62,7 +62,7 @@ fn previous_of(events: [Event], at: Size) -> Size? {
 }
 
 // If a message was sent more than once, any copy may be the one that arrived. So a receipt is only
-// known to come after the first.
+// known to come after the first, and is paired with nothing if that has been deleted.
 fn pair_messages(events: [Event]) -> List<Size?> {
   var first_sends = Map<(Text, Text), Size>()
   for at, each in events {
@@ -72,7 +72,9 @@ fn pair_messages(events: [Event]) -> List<Size?> {
   }
 
   events.map(each => {
-    if each.kind is :received(from, message) { first_sends.get((from, message)) } else { none }
+    :received(from, message) = each.kind else return none
+    send = try first_sends.get((from, message))
+    if events[send].is_orphaned_resend { none } else { send }
   })
 }
 

@@ -6,9 +6,9 @@ import server/http { Request, Response, SignedIn }
 import server/jobs
 import server/saved_state { Tx }
 import server/verbs { Verbs }
-import ./access
+import ./access { Viewer }
 import ./event { BootNumber, EventId, Name, UptimeMs }
-import ./state { database, event_key, State }
+import ./state { database, event_key, EventKey, State }
 
 // Other writers wait for a change, so one doesn't delete more events than this.
 const events_per_change = 10_000
@@ -24,12 +24,33 @@ pub fn add_routes(edit router: http.Router<Text>) {
 // This is how an owner settles a contradiction.
 fn delete_event(caller: SignedIn<Text>, request: Request, cluster: Str, id: EventId) -> Response {
   database.write(request, caller, (state, tx) => {
-    _ = access.owner_for(state, tx, cluster)
+    owner = access.owner_for(state, tx, cluster)
     if not state.events.has(event_key(cluster, id)) { fail error.not_found() }
-    state.events.remove(event_key(cluster, id))
+    remove_events(edit state, owner, [event_key(cluster, id)])
     tx.allow_when_full()
     http.empty(204)
   })
+}
+
+// Removes a run of one computer's events. If it resent one of their messages later, the resend is
+// marked, or it would pass for the first send and put the receipts too late.
+fn remove_events(edit state: State, owner: Viewer, keys: [EventKey]) {
+  var messages = Set<Text>()
+  for key in keys {
+    stored = state.events.get(key) else panic("the key came from this state")
+    if owner.open(stored).report.kind is :sent(message) { messages.add(message) }
+    state.events.remove(key)
+    state.orphaned_resends.remove(key)
+  }
+
+  last = keys.last() else return
+  for row in state.events.all().under((last.0, last.1)).after(last) {
+    if messages.is_empty() { break }
+    stored = row.value()
+    if owner.open(stored).report.kind is :sent(message) and messages.swap_remove(message) {
+      state.orphaned_resends.put(row.key(), ())
+    }
+  }
 }
 
 data Cutoff is http.Query { before_boot: BootNumber, before_uptime_ms: UptimeMs = 0 }
@@ -45,11 +66,12 @@ fn delete_old_events(
   cutoff: Cutoff,
 ) -> Response {
   database.write(request, caller, (state, tx) => {
-    _ = access.owner_for(state, tx, cluster).computer(state, name)
+    owner = access.owner_for(state, tx, cluster)
+    _ = owner.computer(state, name)
     end = (cluster, name, cutoff.before_boot, cutoff.before_uptime_ms)
     keys = state.events.all().under((cluster, name)).before(end).limit(events_per_change + 1).keys()
     doomed = keys.first_items(events_per_change)
-    for key in doomed { state.events.remove(key) }
+    remove_events(edit state, owner, doomed)
     tx.allow_when_full()
     http.json_of(200, Deleted { deleted: doomed.size, has_more: keys.size > doomed.size })
   })
@@ -79,7 +101,15 @@ fn delete_cluster(caller: SignedIn<Text>, request: Request, cluster: Str) -> Res
 // Ends all access at once, and leaves the events for `purge`.
 fn close_cluster(edit state: State, edit tx: Tx, cluster: Str) {
   // A new table won't compile until it's listed here.
-  State { clusters: _, roles: _, invitations: _, computers: _, events: _, purges: _ } = state
+  State {
+    clusters: _,
+    roles: _,
+    invitations: _,
+    computers: _,
+    events: _,
+    orphaned_resends: _,
+    purges: _,
+  } = state
 
   api_keys.revoke_team_keys(edit tx, cluster)
   state.clusters.remove(cluster)
@@ -92,6 +122,7 @@ fn close_cluster(edit state: State, edit tx: Tx, cluster: Str) {
 
 fn purge(edit state: State, edit tx: Tx, cluster: Str) {
   _ = state.events.remove_range(:under(cluster), events_per_change)
+  _ = state.orphaned_resends.remove_range(:under(cluster), events_per_change)
   if state.events.count_under(cluster) == 0 {
     state.purges.remove(cluster)
   } else {

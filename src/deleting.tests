@@ -38,6 +38,40 @@ test "old events are deleted up to a cutoff, and a computer only once it has non
   })
 }
 
+test "a receipt isn't dated by a resend once the first send is deleted" {
+  deletion =
+    each("/events/nas:1:1000:0", "/computers/nas/events?before_boot=1&before_uptime_ms=1001")
+  scenarios.run(main.main, () => {
+    home = new_home("ann")
+    (nas, first) =
+      (home.add_computer("nas"), `{"boot":1,"uptime_ms":1000,"kind":"sent","message":"m"}`)
+    _ = post_events(nas, [
+      first,
+      `{"boot":1,"uptime_ms":61000,"kind":"sent","message":"m"}`,
+      `{"boot":1,"uptime_ms":62000,"kind":"sent","message":"m"}`,
+      `{"boot":1,"uptime_ms":63000,"kind":"clock_check","time":"2027-02-28T02:01:03Z"}`,
+    ])
+    _ = post_events(home.add_computer("pi"), [
+      `{"boot":1,"uptime_ms":10,"kind":"received","from":"nas","message":"m"}`,
+      `{"boot":1,"uptime_ms":20,"kind":"clock_check","time":"2027-02-28T02:00:02Z"}`,
+    ])
+
+    for rest in [deletion, "/events/nas:1:61000:0"] {
+      expect home.owner.delete("{home.path}{rest}").status() < 300
+      found = home.get("/events?kind=received")
+      expect found.json_at("events.0.event.send") == "null" and found.int_at("contradictions") == 0
+    }
+
+    _ = post_events(nas, [first])
+    expect home.get("/events?kind=received").text_at("events.0.event.send") == "nas:1:1000:0"
+
+    // A send that later gets the same id isn't taken for a resend.
+    _ = home.owner.delete("{home.path}/computers/nas/events?before_boot=2")
+    _ = post_events(nas, [`{"boot":1,"uptime_ms":62000,"kind":"sent","message":"m"}`])
+    expect home.get("/events?kind=received").text_at("events.0.event.send") == "nas:1:62000:0"
+  })
+}
+
 test "a cluster ends for everyone when it's deleted, or when its owner leaves" {
   by_leaving = each(false, true)
   scenarios.run(main.main, () => {
@@ -73,6 +107,7 @@ test "a deleted cluster's events are purged in steps, and no others are" {
   }
 
   state.events.put(("c2", "pi", 1, 0, 0), Private("c2", saved))
+  state.orphaned_resends.put(("c", "pi", 1, events_per_change, 0), ())
   state.purges.put("c", Moment.epoch())
 
   purge(edit state, edit tx, "c")
@@ -80,5 +115,6 @@ test "a deleted cluster's events are purged in steps, and no others are" {
   purge(edit state, edit tx, "c")
   expect state.events.count_under("c2") == 1
     and state.events.size() == 1
+    and state.orphaned_resends.size() == 0
     and state.purges.size() == 0
 }

@@ -57,8 +57,14 @@ pub type TickMs = Int where 1 <= it <= 60_000
 pub data Counter { drift_ppm: DriftPpm, tick_ms: TickMs }
 
 // All that's known about when an event happened. It had been posted by `posted_by`, which is none
-// if the service's clock isn't trusted.
-pub data Event { id: EventId, kind: Kind, counter: Counter, posted_by: Moment? }
+// if the service's clock isn't trusted. An orphaned resend repeats a send that has been deleted.
+pub data Event {
+  id: EventId,
+  kind: Kind,
+  counter: Counter,
+  posted_by: Moment?,
+  is_orphaned_resend: Bool = false,
+}
 
 pub fn is_in_order(events: [Event]) -> Bool {
   every i in 1..events.size { events[i - 1].id < events[i].id }

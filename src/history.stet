@@ -27,6 +27,7 @@ pub fn timeline_for(state: State, viewer: Viewer) -> Timeline {
         kind: saved.report.kind,
         counter,
         posted_by: allowance.map(extra => saved.posted_at + extra),
+        is_orphaned_resend: saved.report.kind is :sent(_) and state.orphaned_resends.has(row.key()),
       })
     }
   }

@@ -78,6 +78,9 @@ pub type State {
     store.Table(),
   pub events: store.Table<EventKey, Private<SavedEvent>> = store.Table(),
 
+  // The sends that repeat one which has been deleted. A receipt may have come before any of these.
+  pub orphaned_resends: store.Table<EventKey, ()> = store.Table(),
+
   // The deleted clusters that may still have events, and when to remove the next batch.
   pub purges: store.Table<Text, Moment, store.InMemory, PurgeIndexes> = store.Table(),
 }
@@ -109,7 +112,7 @@ pub State is saved_state.Stored {
   // saved.
   fn rules(before: State, after: State, edit tx: Tx) {
     // A new table won't compile until it's listed here.
-    State { clusters, roles, invitations, computers, events, purges: _ } = after
+    State { clusters, roles, invitations, computers, events, orphaned_resends, purges: _ } = after
 
     filed_rightly = clusters.all_changes(before.clusters, (id, _, row) => is_filed_under(id, row))
       and computers.all_changes(before.computers, ((id, _), _, row) => is_filed_under(id, row))
@@ -140,6 +143,12 @@ pub State is saved_state.Stored {
     })
 
     tx.guard_rule("an event is kept until its cluster's owner deletes it", only_owner_deletes)
+
+    only_owner_orphans = orphaned_resends.all_changes(before.orphaned_resends, (key, _, _) => {
+      before.is_owner(tx.user_id, key.0) or not before.clusters.has(key.0)
+    })
+
+    tx.guard_rule("only a cluster's owner orphans a resend", only_owner_orphans)
 
     roles_are_earned = roles.all_changes(before.roles, ((cluster, member), was, role) => {
       is_self = member == tx.user_id

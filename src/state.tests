@@ -97,3 +97,9 @@ test "an event is kept until its cluster's owner deletes it" {
     state => state.events.remove(("c", "pi", 1, 5, 0)),
   )
 }
+
+test "only a cluster's owner orphans a resend" {
+  key: EventKey = ("c", "pi", 1, 5, 0)
+  expect is_allowed("ann", state => state.orphaned_resends.put(key, ()))
+  expect not is_allowed(each("helper", "key:k"), state => state.orphaned_resends.put(key, ()))
+}

@@ -33,6 +33,13 @@ test "one wrong clock check that's noticed puts no event outside its span" (
 ) {
   var world = honest_world(seed, 80)
   at = seed.floor_mod(world.events.size)
+  for later in at + 1..world.events.size {
+    // If the check takes the place of a send, that's as if the send had been deleted.
+    if world.events[later].kind == world.events[at].kind {
+      world.events[later].is_orphaned_resend = world.events[at].kind is :sent(_)
+    }
+  }
+
   world.events[at].kind = :clock_check(ms(world.true_nanos[at] / 1_000_000 + off_ms), 0)
   timeline = Timeline(world.events)
   if timeline.dating.disagreements.is_empty() { return }
@@ -56,9 +63,9 @@ test "however wrong the evidence, spans aren't empty and nothing is listed befor
       later => events[later].id.computer == id.computer and events[later].id < id
     )
     if events[at].kind is :received(from, message) and not timeline.causality.is_disputed[at] {
-      expect not listed[position..].any(
-        later => events[later].id.computer == from and events[later].kind == :sent(message)
-      )
+      // A resend may come after the receipt.
+      first = events.find_where(each => each.id.computer == from and each.kind == :sent(message))
+      expect not listed[position..].any(later => first == later)
     }
   }
 }

@@ -2,8 +2,12 @@
 import random
 import ./event { Counter, Event, EventId, Kind }
 
-// `true_nanos` has the time when each event really happened.
-pub data World { events: List<Event>, true_nanos: List<Int> }
+// `true_nanos` has the time when each event really happened, and `boot_nanos` has the time when its
+// boot really started.
+pub data World { events: List<Event>, true_nanos: List<Int>, boot_nanos: List<Int> }
+
+// The second of March 2027, which is the day after a scene starts. No history lasts 24 hours.
+pub const first_ms = 1_803_945_600_000
 
 // `nanos_per_ms` is how long its counter really takes to count a millisecond.
 data Computer { name: Text, counter: Counter, nanos_per_ms: Int, boot: Int, started_at: Int }
@@ -23,26 +27,38 @@ fn Computer.uptime_ms(self, now: Int) -> Int {
   counted - counted % @counter.tick_ms
 }
 
+fn Computer.reboot(edit self, edit rng: random.Rng, now: Int) {
+  @boot += 1 + rng.below(2)
+  @started_at = now
+}
+
 fn pause(edit rng: random.Rng) -> Int {
   rng.below([1, 300_000, 20_000_000, 90_000_000_000][rng.below(4)])
 }
 
 pub fn honest_world(seed: Int, steps: Int) -> World {
-  var rng = random.new(seed), now = 1_800_000_000_000_000_000
+  var rng = random.new(seed), now = first_ms * 1_000_000
   var computers = List<Computer>()
   for name in ["a", "b", "c"] { computers.push(new_computer(name, edit rng, now)) }
-  var sent = List<(Text, Text)>(), happened = List<(Event, Int)>()
+  var sent = List<(Text, Text)>(), happened = List<(Event, Int, Int)>()
   for step in 0..steps {
     now += pause(edit rng)
+    if rng.below(20) == 0 {
+      // A power cut, from which they come back one by one.
+      for edit computer in computers {
+        now += pause(edit rng)
+        computer.reboot(edit rng, now)
+      }
+    }
+
     edit computer = computers[rng.below(3)]
     var kind = Kind.log
-    match rng.below(10) {
+    match rng.below(15) {
       0 => {
-        computer.boot += 1 + rng.below(2)
-        computer.started_at = now
+        computer.reboot(edit rng, now)
         continue
       }
-      1 => {
+      1 | 9..=10 => {
         error_ms = 1 + rng.below(50)
         off_ms = rng.below(2 * error_ms) - error_ms + 1
         kind = :clock_check(Moment.from_ms(now / 1_000_000 + off_ms), error_ms)
@@ -54,6 +70,10 @@ pub fn honest_world(seed: Int, steps: Int) -> World {
       5..=8 => if rng.choice(sent.last_items(3)) is some((from, message)) {
         kind = :received(from, message)
       }
+      11 => if sent.last_where(((from, _)) => from == computer.name) is some((_, again)) {
+        kind = :sent(again)
+      }
+      12 => kind = if rng.below(2) == 0 { :shutdown } else { :failure }
       else => {}
     }
 
@@ -75,14 +95,16 @@ pub fn honest_world(seed: Int, steps: Int) -> World {
           posted_by: if is_posting_known { posted_by } else { none },
         },
         now,
+        computer.started_at,
       )
     )
   }
 
-  happened.sort_by(((reported, _)) => reported.id)
+  happened.sort_by(((reported, _, _)) => reported.id)
   World {
-    events: happened.map(((reported, _)) => reported),
-    true_nanos: happened.map(((_, at)) => at),
+    events: happened.map(((reported, _, _)) => reported),
+    true_nanos: happened.map(((_, at, _)) => at),
+    boot_nanos: happened.map(((_, _, started)) => started),
   }
 }
 

@@ -1,7 +1,7 @@
 // Posts a made-up history to the running server, and reads its replies as a client would. These
 // types are written out again here, so that a field that's renamed fails a test.
 import json { Json }
-import server/scenarios { as_user, checkpoint, move_clock, TestClient }
+import server/scenarios { as_user, checkpoint, move_clock, stored_rows, TestClient }
 import ./event { Event, EventId }
 import ./scenes { Home, new_home, post_events }
 import ./worlds
@@ -24,13 +24,30 @@ pub fn post_history(history: [Event]) -> Served {
 
   by_posting = events.sorted_by(each => posting_ms(each))
   for batch in by_posting.chunks_by(each => (posting_ms(each), each.id.computer)) {
-    move_clock(1ms * (posting_ms(batch[0]) - 1 - server_clock_error_ms - checkpoint().at))
+    // The store's clock doesn't go back, so a batch is late if the one before it took too long.
+    early_ms = posting_ms(batch[0]) - 1 - server_clock_error_ms - checkpoint().at
+    if early_ms > 0 { move_clock(1ms * early_ms) }
     lines = batch.map(each => to_json(each))
     saved = post_events(keys[batch[0].id.computer], lines.map(line => line[..]))
     expect saved.json_at("ids") == json.encode(batch.map(each => each.id))
   }
 
-  Served { home, events }
+  Served { home, events: with_arrivals(events) }
+}
+
+// A request takes a varying time to arrive, so only the store knows in which millisecond it did.
+fn with_arrivals(events: [Event]) -> List<Event> {
+  var arrived_ms = Map<Text, Int>()
+  for stored in stored_rows().filter(each => each.table == "events") {
+    saved = json.parse(stored.value)
+    arrived_ms[saved.at("row").at("report").at("text").text()] =
+      saved.at("row").at("posted_at").int()
+  }
+
+  events.map(each => Event {
+    ..each,
+    posted_by: Moment.from_ms(arrived_ms["{each.id}"] + 1 + server_clock_error_ms),
+  })
 }
 
 fn posting_ms(each: Event) -> Int { each.posted_by?.ms() else panic("every event is posted") }
@@ -148,3 +165,13 @@ pub data Outages is Json { computers: List<ComputerSummary>, outages: List<Outag
 
 pub data SharedOutage { from: Moment, to: Moment, computers: List<Text> }
 pub data SharedOutages is Json { total: Int, outages: List<SharedOutage> }
+
+pub data Contradiction {
+  kind: Text,
+  by_ms: Int?,
+  set_aside: List<Text>,
+  event_count: Int,
+  events: List<ShownEvent>,
+}
+
+pub data Contradictions is Json { total: Int, contradictions: List<Contradiction> }

@@ -122,3 +122,18 @@ pub fn garbled_events(seed: Int, steps: Int) -> List<Event> {
 
   events.sorted_by(each => each.id)
 }
+
+// Honest uptimes, but any number of wrong clock checks, and perhaps a service whose clock is slow.
+// Few errors are used, so that wrong clocks often agree with each other.
+pub fn misdated_events(seed: Int, steps: Int) -> List<Event> {
+  var rng = random.stream(seed, 2), events = honest_world(seed, steps).events
+  (one_in, slow_by) = ([2, 4, 8][rng.below(3)], [0s, 0s, 1s, 1h][rng.below(4)])
+  for edit each in events {
+    each.posted_by = each.posted_by.map(posted => posted - slow_by)
+    if each.kind is :clock_check(time, error_ms) and rng.below(one_in) == 0 {
+      each.kind = :clock_check(time + [60ms, -60ms, 1h, -1h, 9_000h][rng.below(5)], error_ms)
+    }
+  }
+
+  events
+}

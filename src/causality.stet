@@ -24,8 +24,38 @@ fn is_ranked_before(cause: Size?, effect: Int, rank: [Size]) -> Bool {
   cause is not some(at) or (at < rank.size and rank[at] < rank[effect])
 }
 
+// Whether the pairs are just those that the events call for, apart from the disputed receipts.
+pub spec fn Causality.describes(self, events: [Event]) -> Bool {
+  @rank.size == events.size
+    and @is_disputed.size == events.size
+    and are_previous(@previous, events)
+    and are_senders(@sender, @is_disputed, events)
+}
+
+spec fn are_previous(previous: [Size?], events: [Event]) -> Bool {
+  previous.size == events.size and every at in 0..events.size {
+    has_one = at > 0 and events[at - 1].id.computer == events[at].id.computer
+    if previous[at] is some(before) { has_one and before == at - 1 } else { not has_one }
+  }
+}
+
+spec fn are_senders(sender: [Size?], is_disputed: [Bool], events: [Event]) -> Bool {
+  sender.size == events.size and is_disputed.size == events.size and every at in 0..events.size {
+    if is_disputed[at] { sender[at] is none } else { is_sender(sender[at], at, events) }
+  }
+}
+
+spec fn is_sender(sender: Size?, receipt: Int, events: [Event]) -> Bool {
+  if sender is some(send) {
+    event.is_first_send(events, send, receipt)
+  } else {
+    every send in 0..events.size { not event.is_first_send(events, send, receipt) }
+  }
+}
+
 pub fn Causality.new(events: [Event]) -> Causality {
   require event.is_in_order(events)
+  claim result.describes(events)
 
   previous = List<Size?>.filled_by(events.size, at => previous_of(events, at))
   var sender = pair_messages(events), is_disputed = List.filled(events.size, false)
@@ -34,6 +64,8 @@ pub fn Causality.new(events: [Event]) -> Causality {
   component = graph_of_causes(previous, sender).strongly_connected_components().labels
   var loops = Map<u32, Set<Size>>()
   for receipt in 0..events.size {
+    invariant are_senders(sender, is_disputed, events)
+
     send = sender[receipt] else continue
     if component[send] != component[receipt] { continue }
     loops.get_or_insert(component[send], Set()).extend([send, receipt])
@@ -64,8 +96,24 @@ fn previous_of(events: [Event], at: Size) -> Size? {
 // If a message was sent more than once, any copy may be the one that arrived. So a receipt is only
 // known to come after the first, and is paired with nothing if that has been deleted.
 fn pair_messages(events: [Event]) -> List<Size?> {
+  claim result.size == events.size
+  claim every at in 0..events.size { is_sender(result[at], at, events) }
+
   var first_sends = Map<(Text, Text), Size>()
   for at, each in events {
+    invariant every key, send in first_sends {
+      send < at
+        and events[send].id.computer == key.0
+        and events[send].kind is :sent(message)
+        and message == key.1
+    }
+
+    invariant every send in 0..at {
+      if events[send].kind is :sent(message) {
+        first_sends.get((events[send].id.computer, message)) is some(first) and first <= send
+      }
+    }
+
     if each.kind is :sent(message) {
       _ = first_sends.get_or_insert((each.id.computer, message), at)
     }

@@ -69,3 +69,19 @@ pub data Event {
 pub fn is_in_order(events: [Event]) -> Bool {
   every i in 1..events.size { events[i - 1].id < events[i].id }
 }
+
+spec fn is_send_of(events: [Event], send: Int, receipt: Int) -> Bool {
+  0 <= send < events.size
+    and 0 <= receipt < events.size
+    and events[receipt].kind is :received(from, received)
+    and events[send].kind is :sent(sent)
+    and events[send].id.computer == from
+    and sent == received
+}
+
+// Whether the event at `send` is the first sending of the message that's received at `receipt`.
+pub spec fn is_first_send(events: [Event], send: Int, receipt: Int) -> Bool {
+  is_send_of(events, send, receipt)
+    and not events[send].is_orphaned_resend
+    and every earlier in 0..send { not is_send_of(events, earlier, receipt) }
+}

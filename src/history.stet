@@ -76,6 +76,15 @@ pub fn shown_kind(timeline: Timeline, at: Size) -> ShownKind {
 pub fn view(state: State, viewer: Viewer, timeline: Timeline, at: Size) -> EventView {
   claim result.earliest == timeline.spans[at].earliest
     and result.latest == timeline.spans[at].latest
+  claim result.id == timeline.events[at].id
+
+  // What's shown as a receipt names the first send of its message, and is shown as no earlier.
+  claim every send in 0..timeline.events.size {
+    if result.kind is :received and event.is_first_send(timeline.events, send, at) {
+      result.send == some(some(timeline.events[send].id))
+        and timeline.spans[send].is_no_later_than(timeline.spans[at])
+    }
+  }
 
   id = timeline.events[at].id
   stored = state.events.get(event_key(viewer.cluster_id(), id))

@@ -13,21 +13,23 @@ pub type Timeline {
   pub readonly dating: Dating,
   pub readonly spans: List<Span>,
 }
-  claim @spans.size == @causality.rank.size
+  claim @spans.size == @events.size and @causality.describes(@events)
 
   // A message is never shown as received before it was sent.
-  claim follows_causes(@spans, @causality.sender)
-
-  // A computer's events keep their order.
-  claim follows_causes(@spans, @causality.previous)
-
-spec fn follows_causes(spans: [Span], causes: [Size?]) -> Bool {
-  every at in 0..causes.size {
-    if causes[at] is some(cause) {
-      cause < spans.size and at < spans.size and spans[cause].is_no_later_than(spans[at])
+  claim every receipt in 0..@events.size {
+    every send in 0..@events.size {
+      if event.is_first_send(@events, send, receipt) and not @causality.is_disputed[receipt] {
+        @spans[send].is_no_later_than(@spans[receipt])
+      }
     }
   }
-}
+
+  // A computer's events keep their order.
+  claim every at in 1..@events.size {
+    if @events[at - 1].id.computer == @events[at].id.computer {
+      @spans[at - 1].is_no_later_than(@spans[at])
+    }
+  }
 
 // `events` has to be in the order of their ids.
 pub fn Timeline.new(take events: List<Event>) -> Timeline {
@@ -63,16 +65,21 @@ pub fn Timeline.events_involved(self, found: Disagreement) -> List<Size> {
 // Lists every event by its latest time, and then by its earliest. Where spans overlap, that's one
 // of several orders that they could have happened in.
 pub fn Timeline.in_order(self) -> List<Size> {
-  claim result.size == @spans.size
+  claim result.size == @events.size and every at in 0..@events.size { result.has(at) }
 
   // No event is listed before the send that it received, or its computer's previous event.
   claim every i in 0..result.size {
-    every j in i + 1..result.size {
-      @causality.sender[result[i]] != result[j] and @causality.previous[result[i]] != result[j]
-    }
+    every j in i + 1..result.size { not @must_precede(result[j], result[i]) }
   }
 
   List<Size>.filled_by(@spans.size, at => at).sorted_by(at => @sort_key(at))
+}
+
+spec fn Timeline.must_precede(self, first: Int, second: Int) -> Bool {
+  0 <= first < @events.size
+    and 0 <= second < @events.size
+    and ((event.is_first_send(@events, first, second) and not @causality.is_disputed[second])
+      or (second == first + 1 and @events[first].id.computer == @events[second].id.computer))
 }
 
 pub fn Timeline.sort_key(self, at: Size) -> (Int, Int, Int) {

@@ -1,7 +1,8 @@
 // Puts dates on the network's points, from clock checks and from when events were posted, and
 // decides what to set aside when those disagree.
 import ./event { Event }
-import ./network { Bound, Nanos }
+import ./honesty
+import ./network { Bound, Nanos, Truth }
 import ./timing { Timing }
 
 // Something that tells the date: the clock check at a position, or the service's own clock.
@@ -28,8 +29,42 @@ pub spec fn Dating.follows(self, timing: Timing) -> Bool {
   }
 }
 
+// Whether the links allow these times, and every clock is right that isn't set aside.
+pub spec fn is_possible(
+  truth: Truth,
+  events: [Event],
+  timing: Timing,
+  set_aside: Set<Witness>,
+) -> Bool {
+  events.size <= truth.times.size
+    and truth.times.size == timing.point_count
+    and network.obeys(truth, timing.links)
+    and every at: Size {
+      if at < events.size {
+        (set_aside.has(:check(at)) or honesty.check_is_true(events[at], truth.times[at]))
+          and (set_aside.has(:service) or honesty.posting_is_true(events[at], truth.times[at]))
+      }
+    }
+}
+
+// Whether the bounds rule out no such timing.
+pub spec fn Dating.is_sound(self, events: [Event], timing: Timing) -> Bool {
+  every truth: Truth {
+    if is_possible(truth, events, timing, @set_aside) {
+      network.is_above(truth, @floors) and network.is_below(truth, @ceilings)
+    }
+  }
+}
+
 pub fn Dating.new(events: [Event], timing: Timing) -> Dating {
-  claim result.follows(timing)
+  claim result.follows(timing) and result.is_sound(events, timing)
+
+  // Clocks that could all be right are all used, and none is reported.
+  claim every truth: Truth {
+    if is_possible(truth, events, timing, Set()) {
+      result.disagreements.is_empty() and result.set_aside.is_empty()
+    }
+  }
 
   all_heard = dating_without(Set(), events, timing)
   disagreements = all_heard.find_disagreements(events)
@@ -48,7 +83,7 @@ fn settle(
   events: [Event],
   timing: Timing,
 ) -> Dating {
-  claim result.follows(timing)
+  claim result.follows(timing) and result.is_sound(events, timing)
 
   // A lone witness is outvoted by two or more that agree. It would be in every disagreement.
   if contradicted.size > 2 {
@@ -72,10 +107,17 @@ pub fn Dating.chain_of(self, found: Disagreement) -> List<Size> {
 // A bound's source is the position of its clock check. For a posting, it's the event's position
 // plus the number of events.
 fn dating_without(take set_aside: Set<Witness>, events: [Event], timing: Timing) -> Dating {
-  claim result.follows(timing)
+  claim result.follows(timing) and result.is_sound(events, timing)
+  claim identical(result.set_aside, old set_aside) and result.disagreements.is_empty()
 
   var floors = List<Bound?>.filled(timing.point_count, none), ceilings = copy floors
   for at, each in events {
+    invariant every truth: Truth {
+      if is_possible(truth, events, timing, set_aside) {
+        network.is_above(truth, floors) and network.is_below(truth, ceilings)
+      }
+    }
+
     if each.posted_by is some(posted) and not set_aside.has(:service) {
       ceilings[at] = Bound { time: nanos_of(posted), source: events.size + at }
     }
@@ -116,8 +158,23 @@ fn Dating.contradicted(self, events: [Event]) -> Set<Witness> {
   found
 }
 
+// Whether these times are within the bounds, and every clock is right about them.
+spec fn Dating.agrees_with(self, truth: Truth, events: [Event]) -> Bool {
+  events.size <= truth.times.size
+    and network.is_above(truth, @floors)
+    and network.is_below(truth, @ceilings)
+    and every at in 0..events.size {
+      honesty.check_is_true(events[at], truth.times[at])
+        and honesty.posting_is_true(events[at], truth.times[at])
+    }
+}
+
 // Pairs each contradicted witness with whichever one it misses by the most.
 fn Dating.find_disagreements(self, events: [Event]) -> List<Disagreement> {
+  claim every truth: Truth {
+    if @agrees_with(truth, events) { result.is_empty() }
+  }
+
   var found = Set<Disagreement>()
   for at in 0..events.size { found.extend(@disagreements_with(at, events)) }
 
@@ -131,6 +188,10 @@ fn Dating.find_disagreements(self, events: [Event]) -> List<Disagreement> {
 
 // The event that the checks put furthest after its own posting, if they put any after it.
 fn Dating.worst_posting(self, events: [Event]) -> Disagreement? {
+  claim every truth: Truth {
+    if @agrees_with(truth, events) { result is none }
+  }
+
   var worst: Disagreement? = none
   for at, each in events {
     (posted, floor) = (each.posted_by else continue, @floors[at] else continue)
@@ -144,6 +205,10 @@ fn Dating.worst_posting(self, events: [Event]) -> Disagreement? {
 }
 
 fn Dating.disagreements_with(self, at: Size, events: [Event]) -> List<Disagreement> {
+  claim every truth: Truth {
+    if @agrees_with(truth, events) { result.is_empty() }
+  }
+
   (low, high) = checked_range(events[at]) else return []
   var found = List<Disagreement>()
   if @ceilings[at] is some(ceiling) and low > ceiling.time {

@@ -6,7 +6,8 @@
 // reading, without that error adding up over a long boot. Each boot also has a point for its start.
 import ./causality { Causality }
 import ./event { Counter, Event, UptimeMs }
-import ./network { Link }
+import ./honesty { Reality }
+import ./network { Link, Truth }
 
 // The positions of a boot's first and last events.
 pub data Boot { first: Size, last: Size }
@@ -38,13 +39,45 @@ spec fn links_cause(links: [Link], cause: Size?, effect: Int) -> Bool {
   }
 }
 
+// The true time of each point.
+pub spec fn truth_of(reality: Reality, boots: [Boot]) -> Truth {
+  claim result.times.size == 2 * reality.of.size + boots.size
+  claim every at in 0..reality.of.size {
+    result.times[at] == reality.of[at].happened
+      and result.times[reality.of.size + at] == reality.of[at].counted
+  }
+
+  claim every number, boot in boots {
+    if boot.first < reality.of.size {
+      result.times[2 * reality.of.size + number] == reality.of[boot.first].booted
+    }
+  }
+
+  happened = reality.of.map(real => real.happened)
+  counted = reality.of.map(real => real.counted)
+  booted = boots.map(boot => reality.of.get(boot.first)?.booted else 0)
+  Truth { times: happened + counted + booted }
+}
+
+// No link rules out a timing in which the computers told the truth.
+pub spec fn allows_honest_timings(links: [Link], boots: [Boot], events: [Event]) -> Bool {
+  every reality: Reality {
+    if honesty.counters_are_true(reality, events) { network.obeys(truth_of(reality, boots), links) }
+  }
+}
+
 pub fn Timing.new(events: [Event], causality: Causality) -> Timing {
+  proved require causality.describes(events)
+  claim result.point_count == 2 * events.size + result.boots.size
+  claim allows_honest_timings(result.links, result.boots, events)
   claim links_causes(result.links, causality.previous)
   claim links_causes(result.links, causality.sender)
 
   var layout = Layout(events), clashes = List<Clash>()
   point_count = 2 * events.size + layout.boots.size
   loop {
+    invariant layout.describes(events) and point_count == 2 * events.size + layout.boots.size
+
     links = layout.links(events, causality)
     loops = network.impossible_loops(point_count, links)
     if loops.is_empty() {
@@ -62,9 +95,26 @@ pub fn Timing.new(events: [Event], causality: Causality) -> Timing {
 // `boot_of` has an item for each event, and `is_trusted` has one for each boot.
 type Layout { boots: List<Boot>, boot_of: List<Size>, is_trusted: List<Bool> }
 
+spec fn Layout.describes(self, events: [Event]) -> Bool {
+  @boot_of.size == events.size and marks_first_events(@boots, @boot_of, events)
+}
+
+spec fn marks_first_events(boots: [Boot], boot_of: [Size], events: [Event]) -> Bool {
+  every at, boot in boot_of {
+    boot < boots.size
+      and boots[boot].first <= at
+      and (boots[boot].first == at) != honesty.continues_boot(events, at)
+  }
+}
+
 fn Layout.new(events: [Event]) -> Layout {
+  claim result.describes(events)
+
   var boots = List<Boot>(), boot_of = List<Size>()
   for at, each in events {
+    invariant boot_of.size == at and marks_first_events(boots, boot_of, events)
+    invariant every boot in boots { boot.first < at }
+
     if at > 0
         and events[at - 1].id.boot == each.id.boot
         and events[at - 1].id.computer == each.id.computer {
@@ -87,10 +137,21 @@ fn Layout.boot_of_reading(self, point: Size) -> Size? { @boot_of.get(point - @bo
 
 // The links are listed in the order of cause and effect, which makes the solver fast.
 fn Layout.links(self, events: [Event], causality: Causality) -> List<Link> {
+  proved require @describes(events) and causality.describes(events)
   claim links_causes(result, causality.previous) and links_causes(result, causality.sender)
+  claim allows_honest_timings(result, @boots, events)
 
   var links = List<Link>()
-  for at in causality.order {
+  for done, at in causality.order {
+    invariant every each in 0..events.size {
+      if causality.rank[each] < done {
+        links_cause(links, causality.previous[each], each)
+          and links_cause(links, causality.sender[each], each)
+      }
+    }
+
+    invariant allows_honest_timings(links, @boots, events)
+
     (boot, reading, counter) = (@boot_of[at], @reading_point(at), events[at].counter)
     if causality.previous[at] is some(from) {
       links.push(Link { from, to: at, gap: 0 })

@@ -47,12 +47,17 @@ pub spec fn is_possible(
     }
 }
 
-// Whether the bounds rule out no such timing.
+// Whether these times obey the links, and are within the bounds.
+pub spec fn Dating.bounds(self, truth: Truth, timing: Timing) -> Bool {
+  network.obeys(truth, timing.links)
+    and network.is_above(truth, @floors)
+    and network.is_below(truth, @ceilings)
+}
+
+// Whether the bounds rule out no timing that's possible.
 pub spec fn Dating.is_sound(self, events: [Event], timing: Timing) -> Bool {
   every truth: Truth {
-    if is_possible(truth, events, timing, @set_aside) {
-      network.is_above(truth, @floors) and network.is_below(truth, @ceilings)
-    }
+    if is_possible(truth, events, timing, @set_aside) { @bounds(truth, timing) }
   }
 }
 

@@ -3,8 +3,10 @@ import json { Json }
 import server/http
 import ./access { Viewer }
 import ./event { Event, EventId }
+import ./honesty { Reality }
+import ./span { Span }
 import ./state { event_key, State }
-import ./timeline { Timeline }
+import ./timeline { could_be, Timeline }
 
 // For the routes that call `timeline_for`.
 pub const limits = http.Options { cpu: 20s, memory: 512 << 20 }
@@ -77,6 +79,13 @@ pub fn view(state: State, viewer: Viewer, timeline: Timeline, at: Size) -> Event
   claim result.earliest == timeline.spans[at].earliest
     and result.latest == timeline.spans[at].latest
   claim result.id == timeline.events[at].id
+
+  // If the evidence that's used is true, it happened between the two times that are shown.
+  claim every reality: Reality {
+    if could_be(reality, timeline.events, timeline.dating) {
+      Span { earliest: result.earliest, latest: result.latest }.has(reality.of[at].happened)
+    }
+  }
 
   // What's shown as a receipt names the first send of its message, and is shown as no earlier.
   claim every send in 0..timeline.events.size {

@@ -9,6 +9,13 @@ pub spec data TrueTimes { happened: Int, counted: Int, booted: Int }
 // What really happened, with an item for each event.
 pub spec data Reality { of: List<TrueTimes> }
 
+pub spec fn is_honest(reality: Reality, events: [Event]) -> Bool {
+  counters_are_true(reality, events) and every at, each in events {
+    happened = reality.of[at].happened
+    check_is_true(each, happened) and posting_is_true(each, happened)
+  }
+}
+
 // Whether the events' order, uptimes and messages are true.
 pub spec fn counters_are_true(reality: Reality, events: [Event]) -> Bool {
   reality.of.size == events.size and every at in 0..events.size {

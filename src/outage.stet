@@ -41,22 +41,30 @@ pub fn Outage.certain_window(self) -> Window? {
 pub data Silence { at_least: Int, at_most: Int? }
 pub Silence is Json { writes_null = true }
 
+pub spec fn Silence.allows(self, nanos: Int) -> Bool {
+  @at_least * 1_000_000 <= nanos and (@at_most is not some(most) or nanos <= most * 1_000_000)
+}
+
+// When a computer really fell silent, and when it really came up, in nanoseconds since 1970.
+pub spec data TrueOutage { from: Int, to: Int }
+
+pub spec fn Outage.could_be(self, real: TrueOutage) -> Bool {
+  @last_heard.has(real.from) and @came_up.has(real.to) and real.from <= real.to
+}
+
 pub fn Outage.silence_ms(self) -> Silence {
   // However it really went, the silence was within these limits.
-  claim every heard: Moment {
-    every up: Moment {
-      if @last_heard.has(heard) and @came_up.has(up) and heard <= up {
-        result.at_least <= up.ms() - heard.ms()
-          and (result.at_most is not some(most) or up.ms() - heard.ms() <= most)
-      }
-    }
+  claim every real: TrueOutage {
+    if @could_be(real) { result.allows(real.to - real.from) }
   }
 
-  at_least = if @certain_window() is some(window) { window.to.ms() - window.from.ms() } else { 0 }
+  at_least = if @certain_window() is some(window) { (window.to - window.from).ms() } else { 0 }
   Silence { at_least, at_most: width_ms(@extent()) }
 }
 
-fn width_ms(span: Span) -> Int? { (try span.latest).ms() - (try span.earliest).ms() }
+fn width_ms(span: Span) -> Int? {
+  ((try span.latest).micros() - (try span.earliest).micros()).ceil_div(1_000)
+}
 
 // Adds up one computer's outages, which have to be in order.
 pub fn total_silence_ms(outages: [Outage]) -> Silence {

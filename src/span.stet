@@ -6,9 +6,12 @@ import ./network { Bound }
 pub data Span { earliest: Moment?, latest: Moment? }
 pub Span is Json { writes_null = true }
 
-pub spec fn Span.has(self, time: Moment) -> Bool {
-  (@earliest is not some(earliest) or earliest <= time)
-    and (@latest is not some(latest) or time <= latest)
+// A true time, in nanoseconds since 1970. It may fall between two Moments, or outside them all.
+pub spec data Instant { nanos: Int }
+
+pub spec fn Span.has(self, nanos: Int) -> Bool {
+  (@earliest is not some(earliest) or earliest.micros() * 1_000 <= nanos)
+    and (@latest is not some(latest) or nanos <= latest.micros() * 1_000)
 }
 
 // Whether neither end is later than the same end of `other`.
@@ -50,8 +53,9 @@ fn round_up(ceiling: Bound?) -> Moment? {
 pub data Range { from: Moment?, to: Moment? }
   where from is not some(start) or to is not some(end) or start < end
 
-pub spec fn Range.has(self, time: Moment) -> Bool {
-  (@from is not some(from) or from <= time) and (@to is not some(to) or time < to)
+pub spec fn Range.has(self, nanos: Int) -> Bool {
+  (@from is not some(from) or from.micros() * 1_000 <= nanos)
+    and (@to is not some(to) or nanos < to.micros() * 1_000)
 }
 
 // Whether something is inside a range.
@@ -59,14 +63,14 @@ pub type Inside = definitely | possibly | no
 
 pub fn Span.inside(self, range: Range) -> Inside {
   claim if result is :definitely {
-    every time: Moment {
-      if @has(time) { range.has(time) }
+    every time: Instant {
+      if @has(time.nanos) { range.has(time.nanos) }
     }
   }
 
   claim if result is :no {
-    every time: Moment {
-      if @has(time) { not range.has(time) }
+    every time: Instant {
+      if @has(time.nanos) { not range.has(time.nanos) }
     }
   }
 

@@ -1,9 +1,10 @@
 // Gives every event of a cluster its earliest and latest time, and lists the events in order.
 import ./causality { Causality }
-import ./dating { Dating, Disagreement }
+import ./dating { Dating, Disagreement, is_possible }
 import ./event { Event, EventId }
+import ./honesty { Reality }
 import ./span { Span }
-import ./timing { Timing }
+import ./timing { Timing, truth_of }
 
 // An event is named by its position in `events`.
 pub type Timeline {
@@ -31,8 +32,44 @@ pub type Timeline {
     }
   }
 
+  // If the evidence that's used is true, each event happened within its span.
+  claim every reality: Reality {
+    if could_be(reality, @events, @dating) {
+      every at in 0..@events.size { @spans[at].has(reality.of[at].happened) }
+    }
+  }
+
+  // The same goes for the links and the bounds of every point, from which other answers are made.
+  claim every reality: Reality {
+    if could_be(reality, @events, @dating) {
+      @dating.bounds(truth_of(reality, @timing.boots), @timing)
+    }
+  }
+
+  claim @timing.point_count == 2 * @events.size + @timing.boots.size
+
+// Whether the uptimes and messages are true, and so is each clock that isn't set aside.
+pub spec fn could_be(reality: Reality, events: [Event], dating: Dating) -> Bool {
+  honesty.counters_are_true(reality, events) and every at: Size {
+    if at < events.size {
+      happened = reality.of[at].happened
+      (dating.set_aside.has(:check(at)) or honesty.check_is_true(events[at], happened))
+        and (dating.set_aside.has(:service) or honesty.posting_is_true(events[at], happened))
+    }
+  }
+}
+
 // `events` has to be in the order of their ids.
 pub fn Timeline.new(take events: List<Event>) -> Timeline {
+  claim result.events == old events
+
+  // If the computers and the service told the truth, no clock is reported or set aside.
+  claim every reality: Reality {
+    if honesty.is_honest(reality, old events) {
+      result.dating.disagreements.is_empty() and result.dating.set_aside.is_empty()
+    }
+  }
+
   // allow(slow-guard): one pass over the events is little beside the rest.
   causality = Causality(events)
   timing = Timing(events, causality)
@@ -41,6 +78,18 @@ pub fn Timeline.new(take events: List<Event>) -> Timeline {
     causality.rank.size,
     at => Span.of_bounds(dating.floors[at], dating.ceilings[at]),
   )
+  prove every reality: Reality {
+    if could_be(reality, events, dating) {
+      is_possible(truth_of(reality, timing.boots), events, timing, dating.set_aside)
+    }
+  }
+
+  prove every reality: Reality {
+    if honesty.is_honest(reality, events) {
+      is_possible(truth_of(reality, timing.boots), events, timing, Set())
+    }
+  }
+
   Timeline { events, causality, timing, dating, spans }
 }
 

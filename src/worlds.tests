@@ -2,9 +2,14 @@
 import random
 import ./event { Counter, Event, EventId, Kind }
 
-// `true_nanos` has the time when each event really happened, and `boot_nanos` has the time when its
-// boot really started.
-pub data World { events: List<Event>, true_nanos: List<Int>, boot_nanos: List<Int> }
+// For each event, when it really happened, when its counter reached its uptime, and when its boot
+// started.
+pub data World {
+  events: List<Event>,
+  true_nanos: List<Int>,
+  counted_nanos: List<Int>,
+  boot_nanos: List<Int>,
+}
 
 // The second of March 2027, which is the day after a scene starts. No history lasts 24 hours.
 pub const first_ms = 1_803_945_600_000
@@ -40,7 +45,7 @@ pub fn honest_world(seed: Int, steps: Int) -> World {
   var rng = random.new(seed), now = first_ms * 1_000_000
   var computers = List<Computer>()
   for name in ["a", "b", "c"] { computers.push(new_computer(name, edit rng, now)) }
-  var sent = List<(Text, Text)>(), happened = List<(Event, Int, Int)>()
+  var sent = List<(Text, Text)>(), happened = List<(Event, Int, Computer)>()
   for step in 0..steps {
     now += pause(edit rng)
     if rng.below(20) == 0 {
@@ -95,7 +100,7 @@ pub fn honest_world(seed: Int, steps: Int) -> World {
           posted_by: if is_posting_known { posted_by } else { none },
         },
         now,
-        computer.started_at,
+        computer,
       )
     )
   }
@@ -104,7 +109,10 @@ pub fn honest_world(seed: Int, steps: Int) -> World {
   World {
     events: happened.map(((reported, _, _)) => reported),
     true_nanos: happened.map(((_, at, _)) => at),
-    boot_nanos: happened.map(((_, _, started)) => started),
+    counted_nanos: happened.map(((reported, _, on)) => {
+      on.started_at + reported.id.uptime_ms * on.nanos_per_ms
+    }),
+    boot_nanos: happened.map(((_, _, on)) => on.started_at),
   }
 }
 

@@ -133,10 +133,72 @@ fn graph_of_causes(previous: [Size?], sender: [Size?]) -> Graph {
   })
 }
 
-// Flags the events from which a chain of messages and same-computer steps leads to `effect`.
+// Whether a chain of messages and same-computer steps leads from one event to the other.
+pub spec fn Causality.leads_to(self, from: Int, to: Size) -> Bool {
+  require to < @rank.size
+  decreases @rank[to]
+
+  (@previous[to] is some(before) and (before == from or @leads_to(from, before)))
+    or (@sender[to] is some(send) and (send == from or @leads_to(from, send)))
+}
+
 pub fn Causality.causes_of(self, effect: Size) -> List<Bool> {
-  // allow(slow-guard): the list that's checked has one item.
-  var is_cause = graph_of_causes(@previous, @sender).reached([effect])
-  is_cause[effect] = false
+  require effect < @rank.size
+  claim result.size == @rank.size
+  claim every at in 0..@rank.size { result[at] == @leads_to(at, effect) }
+
+  var is_cause = List.filled(@rank.size, false)
+  for done, at in reverse @order {
+    invariant is_cause.size == @rank.size and @has_causes_from(done, is_cause, effect)
+    invariant every each in 0..@rank.size {
+      if is_cause[each] { @leads_to(each, effect) }
+    }
+
+    if at != effect and not is_cause[at] { continue }
+    proof @chain_extends(at, effect)
+    if @previous[at] is some(cause) { is_cause[cause] = true }
+    if @sender[at] is some(cause) { is_cause[cause] = true }
+  }
+
+  prove every at in 0..@rank.size {
+    if @leads_to(at, effect) { is_cause[at] }
+  } by {
+    @chain_is_flagged(at, effect, is_cause, effect)
+  }
+
   is_cause
+}
+
+// Whether the direct causes are flagged of `effect` and each flagged event, from this rank on.
+spec fn Causality.has_causes_from(self, rank: Int, is_cause: [Bool], effect: Int) -> Bool {
+  is_cause.size == @rank.size and every at in 0..@rank.size {
+    if @rank[at] >= rank and (at == effect or is_cause[at]) {
+      (@previous[at] is not some(before) or is_cause[before])
+        and (@sender[at] is not some(send) or is_cause[send])
+    }
+  }
+}
+
+proof fn Causality.chain_extends(self, middle: Size, to: Size) {
+  require middle < @rank.size, to < @rank.size, middle == to or @leads_to(middle, to)
+  decreases @rank[to]
+  claim if @previous[middle] is some(from) { @leads_to(from, to) }
+  claim if @sender[middle] is some(from) { @leads_to(from, to) }
+
+  if @previous[to] is some(before) and (before == middle or @leads_to(middle, before)) {
+    @chain_extends(middle, before)
+  }
+
+  if @sender[to] is some(send) and (send == middle or @leads_to(middle, send)) {
+    @chain_extends(middle, send)
+  }
+}
+
+proof fn Causality.chain_is_flagged(self, from: Int, to: Size, is_cause: [Bool], effect: Int) {
+  require @has_causes_from(0, is_cause, effect), to < @rank.size, to == effect or is_cause[to]
+  decreases @rank[to]
+  claim if @leads_to(from, to) { 0 <= from < is_cause.size and is_cause[from] }
+
+  if @previous[to] is some(before) { @chain_is_flagged(from, before, is_cause, effect) }
+  if @sender[to] is some(send) { @chain_is_flagged(from, send, is_cause, effect) }
 }

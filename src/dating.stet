@@ -24,9 +24,11 @@ pub data Dating {
 }
 
 pub spec fn Dating.follows(self, timing: Timing) -> Bool {
-  every link in timing.links {
-    network.carries_floor(link, @floors) and network.carries_ceiling(link, @ceilings)
-  }
+  @floors.size == timing.point_count
+    and @ceilings.size == timing.point_count
+    and every link in timing.links {
+      network.carries_floor(link, @floors) and network.carries_ceiling(link, @ceilings)
+    }
 }
 
 // Whether the links allow these times, and every clock is right that isn't set aside.

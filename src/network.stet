@@ -61,12 +61,18 @@ pub spec fn carries_ceiling(link: Link, ceilings: [Bound?]) -> Bool {
 pub fn earliest(links: [Link], known: [Bound?]) -> List<Bound?> {
   claim result.size == known.size
   claim every link in links { carries_floor(link, result) }
-  claim follows_from(result, known, links)
+  claim follows_from(result, known, links) and is_no_lower(result, known)
 
   var floors = copy known
   loop {
     raise_by_stretches(edit floors, links)
     if not raise_forward(edit floors, links) { return floors }
+  }
+}
+
+spec fn is_no_lower(raised: [Bound?], floors: [Bound?]) -> Bool {
+  raised.size == floors.size and every point in 0..floors.size {
+    if floors[point] is some(floor) { raised[point] is some(higher) and higher.time >= floor.time }
   }
 }
 
@@ -82,7 +88,7 @@ pub spec fn follows_from(raised: [Bound?], floors: [Bound?], links: [Link]) -> B
 // stretch of them before it moves on to the next, which overlaps it, and goes through them both
 // ways.
 fn raise_by_stretches(edit floors: [Bound?], links: [Link]) {
-  claim follows_from(floors, old floors, links)
+  claim follows_from(floors, old floors, links) and is_no_lower(floors, old floors)
 
   steps = links.size.ceil_div(stretch_size / 2)
   for step in 0..2 * steps {
@@ -101,7 +107,7 @@ const max_turns_per_stretch = 32
 
 // Each of these three returns whether it raised a floor.
 fn raise_forward(edit floors: [Bound?], links: [Link]) -> Bool {
-  claim follows_from(floors, old floors, links)
+  claim follows_from(floors, old floors, links) and is_no_lower(floors, old floors)
   claim result or every link in links { carries_floor(link, floors) }
 
   var has_raised = false
@@ -113,7 +119,7 @@ fn raise_forward(edit floors: [Bound?], links: [Link]) -> Bool {
 }
 
 fn raise_backward(edit floors: [Bound?], links: [Link]) -> Bool {
-  claim follows_from(floors, old floors, links)
+  claim follows_from(floors, old floors, links) and is_no_lower(floors, old floors)
 
   var has_raised = false
   for link in reverse links {
@@ -201,7 +207,7 @@ spec fn is_above_backward(truth: Truth, zero: Int, floors: [Bound?]) -> Bool {
 
 // For each point, the least time from it to `target` that the links call for, if there's a least.
 pub fn leads_over(target: Size, point_count: Size, links: [Link]) -> List<Nanos?> {
-  claim result.size == point_count
+  claim result.size == point_count and carries_leads(links, target, result)
   claim every truth: Truth {
     if obeys(truth, links) and truth.times.size == point_count { has_leads(truth, target, result) }
   }
@@ -221,6 +227,17 @@ pub fn leads_over(target: Size, point_count: Size, links: [Link]) -> List<Nanos?
   }
 
   leads
+}
+
+// Whether each point that links lead from to `target` has at least the lead that they call for.
+pub spec fn carries_leads(links: [Link], target: Size, leads: [Nanos?]) -> Bool {
+  target < leads.size and leads[target] is some(own) and own >= 0 and every link in links {
+    link.from < leads.size
+      and link.to < leads.size
+      and if leads[link.to] is some(end) {
+        leads[link.from] is some(start) and start >= end + link.gap
+      }
+  }
 }
 
 pub spec fn has_leads(truth: Truth, target: Int, leads: [Nanos?]) -> Bool {

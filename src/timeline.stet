@@ -4,7 +4,7 @@ import ./dating { Dating, Disagreement, is_possible }
 import ./event { Event, EventId }
 import ./honesty { Reality }
 import ./span { Span }
-import ./timing { Timing, truth_of }
+import ./timing { links_causes, Timing, truth_of }
 
 // An event is named by its position in `events`.
 pub type Timeline {
@@ -46,7 +46,9 @@ pub type Timeline {
     }
   }
 
-  claim @timing.point_count == 2 * @events.size + @timing.boots.size
+  claim @timing.point_count == 2 * @events.size + @timing.boots.size and @dating.follows(@timing)
+  claim links_causes(@timing.links, @causality.previous)
+    and links_causes(@timing.links, @causality.sender)
 
 // Whether the uptimes and messages are true, and so is each clock that isn't set aside.
 pub spec fn could_be(reality: Reality, events: [Event], dating: Dating) -> Bool {

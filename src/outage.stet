@@ -1,7 +1,10 @@
 // The gaps between each computer's boots, and the times when several computers were in one.
 import json { Json }
+import ./event { Event }
+import ./honesty { Reality }
 import ./span { Span }
-import ./timeline { Timeline }
+import ./timeline { could_be, Timeline }
+import ./timing
 
 // The time from a boot's last event to the start of the next boot that's known. The computer went
 // down somewhere in it, but no event says when, so this is how long it was silent.
@@ -11,13 +14,61 @@ pub data Outage {
   came_up: Span,
 }
 
+// Whether the same computer's next event is in another boot.
+spec fn ends_boot(events: [Event], at: Int) -> Bool {
+  0 <= at < events.size - 1
+    and events[at].id.computer == events[at + 1].id.computer
+    and events[at].id.boot != events[at + 1].id.boot
+}
+
+spec fn Outage.is_true(self, reality: Reality) -> Bool {
+  @last + 1 < reality.of.size
+    and @could_be(TrueOutage { from: reality.of[@last].happened, to: reality.of[@last + 1].booted })
+}
+
 // Lists them by computer, and then by boot.
 pub fn all_in(timeline: Timeline) -> List<Outage> {
+  // There's an outage wherever a computer's boot number changes, and nowhere else.
+  claim every outage in result { ends_boot(timeline.events, outage.last) }
+  claim every at in 0..timeline.events.size {
+    if ends_boot(timeline.events, at) {
+      any outage in result { outage.last == at }
+    }
+  }
+
+  // If the evidence that's used is true, each began and ended within its bounds.
+  claim every reality: Reality {
+    if could_be(reality, timeline.events, timeline.dating) {
+      every outage in result { outage.is_true(reality) }
+    }
+  }
+
   var outages = List<Outage>()
   for number, boot in timeline.timing.boots {
+    invariant every outage in outages { ends_boot(timeline.events, outage.last) }
+    invariant every earlier in timeline.timing.boots[..number] {
+      if ends_boot(timeline.events, earlier.first - 1) {
+        any outage in outages { outage.last == earlier.first - 1 }
+      }
+    }
+
+    invariant every reality: Reality {
+      if could_be(reality, timeline.events, timeline.dating) {
+        every outage in outages { outage.is_true(reality) }
+      }
+    }
+
     last = timeline.causality.previous[boot.first] else continue
     start = timeline.timing.start_point(number)
     came_up = Span.of_bounds(timeline.dating.floors[start], timeline.dating.ceilings[start])
+    prove every reality: Reality {
+      if could_be(reality, timeline.events, timeline.dating) {
+        timing.truth_of(reality, timeline.timing.boots).times[start]
+            == reality.of[boot.first].booted
+          and came_up.has(reality.of[boot.first].booted)
+      }
+    }
+
     outages.push(Outage { last, last_heard: timeline.spans[last], came_up })
   }
 
@@ -26,6 +77,10 @@ pub fn all_in(timeline: Timeline) -> List<Outage> {
 
 // All the time that it might have covered.
 pub fn Outage.extent(self) -> Span {
+  claim every real: TrueOutage {
+    if @could_be(real) { result.has(real.from) and result.has(real.to) }
+  }
+
   Span { earliest: @last_heard.earliest, latest: @came_up.latest }
 }
 
@@ -66,8 +121,23 @@ fn width_ms(span: Span) -> Int? {
   ((try span.latest).micros() - (try span.earliest).micros()).ceil_div(1_000)
 }
 
+pub spec data TrueOutages { each: List<TrueOutage> }
+
+spec fn could_follow_each_other(outages: [Outage], real: [TrueOutage]) -> Bool {
+  real.size == outages.size
+    and (every i in 0..real.size { outages[i].could_be(real[i]) })
+    and every i in 1..real.size { real[i - 1].to <= real[i].from }
+}
+
 // Adds up one computer's outages, which have to be in order.
 pub fn total_silence_ms(outages: [Outage]) -> Silence {
+  // If they really came one after another, their lengths add up to within these limits.
+  claim every real: TrueOutages {
+    if could_follow_each_other(outages, real.each) { result.allows(total_length(real.each)) }
+  } by {
+    if could_follow_each_other(outages, real.each) { total_is_bounded(outages, real.each) }
+  }
+
   first = outages.first() else return Silence { at_least: 0, at_most: 0 }
   at_least = outages.sum(outage => outage.silence_ms().at_least)
 
@@ -81,6 +151,23 @@ pub fn total_silence_ms(outages: [Outage]) -> Silence {
   at_most =
     outages.sum(outage => i128(outage.silence_ms().at_most else panic("it lies within the whole")))
   Silence { at_least, at_most: Int(min(at_most, whole_ms)) }
+}
+
+spec fn total_length(real: [TrueOutage]) -> Int { real.sum(each => each.to - each.from) }
+
+proof fn total_is_bounded(outages: [Outage], real: [TrueOutage]) {
+  require could_follow_each_other(outages, real)
+  decreases real.size
+  claim outages.sum(outage => outage.silence_ms().at_least) * 1_000_000 <= total_length(real)
+  claim if every outage in outages { outage.silence_ms().at_most is not none } {
+    total_length(real) <= outages.sum(outage => outage.silence_ms().at_most else 0) * 1_000_000
+  }
+
+  claim if real.size > 0 { total_length(real) <= real[real.size - 1].to - real[0].from }
+
+  if real.size > 0 {
+    total_is_bounded(outages[..real.size - 1], real[..real.size - 1])
+  }
 }
 
 // The times when two or more computers were certainly silent together, as in a power cut. As they
@@ -108,5 +195,12 @@ pub fn shared_windows(outages: [Outage]) -> List<Window> {
 }
 
 pub fn Outage.covers(self, window: Window) -> Bool {
+  // A computer is only named in a shared outage if it was silent for all of it.
+  claim every real: TrueOutage {
+    if result and @could_be(real) {
+      real.from <= window.from.micros() * 1_000 and window.to.micros() * 1_000 <= real.to
+    }
+  }
+
   @certain_window() is some(certain) and certain.from <= window.from and window.to <= certain.to
 }

@@ -4,7 +4,7 @@ import ./dating { Dating, Disagreement, is_possible }
 import ./event { Event, EventId }
 import ./honesty { Reality }
 import ./span { Span }
-import ./timing { links_causes, Timing, truth_of }
+import ./timing { are_boots, links_causes, Timing, truth_of }
 
 // An event is named by its position in `events`.
 pub type Timeline {
@@ -47,6 +47,7 @@ pub type Timeline {
   }
 
   claim @timing.point_count == 2 * @events.size + @timing.boots.size and @dating.follows(@timing)
+  claim are_boots(@timing.boots, @events)
   claim links_causes(@timing.links, @causality.previous)
     and links_causes(@timing.links, @causality.sender)
 

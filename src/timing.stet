@@ -39,6 +39,16 @@ spec fn links_cause(links: [Link], cause: Size?, effect: Int) -> Bool {
   }
 }
 
+// Whether the boots begin at just those events that don't continue one.
+pub spec fn are_boots(boots: [Boot], events: [Event]) -> Bool {
+  (every boot in boots {
+    boot.first < events.size and not honesty.continues_boot(events, boot.first)
+  })
+    and every at in 0..events.size {
+      honesty.continues_boot(events, at) or any boot in boots { boot.first == at }
+    }
+}
+
 // The true time of each point.
 pub spec fn truth_of(reality: Reality, boots: [Boot]) -> Truth {
   claim result.times.size == 2 * reality.of.size + boots.size
@@ -69,6 +79,7 @@ pub spec fn allows_honest_timings(links: [Link], boots: [Boot], events: [Event])
 pub fn Timing.new(events: [Event], causality: Causality) -> Timing {
   proved require causality.describes(events)
   claim result.point_count == 2 * events.size + result.boots.size
+    and are_boots(result.boots, events)
   claim allows_honest_timings(result.links, result.boots, events)
   claim links_causes(result.links, causality.previous)
   claim links_causes(result.links, causality.sender)
@@ -96,7 +107,9 @@ pub fn Timing.new(events: [Event], causality: Causality) -> Timing {
 type Layout { boots: List<Boot>, boot_of: List<Size>, is_trusted: List<Bool> }
 
 spec fn Layout.describes(self, events: [Event]) -> Bool {
-  @boot_of.size == events.size and marks_first_events(@boots, @boot_of, events)
+  @boot_of.size == events.size
+    and are_boots(@boots, events)
+    and marks_first_events(@boots, @boot_of, events)
 }
 
 spec fn marks_first_events(boots: [Boot], boot_of: [Size], events: [Event]) -> Bool {
@@ -113,7 +126,9 @@ fn Layout.new(events: [Event]) -> Layout {
   var boots = List<Boot>(), boot_of = List<Size>()
   for at, each in events {
     invariant boot_of.size == at and marks_first_events(boots, boot_of, events)
-    invariant every boot in boots { boot.first < at }
+    invariant every boot in boots {
+      boot.first < at and not honesty.continues_boot(events, boot.first)
+    }
 
     if at > 0
         and events[at - 1].id.boot == each.id.boot

@@ -6,11 +6,12 @@ import server/verbs { Verbs }
 import ./access
 import ./event { EventId, Name }
 import ./history { EventView, ShownKind }
+import ./honesty { Reality }
 import ./parameters { Paging, When }
 import ./precedence { Reason }
-import ./span { Inside }
+import ./span { Inside, Range }
 import ./state { database }
-import ./timeline { Timeline }
+import ./timeline { could_be, Timeline }
 
 pub fn add_routes(edit router: http.Router<Text>) {
   router.with(history.limits, group => {
@@ -24,6 +25,59 @@ data Filter is http.Query { computer: Name?, kind: ShownKind? }
 fn Filter.passes(self, timeline: Timeline, at: Size) -> Bool {
   (@computer is not some(name) or name == timeline.events[at].id.computer)
     and (@kind is not some(kind) or kind == history.shown_kind(timeline, at))
+}
+
+// The positions of the events that may be inside a range, in the order that they're listed.
+data Selection { found: List<Size>, definitely: Int, possibly: Int }
+
+fn select(timeline: Timeline, range: Range, filter: Filter) -> Selection {
+  // If the evidence that's used is true, the number of events that really happened in the range is
+  // at least the definite count, and at most the two together.
+  claim every reality: Reality {
+    if could_be(reality, timeline.events, timeline.dating) {
+      really = range_list(0, timeline.events.size)
+        .count(at => is_really_in(range, filter, timeline, reality, at))
+      result.definitely <= really <= result.definitely + result.possibly
+    }
+  }
+
+  claim result.definitely + result.possibly == result.found.size
+
+  var selection = Selection { found: [], definitely: 0, possibly: 0 }
+  in_order = timeline.in_order()
+  for done, at in in_order {
+    invariant selection.definitely + selection.possibly == selection.found.size
+    invariant every reality: Reality {
+      if could_be(reality, timeline.events, timeline.dating) {
+        so_far =
+          in_order[..done].count(each => is_really_in(range, filter, timeline, reality, each))
+        selection.definitely <= so_far <= selection.definitely + selection.possibly
+      }
+    }
+
+    if not filter.passes(timeline, at) { continue }
+    match timeline.spans[at].inside(range) {
+      :definitely => selection.definitely += 1
+      :possibly => selection.possibly += 1
+      :no => continue
+    }
+
+    selection.found.push(at)
+  }
+
+  selection
+}
+
+spec fn is_really_in(
+  range: Range,
+  filter: Filter,
+  timeline: Timeline,
+  reality: Reality,
+  at: Int,
+) -> Bool {
+  0 <= at < min(reality.of.size, timeline.events.size)
+    and range.has(reality.of[at].happened)
+    and filter.passes(timeline, at)
 }
 
 data EventInRange { inside: Inside, event: EventView }
@@ -51,13 +105,10 @@ fn events_in_range(
   database.read(request, state => {
     viewer = access.viewer_for(state, caller, cluster)
     timeline = history.timeline_for(state, viewer)
-    found = timeline.in_order().filter(at => {
-      timeline.spans[at].inside(range) is not :no and filter.passes(timeline, at)
-    })
-
+    Selection { found, definitely, possibly } = select(timeline, range, filter)
     EventsInRange {
-      definitely_inside: found.count(at => timeline.spans[at].inside(range) is :definitely),
-      possibly_inside: found.count(at => timeline.spans[at].inside(range) is :possibly),
+      definitely_inside: definitely,
+      possibly_inside: possibly,
       events: paging.items_of(found).map(at => EventInRange {
         inside: timeline.spans[at].inside(range),
         event: history.view(state, viewer, timeline, at),

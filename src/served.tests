@@ -132,6 +132,7 @@ pub data Events is Json {
   possibly_inside: Int,
   events: List<EventInRange>,
   contradictions: Int,
+  next: Int?,
 }
 
 pub data EarlierEvent { because: Text, at_least_ms_before: Int, event: ShownEvent }

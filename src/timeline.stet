@@ -117,7 +117,7 @@ pub fn Timeline.events_involved(self, found: Disagreement) -> List<Size> {
 // Lists every event by its latest time, and then by its earliest. Where spans overlap, that's one
 // of several orders that they could have happened in.
 pub fn Timeline.in_order(self) -> List<Size> {
-  claim result.size == @events.size and every at in 0..@events.size { result.has(at) }
+  claim is_permutation(result, range_list(0, @events.size))
 
   // No event is listed before the send that it received, or its computer's previous event.
   claim every i in 0..result.size {

@@ -3,7 +3,8 @@ import sim
 import server/scenarios
 import ./main
 import ./served {
-  Bounds, Events, Outages, post_history, Preceding, Served, SharedOutage, SharedOutages, Silence,
+  Bounds, EventInRange, Events, Outages, post_history, Preceding, Served, SharedOutage,
+  SharedOutages, Silence,
 }
 import ./worlds { honest_world, World }
 
@@ -63,6 +64,30 @@ test "each event happened within the bounds and the ranges that it's shown in" (
       happened = world.true_nanos[served.position(found.event.id)]
       expect happened + found.at_least_ms_before * 1_000_000 <= world.true_nanos[target]
     }
+  })
+}
+
+test "a filter keeps just its events, and the pages together are the whole list" (seed: Int) {
+  with_history(seed, (world, served) => {
+    query = "/events?{some_range(world).query()}"
+    all = served.ask<Events>(query).events
+    like = all[Sim.below(all.size)].event
+    expected =
+      all.filter(it => it.event.id.computer == like.id.computer and it.event.kind == like.kind)
+
+    var paged = List<EventInRange>(), offset: Int? = 0
+    while offset is some(from) {
+      page = served.ask<Events>(
+        "{query}&computer={like.id.computer}&kind={like.kind}&limit=2&offset={from}"
+      )
+      expect page.definitely_inside == expected.count(it => it.inside == "definitely")
+      expect page.possibly_inside == expected.count(it => it.inside == "possibly")
+      expect 1 <= page.events.size <= 2
+      paged.extend(page.events)
+      offset = page.next
+    }
+
+    expect paged == expected
   })
 }
 

@@ -14,6 +14,7 @@ pub check Viewer { reader: Reader, pub readonly role: Role }
 pub fn viewer_for(state: State, caller: http.SignedIn<Text>, cluster: Str) -> Viewer {
   claim succeeds == (state.role_of(caller.id, cluster) is not none)
   claim if succeeds { result.reader.owner == cluster }
+  claim if fails problem { identical(problem, error.not_found()) }
 
   role = error.found(state.role_of(caller.id, cluster))
   Viewer { reader: private_rows.read_as(cluster), role }
@@ -23,6 +24,9 @@ pub fn viewer_for(state: State, caller: http.SignedIn<Text>, cluster: Str) -> Vi
 pub fn owner_for(state: State, tx: Tx, cluster: Str) -> Viewer {
   claim succeeds == state.is_owner(tx.user_id, cluster)
   claim if succeeds { result.reader.owner == cluster }
+  claim if state.role_of(tx.user_id, cluster) is none {
+    fails problem and identical(problem, error.not_found())
+  }
 
   role = error.found(state.role_of(tx.user_id, cluster))
   if role is not :owner { fail error.forbidden("only the cluster's owner may do that") }

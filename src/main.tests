@@ -3,6 +3,7 @@ import json
 import server/access_test { Customer }
 import server/request_search
 import server/scenarios { anonymous }
+import server/two_worlds
 import ./scenes { accept_code, new_home, post_events, sign_up }
 
 with scenarios
@@ -51,6 +52,44 @@ test "each route keeps clusters apart" {
 test "no sequence of requests breaks a rule, panics or gets a 500" (seed: request_search.Seed) {
   set_time_limit(10m)
   request_search.run(with_server, seed, set_up_customer)
+}
+
+type Secret = events | computer | helper
+
+// Bo has a cluster too, with the same names in it, and Cy has been removed from Ann's.
+test "no reply to an outsider depends on what's in a cluster" {
+  set_time_limit(5m)
+  secret = each(Secret.all)
+  two_worlds.run(with_server, worlds => {
+    (ann, bo, cy, di) = (new_home("ann"), new_home("bo"), sign_up("cy"), sign_up("di"))
+    (anns_pi, bos_pi) = (ann.add_computer("pi"), bo.add_computer("pi"))
+    _ = post_events(bos_pi, [
+      `{"boot":1,"uptime_ms":9,"kind":"received","from":"pi","message":"m"}`,
+    ])
+    _ = accept_code(cy, ann.invite())
+    _ = ann.owner.delete("{ann.path}/members/{ann.get("/members").text_at("members.1.id")}")
+
+    _ = worlds.secretly(
+      owner: ann.owner,
+      outsiders: [bo.owner, bos_pi, cy, anonymous()],
+      () => match secret {
+        :events => post_events(anns_pi, [
+          `{"boot":1,"uptime_ms":5,"kind":"sent","message":"m"}`,
+          `{"boot":2,"uptime_ms":5,"kind":"clock_check","time":"2036-01-01T00:00:00Z"}`,
+        ])
+        :computer => ann.owner.post("{ann.path}/computers", `{"name":"nas"}`)
+        :helper => accept_code(di, ann.invite())
+      },
+    )
+
+    for outsider in [bo.owner, cy] {
+      for rest in ["/events/pi:1:5:0", "/computers/nas", "/computers/pi"] {
+        _ = outsider.delete("{ann.path}{rest}")
+      }
+    }
+
+    worlds.also_get(["{ann.path}/events/pi:1:5:0/preceding"])
+  })
 }
 
 test "a member creates a cluster" {

@@ -1,7 +1,7 @@
 import tasks
-import server/scenarios { anonymous, as_user }
+import server/scenarios { anonymous, as_user, power_loss, start }
 import ./main
-import ./scenes { new_home, post_events }
+import ./scenes { column, new_home, post_events }
 
 with scenarios
 
@@ -83,5 +83,64 @@ test "whatever fails, an acknowledged event is kept and a retry doesn't double i
     }
 
     expect ids.keys().sorted() == ["pi:1:5:0", "pi:1:5:1", "pi:1:5:2", "pi:1:5:3"]
+  })
+}
+
+// With so few values, posts often repeat each other in part.
+type Few = Int where 0 <= it < 2
+data Logged { uptime_ms: Few, word: Few }
+type Lines = List<Logged> where it.size <= 4
+type Step = post(Lines) | delete(uptime_ms: Few, tie: Few) | lose_power
+type Steps = List<Step> where it.size <= 10
+
+data Kept { logged: Logged, tie: Int }
+
+fn Kept.id(self) -> Text { "pi:1:{@logged.uptime_ms}:{@tie}" }
+
+// The nth copy of a line in a batch stands for the nth that's kept, and is new if there's none.
+fn post_to_list(edit kept: List<Kept>, lines: [Logged]) -> List<Text> {
+  var ids = List<Text>()
+  for at, logged in lines {
+    nth = lines[..at].count(earlier => earlier == logged)
+    if kept.count(each => each.logged == logged) == nth {
+      ties = kept.filter(each => each.logged.uptime_ms == logged.uptime_ms).map(each => each.tie)
+      kept.push(Kept { logged, tie: (ties.max() else -1) + 1 })
+    }
+
+    ids.push(kept.filter(each => each.logged == logged)[nth].id())
+  }
+
+  ids
+}
+
+test "the events are those of a plain list, however they're repeated and deleted" (steps: Steps) {
+  scenarios.run(main.main, () => {
+    home = new_home("ann")
+    pi = home.add_computer("pi")
+    var kept = List<Kept>()
+    for step in steps {
+      match step {
+        :post(lines) => {
+          (texts, had) = (lines.map(each => line(each.uptime_ms, "{each.word}")), kept.size)
+          saved = post_events(pi, texts.map(text => text[..]))
+          expect saved.json_at("ids") == json.encode(post_to_list(edit kept, lines))
+          expect saved.int_at("added") == kept.size - had
+        }
+        :delete(uptime_ms, tie) => {
+          id = "pi:1:{uptime_ms}:{tie}"
+          status = home.owner.delete("{home.path}/events/{id}").status()
+          expect status == if kept.any(each => each.id() == id) { 204 } else { 404 }
+          kept.retain(each => each.id() != id)
+        }
+        :lose_power => {
+          power_loss()
+          start([])
+        }
+      }
+
+      (listed, in_order) = (home.get("/events"), kept.sorted_by(each => each.logged.uptime_ms))
+      expect column(listed, "events", "event.id") == in_order.map(each => each.id())
+      expect column(listed, "events", "event.text") == in_order.map(each => "{each.logged.word}")
+    }
   })
 }

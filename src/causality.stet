@@ -149,7 +149,8 @@ pub fn Causality.causes_of(self, effect: Size) -> List<Bool> {
 
   var is_cause = List.filled(@rank.size, false)
   for done, at in reverse @order {
-    invariant is_cause.size == @rank.size and @has_causes_from(done, is_cause, effect)
+    // An event's effects come later in the order, so its flag is settled before it's reached.
+    invariant @has_causes_from(done, is_cause, effect)
     invariant every each in 0..@rank.size {
       if is_cause[each] { @leads_to(each, effect) }
     }

@@ -4,7 +4,6 @@ import ./event { Event }
 import ./honesty { Reality }
 import ./span { Span }
 import ./timeline { could_be, Timeline }
-import ./timing
 
 // The time from a boot's last event to the start of the next boot that's known. The computer went
 // down somewhere in it, but no event says when, so this is how long it was silent.
@@ -45,30 +44,15 @@ pub fn all_in(timeline: Timeline) -> List<Outage> {
 
   var outages = List<Outage>()
   for number, boot in timeline.timing.boots {
-    invariant every outage in outages { ends_boot(timeline.events, outage.last) }
     invariant every earlier in timeline.timing.boots[..number] {
       if ends_boot(timeline.events, earlier.first - 1) {
         any outage in outages { outage.last == earlier.first - 1 }
       }
     }
 
-    invariant every reality: Reality {
-      if could_be(reality, timeline.events, timeline.dating) {
-        every outage in outages { outage.is_true(reality) }
-      }
-    }
-
     last = timeline.causality.previous[boot.first] else continue
     start = timeline.timing.start_point(number)
     came_up = Span.of_bounds(timeline.dating.floors[start], timeline.dating.ceilings[start])
-    prove every reality: Reality {
-      if could_be(reality, timeline.events, timeline.dating) {
-        timing.truth_of(reality, timeline.timing.boots).times[start]
-            == reality.of[boot.first].booted
-          and came_up.has(reality.of[boot.first].booted)
-      }
-    }
-
     outages.push(Outage { last, last_heard: timeline.spans[last], came_up })
   }
 

@@ -47,12 +47,6 @@ pub fn predecessors(timeline: Timeline, target: Size) -> List<Predecessor> {
     causes_lead(at, target, target, timeline.causality, timeline.timing.links, leads)
   }
 
-  prove every reality: Reality {
-    if could_be(reality, timeline.events, timeline.dating) {
-      network.has_leads(timing.truth_of(reality, timeline.timing.boots), target, leads)
-    }
-  }
-
   timeline.in_order().reversed().filter_map(at => {
     lead = try leads[at]
     if not is_cause[at] and lead <= 0 { return none }

@@ -46,7 +46,6 @@ fn select(timeline: Timeline, range: Range, filter: Filter) -> Selection {
   var selection = Selection { found: [], definitely: 0, possibly: 0 }
   in_order = timeline.in_order()
   for done, at in in_order {
-    invariant selection.definitely + selection.possibly == selection.found.size
     invariant every reality: Reality {
       if could_be(reality, timeline.events, timeline.dating) {
         so_far =

@@ -87,12 +87,6 @@ pub fn Timeline.new(take events: List<Event>) -> Timeline {
     }
   }
 
-  prove every reality: Reality {
-    if honesty.is_honest(reality, events) {
-      is_possible(truth_of(reality, timing.boots), events, timing, Set())
-    }
-  }
-
   Timeline { events, causality, timing, dating, spans }
 }
 

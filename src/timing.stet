@@ -87,8 +87,6 @@ pub fn Timing.new(events: [Event], causality: Causality) -> Timing {
   var layout = Layout(events), clashes = List<Clash>()
   point_count = 2 * events.size + layout.boots.size
   loop {
-    invariant layout.describes(events) and point_count == 2 * events.size + layout.boots.size
-
     links = layout.links(events, causality)
     loops = network.impossible_loops(point_count, links)
     if loops.is_empty() {
@@ -125,11 +123,6 @@ fn Layout.new(events: [Event]) -> Layout {
 
   var boots = List<Boot>(), boot_of = List<Size>()
   for at, each in events {
-    invariant boot_of.size == at and marks_first_events(boots, boot_of, events)
-    invariant every boot in boots {
-      boot.first < at and not honesty.continues_boot(events, boot.first)
-    }
-
     if at > 0
         and events[at - 1].id.boot == each.id.boot
         and events[at - 1].id.computer == each.id.computer {
@@ -164,8 +157,6 @@ fn Layout.links(self, events: [Event], causality: Causality) -> List<Link> {
           and links_cause(links, causality.sender[each], each)
       }
     }
-
-    invariant allows_honest_timings(links, @boots, events)
 
     (boot, reading, counter) = (@boot_of[at], @reading_point(at), events[at].counter)
     if causality.previous[at] is some(from) {

@@ -21,6 +21,8 @@ pub fn timeline_for(state: State, viewer: Viewer) -> Timeline {
   var events = List<Event>()
   for ((_, computer), stored) in state.computers.all().under(cluster).to_list() {
     counter = viewer.open(stored).counter
+    orphan_keys = state.orphaned_resends.all().under((cluster, computer)).keys()
+    orphans = Set.of(orphan_keys.map(((_, _, boot, uptime_ms, tie)) => (boot, uptime_ms, tie)))
     for row in state.events.all().under((cluster, computer)) {
       ((_, _, boot, uptime_ms, tie), stored_event) = (row.key(), row.value())
       saved = viewer.open(stored_event)
@@ -29,7 +31,7 @@ pub fn timeline_for(state: State, viewer: Viewer) -> Timeline {
         kind: saved.report.kind,
         counter,
         posted_by: allowance.map(extra => saved.posted_at + extra),
-        is_orphaned_resend: saved.report.kind is :sent(_) and state.orphaned_resends.has(row.key()),
+        is_orphaned_resend: orphans.has((boot, uptime_ms, tie)),
       })
     }
   }

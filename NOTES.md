@@ -39,6 +39,8 @@ SPEC.md is a short brief, so these were decided here. The owner may want them ot
   first send. A receipt whose send is unknown is shown with a `send` of `null`.
 - If messages don't fit the uptimes of the boots that exchanged them, those boots' uptimes only put
   their events in order. When clocks disagree, it's the clocks that are set aside, not the uptimes.
+- Each clock that disagrees is reported with the one that it misses by the most, so not every pair
+  that disagrees is listed.
 - A contradiction shows its first 20 events, and `event_count` says how many there are.
 - Events are listed by latest time, and then by earliest. New evidence can move them between pages.
 - Bounds are rounded outward to milliseconds, and loosened if they're outside the years 0 to 9999.

@@ -69,36 +69,60 @@ five take `limit` (100, and at most 1,000) and `offset`, and give the next offse
 | `DELETE …/events/:event` | Deletes one event, such as a wrong clock check |
 | `DELETE …/computers/:name/events?before_boot=&before_uptime_ms=` | Deletes up to 10,000 old events. Repeat it while `has_more` is true |
 
-The bounds are only as true as three settings. A computer's uptime may gain or lose `drift_ppm`
-(500), and be read up to `tick_ms` (10) late. The service's clock may be `server_clock_error_ms`
-(2,000) slow, and `null` stops it from being used.
+The bounds are only as true as three settings. Each millisecond of a computer's uptime may really
+be longer or shorter by `drift_ppm` (500) parts in a million, and a reading may be up to `tick_ms`
+(10) behind. The service's clock may be `server_clock_error_ms` (2,000) slow, and `null` stops it
+from being used. A computer that resends a message has to post the first send too.
 
 A cluster holds 200,000 events. Each query works out the whole timeline, which for a full cluster
 took about half a second, and up to three with thousands of contradictions.
 
 ## What's proved, and what isn't
-**Proved**
-- Neither bound of a receipt is earlier than that of the send it's paired with, and the same goes
-  for an event and its computer's previous one. No event is sorted ahead of that send or that
-  previous event. Finding those pairs is only tested, and the order that breaks ties is checked on
-  every query.
-- The solver's earliest and latest times, and its "at least this long before", rule out no timing
-  that fits the constraints it's given. Turning uptimes and clock checks into those constraints is
-  only tested.
-- A span of time that's called definitely inside a range has no moment outside it, and one that's
-  called outside has no moment inside. If an outage's two ends are within their bounds, so is its
-  length.
+The proofs about time start from a cluster's list of events, and end at the values that a route puts
+in its reply. Reading that list from the store, filtering, paging and writing the reply are only
+tested.
+
+**Proved, whatever the evidence**
+- Each receipt is paired with the first send of its message, unless it's disputed or that send is
+  known to have been deleted. Neither of its bounds is then earlier than the send's, and it isn't
+  sorted ahead of it. The same goes for an event and its computer's previous one. The order that
+  breaks ties is checked on every query.
+- Every event from which a chain of those steps leads to another is listed as preceding it, and no
+  other is put down to their `order`.
+- There's an outage wherever a computer's boot number changes, and nowhere else.
+
+**Proved, if the evidence is true.** That means the events' order, uptimes and messages, and each
+clock that isn't set aside. src/honesty.stet defines it.
+- Each event happened between its earliest and latest time.
+- The number of events that happened in a range is at least `definitely_inside`, and at most that
+  plus `possibly_inside`. An event or an outage that's called definitely inside was, and one that's
+  called outside was outside.
+- Whatever is listed as preceding an event came at least `at_least_ms_before` earlier. If that's
+  because of the `clocks`, the two weren't simultaneous.
+- Each outage began, ended and lasted within its bounds. A computer that's named in a shared outage
+  was silent for all of it. A total allows for the true lengths of the outages that it's given, if
+  they came one after another.
+- If every clock was right, none is reported or set aside.
+
+A service whose bounds were all `null` would meet most of those. That they're tight is only tested.
+
+**Proved of access**
 - What's saved in a cluster's events, computers and settings can only be opened for its owner, its
-  helpers or one of its computers' keys. This trusts sign-in and the store. Keeping names, event ids
-  and the list of members from strangers is only tested.
+  helpers or one of its computers' keys. This trusts sign-in and the store.
+- The check that lets an owner or a helper in gives a stranger the same 404, whatever the cluster
+  holds. That each route makes it before anything else is only tested.
 
 **Checked on every change:** only the owner changes a cluster, invites or deletes events, only a
 computer's own key adds its events, and no event is edited.
 
-**Only tested**
-- In made-up histories with drifting clocks, every event really happened within its bounds, and
-  before whatever it's said to precede.
-- The solver's bounds are the tightest possible, and "possibly" is said only when it has to be.
-- Contradictions are found and reported, and the solver then ends.
-- Counts, pages, outage totals and shared outages are right.
+**Only tested.** The first three post made-up histories to the server, and ask its routes.
+- With true evidence, bounds, counts, outages, totals and shared outages fit what really happened,
+  and nothing is reported. Events stay within their bounds when others are deleted.
+- With wrong evidence, every bound and every list of what preceded an event is exactly what a slow,
+  plain model gets from all the evidence that `/contradictions` doesn't name as set aside.
+- The clocks that it names are just those that the rule in NOTES.md picks. A receipt is disputed
+  just when it leads to its own send, and uptimes are only set aside if they can't all be true.
+- The solver ends, and "possibly" is said only when the bounds leave it open.
 - An acknowledged event survives crashes and disk faults, and a retry doesn't double it.
+- No reply to an outsider depends on a cluster's events, computers or helpers. How long a reply
+  takes isn't compared.

@@ -48,6 +48,19 @@ test "a shared outage leaves out the computers that had come back, or were still
   })
 }
 
+test "a range shows a shared outage, though a third computer only joined it later" {
+  scenarios.run(main.main, () => {
+    home = new_home("ann")
+    for (name, down, up) in [("a", 1, 7), ("b", 1, 7), ("c", 4, 5)] {
+      _ = post_events(home.add_computer(name), [check_at(1, down), check_at(2, up)])
+    }
+
+    found = home.get("/shared-outages?from=2027-02-28T02:00:00Z&to=2027-02-28T03:00:00Z")
+    expect found.int_at("total") == 1
+    expect found.json_at("outages.0.computers") == `["a","b"]`
+  })
+}
+
 // A clock check at the very start of a boot.
 fn check_at(boot: Int, hour: Int) -> Text {
   json.object()

@@ -179,21 +179,27 @@ test "a computer's counts and total are true of its outages in a range" (seed: I
   })
 }
 
+data CertainSilence { computer: Text, from: Moment, to: Moment }
+
+fn certain_silences(outages: Outages) -> List<CertainSilence> {
+  outages.outages.filter_map(found => {
+    (from, to) = (try found.outage.last_heard.latest, try found.outage.came_up.earliest)
+    if from < to { CertainSilence { computer: found.outage.computer, from, to } } else { none }
+  })
+}
+
 // Goes by /outages. It tries every stretch from one's certain start to one's certain end, and keeps
 // those that two or more cover, and within which no other starts or ends.
 fn expected_shared(outages: Outages) -> List<SharedOutage> {
-  certain = outages.outages.filter_map(found => {
-    (from, to) = (try found.outage.last_heard.latest, try found.outage.came_up.earliest)
-    if from < to { (found.outage.computer, from, to) } else { none }
-  })
-
+  certain = certain_silences(outages)
   var shared = List<SharedOutage>()
-  for (_, from, _) in certain {
-    for (_, _, to) in certain {
-      touching = certain.filter(((_, start, end)) => start < to and from < end)
-      is_covered = touching.all(((_, start, end)) => start <= from and to <= end)
+  for from in certain.map(each => each.from) {
+    for to in certain.map(each => each.to) {
+      touching = certain.filter(each => each.from < to and from < each.to)
+      is_covered = touching.all(each => each.from <= from and to <= each.to)
       if from < to and is_covered and touching.size >= 2 {
-        shared.push_unique(SharedOutage { from, to, computers: touching.map(it => it.0).sorted() })
+        computers = touching.map(each => each.computer).sorted()
+        shared.push_unique(SharedOutage { from, to, computers })
       }
     }
   }
@@ -216,5 +222,25 @@ test "the computers of a shared outage were silent throughout, and none is misse
 
     expected = expected_shared(served.ask<Outages>("/outages"))
     expect shared.outages == expected and shared.total == expected.size
+  })
+}
+
+// Asks about the first and the last millisecond that each two computers certainly share.
+test "two computers that were certainly silent together in a range are listed for it" (seed: Int) {
+  with_history(seed, (_, served) => {
+    certain = certain_silences(served.ask<Outages>("/outages"))
+    for i, one in certain {
+      for other in certain[..i] {
+        (from, to) = (max(one.from, other.from), min(one.to, other.to))
+        if from >= to { continue }
+        for start in [from, to - 1ms] {
+          shared = served.ask<SharedOutages>("/shared-outages?from={start}&to={start + 1ms}")
+          expect shared.outages.all(each => each.from <= start < each.to)
+          expect shared.outages.any(
+            each => each.computers.has(one.computer) and each.computers.has(other.computer)
+          )
+        }
+      }
+    }
   })
 }

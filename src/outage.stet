@@ -2,7 +2,7 @@
 import json { Json }
 import ./event { Event }
 import ./honesty { Reality }
-import ./span { Span }
+import ./span { Range, Span }
 import ./timeline { could_be, Timeline }
 
 // The time from a boot's last event to the start of the next boot that's known. The computer went
@@ -154,14 +154,19 @@ proof fn total_is_bounded(outages: [Outage], real: [TrueOutage]) {
   }
 }
 
+fn Window.overlaps(self, range: Range) -> Bool {
+  (range.from is not some(from) or from < @to) and (range.to is not some(to) or @from < to)
+}
+
 // The times when two or more computers were certainly silent together, as in a power cut. As they
-// go quiet and come back one by one, only the stretch that the most of them share is listed.
-pub fn shared_windows(outages: [Outage]) -> List<Window> {
+// go quiet and come back one by one, only the stretch that the most of them share is listed. An
+// outage outside the range takes no part, or it could move that stretch out of the range.
+pub fn shared_windows(outages: [Outage], range: Range) -> List<Window> {
   // At a tie an end sorts first, so windows that only touch share nothing.
   var edges = List<(Moment, Bool)>()
   for outage in outages {
     window = outage.certain_window() else continue
-    edges.extend([(window.from, true), (window.to, false)])
+    if window.overlaps(range) { edges.extend([(window.from, true), (window.to, false)]) }
   }
 
   edges.sort()

@@ -31,8 +31,14 @@ test "outages with loose bounds don't add up to more time than there was" {
 }
 
 test "a power cut is listed once, for the time that all its computers share" {
-  cut = [silent(10, 90), silent(20, 70), silent(30, 80)]
-  expect shared_windows(cut) == [Window { from: ms(30), to: ms(70) }]
-  expect shared_windows([silent(0, 10), silent(10, 20)]).is_empty()
-  expect shared_windows([silent(0, 99), silent(10, 20), silent(30, 40)]).size == 2
+  (cut, ever) = ([silent(10, 90), silent(20, 70), silent(30, 80)], Range { from: none, to: none })
+  expect shared_windows(cut, ever) == [Window { from: ms(30), to: ms(70) }]
+  expect shared_windows([silent(0, 10), silent(10, 20)], ever).is_empty()
+  expect shared_windows([silent(0, 99), silent(10, 20), silent(30, 40)], ever).size == 2
+}
+
+test "an outage that only touches a range takes no part in it" {
+  outages = [silent(0, 99), silent(5, 90), silent(10, 20), silent(30, 40)]
+  expect shared_windows(outages, Range { from: ms(20), to: ms(30) })
+    == [Window { from: ms(5), to: ms(90) }]
 }

@@ -123,10 +123,7 @@ fn list_shared(
   database.read(request, state => {
     timeline = history.timeline_for(state, access.viewer_for(state, caller, cluster))
     all = outage.all_in(timeline)
-    found = outage.shared_windows(all).filter(window => {
-      Span { earliest: window.from, latest: window.to }.inside(range) is not :no
-    })
-
+    found = outage.shared_windows(all, range)
     outages = paging.items_of(found).map(window => {
       silent = all.filter(each => each.covers(window))
       SharedOutage {

@@ -64,3 +64,26 @@ test "what preceded a failure comes nearest first, and leaves out what only migh
     expect home.get("/events/nonsense/preceding").status() == 404
   })
 }
+
+test "events with no date are listed in an order that their uptimes allow" {
+  scenarios.run(main.main, () => {
+    home = new_home("ann")
+    _ = home.owner.patch(home.path, `{"server_clock_error_ms":null}`)
+    _ = post_events(home.add_computer("nas"), [
+      `{"boot":1,"uptime_ms":1000,"kind":"sent","message":"ping"}`,
+      `{"boot":1,"uptime_ms":1050,"kind":"received","from":"pi","message":"pong"}`,
+      `{"boot":1,"uptime_ms":3600000,"text":"after an hour"}`,
+      `{"boot":1,"uptime_ms":3601000,"kind":"failure"}`,
+    ])
+    _ = post_events(home.add_computer("pi"), [
+      `{"boot":1,"uptime_ms":10,"kind":"received","from":"nas","message":"ping"}`,
+      `{"boot":1,"uptime_ms":20,"kind":"sent","message":"pong"}`,
+      `{"boot":1,"uptime_ms":60000,"text":"after a minute"}`,
+    ])
+
+    expect column(home.get("/events?kind=log"), "events", "event.text")
+      == ["after a minute", "after an hour"]
+    expect column(home.get("/events/nas:1:3601000:0/preceding?kind=log"), "events", "event.text")
+      == ["after an hour", "after a minute"]
+  })
+}

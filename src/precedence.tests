@@ -49,3 +49,32 @@ test "however wrong the evidence, no two events each precede the other" (seed: I
     expect not predecessors(timeline, each.at).any(back => back.at == target)
   }
 }
+
+type Dates = all | only_checks | no_dates
+
+fn keeping(dates: Dates, take each: Event) -> Event {
+  if dates is not :all { each.posted_by = none }
+  if dates is :no_dates and each.kind is :clock_check(_, _) { each.kind = :log }
+  each
+}
+
+test "no event is listed ahead of one that's said to have preceded it" (
+  seed: Int,
+  is_honest: Bool,
+  dates: Dates,
+) {
+  events = if is_honest { honest_world(seed, 30).events } else { garbled_events(seed, 30) }
+  timeline = Timeline(events.map(each => keeping(dates, each)))
+  listed = timeline.in_order()
+  for position, at in listed {
+    expect predecessors(timeline, at).all(found => listed[..position].has(found.at))
+  }
+}
+
+test "dates order two events that are shown in the same millisecond" {
+  timeline = Timeline([
+    on("a", 1, 5, :clock_check(Moment.epoch() + 700us, 0)),
+    on("b", 1, 5, :clock_check(Moment.epoch() + 200us, 0)),
+  ])
+  expect timeline.spans[0] == timeline.spans[1] and timeline.in_order() == [1, 0]
+}

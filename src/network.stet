@@ -258,17 +258,34 @@ pub fn trail(bounds: [Bound?], point: Size) -> List<Size> {
   points
 }
 
-// Returns loops of links that would put a point after itself, each as its points in the links'
-// order. They share no point. It may not return every such loop, but is empty only if there's none.
-pub fn impossible_loops(point_count: Size, links: [Link]) -> List<List<Size>> {
+// Either a time for each point that the links allow, counted from no particular date, or loops of
+// links that would put a point after itself. Each loop is its points in the links' order. They
+// share no point, and there may be others.
+pub type Schedule = possible(List<Nanos>) | impossible(List<List<Size>>)
+
+pub spec fn allows(links: [Link], times: [Nanos]) -> Bool {
+  every link in links {
+    link.from < times.size
+      and link.to < times.size
+      and times[link.to] >= times[link.from] + link.gap
+  }
+}
+
+pub fn schedule(point_count: Size, links: [Link]) -> Schedule {
+  claim if result is :possible(times) { allows(links, times) }
+
   var floors = List<Bound?>.filled(point_count, Bound { time: 0, source: 0 })
   loop {
     raise_by_stretches(edit floors, links)
 
     // Points can only have raised each other in a circle if the gaps add up to more than 0.
     loops = circles(floors.map(floor => (try floor).via))
-    if not loops.is_empty() { return loops }
-    if not raise_forward(edit floors, links) { return [] }
+    if not loops.is_empty() { return :impossible(loops) }
+    if not raise_forward(edit floors, links) {
+      return :possible(
+        floors.map(floor => floor?.time else panic("every point began with a floor"))
+      )
+    }
   }
 }
 

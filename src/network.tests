@@ -65,7 +65,7 @@ test "the bounds are the tightest that follow" (
 
 test "impossible loops are found exactly when there are some" (drawn: List<(Point, Point, Small)>) {
   links = links_of(drawn)
-  loops = impossible_loops(point_count, links)
+  loops = if schedule(point_count, links) is :impossible(found) { copy found } else { [] }
   expect loops.is_empty() == is_possible(links)
   for found in loops {
     var total = 0

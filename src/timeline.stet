@@ -3,6 +3,7 @@ import ./causality { Causality }
 import ./dating { Dating, Disagreement, is_possible }
 import ./event { Event, EventId }
 import ./honesty { Reality }
+import ./network { Nanos }
 import ./span { Span }
 import ./timing { are_boots, links_causes, Timing, truth_of }
 
@@ -128,10 +129,14 @@ spec fn Timeline.must_precede(self, first: Int, second: Int) -> Bool {
       or (second == first + 1 and @events[first].id.computer == @events[second].id.computer))
 }
 
-pub fn Timeline.sort_key(self, at: Size) -> (Int, Int, Int) {
+// Two events may have the same span, because it's rounded or they have no date, and still be known
+// to be in one order. So the key goes on to what the clocks say, then the uptimes, then the causes.
+pub fn Timeline.sort_key(self, at: Size) -> (Int, Int, Nanos, Nanos, Int) {
   (
     @spans[at].latest?.micros() else Int.max_value(),
     @spans[at].earliest?.micros() else Int.min_value(),
+    @dating.ceilings[at]?.time else Nanos.max_value(),
+    @timing.schedule[at],
     @causality.rank[at],
   )
 }

@@ -7,7 +7,7 @@
 import ./causality { Causality }
 import ./event { Counter, Event, UptimeMs }
 import ./honesty { Reality }
-import ./network { Link, Truth }
+import ./network { Link, Nanos, Truth }
 
 // The positions of a boot's first and last events.
 pub data Boot { first: Size, last: Size }
@@ -22,9 +22,13 @@ pub type Timing {
   pub readonly links: List<Link>,
   pub readonly point_count: Size,
 
+  // One time for each point that the links allow, counted from no particular date.
+  pub readonly schedule: List<Nanos>,
+
   // The uptimes of these boots are set aside, and only put their events in order.
   pub readonly clashes: List<Clash>,
 }
+  claim network.allows(@links, @schedule)
 
 pub fn Timing.start_point(self, boot: Size) -> Size { @point_count - @boots.size + boot }
 
@@ -88,9 +92,15 @@ pub fn Timing.new(events: [Event], causality: Causality) -> Timing {
   point_count = 2 * events.size + layout.boots.size
   loop {
     links = layout.links(events, causality)
-    loops = network.impossible_loops(point_count, links)
-    if loops.is_empty() {
-      return Timing { boots: layout.boots, links, point_count, clashes }
+    loops = match take network.schedule(point_count, links) {
+      :possible(schedule) => return Timing {
+        boots: layout.boots,
+        links,
+        point_count,
+        schedule,
+        clashes,
+      }
+      :impossible(found) => found
     }
 
     // Such a loop has a gap above 0, which only a trusted boot gives, so this makes progress.

@@ -21,6 +21,17 @@ test "events with the same uptime keep the order they were posted in, and a repe
   })
 }
 
+test "a deleted event that's posted again comes back in its place" {
+  scenarios.run(main.main, () => {
+    home = new_home("ann")
+    (pi, first, second) = (home.add_computer("pi"), line(5, "first"), line(5, "second"))
+    _ = post_events(pi, [first, second])
+    expect home.owner.delete("{home.path}/events/pi:1:5:0").status() == 204
+    _ = post_events(pi, [first, second])
+    expect column(home.get("/events"), "events", "event.text") == ["first", "second"]
+  })
+}
+
 test "a batch with one bad event is refused whole" {
   scenarios.run(main.main, () => {
     pi = new_home("ann").add_computer("pi")

@@ -155,3 +155,21 @@ test "the events are those of a plain list, however they're repeated and deleted
     }
   })
 }
+
+test "a log that's posted again is in its own order, whatever was deleted from it" {
+  log = List<Text>.filled_by(4, at => if at == 0 { "a" } else { each("a", "b") })
+  is_deleted = List.filled_by(4, _ => each(false, true))
+  scenarios.run(main.main, () => {
+    home = new_home("ann")
+    (pi, lines) = (home.add_computer("pi"), log.map(text => line(5, text)))
+    _ = post_events(pi, lines.map(text => text[..]))
+    for tie in 0..log.size {
+      if is_deleted[tie] { _ = home.owner.delete("{home.path}/events/pi:1:5:{tie}") }
+    }
+
+    again = post_events(pi, lines.map(text => text[..]))
+    listed = home.get("/events")
+    expect column(listed, "events", "event.text") == log
+    expect json.encode(column(listed, "events", "event.id")) == again.json_at("ids")
+  })
+}

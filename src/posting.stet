@@ -67,55 +67,80 @@ fn post(caller: SignedIn<Text>, request: Request, batch: Batch) -> Response {
 }
 
 // A computer that never heard the reply will post its events again, perhaps in other batches. So an
-// event that's already saved is skipped. Each saved one stands for just one of the batch, which
-// keeps both copies of a line that was logged twice in one tick.
+// event that's already saved is skipped.
 fn save(edit state: State, tx: Tx, poster: Poster, events: [NewEvent]) -> Saved {
-  var saved = Saved { added: 0, ids: [] }, instants = Map<(BootNumber, UptimeMs), Instant>()
+  var saved = Saved { added: 0, ids: [] }, reports = List<Report>()
+  var instants = Map<(BootNumber, UptimeMs), List<Size>>()
   for at, new in events {
     kind = error.check_field(
       "events[{at}].kind",
       new.full_kind(),
       "doesn't go with the event's other fields",
     )
-    report = Report { kind, text: new.text }
-    edit instant = instants.get_or_insert_by((new.boot, new.uptime_ms), () => {
-      Instant(poster.reports_at(state, new.boot, new.uptime_ms))
-    })
+    (boot, uptime_ms) = (new.boot, new.uptime_ms)
+    reports.push(Report { kind, text: new.text })
+    saved.ids.push(EventId { computer: poster.computer, boot, uptime_ms, tie: 0 })
+    instants.get_or_insert((boot, uptime_ms), []).push(at)
+  }
 
-    repeated = instant.take_match(report)
-    tie = repeated else instant.take_next_tie()
-    id = EventId { computer: poster.computer, boot: new.boot, uptime_ms: new.uptime_ms, tie }
-    if repeated is none {
-      cluster = poster.cluster_id()
+  cluster = poster.cluster_id()
+  for (boot, uptime_ms), positions in instants {
+    kept = Map.of_pairs(poster.reports_at(state, boot, uptime_ms))
+    ties = ties_for(positions.map(at => reports[at]), kept)
+    for i, at in positions {
+      tie = Tie.of(ties[i]) else fail error.conflict(
+        "too many events have the same boot and uptime",
+        code: "over_quota",
+      )
+      saved.ids[at].tie = tie
+      if kept.has(tie) { continue }
       state.events.insert(
-        event_key(cluster, id),
-        Private(cluster, SavedEvent { report, posted_at: tx.now }),
+        event_key(cluster, saved.ids[at]),
+        Private(cluster, SavedEvent { report: reports[at], posted_at: tx.now }),
       )
       saved.added += 1
     }
-
-    saved.ids.push(id)
   }
 
   saved
 }
 
-// One uptime of one boot. `unmatched` is what was saved there before and isn't yet in this batch.
-type Instant { unmatched: List<(Tie, Report)>, next_tie: Int }
+// Numbers a batch's events that have one boot and uptime. `kept` is what's saved there, by tie.
+// Each of those stands for just one of the batch, which keeps both copies of a line that was logged
+// twice in one tick.
+fn ties_for(batch: [Report], kept: Map<Tie, Report>) -> List<Int> {
+  var unmatched = kept.keys(), ties = List<Int>(), added = 0
+  end = if unmatched.last() is some(tie) { tie + 1 } else { 0 }
+  for report in batch {
+    if unmatched.find_where(tie => kept[tie] == report) is some(at) {
+      ties.push(unmatched.remove(at))
+    } else {
+      ties.push(end + added)
+      added += 1
+    }
+  }
 
-fn Instant.new(take saved: List<(Tie, Report)>) -> Instant {
-  next_tie = if saved.last() is some((tie, _)) { tie + 1 } else { 0 }
-  Instant { unmatched: saved, next_tie }
+  if ties.is_sorted() { return ties }
+
+  // That would break the batch's order, so look for where it was saved before. Some of its
+  // events may have been deleted since.
+  for first in 0..end {
+    if repeats_from(first, batch, kept) == batch.size - added {
+      return List.filled_by(batch.size, i => first + i)
+    }
+  }
+
+  ties
 }
 
-fn Instant.take_match(edit self, report: Report) -> Tie? {
-  at = try @unmatched.find_where(((_, saved)) => saved == report)
-  @unmatched.remove(at).0
-}
+// How many of the batch are repeats if it's numbered from `first`, or none if it doesn't fit there.
+fn repeats_from(first: Int, batch: [Report], kept: Map<Tie, Report>) -> Int? {
+  var repeats = 0
+  for i, report in batch {
+    saved = kept.get(try Tie.of(first + i)) else continue
+    if saved != report { return none }
+    repeats += 1
+  }
 
-fn Instant.take_next_tie(edit self) -> Tie {
-  tie = Tie.of(@next_tie)
-    else fail error.conflict("too many events have the same boot and uptime", code: "over_quota")
-  @next_tie += 1
-  tie
+  repeats
 }

@@ -32,6 +32,14 @@ test "a deleted event that's posted again comes back in its place" {
   })
 }
 
+test "a repeat of the end of a batch gets the ids that those events were given" {
+  scenarios.run(main.main, () => {
+    (pi, a, b) = (new_home("ann").add_computer("pi"), line(5, "a"), line(5, "b"))
+    _ = post_events(pi, [a, b, a])
+    expect post_events(pi, [b, a]).body == `{"added":0,"ids":["pi:1:5:1","pi:1:5:2"]}`
+  })
+}
+
 test "a batch with one bad event is refused whole" {
   scenarios.run(main.main, () => {
     pi = new_home("ann").add_computer("pi")
@@ -109,19 +117,43 @@ data Kept { logged: Logged, tie: Int }
 fn Kept.id(self) -> Text { "pi:1:{@logged.uptime_ms}:{@tie}" }
 
 // The nth copy of a line in a batch stands for the nth that's kept, and is new if there's none.
-fn post_to_list(edit kept: List<Kept>, lines: [Logged]) -> List<Text> {
-  var ids = List<Text>()
+fn place_last(kept: [Kept], lines: [Logged]) -> List<Kept> {
+  var all = copy kept, placed = List<Kept>()
   for at, logged in lines {
     nth = lines[..at].count(earlier => earlier == logged)
-    if kept.count(each => each.logged == logged) == nth {
-      ties = kept.filter(each => each.logged.uptime_ms == logged.uptime_ms).map(each => each.tie)
-      kept.push(Kept { logged, tie: (ties.max() else -1) + 1 })
+    if all.count(each => each.logged == logged) == nth {
+      all.push(Kept { logged, tie: (all.map(each => each.tie).max() else -1) + 1 })
     }
 
-    ids.push(kept.filter(each => each.logged == logged)[nth].id())
+    placed.push(all.filter(each => each.logged == logged)[nth])
   }
 
-  ids
+  placed
+}
+
+// If that's out of order, they go in the first run of ties that adds as many, and replaces none.
+fn place(kept: [Kept], lines: [Logged]) -> List<Kept> {
+  last = place_last(kept, lines)
+  if last.map(each => each.tie).is_sorted() { return last }
+  for first in 0..kept[kept.size - 1].tie + 1 {
+    run = List.filled_by(lines.size, i => Kept { logged: lines[i], tie: first + i })
+    new = run.filter(each => not kept.has(each))
+    is_free = new.all(each => not kept.any(other => other.tie == each.tie))
+    if is_free and new.size == last.count(each => not kept.has(each)) { return run }
+  }
+
+  last
+}
+
+fn post_to_list(edit kept: List<Kept>, lines: [Logged]) -> List<Text> {
+  var by_uptime = List.filled_by(2, ms => {
+    place(kept.filter(it => it.logged.uptime_ms == ms), lines.filter(it => it.uptime_ms == ms))
+  })
+
+  placed = lines.map(logged => by_uptime[logged.uptime_ms].remove(0))
+  for each in placed { kept.push_unique(each) }
+  kept.sort_by(each => each.tie)
+  placed.map(each => each.id())
 }
 
 test "the events are those of a plain list, however they're repeated and deleted" (steps: Steps) {

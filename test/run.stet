@@ -1,17 +1,10 @@
 // Checks the built server, for what a simulation can't show: real sockets, files and speed.
-// It's run in an empty folder, with the program's path in PROGRAM and its address in URL.
 import exec
 import json { Json }
-import settings
 import unix
 import web
+import ./built { check_that, Counts, Saved, start }
 
-data Login is Json { name: Text, password: Text }
-data Joined is Json { token: Text }
-data Cluster is Json { id: Text }
-data Computer is Json { key: Text }
-data Saved is Json { added: Int }
-data Counts is Json { definitely_inside: Int, possibly_inside: Int, contradictions: Int }
 data Total is Json { total: Int }
 data Outages is Json { next: Int }
 data Deleted is Json { deleted: Int, has_more: Bool }
@@ -20,15 +13,6 @@ data Deleted is Json { deleted: Int, has_more: Bool }
 // event has a date, so that has to be handed back and forth 2,500 times.
 const events_each = 100_000
 const events_per_boot = 80
-
-// Starts the server, and waits until it says that it's ready.
-fn start() -> exec.Child {
-  program = settings.program("PROGRAM") else panic("PROGRAM isn't set")
-  options = exec.Start { output: :pipe, error: :inherit, overrides: exec.any_environment() }
-  :started(server) = exec.start(program, options) else panic("the server didn't start")
-  if Exec.stream(server, :output)?.next() is none { panic("the server didn't start") }
-  server
-}
 
 // Computer 0 sends a ping every two seconds, and computer 1 answers it at once.
 fn event_json(computer: Int, number: Int) -> Text {
@@ -55,25 +39,14 @@ fn batch(computer: Int, from: Int, count: Size) -> Text {
   "\{\"events\":[{List.filled_by(count, i => event_json(computer, from + i)).join(",")}]}"
 }
 
-fn check_that(is_true: Bool, what: Literal) {
-  if not is_true { panic(what) }
-}
-
 fn main() {
-  url = settings.url("URL") else panic("URL isn't set")
-  var api = web.Client { site: web.site(url) }, server = start()
-  login = Login { name: "ann", password: "a long password" }
-  token = api.post_json<Joined>("/join", json.encode(login)).token
-  api.auth = web.bearer_from_secret(copy token, url)
-  id = api.post_json<Cluster>("/clusters", `{"name":"attic"}`).id
+  var server = start()
+  api = built.sign_up()
+  id = built.add_cluster(api)
 
   var computers = List<web.Client>()
   for number in 0..2 {
-    key = api.post_json<Computer>(
-      "/clusters/{id}/computers",
-      json.object().put("name", "c{number}").finish(),
-    ).key
-    computer = web.Client { site: web.site(url), auth: web.bearer_from_secret(copy key, url) }
+    computer = built.add_computer(api, id, number)
     for from in 0..events_each by 1_000 {
       check_that(
         computer.post_json<Saved>("/events", batch(number, from, 1_000)).added == 1_000,

@@ -1,5 +1,7 @@
 // Points in time that are tied together by links such as "b is at least 5 ns after a", and the
 // bounds that follow for each point. Nothing here knows about computers or events.
+import graph
+import ./agenda { Agenda }
 
 // Nanoseconds since 1970. A long chain of links can add up to more than an Int holds.
 pub type Nanos = i128
@@ -67,6 +69,7 @@ pub fn earliest(links: [Link], known: [Bound?]) -> List<Bound?> {
   loop {
     raise_by_stretches(edit floors, links)
     if not raise_forward(edit floors, links) { return floors }
+    raise_by_agenda(edit floors, links)
   }
 }
 
@@ -104,6 +107,24 @@ fn raise_by_stretches(edit floors: [Bound?], links: [Link]) {
 
 const stretch_size = 1_024
 const max_turns_per_stretch = 32
+
+// A zigzag whose turns are wider than a stretch would still take a pass for each. So this finishes
+// the job, by visiting just the points that change. It's slower than a pass where many do, and it
+// gives up if it meets an impossible loop.
+fn raise_by_agenda(edit floors: [Bound?], links: [Link]) {
+  claim follows_from(floors, old floors, links) and is_no_lower(floors, old floors)
+
+  ends = links.map(link => (Int(link.from), Int(link.to)))
+  outgoing = graph.Network.from_edges(floors.size, ends) else panic("each link joins two points")
+  var agenda = Agenda(floors.size)
+  for link in links { agenda.add(link.from) }
+  while agenda.next() is some(point) {
+    for number in outgoing.out_edges(point) {
+      link = links[number]
+      if raise(edit floors, link) and not agenda.note_raise(link.to, point) { return }
+    }
+  }
+}
 
 // Each of these three returns whether it raised a floor.
 fn raise_forward(edit floors: [Bound?], links: [Link]) -> Bool {
@@ -286,6 +307,8 @@ pub fn schedule(point_count: Size, links: [Link]) -> Schedule {
         floors.map(floor => floor?.time else panic("every point began with a floor"))
       )
     }
+
+    raise_by_agenda(edit floors, links)
   }
 }
 

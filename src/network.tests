@@ -77,3 +77,18 @@ test "impossible loops are found exactly when there are some" (drawn: List<(Poin
     expect total > 0
   }
 }
+
+test "the agenda alone settles links that can all hold, and ends on those that can't" (
+  drawn: List<(Point, Point, Small)>,
+  given: [Small?; 5],
+) {
+  known = List<Bound?>.filled_by(point_count, i => given[i].map(time => Bound { time, source: i }))
+  var links = List<Link>()
+  for link in links_of(drawn) {
+    var floors = copy known
+    raise_by_agenda(edit floors, links + [link])
+    if not is_possible(links + [link]) { continue }
+    links.push(link)
+    expect floors.map(floor => floor?.time) == earliest(links, known).map(floor => floor?.time)
+  }
+}

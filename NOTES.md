@@ -5,7 +5,9 @@ SPEC.md is a short brief, so these were decided here. The owner may want them ot
 
 - **Which of two contradictory clock checks is right?** If just one clock disagrees with two or
   more that agree, it's outvoted. Otherwise the service doesn't guess: it uses none of the clocks
-  that disagree until the owner deletes the wrong checks, which can widen many events' bounds.
+  that disagree until the owner deletes the wrong checks. So just two checks that say 1970 cost
+  every earlier check on that computer, however many agree. Keeping the majority would save those
+  dates, but would be wrong when most checks used one bad time server.
 - **What's an event's earliest time if no clock check reaches it?** It's `null`, and not a made-up
   date.
 - **May the service's own clock count as evidence?** Yes: an event happened before it was posted.
@@ -17,7 +19,17 @@ SPEC.md is a short brief, so these were decided here. The owner may want them ot
 - **What if a message was resent, and its first send is missing?** If the owner deletes it while a
   resend is saved, its receipts are paired with nothing. But if it was never posted, or was deleted
   before the resend was posted, the resend passes for the first send, and a receipt can be dated too
-  late. Ruling that out would take a flag on resends, or a new id for each.
+  late. That breaks rule 3. The same happens if a deleted computer's name goes to a new one that uses
+  its message ids. README.md tells computers how to avoid both. The service could remember each
+  deleted send instead, but then deleting wouldn't free all its room.
+- **Should a computer number its events?** Without that, events with the same boot and uptime are
+  ordered as they arrive, so posting them out of order can get a true receipt disputed. And a line
+  that's logged twice in one tick is kept once, if the copies come in different batches.
+- **What's an outage that certainly overlaps a range, but doesn't fit inside it?** It's `possibly`
+  inside, even if it covers the whole range. It could be `definitely`, or have a count of its own.
+- **May anyone sign up?** Yes, so the service is only fit for a trusted network. One account's quotas
+  allow about 5 GB, which is kept in memory, and once that's full everyone's posts get 507 and their
+  queries may get 503. Queries aren't rationed either. A sign-up code would close that.
 
 ## Rules that must always hold
 1. A message is never shown as received before it was sent.
@@ -34,6 +46,7 @@ SPEC.md is a short brief, so these were decided here. The owner may want them ot
 ## Other rules
 - Events with the same boot and uptime are in the order that they were posted. One that's identical
   to an event from an earlier batch is taken for a repeat, but two in one batch are both kept.
+- A time is cut to microseconds, and a leap second is read as the second after it.
 - A batch with one bad event is refused whole.
 - A message id that's sent twice counts as a resend, so its receipts are only known to follow the
   first send. A receipt whose send is unknown is shown with a `send` of `null`.
@@ -42,12 +55,18 @@ SPEC.md is a short brief, so these were decided here. The owner may want them ot
 - Each clock that disagrees is reported with the one that it misses by the most, so not every pair
   that disagrees is listed.
 - A contradiction shows its first 20 events, and `event_count` says how many there are.
-- Events are listed by latest time, and then by earliest. New evidence can move them between pages.
+- Events are listed by latest time, then by earliest, and never ahead of one that definitely preceded
+  them. New evidence can move them between pages. "Nearest first" is the reverse of that order, so
+  `at_least_ms_before` needn't rise.
 - Bounds are rounded outward to milliseconds, and loosened if they're outside the years 0 to 9999.
 - An outage's `silent_ms` runs from the last event heard, so the computer may have been down for
-  less. Totals count the whole of each outage that may touch the range.
+  less. Totals count the whole of each outage that may touch the range. Both come from dates alone, so
+  an undated outage lasted from 0 to `null`.
+- A shared outage is the stretch that the most computers share, of the outages that certainly overlap
+  the range. A computer that hasn't come back is in none.
 - Deleting an event also deletes its evidence, so other events' bounds may widen. If its computer
-  posts it again, it comes back.
+  posts it again, it comes back. It goes last among those with its uptime, unless its batch has a
+  later one of those, which shows where it was.
 - A computer can only be deleted once it has no events. Closing an account deletes its clusters.
 - An invitation works once, for a week, for whoever has its code. Removing a helper withdraws all
   open invitations, since they might be holding one.

@@ -39,6 +39,10 @@ and a `text` of up to 2,000 bytes if you like. Posting an event again is harmles
 | `received` | `from`, the sender's name, and its `message` |
 | `clock_check` | `time`, the true time of this event, give or take `error_ms` (1,000 by default) |
 
+Post events that have the same uptime in the order that they happened. A receipt is dated by the
+first `sent` that's saved for its message, so it's safest to post a resend as a `log`. A computer
+that takes over another's name mustn't reuse its message ids.
+
 ## Queries
 The owner and helpers may `GET` these under `/clusters/:id`. An `earliest` or `latest` of `null`
 means that no evidence limits that side.
@@ -72,10 +76,11 @@ five take `limit` (100, and at most 1,000) and `offset`, and give the next offse
 The bounds are only as true as three settings. Each millisecond of a computer's uptime may really
 be longer or shorter by `drift_ppm` (500) parts in a million, and a reading may be up to `tick_ms`
 (10) behind. The service's clock may be `server_clock_error_ms` (2,000) slow, and `null` stops it
-from being used. A computer that resends a message has to post the first send too.
+from being used.
 
 A cluster holds 200,000 events. Each query works out the whole timeline, which for a full cluster
-took about half a second, and up to three with thousands of contradictions.
+took under a second, and up to three with thousands of contradictions. The worst that was found, with
+100,000 boots whose uptimes all clash, took 12.
 
 ## What's proved, and what isn't
 The proofs about time start from a cluster's list of events, and end at the values that a route puts
@@ -92,7 +97,8 @@ tested.
 - There's an outage wherever a computer's boot number changes, and nowhere else.
 
 **Proved, if the evidence is true.** That means the events' order, uptimes and messages, and each
-clock that isn't set aside. src/honesty.stet defines it.
+clock that isn't set aside. It also means that no resend passes for a first send that's missing (see
+NOTES.md). src/honesty.stet defines it.
 - Each event happened between its earliest and latest time.
 - The number of events that happened in a range is at least `definitely_inside`, and at most that
   plus `possibly_inside`. An event or an outage that's called definitely inside was, and one that's
@@ -104,11 +110,13 @@ clock that isn't set aside. src/honesty.stet defines it.
   they came one after another.
 - If every clock was right, none is reported or set aside.
 
-A service whose bounds were all `null` would meet most of those. That they're tight is only tested.
+A service whose bounds were all `null` would meet most of those. That an event's are tight is only
+tested, and an outage's length may be looser than the uptimes allow.
 
 **Proved of access**
-- What's saved in a cluster's events, computers and settings can only be opened for its owner, its
-  helpers or one of its computers' keys. This trusts sign-in and the store.
+- An event's kind and text, and a cluster's or a computer's settings, can only be opened for the
+  cluster's owner, its helpers or one of its computers' keys. This trusts sign-in and the store. It
+  doesn't cover computers' names, boots, uptimes or who the helpers are, which are only tested.
 - The check that lets an owner or a helper in gives a stranger the same 404, whatever the cluster
   holds. That each route makes it before anything else is only tested.
 
@@ -122,7 +130,10 @@ computer's own key adds its events, and no event is edited.
   plain model gets from all the evidence that `/contradictions` doesn't name as set aside.
 - The clocks that it names are just those that the rule in NOTES.md picks. A receipt is disputed
   just when it leads to its own send, and uptimes are only set aside if they can't all be true.
-- The solver ends, and "possibly" is said only when the bounds leave it open.
+- No event is listed ahead of one that preceded it because of the `clocks`.
+- Any two computers that were certainly silent together in a range are in one of its shared outages.
+- The solver ends, and stays fast on full clusters that reboot in several patterns.
+- An event is "possibly" inside a range only when its bounds leave that open.
 - An acknowledged event survives crashes and disk faults, and a retry doesn't double it.
 - No reply to an outsider depends on a cluster's events, computers or helpers. How long a reply
   takes isn't compared.

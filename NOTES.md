@@ -8,28 +8,12 @@ SPEC.md is a short brief, so these were decided here. The owner may want them ot
   that disagree until the owner deletes the wrong checks. So just two checks that say 1970 cost
   every earlier check on that computer, however many agree. Keeping the majority would save those
   dates, but would be wrong when most checks used one bad time server.
-- **What's an event's earliest time if no clock check reaches it?** It's `null`, and not a made-up
-  date.
-- **May the service's own clock count as evidence?** Yes: an event happened before it was posted.
-  It has one vote, like a clock check. An owner who runs the service on a computer with an
-  unreliable clock can turn that off.
-- **What if a message could only have been received before it was sent,** as when a boot number was
-  used twice? The events are kept, the loop is reported, and its receipts are shown as disputed, not
-  as receipts. Refusing them would lose the logs that the owner most needs.
 - **What if a message was resent, and its first send is missing?** If the owner deletes it while a
   resend is saved, its receipts are paired with nothing. But if it was never posted, or was deleted
   before the resend was posted, the resend passes for the first send, and a receipt can be dated too
   late. That breaks rule 3. The same happens if a deleted computer's name goes to a new one that uses
   its message ids. README.md tells computers how to avoid both. The service could remember each
   deleted send instead, but then deleting wouldn't free all its room.
-- **Should a computer number its events?** Without that, events with the same boot and uptime are
-  ordered as they arrive, so posting them out of order can get a true receipt disputed. And a line
-  that's logged twice in one tick is kept once, if the copies come in different batches.
-- **What's an outage that certainly overlaps a range, but doesn't fit inside it?** It's `possibly`
-  inside, even if it covers the whole range. It could be `definitely`, or have a count of its own.
-- **May anyone sign up?** Yes, so the service is only fit for a trusted network. One account's quotas
-  allow about 5 GB, which is kept in memory, and once that's full everyone's posts get 507 and their
-  queries may get 503. Queries aren't rationed either. A sign-up code would close that.
 
 ## Rules that must always hold
 1. A message is never shown as received before it was sent.
@@ -42,10 +26,20 @@ SPEC.md is a short brief, so these were decided here. The owner may want them ot
 6. Only I and the helpers I've invited see my cluster. Helpers change nothing, and a computer's key
    only posts that computer's events.
 7. An event that was acknowledged is kept until I delete it, and posting it again doesn't double it.
+8. Deleting a send or a computer never gets a receipt that I already have dated by a resend, or by
+   another computer's send.
+9. If my computers told the truth, an outage that definitely overlaps a range really did.
+10. While a sign-up code is set, nobody gets an account without it.
 
 ## Other rules
-- Events with the same boot and uptime are in the order that they were posted. One that's identical
-  to an event from an earlier batch is taken for a repeat, but two in one batch are both kept.
+- A bound that no evidence limits is `null`, and never a made-up date.
+- The service's own clock is evidence, since an event happened before it was posted. It has one
+  vote, like a clock check, unless the owner turns it off.
+- If a message could only have been received before it was sent, the events are kept, the loop is
+  reported, and its receipts are shown as disputed, not as receipts.
+- Computers don't number their events, so those with the same boot and uptime are in the order that
+  they were posted. One that's identical to an event from an earlier batch is taken for a repeat,
+  but two in one batch are both kept.
 - A time is cut to microseconds, and a leap second is read as the second after it.
 - A batch with one bad event is refused whole.
 - A message id that's sent twice counts as a resend, so its receipts are only known to follow the
@@ -62,12 +56,15 @@ SPEC.md is a short brief, so these were decided here. The owner may want them ot
 - An outage's `silent_ms` runs from the last event heard, so the computer may have been down for
   less. Totals count the whole of each outage that may touch the range. Both come from dates alone, so
   an undated outage lasted from 0 to `null`.
+- An outage that covers a whole range is only `possibly` inside it, but `definitely_overlaps` it. One
+  that's only known to touch an end of the range doesn't.
 - A shared outage is the stretch that the most computers share, of the outages that certainly overlap
   the range. A computer that hasn't come back is in none.
 - Deleting an event also deletes its evidence, so other events' bounds may widen. If its computer
   posts it again, it comes back. It goes last among those with its uptime, unless its batch has a
   later one of those, which shows where it was.
 - A computer can only be deleted once it has no events. Closing an account deletes its clusters.
+- With `SIGNUP_CODE` set, a sign-up without that code gets 403, whatever else is wrong with it.
 - An invitation works once, for a week, for whoever has its code. Removing a helper withdraws all
   open invitations, since they might be holding one.
 - A stranger gets 404 for a cluster, and a helper who tries to change one gets 403.

@@ -39,9 +39,12 @@ and a `text` of up to 2,000 bytes if you like. Posting an event again is harmles
 | `received` | `from`, the sender's name, and its `message` |
 | `clock_check` | `time`, the true time of this event, give or take `error_ms` (1,000 by default) |
 
-Post events that have the same uptime in the order that they happened. A receipt is dated by the
-first `sent` that's saved for its message, so it's safest to post a resend as a `log`. A computer
-that takes over another's name mustn't reuse its message ids.
+Events aren't numbered, so post those that have the same uptime in the order that they happened, or
+a true receipt may be disputed. A line that's logged twice at one uptime is kept once, unless both
+copies are in one batch.
+
+A receipt is dated by the first `sent` that's saved for its message, so it's safest to post a resend
+as a `log`. A computer that takes over another's name mustn't reuse its message ids.
 
 ## Queries
 The owner and helpers may `GET` these under `/clusters/:id`. An `earliest` or `latest` of `null`

@@ -1,7 +1,7 @@
 import tasks
 import server/scenarios { anonymous, as_user, power_loss, start }
 import ./main
-import ./scenes { column, new_home, post_events }
+import ./scenes { checked, column, new_home, post_events }
 
 with scenarios
 
@@ -56,6 +56,21 @@ test "a batch with one bad event is refused whole" {
     }
 
     expect post_events(pi, [line(5, "fine")]).int_at("added") == 1
+  })
+}
+
+test "a clock check outside the years 0000 to 9999 is refused with its batch" {
+  scenarios.run(main.main, () => {
+    home = new_home("ann")
+    pi = home.add_computer("pi")
+    for bad in ["9999-12-31T23:59:59-10:00", "0000-01-01T00:00:00+10:00", "9999-12-31T23:59:60Z"] {
+      refused = post_events(pi, [line(5, "fine"), checked(6, bad)])
+      expect refused.status() == 400 and refused.text_at("field") == "events[1].time"
+      expect home.get("/events").int_at("events.size") == 0
+    }
+
+    expect post_events(pi, [line(5, "fine"), checked(6, "9999-12-31T23:59:59Z")]).int_at("added")
+      == 2
   })
 }
 

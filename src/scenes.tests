@@ -15,6 +15,13 @@ pub fn new_home(name: Str) -> Home {
   Home { owner, path: "/clusters/{id}" }
 }
 
+// Only clock checks date its events.
+pub fn home_without_clock(name: Str) -> Home {
+  home = new_home(name)
+  expect home.owner.patch(home.path, `{"server_clock_error_ms":null}`).status() == 200
+  home
+}
+
 pub fn Home.get(self, rest: Str) -> scenarios.Reply { @owner.get("{@path}{rest}") }
 
 // Adds a computer whose counter doesn't drift, and returns a client that has its key.
@@ -26,6 +33,22 @@ pub fn Home.add_computer(self, name: Str) -> TestClient {
 // Posts events, which are written as JSON objects.
 pub fn post_events(computer: TestClient, events: [Str]) -> scenarios.Reply {
   computer.post("/events", "\{\"events\":[{events.join(",")}]}")
+}
+
+fn in_first_boot(uptime_ms: Int, kind: Str) -> json.Writer {
+  json.object().put("boot", 1).put("uptime_ms", uptime_ms).put("kind", kind)
+}
+
+pub fn sent(uptime_ms: Int, message: Str) -> Text {
+  in_first_boot(uptime_ms, "sent").put("message", message).finish()
+}
+
+pub fn received(uptime_ms: Int, from: Str, message: Str) -> Text {
+  in_first_boot(uptime_ms, "received").put("from", from).put("message", message).finish()
+}
+
+pub fn checked(uptime_ms: Int, time: Str) -> Text {
+  in_first_boot(uptime_ms, "clock_check").put("time", time).put("error_ms", 0).finish()
 }
 
 // The night of 28 February 2027. The power fails soon after 02:00, and comes back at 03:00. Only

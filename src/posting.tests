@@ -1,4 +1,5 @@
 import tasks
+import time
 import server/scenarios { anonymous, as_user, power_loss, start }
 import ./main
 import ./scenes { checked, column, new_home, post_events }
@@ -71,6 +72,34 @@ test "a clock check outside the years 0000 to 9999 is refused with its batch" {
 
     expect post_events(pi, [line(5, "fine"), checked(6, "9999-12-31T23:59:59Z")]).int_at("added")
       == 2
+  })
+}
+
+// Tries the ways to write a time near the start of the year 0000, and near the end of 9999.
+test "a check is accepted just if its time can be written in UTC, and then it reads back" {
+  (year_0, year_10000) =
+    (Moment.from_seconds(-62_167_219_200), Moment.from_seconds(253_402_300_800))
+  (minute_text, minute) = each(("0000-01-01T00:00", year_0), ("9999-12-31T23:59", year_10000 - 1m))
+  (zone, offset) =
+    each(("Z", 0m), ("+00:01", 1m), ("-00:01", -1m), ("+23:59", 1_439m), ("-23:59", -1_439m))
+  scenarios.run(main.main, () => {
+    home = new_home("ann")
+    for i, (second_text, second) in [
+      ("00", 0s),
+      ("59", 59s),
+      ("59.9999999", 1m - 1us),
+      ("60", 1m),
+    ] {
+      meant = minute + second - offset
+      posted =
+        post_events(home.add_computer("pi{i}"), [checked(5, "{minute_text}:{second_text}{zone}")])
+
+      // A leap second can only end a day.
+      is_writable = year_0 <= meant < year_10000 and (second < 1m or meant.seconds() % 86_400 == 0)
+      expect posted.status() == if is_writable { 200 } else { 400 }
+      if not is_writable { continue }
+      expect time.parse(home.get("/events?computer=pi{i}").text_at("events.0.event.time")) == meant
+    }
   })
 }
 

@@ -40,7 +40,9 @@ SPEC.md is a short brief, so these were decided here. The owner may want them ot
 - Computers don't number their events, so those with the same boot and uptime are in the order that
   they were posted. One that's identical to an event from an earlier batch is taken for a repeat,
   but two in one batch are both kept.
-- A time is cut to microseconds, and a leap second is read as the second after it.
+- A time is cut to microseconds, and a leap second is read as the second after it. A check that's
+  then outside the years 0000 to 9999 is refused. If an earlier version saved one, it's still used
+  and shown as it is, until the owner deletes it.
 - A batch with one bad event is refused whole.
 - A message id that's sent twice counts as a resend, so its receipts are only known to follow the
   first send. A receipt whose send is unknown is shown with a `send` of `null`.

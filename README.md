@@ -37,7 +37,7 @@ and a `text` of up to 2,000 bytes if you like. Posting an event again is harmles
 | `log` (the default), `failure`, `shutdown` | None |
 | `sent` | `message`, an id that this computer never uses for another message, even in a later boot |
 | `received` | `from`, the sender's name, and its `message` |
-| `clock_check` | `time`, the true time of this event, give or take `error_ms` (1,000 by default) |
+| `clock_check` | `time`, the true time of this event, give or take `error_ms` (1,000 by default). It has to be in the years 0000 to 9999 in UTC |
 
 Events aren't numbered, so post those that have the same uptime in the order that they happened, or
 a true receipt may be disputed. A line that's logged twice at one uptime is kept once, unless both

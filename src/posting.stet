@@ -7,6 +7,7 @@ import server/saved_state { Tx }
 import server/verbs { Verbs }
 import ./access { Poster }
 import ./event { BootNumber, ErrorMs, EventId, Kind, KindName, MessageId, Name, Tie, UptimeMs }
+import ./span { WritableTime }
 import ./state { database, event_key, EventText, Report, SavedEvent, State }
 
 pub const max_events_per_cluster = 200_000
@@ -24,7 +25,7 @@ data NewEvent is Json {
   text: EventText = "",
   message: MessageId?,
   from: Name?,
-  time: Moment?,
+  time: WritableTime?,
   error_ms: ErrorMs?,
 }
 

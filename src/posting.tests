@@ -94,8 +94,8 @@ test "a check is accepted just if its time can be written in UTC, and then it re
       posted =
         post_events(home.add_computer("pi{i}"), [checked(5, "{minute_text}:{second_text}{zone}")])
 
-      // A leap second can only end a day.
-      is_writable = year_0 <= meant < year_10000 and (second < 1m or meant.seconds() % 86_400 == 0)
+      // Of these times, only the end of a year can have a leap second.
+      is_writable = year_0 <= meant < year_10000 and (second < 1m or meant == year_0)
       expect posted.status() == if is_writable { 200 } else { 400 }
       if not is_writable { continue }
       expect time.parse(home.get("/events?computer=pi{i}").text_at("events.0.event.time")) == meant

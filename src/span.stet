@@ -24,6 +24,10 @@ pub spec fn Span.is_no_later_than(self, other: Span) -> Bool {
 const first_ms = -62_167_219_200_000
 const last_ms = 253_402_300_799_999
 
+pub type WritableTime = Moment
+  where first_ms <= it.micros().floor_div(1_000) <= last_ms,
+    "must be in the years 0000 to 9999 in UTC"
+
 // Rounds outward to whole milliseconds. A bound beyond the years that can be written is loosened to
 // one that can be, or to none.
 pub fn Span.of_bounds(floor: Bound?, ceiling: Bound?) -> Span {

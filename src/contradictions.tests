@@ -1,6 +1,8 @@
 import server/scenarios
 import ./main
-import ./scenes { column, new_home, post_events, power_cut }
+import ./scenes {
+  checked, column, home_without_clock, new_home, post_events, power_cut, received, sent,
+}
 
 with scenarios
 
@@ -89,5 +91,35 @@ test "uptimes that don't fit a round trip are reported until the counter's setti
 
     _ = home.owner.patch("{home.path}/computers/nas", `{"tick_ms":1000}`)
     expect home.get("/contradictions").int_at("total") == 0
+  })
+}
+
+test "a contradiction's events past the 20th can be fetched" {
+  scenarios.run(main.main, () => {
+    home = home_without_clock("ann")
+    for n in 1..=11 {
+      first = if n == 1 {
+        checked(1_000, "2026-12-01T01:00:00Z")
+      } else {
+        received(1_000, "c{n - 1}", "x")
+      }
+
+      second = if n == 11 { checked(2_000, "2026-12-01T00:00:00Z") } else { sent(2_000, "x") }
+      _ = post_events(home.add_computer("c{n}"), [first, second])
+    }
+
+    start = home.get("/contradictions")
+    expect start.int_at("total") == 1 and start.int_at("contradictions.0.event_count") == 22
+    expect start.int_at("contradictions.0.events.size") == 20
+    expect home.get("/contradictions?event_offset=0").body == start.body
+    expect column(home.get("/contradictions?event_offset=20"), "contradictions.0.events", "id")
+      == ["c10:1:2000:0", "c11:1:1000:0"]
+
+    past = home.get("/contradictions?event_offset=22")
+    expect past.json_at("contradictions.0.events") == "[]"
+    expect past.int_at("contradictions.0.event_count") == 22
+    for bad in ["-1", "x", "1.5", "9223372036854775807"] {
+      expect home.get("/contradictions?event_offset={bad}").status() == 400
+    }
   })
 }

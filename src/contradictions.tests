@@ -1,8 +1,9 @@
 import server/scenarios
 import ./main
 import ./scenes {
-  checked, column, home_without_clock, new_home, post_events, power_cut, received, sent,
+  checked, column, Home, home_without_clock, new_home, post_events, power_cut, received, sent,
 }
+import ./served
 
 with scenarios
 
@@ -120,6 +121,45 @@ test "a contradiction's events past the 20th can be fetched" {
     expect past.int_at("contradictions.0.event_count") == 22
     for bad in ["-1", "x", "1.5", "9223372036854775807"] {
       expect home.get("/contradictions?event_offset={bad}").status() == 400
+    }
+  })
+}
+
+// Each computer passes a message to the next, and the two ends make a contradiction of all their
+// events. Returns those events' ids.
+fn post_chain(home: Home, prefix: Str, length: Int, kind: Kind) -> List<Text> {
+  var ids = List<Text>()
+  for n in 1..=length {
+    from: Text = "{prefix}{if n == 1 { length } else { n - 1 }}"
+    var first = received(1_000, from, "x"), second = sent(2_000, "x")
+    if kind is :uptimes_disagree and n == 1 { first = received(2_001, from, "x") }
+    if kind is :checks_disagree and n == 1 { first = checked(1_000, "2026-12-01T01:00:00Z") }
+    if kind is :checks_disagree and n == length { second = checked(2_000, "2026-12-01T00:00:00Z") }
+    saved = post_events(home.add_computer("{prefix}{n}"), [first, second])
+    ids.extend([saved.text_at("ids.0"), saved.text_at("ids.1")])
+  }
+
+  ids
+}
+
+test "each contradiction's pages are all of its events, and nothing else differs between them" {
+  kind = each(Kind.message_loop, Kind.uptimes_disagree, Kind.checks_disagree)
+  scenarios.run(main.main, () => {
+    home = home_without_clock("ann")
+    chains = [2, 10, 11, 21].map(length => post_chain(home, "c{length}-", length, kind))
+    pages = List.filled_by(44, from => {
+      json.decode<served.Contradictions>(home.get("/contradictions?event_offset={from}").body)
+    })
+
+    expect pages.all(page => page.total == chains.size)
+    for at, found in pages[0].contradictions {
+      whole = [0, 20, 40].flat_map(from => pages[from].contradictions[at].events)
+      expect chains.any(ids => ids.sorted() == whole.map(shown => "{shown.id}").sorted())
+      expect found.event_count == whole.size and found.kind == kind.name
+      for from, page in pages {
+        events = whole[min(from, whole.size)..min(from + 20, whole.size)]
+        expect page.contradictions[at] == served.Contradiction { ..found, events }
+      }
     }
   })
 }

@@ -50,7 +50,7 @@ SPEC.md is a short brief, so these were decided here. The owner may want them ot
   their events in order. When clocks disagree, it's the clocks that are set aside, not the uptimes.
 - Each clock that disagrees is reported with the one that it misses by the most, so not every pair
   that disagrees is listed.
-- A contradiction shows its first 20 events, and `event_count` says how many there are.
+- One `event_offset` applies to every contradiction on the page. Past its end, one shows no events.
 - Events are listed by latest time, then by earliest, and never ahead of one that definitely preceded
   them. New evidence can move them between pages. "Nearest first" is the reverse of that order, so
   `at_least_ms_before` needn't rise.

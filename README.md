@@ -60,7 +60,8 @@ means that no evidence limits that side.
 | `/computers`, `/members` | The cluster's computers, and its owner and helpers |
 
 Times are RFC 3339, and a range includes `from` but not `to`. Every parameter is optional. The first
-five take `limit` (100, and at most 1,000) and `offset`, and give the next offset as `next`.
+five take `limit` (100, and at most 1,000) and `offset`, and give the next offset as `next`. Each
+contradiction shows up to 20 of its `event_count` events, from the position `event_offset` (0).
 
 ## Managing a cluster
 | Request | What it does |

@@ -65,6 +65,8 @@ fn of_clocks(timeline: Timeline, found: Disagreement) -> Contradiction {
 // One contradiction may involve every event of a cluster. `event_count` says how many it does.
 const max_events_shown = 20
 
+data EventPaging is http.Query { event_offset: Size = 0 }
+
 data ContradictionView {
   kind: Kind,
   explanation: Text,
@@ -77,7 +79,14 @@ data ContradictionView {
 data Contradictions { total: Int, contradictions: List<ContradictionView>, next: Int? }
 Contradictions is Json { writes_null = true }
 
-fn list(caller: SignedIn<Text>, request: Request, cluster: Str, paging: Paging) -> Contradictions {
+fn list(
+  caller: SignedIn<Text>,
+  request: Request,
+  cluster: Str,
+  paging: Paging,
+  event_paging: EventPaging,
+) -> Contradictions {
+  event_page = Paging { offset: event_paging.event_offset, limit: max_events_shown }
   database.read(request, state => {
     viewer = access.viewer_for(state, caller, cluster)
     timeline = history.timeline_for(state, viewer)
@@ -90,7 +99,7 @@ fn list(caller: SignedIn<Text>, request: Request, cluster: Str, paging: Paging) 
         by_ms: found.by_ms,
         set_aside: found.set_aside,
         event_count: found.events.size,
-        events: found.events.first_items(max_events_shown)
+        events: event_page.items_of(found.events)
           .map(at => history.view(state, viewer, timeline, at)),
       }
     })

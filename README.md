@@ -63,6 +63,11 @@ Times are RFC 3339, and a range includes `from` but not `to`. Every parameter is
 five take `limit` (100, and at most 1,000) and `offset`, and give the next offset as `next`. Each
 contradiction shows up to 20 of its `event_count` events, from the position `event_offset` (0).
 
+An outage `definitely_overlaps` a range if it's definitely inside, or if `last_heard.latest` is before
+`to` and `came_up.earliest` is after `from`. An end that the range doesn't give is always met, and a
+`null` bound never meets one that it gives. A computer's `definitely_overlapping` counts those, over
+all pages.
+
 ## Managing a cluster
 | Request | What it does |
 |-|-|
@@ -106,7 +111,7 @@ NOTES.md). src/honesty.stet defines it.
 - Each event happened between its earliest and latest time.
 - The number of events that happened in a range is at least `definitely_inside`, and at most that
   plus `possibly_inside`. An event or an outage that's called definitely inside was, and one that's
-  called outside was outside.
+  called outside was outside. An outage that's said to definitely overlap a range did.
 - Whatever is listed as preceding an event came at least `at_least_ms_before` earlier. If that's
   because of the `clocks`, the two weren't simultaneous.
 - Each outage began, ended and lasted within its bounds. A computer that's named in a shared outage

@@ -68,6 +68,23 @@ pub fn Outage.extent(self) -> Span {
   Span { earliest: @last_heard.earliest, latest: @came_up.latest }
 }
 
+// Whether some of it was in the range, however it really went.
+pub fn Outage.definitely_overlaps(self, range: Range) -> Bool {
+  // It began in the range, or else was under way when the range began.
+  claim every real: TrueOutage {
+    if result and @could_be(real) {
+      range.has(real.from)
+        or (range.from is some(from) and real.from < from.micros() * 1_000 < real.to)
+    }
+  }
+
+  began_before_end =
+    range.to is not some(to) or (@last_heard.latest is some(latest) and latest < to)
+  ended_after_start =
+    range.from is not some(from) or (@came_up.earliest is some(earliest) and earliest > from)
+  @extent().inside(range) is :definitely or (began_before_end and ended_after_start)
+}
+
 pub data Window { from: Moment, to: Moment }
 
 // The time that it covered for certain, if there's any.

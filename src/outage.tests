@@ -42,3 +42,16 @@ test "an outage that only touches a range takes no part in it" {
   expect shared_windows(outages, Range { from: ms(20), to: ms(30) })
     == [Window { from: ms(5), to: ms(90) }]
 }
+
+test "an outage that's definitely inside a range overlaps it, even if it may end as that starts" {
+  vague = Outage { last: 0, last_heard: between(10, 19), came_up: between(10, 19) }
+  expect vague.definitely_overlaps(Range { from: ms(10), to: ms(20) })
+  expect not vague.definitely_overlaps(Range { from: ms(11), to: ms(20) })
+  expect not vague.definitely_overlaps(Range { from: ms(10), to: ms(19) })
+}
+
+test "an outage can definitely overlap a range, though no one time was certainly in it" {
+  vague = Outage { last: 0, last_heard: between(0, 60), came_up: between(40, 100) }
+  expect vague.certain_window() is none
+  expect vague.definitely_overlaps(Range { from: ms(39), to: ms(61) })
+}

@@ -44,13 +44,14 @@ fn view(timeline: Timeline, outage: Outage) -> OutageView {
   }
 }
 
-data OutageInRange { inside: Inside, outage: OutageView }
+data OutageInRange { inside: Inside, definitely_overlaps: Bool, outage: OutageView }
 
 // `last_heard` is its latest event of all, which shows a computer that hasn't come back.
 data ComputerSummary {
   computer: Text,
   definitely_inside: Int,
   possibly_inside: Int,
+  definitely_overlapping: Int,
   silent_ms: Silence,
   last_heard: Span,
 }
@@ -87,6 +88,7 @@ fn list(
         computer,
         definitely_inside: own.count(each => each.extent().inside(range) is :definitely),
         possibly_inside: own.count(each => each.extent().inside(range) is :possibly),
+        definitely_overlapping: own.count(each => each.definitely_overlaps(range)),
         silent_ms: outage.total_silence_ms(own),
         last_heard: timeline.spans[last],
       }
@@ -95,6 +97,7 @@ fn list(
     in_order = found.sorted_by(each => timeline.sort_key(each.last + 1))
     outages = paging.items_of(in_order).map(each => OutageInRange {
       inside: each.extent().inside(range),
+      definitely_overlaps: each.definitely_overlaps(range),
       outage: view(timeline, each),
     })
 

@@ -1,6 +1,6 @@
 import server/scenarios
 import ./main
-import ./scenes { column, new_home, post_events, power_cut }
+import ./scenes { column, home_without_clock, new_home, post_events, power_cut }
 
 with scenarios
 
@@ -22,6 +22,47 @@ test "a power cut shows as an outage of each computer that came back" {
     expect column(partly, "computers", "definitely_inside") == ["0", "1", "0"]
     expect column(partly, "computers", "possibly_inside") == ["0", "0", "1"]
     expect home.get("/outages?from=2027-02-28T04:00:00Z").int_at("outages.size") == 0
+  })
+}
+
+test "an outage definitely overlaps a range that it reaches into, however it went" {
+  scenarios.run(main.main, () => {
+    home = home_without_clock("ann")
+    _ = post_events(home.add_computer("a"), [
+      `{"boot":1,"uptime_ms":3600000,"kind":"clock_check","time":"2026-12-01T01:00:00Z"}`,
+      `{"boot":2,"uptime_ms":0,"kind":"clock_check","time":"2026-12-01T07:00:00Z"}`,
+    ])
+    for (from, to, overlaps) in [
+      ("02:00:00", "03:00:00", true),
+      ("00:00:00", "01:00:01.000", false),
+      ("00:00:00", "01:00:01.001", true),
+      ("06:59:58.999", "08:00:00", false),
+      ("06:59:58.998", "08:00:00", true),
+    ] {
+      found = home.get("/outages?from=2026-12-01T{from}Z&to=2026-12-01T{to}Z")
+      expect found.text_at("outages.0.inside") == "possibly"
+      expect found.json_at("outages.0.definitely_overlaps") == "{overlaps}"
+      expect found.int_at("computers.0.definitely_inside") == 0
+      expect found.int_at("computers.0.possibly_inside") == 1
+      expect found.int_at("computers.0.definitely_overlapping") == if overlaps { 1 } else { 0 }
+    }
+  })
+}
+
+test "an undated outage only definitely overlaps all of time, and is counted on every page" {
+  scenarios.run(main.main, () => {
+    home = home_without_clock("ann")
+    a = home.add_computer("a")
+    _ = post_events(a, [`{"boot":1,"uptime_ms":5}`, `{"boot":2,"uptime_ms":5}`])
+    expect home.get("/outages").json_at("outages.0.definitely_overlaps") == "true"
+    for range in ["from=2026-12-01T00:00:00Z", "to=2026-12-01T08:00:00Z"] {
+      found = home.get("/outages?{range}")
+      expect found.json_at("outages.0.definitely_overlaps") == "false"
+      expect found.int_at("computers.0.definitely_overlapping") == 0
+    }
+
+    _ = post_events(a, [`{"boot":3,"uptime_ms":5}`])
+    expect home.get("/outages?limit=1").int_at("computers.0.definitely_overlapping") == 2
   })
 }
 

@@ -152,12 +152,13 @@ pub data ShownOutage {
   silent_ms: Silence,
 }
 
-pub data OutageInRange { inside: Text, outage: ShownOutage }
+pub data OutageInRange { inside: Text, definitely_overlaps: Bool, outage: ShownOutage }
 
 pub data ComputerSummary {
   computer: Text,
   definitely_inside: Int,
   possibly_inside: Int,
+  definitely_overlapping: Int,
   silent_ms: Silence,
   last_heard: Bounds,
 }

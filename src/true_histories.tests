@@ -152,7 +152,7 @@ test "a computer's counts and total are true of its outages in a range" (seed: I
     expect reply.computers.map(each => each.computer)
       == Set.of(world.events.map(each => "{each.id.computer}")).keys()
     for summary in reply.computers {
-      var definitely = 0, possibly = 0, silent = 0, at_least = 0
+      var definitely = 0, possibly = 0, overlapping = 0, silent = 0, at_least = 0
       for truth in true_outages(world).filter(each => each.computer == summary.computer) {
         id = served.events[truth.last].id
         found = reply.outages.first_where(each => each.outage.last_event == id) else {
@@ -167,11 +167,17 @@ test "a computer's counts and total are true of its outages in a range" (seed: I
           possibly += 1
         }
 
+        if found.definitely_overlaps {
+          expect truth.from < nanos(range.to) and nanos(range.from) <= truth.to
+          overlapping += 1
+        }
+
         silent += truth.to - truth.from
         at_least += found.outage.silent_ms.at_least
       }
 
       expect summary.definitely_inside == definitely and summary.possibly_inside == possibly
+      expect summary.definitely_overlapping == overlapping and overlapping >= definitely
       expect allows(summary.silent_ms, silent) and summary.silent_ms.at_least == at_least
       last = world.events.find_last_where(each => each.id.computer == summary.computer)
       expect is_within(summary.last_heard, world.true_nanos[last else panic("it has events")])

@@ -14,6 +14,8 @@ SPEC.md is a short brief, so these were decided here. The owner may want them ot
   late. That breaks rule 3. The same happens if a deleted computer's name goes to a new one that uses
   its message ids. README.md tells computers how to avoid both. The service could remember each
   deleted send instead, but then deleting wouldn't free all its room.
+- **Should guesses at the sign-up code be limited?** They aren't, so that a wrong code always gets
+  403. A short one could be guessed, and README.md says to choose a long one.
 
 ## Rules that must always hold
 1. A message is never shown as received before it was sent.

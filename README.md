@@ -10,7 +10,9 @@ its clock checks. From those, the service works out the earliest and latest time
     tmp/main
 
 It listens on http://127.0.0.1:8080 and keeps its data in data/. `HOST`, `PORT` and `DATA` change
-those, and `HOSTS` lists the names that it's called by. Anyone who can reach it can sign up.
+those, and `HOSTS` lists the names that it's called by. Anyone who can reach it can sign up, unless
+you set `SIGNUP_CODE`. `POST /join` then needs the same `signup_code` in its body. Guesses aren't
+limited, so choose a long, random one.
 
 This signs up, adds a computer, posts three events and asks what came before the failure:
 
@@ -128,6 +130,8 @@ tested, and an outage's length may be looser than the uptimes allow.
   doesn't cover computers' names, boots, uptimes or who the helpers are, which are only tested.
 - The check that lets an owner or a helper in gives a stranger the same 404, whatever the cluster
   holds. That each route makes it before anything else is only tested.
+- Nobody is signed up until the check of the sign-up code has passed, and while a code is set, that
+  passes just for that code. Reading the two codes from the setting and the request is only tested.
 
 **Checked on every change:** only the owner changes a cluster, invites or deletes events, only a
 computer's own key adds its events, and no event is edited.

@@ -1,11 +1,25 @@
 // Who may do what. Handlers look inside rows only through these functions, and don't test the
 // caller themselves.
 import error
+import settings { Secret }
+import sha256
 import server/http
 import server/private_rows { Private, Reader }
 import server/saved_state { Tx }
 import ./event { BootNumber, Name, Tie, UptimeMs }
 import ./state { Cluster, Computer, Report, Role, State }
+
+// Who may make an account.
+pub type SignUp = anyone | with_code(Secret)
+
+pub fn SignUp.admit(self, sent: Str?) {
+  claim succeeds
+    == (self is not :with_code(code) or (sent is some(text) and text.bytes == code.expose().bytes))
+
+  :with_code(code) = self else return
+  if sent is some(text) and sha256.constant_time_eq(text, code.expose()) { return }
+  fail error.forbidden("signup_code is missing or wrong")
+}
 
 // Someone who may read all of one cluster: its owner, or a helper.
 pub check Viewer { reader: Reader, pub readonly role: Role }

@@ -1,8 +1,10 @@
 // Signing up, logging in and leaving.
+import settings { Given }
 import server/account
 import server/http { Anyone, NoLimit, Request, Response, SignedIn }
 import server/members
 import server/verbs { Verbs }
+import ./access { SignUp }
 import ./deleting
 import ./state { database }
 
@@ -21,6 +23,10 @@ pub fn add_routes(edit router: http.Router<Text>) {
 
 // server/members limits these two itself.
 fn join(_: Anyone<NoLimit>, request: Request) -> Response {
+  // This comes first, or a 409 would tell a stranger which names are taken. A code that can't be
+  // read, such as one that isn't text, counts as missing.
+  sent = account.text_if_sent(request, "signup_code") catch _ { none }
+  Given<SignUp>.get().admit(sent)
   members.sign_up_by_name(request, database)
 }
 

@@ -4,6 +4,7 @@
 import cores
 import settings
 import system
+import server/account
 import server/auth
 import server/config
 import server/http
@@ -29,6 +30,11 @@ claim never uses private_rows.read_as except [
   access.poster_for,
 ]
 
+// Nobody is signed up except by a request to join that has been admitted.
+claim before account.sign_up_with_rules(_, _, _, _, _) inside accounts.join {
+  access.SignUp.admit returned _
+}
+
 fn add_routes(edit router: http.Router<Text>) {
   accounts.add_routes(edit router)
   clusters.add_routes(edit router)
@@ -51,12 +57,17 @@ fn main() {
   system.private_file_modes()  // so that this machine's other users can't read what it saves
   host = settings.host("HOST") else "127.0.0.1"
   port = settings.port("PORT") else 8080
+  sign_up: access.SignUp = if settings.secret("SIGNUP_CODE") is some(code) {
+    :with_code(code)
+  } else {
+    :anyone
+  }
 
   http_config = http.Config { max_body: 65_536 }
 
   // Check the settings first, since opening the data may upgrade it, and that can't be undone.
   http_config.validate(host)
-  with saved_state.Store = database.open() {
+  with settings.Given = settings.give(sign_up), saved_state.Store = database.open() {
     // Up to four cores serve requests. They share what's provided above, and each has its own
     // copy of anything that's created inside this call.
     cores.each(config.core_count(port), _ => {

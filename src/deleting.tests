@@ -1,7 +1,10 @@
 import server/private_rows { Private }
-import server/scenarios { wait }
+import server/scenarios { kill, start, wait }
 import ./main
-import ./scenes { accept_code, column, new_home, post_events, power_cut, sign_up }
+import ./scenes {
+  accept_code, checked, column, home_without_clock, new_home, post_events, power_cut, received,
+  sent, sign_up,
+}
 import ./state { Report, SavedEvent }
 
 with scenarios
@@ -69,6 +72,33 @@ test "a receipt isn't dated by a resend once the first send is deleted" {
     _ = home.owner.delete("{home.path}/computers/nas/events?before_boot=2")
     _ = post_events(nas, [`{"boot":1,"uptime_ms":62000,"kind":"sent","message":"m"}`])
     expect home.get("/events?kind=received").text_at("events.0.event.send") == "nas:1:62000:0"
+  })
+}
+
+test "a receipt isn't dated by a resend that's posted after its first send was deleted" {
+  deletion = each("/events/a:1:1000:0", "/computers/a/events?before_boot=2")
+  scenarios.run(main.main, () => {
+    home = home_without_clock("ann")
+    a = home.add_computer("a")
+    _ = post_events(a, [sent(1_000, "x")])
+    _ = post_events(home.add_computer("b"), [received(2_000, "a", "x")])
+    _ = home.owner.delete("{home.path}{deletion}")
+    _ = post_events(a, [sent(60_000, "x"), checked(70_000, "2026-12-01T00:01:10Z")])
+    unpaired = home.get("/events?computer=b")
+    expect unpaired.int_at("contradictions") == 0
+    for field in ["earliest", "latest", "send"] {
+      expect unpaired.json_at("events.0.event.{field}") == "null"
+    }
+
+    kill()
+    start([])
+    _ = post_events(a, [sent(30_000, "x")])
+    expect home.get("/events?computer=b").body == unpaired.body
+
+    _ = post_events(a, [sent(1_000, "x")])
+    paired = home.get("/events?computer=b")
+    expect paired.text_at("events.0.event.send") == "a:1:1000:0"
+    expect paired.text_at("events.0.event.earliest") == "2026-12-01T00:00:00.999Z"
   })
 }
 

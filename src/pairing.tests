@@ -1,0 +1,133 @@
+// Posts and deletes sends and receipts in any order, and holds each receipt's `send` against plain
+// lists, which are written from NOTES.md.
+import json
+import random
+import server/scenarios { power_loss, start, stored_rows, TestClient }
+import ./event { EventId }
+import ./main
+import ./scenes { Home, home_without_clock, post_events }
+import ./served { Events }
+
+with scenarios
+
+// `is_resend` is true if an earlier send of its message was deleted while it was saved.
+data Send { id: EventId, message: Text, text: Text, is_resend: Bool = false }
+
+// `lost` is the send that it had, if that has been deleted.
+data Receipt { id: EventId, from: Text, message: Text, lost: Send? = none }
+
+data Lists { sends: List<Send> = [], receipts: List<Receipt> = [] }
+
+fn instant(id: EventId) -> (Int, Int) { (id.boot, id.uptime_ms) }
+
+fn Lists.ids(self) -> List<EventId> {
+  (@sends.map(each => each.id) + @receipts.map(each => each.id)).sorted()
+}
+
+fn Lists.first_saved(self, receipt: Receipt) -> Send? {
+  @sends
+    .filter(each => each.id.computer == receipt.from and each.message == receipt.message)
+    .min_by(each => each.id)
+}
+
+fn Lists.send_of(self, receipt: Receipt) -> EventId? {
+  first = try @first_saved(receipt)
+  if first.is_resend { return none }
+  lost = receipt.lost else return first.id
+  is_back = not lost.is_resend and instant(first.id) == instant(lost.id) and first.text == lost.text
+  if is_back or instant(first.id) < instant(lost.id) { first.id } else { none }
+}
+
+fn Lists.delete(edit self, id: EventId) {
+  for at in 0..@receipts.size {
+    first = @first_saved(@receipts[at]) else continue
+    if first.id == id and (@receipts[at].lost is none or @send_of(@receipts[at]) == id) {
+      @receipts[at].lost = first
+    }
+  }
+
+  if @sends.find_where(each => each.id == id) is some(at) {
+    gone = @sends.remove(at)
+    for edit each in @sends {
+      if each.id.computer == id.computer and each.message == gone.message and each.id > id {
+        each.is_resend = true
+      }
+    }
+  }
+
+  @receipts.retain(each => each.id != id)
+}
+
+// Each of its steps is taken by both the server and the lists.
+data Trial { home: Home, computers: Map<Text, TestClient>, lists: Lists = Lists {} }
+
+// Returns none if the event was a repeat.
+fn Trial.post(self, name: Str, take fields: json.Writer) -> EventId? {
+  saved = post_events(@computers[name], [fields.finish()])
+  if saved.int_at("added") == 0 { none } else { EventId.read(saved.text_at("ids.0")) }
+}
+
+fn Trial.delete_before(edit self, name: Str, boot: Int, uptime_ms: Int) {
+  query = "before_boot={boot}&before_uptime_ms={uptime_ms}"
+  expect @home.owner.delete("{@home.path}/computers/{name}/events?{query}").status() == 200
+  for id in @lists.ids() {
+    if id.computer == name and instant(id) < (boot, uptime_ms) { @lists.delete(id) }
+  }
+}
+
+// Mostly the first, so that steps often concern the same message.
+fn either(edit rng: random.Rng, usual: Str, other: Str) -> Text {
+  if rng.below(4) > 0 { usual } else { other }
+}
+
+// Sends are in boots 0 and 1, and receipts in boot 2, so that none is disputed.
+fn Trial.step(edit self, edit rng: random.Rng) {
+  (sender, message) = (either(edit rng, "a", "b"), either(edit rng, "x", "y"))
+  (boot, uptime_ms, text) = (rng.below(2), rng.below(2), either(edit rng, "", "again"))
+  fields = json.object().put("uptime_ms", uptime_ms).put("message", message).put("text", text)
+  match rng.below(16) {
+    0..=5 => {
+      id = @post(sender, fields.put("boot", boot).put("kind", "sent")) else return
+      @lists.sends.push(Send { id, message, text })
+    }
+    6..=8 => {
+      receipt = fields.put("boot", 2).put("kind", "received").put("from", sender)
+      id = @post(either(edit rng, "b", "a"), receipt) else return
+      @lists.receipts.push(Receipt { id, from: sender, message })
+    }
+    9..=12 => {
+      ids = @lists.ids()
+      id = rng.choice(ids) else return
+      expect @home.owner.delete("{@home.path}/events/{id}").status() == 204
+      @lists.delete(id)
+    }
+    13..=14 => @delete_before(sender, rng.below(3), uptime_ms)
+    else => {
+      power_loss()
+      start([])
+    }
+  }
+}
+
+test "a receipt's send is that of the plain lists, and no row outlasts the events" (seed: Int) {
+  scenarios.run(main.main, () => {
+    home = home_without_clock("ann")
+    var trial = Trial { home, computers: Map() }, rng = random.new(seed)
+    for name in ["a", "b"] { trial.computers[name] = home.add_computer(name) }
+    rows_at_first = keyed_rows()
+
+    for _ in 0..50 {
+      trial.step(edit rng)
+      shown = json.decode<Events>(home.get("/events?kind=received").body).events
+      expect Map.of(shown, found => (found.event.id, found.event.send))
+        == Map.of(trial.lists.receipts, each => (each.id, trial.lists.send_of(each)))
+    }
+
+    for name in ["a", "b"] { trial.delete_before(name, 3, 0) }
+    expect keyed_rows() == rows_at_first
+  })
+}
+
+fn keyed_rows() -> List<Text> {
+  stored_rows().filter(row => row.key != "").map(row => row.table)
+}

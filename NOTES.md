@@ -8,12 +8,9 @@ SPEC.md is a short brief, so these were decided here. The owner may want them ot
   that disagree until the owner deletes the wrong checks. So just two checks that say 1970 cost
   every earlier check on that computer, however many agree. Keeping the majority would save those
   dates, but would be wrong when most checks used one bad time server.
-- **What if a message was resent, and its first send is missing?** If the owner deletes it while a
-  resend is saved, its receipts are paired with nothing. But if it was never posted, or was deleted
-  before the resend was posted, the resend passes for the first send, and a receipt can be dated too
-  late. That breaks rule 3. The same happens if a deleted computer's name goes to a new one that uses
-  its message ids. README.md tells computers how to avoid both. The service could remember each
-  deleted send instead, but then deleting wouldn't free all its room.
+- **What if a deleted send has a saved resend at the very same uptime?** If it's posted again, it's
+  usually put after that resend, or taken for a repeat of it, since events aren't numbered. Its
+  receipts then stay unpaired, as rule 8 asks. They only pair again if its batch puts it first.
 - **Should guesses at the sign-up code be limited?** They aren't, so that a wrong code always gets
   403. A short one could be guessed, and README.md says to choose a long one.
 
@@ -21,6 +18,9 @@ SPEC.md is a short brief, so these were decided here. The owner may want them ot
 1. A message is never shown as received before it was sent.
 2. A computer's events keep their order, within a boot and from one boot to the next.
 3. If my computers told the truth, each event really happened between its earliest and latest time.
+   The limit is a message whose first send was never posted, or was deleted before both the receipt
+   and the resend were posted. The resend then passes for the first, and can date the receipt too
+   late.
 4. "Definitely" means definitely: an event that might be outside a range isn't counted as
    definitely inside, and one that might have come later isn't said to have preceded a failure.
 5. Contradictory clock evidence is reported with the events involved, and I'm told what was left
@@ -48,6 +48,11 @@ SPEC.md is a short brief, so these were decided here. The owner may want them ot
 - A batch with one bad event is refused whole.
 - A message id that's sent twice counts as a resend, so its receipts are only known to follow the
   first send. A receipt whose send is unknown is shown with a `send` of `null`.
+- A receipt that's saved when its first send is deleted only pairs with that send, if it's posted
+  again, or with one of an earlier boot or uptime. One at the same uptime with another text is a
+  resend. A receipt that's deleted and posted again counts as new.
+- Earlier versions didn't record what was deleted. So for their deletions, just the resends that
+  were saved at the time are known to be resends.
 - If messages don't fit the uptimes of the boots that exchanged them, those boots' uptimes only put
   their events in order. When clocks disagree, it's the clocks that are set aside, not the uptimes.
 - Each clock that disagrees is reported with the one that it misses by the most, so not every pair

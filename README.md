@@ -45,8 +45,12 @@ Events aren't numbered, so post those that have the same uptime in the order tha
 a true receipt may be disputed. A line that's logged twice at one uptime is kept once, unless both
 copies are in one batch.
 
-A receipt is dated by the first `sent` that's saved for its message, so it's safest to post a resend
-as a `log`. A computer that takes over another's name mustn't reuse its message ids.
+A receipt is dated by the first `sent` of its message. If you delete that, the receipts that you have
+keep a `send` of `null` until it's posted again, or an earlier one is. But if the first send was never
+posted, or was deleted before both the receipt and a resend were posted, the resend passes for it, and
+can date the receipt too late. So it's safest to post a resend as a `log`.
+
+A computer that takes over another's name mustn't reuse its message ids.
 
 ## Queries
 The owner and helpers may `GET` these under `/clusters/:id`. An `earliest` or `latest` of `null`

@@ -122,8 +122,17 @@ fn pair_messages(events: [Event]) -> List<Size?> {
   events.map(each => {
     :received(from, message) = each.kind else return none
     send = try first_sends.get((from, message))
-    if events[send].is_orphaned_resend { none } else { send }
+    if follows_deleted_send(events[send], each) { none } else { send }
   })
+}
+
+fn follows_deleted_send(send: Event, receipt: Event) -> Bool {
+  if send.is_orphaned_resend { return true }
+  lost = receipt.lost else return false
+  sent_at = (send.id.boot, send.id.uptime_ms)
+  lost_at = (lost.boot, lost.uptime_ms)
+  if sent_at != lost_at { return sent_at > lost_at }
+  lost.fingerprint is none or lost.fingerprint != send.fingerprint
 }
 
 fn graph_of_causes(previous: [Size?], sender: [Size?]) -> Graph {

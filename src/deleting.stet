@@ -6,16 +6,21 @@ import server/http { Request, Response, SignedIn }
 import server/jobs
 import server/saved_state { Tx }
 import server/verbs { Verbs }
-import ./access { Viewer }
+import ./access
 import ./event { BootNumber, EventId, Name, UptimeMs }
-import ./state { database, event_key, EventKey, State }
+import ./losses
+import ./state { database, event_key, State }
 
 // Other writers wait for a change, so one doesn't delete more events than this.
 const events_per_change = 10_000
 
 pub fn add_routes(edit router: http.Router<Text>) {
-  router.write("DELETE /clusters/:cluster/events/:id", delete_event)
-  router.write("DELETE /clusters/:cluster/computers/:name/events", delete_old_events)
+  // These may go through all of a cluster's events, to find the receipts that they concern.
+  router.with(http.Options { cpu: 5s }, group => {
+    group.write("DELETE /clusters/:cluster/events/:id", delete_event)
+    group.write("DELETE /clusters/:cluster/computers/:name/events", delete_old_events)
+  })
+
   router.write("DELETE /clusters/:cluster/computers/:name", delete_computer)
   router.write("DELETE /clusters/:cluster", delete_cluster)
   router.background(() => jobs.when_due(database, state => state.purges.times(it => it.due), purge))
@@ -26,31 +31,10 @@ fn delete_event(caller: SignedIn<Text>, request: Request, cluster: Str, id: Even
   database.write(request, caller, (state, tx) => {
     owner = access.owner_for(state, tx, cluster)
     if not state.events.has(event_key(cluster, id)) { fail error.not_found() }
-    remove_events(edit state, owner, [event_key(cluster, id)])
+    losses.remove_events(edit state, owner, [event_key(cluster, id)])
     tx.allow_when_full()
     http.empty(204)
   })
-}
-
-// Removes a run of one computer's events. If it resent one of their messages later, the resend is
-// marked, or it would pass for the first send and put the receipts too late.
-fn remove_events(edit state: State, owner: Viewer, keys: [EventKey]) {
-  var messages = Set<Text>()
-  for key in keys {
-    stored = state.events.get(key) else panic("the key came from this state")
-    if owner.open(stored).report.kind is :sent(message) { messages.add(message) }
-    state.events.remove(key)
-    state.orphaned_resends.remove(key)
-  }
-
-  last = keys.last() else return
-  for row in state.events.all().under((last.0, last.1)).after(last) {
-    if messages.is_empty() { break }
-    stored = row.value()
-    if owner.open(stored).report.kind is :sent(message) and messages.swap_remove(message) {
-      state.orphaned_resends.put(row.key(), ())
-    }
-  }
 }
 
 data Cutoff is http.Query { before_boot: BootNumber, before_uptime_ms: UptimeMs = 0 }
@@ -71,7 +55,7 @@ fn delete_old_events(
     end = (cluster, name, cutoff.before_boot, cutoff.before_uptime_ms)
     keys = state.events.all().under((cluster, name)).before(end).limit(events_per_change + 1).keys()
     doomed = keys.first_items(events_per_change)
-    remove_events(edit state, owner, doomed)
+    losses.remove_events(edit state, owner, doomed)
     tx.allow_when_full()
     http.json_of(200, Deleted { deleted: doomed.size, has_more: keys.size > doomed.size })
   })
@@ -108,6 +92,8 @@ fn close_cluster(edit state: State, edit tx: Tx, cluster: Str) {
     computers: _,
     events: _,
     orphaned_resends: _,
+    deleted_sends: _,
+    era: _,
     purges: _,
   } = state
 
@@ -123,6 +109,9 @@ fn close_cluster(edit state: State, edit tx: Tx, cluster: Str) {
 fn purge(edit state: State, edit tx: Tx, cluster: Str) {
   _ = state.events.remove_range(:under(cluster), events_per_change)
   _ = state.orphaned_resends.remove_range(:under(cluster), events_per_change)
+  _ = state.deleted_sends.remove_range(:under(cluster), events_per_change)
+
+  // None of those tables has more rows than there are events.
   if state.events.count_under(cluster) == 0 {
     state.purges.remove(cluster)
   } else {

@@ -68,10 +68,12 @@ test "a receipt isn't dated by a resend once the first send is deleted" {
     _ = post_events(nas, [first])
     expect home.get("/events?kind=received").text_at("events.0.event.send") == "nas:1:1000:0"
 
-    // A send that later gets the same id isn't taken for a resend.
+    // A send that later gets the same id is only a resend to the receipt that was saved.
     _ = home.owner.delete("{home.path}/computers/nas/events?before_boot=2")
     _ = post_events(nas, [`{"boot":1,"uptime_ms":62000,"kind":"sent","message":"m"}`])
-    expect home.get("/events?kind=received").text_at("events.0.event.send") == "nas:1:62000:0"
+    _ = post_events(home.add_computer("tv"), [received(10, "nas", "m")])
+    expect home.get("/events?computer=pi").json_at("events.0.event.send") == "null"
+    expect home.get("/events?computer=tv").text_at("events.0.event.send") == "nas:1:62000:0"
   })
 }
 
@@ -138,6 +140,7 @@ test "a deleted cluster's events are purged in steps, and no others are" {
 
   state.events.put(("c2", "pi", 1, 0, 0), Private("c2", saved))
   state.orphaned_resends.put(("c", "pi", 1, events_per_change, 0), ())
+  state.deleted_sends.put(("c", "pi", [0; 32]), Private("c", []))
   state.purges.put("c", Moment.epoch())
 
   purge(edit state, edit tx, "c")
@@ -146,5 +149,6 @@ test "a deleted cluster's events are purged in steps, and no others are" {
   expect state.events.count_under("c2") == 1
     and state.events.size() == 1
     and state.orphaned_resends.size() == 0
+    and state.deleted_sends.size() == 0
     and state.purges.size() == 0
 }

@@ -56,6 +56,9 @@ pub type TickMs = Int where 1 <= it <= 60_000
 // its readings may be behind by up to `tick_ms`.
 pub data Counter { drift_ppm: DriftPpm, tick_ms: TickMs }
 
+// Where a message's first saved send was. It has no `fingerprint` if it was itself a resend.
+pub data DeletedSend { boot: BootNumber, uptime_ms: UptimeMs, fingerprint: u64? }
+
 // All that's known about when an event happened. It had been posted by `posted_by`, which is none
 // if the service's clock isn't trusted. An orphaned resend repeats a send that has been deleted.
 pub data Event {
@@ -64,6 +67,8 @@ pub data Event {
   counter: Counter,
   posted_by: Moment?,
   is_orphaned_resend: Bool = false,
+  fingerprint: u64? = none,   // A hash of its text, if it's a send.
+  lost: DeletedSend? = none,  // The send that was deleted while this receipt was saved.
 }
 
 pub fn is_in_order(events: [Event]) -> Bool {
@@ -79,9 +84,19 @@ spec fn is_send_of(events: [Event], send: Int, receipt: Int) -> Bool {
     and sent == received
 }
 
+// Whether it's the send that was lost, or an earlier one.
+spec fn makes_up_for(send: Event, lost: DeletedSend) -> Bool {
+  is_the_same = send.id.uptime_ms == lost.uptime_ms
+    and lost.fingerprint is some(own)
+    and send.fingerprint == own
+  send.id.boot < lost.boot
+    or (send.id.boot == lost.boot and (send.id.uptime_ms < lost.uptime_ms or is_the_same))
+}
+
 // Whether the event at `send` is the first sending of the message that's received at `receipt`.
 pub spec fn is_first_send(events: [Event], send: Int, receipt: Int) -> Bool {
   is_send_of(events, send, receipt)
     and not events[send].is_orphaned_resend
+    and (events[receipt].lost is not some(lost) or makes_up_for(events[send], lost))
     and every earlier in 0..send { not is_send_of(events, earlier, receipt) }
 }

@@ -4,6 +4,7 @@ import server/http
 import ./access { Viewer }
 import ./event { Event, EventId }
 import ./honesty { Reality }
+import ./losses
 import ./span { Span }
 import ./state { event_key, State }
 import ./timeline { could_be, Timeline }
@@ -18,6 +19,7 @@ pub fn timeline_for(state: State, viewer: Viewer) -> Timeline {
 
   // A saved time is cut to whole milliseconds, hence the extra one.
   allowance = viewer.cluster(state).server_clock_error_ms.map(ms => Duration.from_ms(ms + 1))
+  has_losses = state.deleted_sends.count_under(cluster) > 0
   var events = List<Event>()
   for ((_, computer), stored) in state.computers.all().under(cluster).to_list() {
     counter = viewer.open(stored).counter
@@ -32,6 +34,8 @@ pub fn timeline_for(state: State, viewer: Viewer) -> Timeline {
         counter,
         posted_by: allowance.map(extra => saved.posted_at + extra),
         is_orphaned_resend: orphans.has((boot, uptime_ms, tie)),
+        fingerprint: losses.fingerprint(saved.report),
+        lost: if has_losses { losses.of(state, viewer, saved) } else { none },
       })
     }
   }
@@ -95,6 +99,12 @@ pub fn view(state: State, viewer: Viewer, timeline: Timeline, at: Size) -> Event
       result.send == some(some(timeline.events[send].id))
         and timeline.spans[send].is_no_later_than(timeline.spans[at])
     }
+  }
+
+  // A receipt that has lost its first send is never paired with a later one.
+  claim if timeline.causality.sender[at] is some(send) and timeline.events[at].lost is some(lost) {
+    (timeline.events[send].id.boot, timeline.events[send].id.uptime_ms)
+      <= (lost.boot, lost.uptime_ms)
   }
 
   id = timeline.events[at].id

@@ -97,7 +97,7 @@ fn save(edit state: State, tx: Tx, poster: Poster, events: [NewEvent]) -> Saved 
       if kept.has(tie) { continue }
       state.events.insert(
         event_key(cluster, saved.ids[at]),
-        Private(cluster, SavedEvent { report: reports[at], posted_at: tx.now }),
+        Private(cluster, SavedEvent { report: reports[at], posted_at: tx.now, era: state.era }),
       )
       saved.added += 1
     }

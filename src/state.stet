@@ -3,7 +3,7 @@
 import server/private_rows { Private }
 import server/saved_state { Tx }
 import server/store
-import ./event { BootNumber, Counter, EventId, Kind, Name, Tie, UptimeMs }
+import ./event { BootNumber, Counter, DeletedSend, EventId, Kind, Name, Tie, UptimeMs }
 
 pub type Label = Text where 1 <= it.char_count() <= 100
 
@@ -47,8 +47,12 @@ pub type EventText = Text where it.size <= 2_000
 // What a computer said about an event, apart from when it happened.
 pub data Report { kind: Kind, text: EventText }
 
+// Tells what was posted before a deletion from what was posted after it. The service's clock can't,
+// since it may be set back.
+pub type Era = Int
+
 // `posted_at` is by the service's clock.
-pub data SavedEvent { report: Report, posted_at: Moment }
+pub data SavedEvent { report: Report, posted_at: Moment, era: Era = 0 }
 
 // A cluster's id and then the parts of an EventId, so a cluster's rows are in the order of their
 // ids.
@@ -57,6 +61,12 @@ pub type EventKey = (Text, Name, BootNumber, UptimeMs, Tie)
 pub fn event_key(cluster: Str, id: EventId) -> EventKey {
   (cluster, id.computer, id.boot, id.uptime_ms, id.tie)
 }
+
+// A cluster's id, a sender, and the hash of a message's id, since a key isn't private.
+pub type MessageKey = (Text, Name, [u8; 32])
+
+// `era` is the one that it began.
+pub data Deletion { era: Era, send: DeletedSend }
 
 pub data PurgeIndexes { due: store.Due }
 
@@ -80,6 +90,11 @@ pub type State {
 
   // The sends that repeat one which has been deleted. A receipt may have come before any of these.
   pub orphaned_resends: store.Table<EventKey, ()> = store.Table(),
+
+  // The deleted sends that saved receipts have lost, in the order of their eras.
+  pub deleted_sends: store.Table<MessageKey, Private<List<Deletion>>> = store.Table(),
+
+  pub era: Era = 0,
 
   // The deleted clusters that may still have events, and when to remove the next batch.
   pub purges: store.Table<Text, Moment, store.InMemory, PurgeIndexes> = store.Table(),
@@ -112,11 +127,25 @@ pub State is saved_state.Stored {
   // saved.
   fn rules(before: State, after: State, edit tx: Tx) {
     // A new table won't compile until it's listed here.
-    State { clusters, roles, invitations, computers, events, orphaned_resends, purges: _ } = after
+    State {
+      clusters,
+      roles,
+      invitations,
+      computers,
+      events,
+      orphaned_resends,
+      deleted_sends,
+      era,
+      purges: _,
+    } = after
 
     filed_rightly = clusters.all_changes(before.clusters, (id, _, row) => is_filed_under(id, row))
       and computers.all_changes(before.computers, ((id, _), _, row) => is_filed_under(id, row))
       and events.all_changes(before.events, (key, _, row) => is_filed_under(key.0, row))
+      and deleted_sends.all_changes(
+        before.deleted_sends,
+        (key, _, row) => is_filed_under(key.0, row),
+      )
     tx.guard_rule("a row belongs to the cluster in its key", filed_rightly)
 
     only_owner = clusters.all_changes(
@@ -149,6 +178,16 @@ pub State is saved_state.Stored {
     })
 
     tx.guard_rule("only a cluster's owner orphans a resend", only_owner_orphans)
+
+    only_owner_changes_losses = deleted_sends.all_changes(before.deleted_sends, (key, _, _) => {
+      before.is_owner(tx.user_id, key.0) or not before.clusters.has(key.0)
+    })
+
+    tx.guard_rule(
+      "only a cluster's owner changes what a receipt has lost",
+      only_owner_changes_losses,
+    )
+    tx.guard_rule("the era never goes back", era >= before.era)
 
     roles_are_earned = roles.all_changes(before.roles, ((cluster, member), was, role) => {
       is_self = member == tx.user_id

@@ -103,3 +103,16 @@ test "only a cluster's owner orphans a resend" {
   expect is_allowed("ann", state => state.orphaned_resends.put(key, ()))
   expect not is_allowed(each("helper", "key:k"), state => state.orphaned_resends.put(key, ()))
 }
+
+test "only a cluster's owner changes what a receipt has lost" {
+  key: MessageKey = ("c", "pi", [0; 32])
+  (own, other) = (Private("c", List<Deletion>()), Private("other", List<Deletion>()))
+  expect is_allowed("ann", state => state.deleted_sends.put(key, own))
+  expect not is_allowed("ann", state => state.deleted_sends.put(key, other))
+  expect not is_allowed(each("helper", "key:k"), state => state.deleted_sends.put(key, own))
+}
+
+test "the era never goes back" {
+  expect is_allowed("ann", state => state.era += 1)
+  expect not is_allowed("ann", state => state.era -= 1)
+}

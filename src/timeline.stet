@@ -119,6 +119,12 @@ pub fn Timeline.in_order(self) -> List<Size> {
     every j in i + 1..result.size { not @must_precede(result[j], result[i]) }
   }
 
+  prove every first in 0..@events.size {
+    every second in 0..@events.size {
+      if @must_precede(first, second) { @sort_key(first) < @sort_key(second) }
+    }
+  }
+
   List<Size>.filled_by(@spans.size, at => at).sorted_by(at => @sort_key(at))
 }
 

@@ -1,0 +1,128 @@
+// Deletes events, and remembers the sends that receipts lose, so that no others take their place.
+//
+// A deletion begins a new era, and concerns the receipts that were posted in earlier ones. So it's
+// saved once, however many receipts its message has, and is forgotten with the last of them.
+import sha256
+import xxh
+import server/private_rows { Private }
+import ./access { Viewer }
+import ./event { DeletedSend, Name }
+import ./state { Deletion, Era, EventKey, MessageKey, Report, SavedEvent, State }
+
+// Its sender, and its id.
+type Message = (Name, Text)
+
+fn message_key(cluster: Str, from: Name, id: Str) -> MessageKey {
+  (cluster, from, sha256.sha256(id))
+}
+
+// Tells a send from its resends at the same uptime. Its tie can't, since that may be another if
+// it's posted again.
+pub fn fingerprint(report: Report) -> u64? {
+  if report.kind is :sent(_) { xxh.xxh64(report.text) } else { none }
+}
+
+// The position of the deletion that concerns a receipt of this era, or else the size.
+fn first_since(deletions: [Deletion], era: Era) -> Size {
+  deletions.partition_point(deletion => deletion.era <= era)
+}
+
+// What an event has lost, if it's a receipt.
+pub fn of(state: State, viewer: Viewer, saved: SavedEvent) -> DeletedSend? {
+  :received(from, id) = saved.report.kind else return none
+  stored = try state.deleted_sends.get(message_key(viewer.cluster_id(), from, id))
+  deletions = viewer.open(stored)
+  deletions.get(first_since(deletions, saved.era))?.send
+}
+
+// Removes a run of one computer's events.
+pub fn remove_events(edit state: State, owner: Viewer, keys: [EventKey]) {
+  (first, last) = (keys.first() else return, keys[keys.size - 1])
+  var sends = Map<Message, DeletedSend>(), changed = Set<Message>()
+  for key in keys {
+    (cluster, computer, boot, uptime_ms, _) = key
+    stored = state.events.get(key) else panic("the key came from this state")
+    report = owner.open(stored).report
+    match report.kind {
+      :sent(id) => {
+        own = if state.orphaned_resends.has(key) { none } else { fingerprint(report) }
+        _ = sends.get_or_insert((computer, id), DeletedSend { boot, uptime_ms, fingerprint: own })
+      }
+      :received(from, id) if state.deleted_sends.has(message_key(cluster, from, id)) =>
+        changed.add((from, id))
+      else => {}
+    }
+
+    state.events.remove(key)
+    state.orphaned_resends.remove(key)
+  }
+
+  orphan_resends(edit state, owner, Set.of(sends.map((message, _) => message.1)), last)
+  keep_first_sends(state, owner, edit sends, first)
+  changed.extend(sends.keys())
+  save_deletions(edit state, owner, sends, changed)
+}
+
+// Marks the next send of each message, or it would pass for the first to a receipt that's posted
+// later.
+fn orphan_resends(edit state: State, owner: Viewer, take ids: Set<Text>, last: EventKey) {
+  for row in state.events.all().under((last.0, last.1)).after(last) {
+    if ids.is_empty() { break }
+    stored = row.value()
+    if owner.open(stored).report.kind is :sent(id) and ids.swap_remove(id) {
+      state.orphaned_resends.put(row.key(), ())
+    }
+  }
+}
+
+// A receipt loses nothing if an earlier send of its message is still saved.
+fn keep_first_sends(
+  state: State,
+  owner: Viewer,
+  edit sends: Map<Message, DeletedSend>,
+  first: EventKey,
+) {
+  for row in state.events.all().under((first.0, first.1)).before(first) {
+    if sends.is_empty() { break }
+    stored = row.value()
+    if owner.open(stored).report.kind is :sent(id) { _ = sends.swap_remove((first.1, id)) }
+  }
+}
+
+// Adds `sends` to the deletions of the `changed` messages, and keeps those that concern a receipt.
+fn save_deletions(
+  edit state: State,
+  owner: Viewer,
+  sends: Map<Message, DeletedSend>,
+  changed: Set<Message>,
+) {
+  if changed.is_empty() { return }
+  cluster = owner.cluster_id()
+  var receipt_eras = Map.of(changed.keys(), message => (message, List<Era>()))
+  for row in state.events.all().under(cluster) {
+    stored = row.value()
+    saved = owner.open(stored)
+    :received(from, id) = saved.report.kind else continue
+    if edit receipt_eras.get((from, id)) is some(eras) { eras.push(saved.era) }
+  }
+
+  state.era += 1
+  for message, eras in receipt_eras {
+    key = message_key(cluster, message.0, message.1)
+    var deletions = List<Deletion>()
+    if state.deleted_sends.get(key) is some(stored) { deletions.extend(owner.open(stored)) }
+    if sends.get(message) is some(send) {
+      // A receipt that had lost a later send has since been paired with this one.
+      deletions.retain(each => (each.send.boot, each.send.uptime_ms) <= (send.boot, send.uptime_ms))
+      deletions.push(Deletion { era: state.era, send })
+    }
+
+    needed = Set.of(eras.map(era => first_since(deletions, era))).keys().sorted()
+    kept = needed.filter_map(at => deletions.get(at))
+    if kept.is_empty() {
+      state.deleted_sends.remove(key)
+    } else {
+      state.deleted_sends.put(key, Private(cluster, kept))
+    }
+  }
+}

@@ -104,6 +104,31 @@ test "a receipt isn't dated by a resend that's posted after its first send was d
   })
 }
 
+test "a receipt isn't paired with a send of a later computer that has its sender's name" {
+  scenarios.run(main.main, () => {
+    home = home_without_clock("ann")
+    _ = post_events(home.add_computer("a"), [sent(1_000, "x")])
+    b = home.add_computer("b")
+    _ = post_events(b, [received(2_000, "a", "x"), checked(3_000, "2026-12-01T00:00:03Z")])
+    _ = home.owner.delete("{home.path}/computers/a/events?before_boot=2")
+    _ = home.owner.delete("{home.path}/computers/a")
+    _ = post_events(home.add_computer("a"), [
+      sent(1_000, "x"),
+      checked(2_000, "2026-12-02T00:00:02Z"),
+    ])
+
+    found = home.get("/events?kind=received")
+    expect found.int_at("contradictions") == 0 and found.json_at("events.0.event.send") == "null"
+    expect found.text_at("events.0.event.earliest") == "2026-12-01T00:00:01.999Z"
+    expect found.text_at("events.0.event.latest") == "2026-12-01T00:00:02.001Z"
+
+    _ = post_events(b, [received(86_405_000, "a", "x")])
+    both = home.get("/events?kind=received")
+    expect both.json_at("events.0.event.send") == "null"
+    expect both.text_at("events.1.event.send") == "a:1:1000:0"
+  })
+}
+
 test "a cluster ends for everyone when it's deleted, or when its owner leaves" {
   by_leaving = each(false, true)
   scenarios.run(main.main, () => {

@@ -1,5 +1,5 @@
-// Posts and deletes sends and receipts in any order, and holds each receipt's `send` against plain
-// lists, which are written from NOTES.md.
+// Adds and deletes sends, receipts and computers in any order, and holds each receipt's `send`
+// against plain lists, which are written from NOTES.md.
 import json
 import random
 import server/scenarios { power_loss, start, stored_rows, TestClient }
@@ -14,7 +14,13 @@ with scenarios
 data Send { id: EventId, message: Text, text: Text, is_resend: Bool = false }
 
 // `lost` is the send that it had, if that has been deleted.
-data Receipt { id: EventId, from: Text, message: Text, lost: Send? = none }
+data Receipt {
+  id: EventId,
+  from: Text,
+  message: Text,
+  lost: Send? = none,
+  is_sender_gone: Bool = false,
+}
 
 data Lists { sends: List<Send> = [], receipts: List<Receipt> = [] }
 
@@ -32,7 +38,7 @@ fn Lists.first_saved(self, receipt: Receipt) -> Send? {
 
 fn Lists.send_of(self, receipt: Receipt) -> EventId? {
   first = try @first_saved(receipt)
-  if first.is_resend { return none }
+  if first.is_resend or receipt.is_sender_gone { return none }
   lost = receipt.lost else return first.id
   is_back = not lost.is_resend and instant(first.id) == instant(lost.id) and first.text == lost.text
   if is_back or instant(first.id) < instant(lost.id) { first.id } else { none }
@@ -61,17 +67,33 @@ fn Lists.delete(edit self, id: EventId) {
 // Each of its steps is taken by both the server and the lists.
 data Trial { home: Home, computers: Map<Text, TestClient>, lists: Lists = Lists {} }
 
+// A deleted computer isn't replaced until it's needed, so that receipts can name it meanwhile.
+fn Trial.add_if_missing(edit self, name: Str) {
+  if not @computers.has(name) { @computers[name] = @home.add_computer(name) }
+}
+
 // Returns none if the event was a repeat.
-fn Trial.post(self, name: Str, take fields: json.Writer) -> EventId? {
+fn Trial.post(edit self, name: Str, take fields: json.Writer) -> EventId? {
+  @add_if_missing(name)
   saved = post_events(@computers[name], [fields.finish()])
   if saved.int_at("added") == 0 { none } else { EventId.read(saved.text_at("ids.0")) }
 }
 
 fn Trial.delete_before(edit self, name: Str, boot: Int, uptime_ms: Int) {
+  @add_if_missing(name)
   query = "before_boot={boot}&before_uptime_ms={uptime_ms}"
   expect @home.owner.delete("{@home.path}/computers/{name}/events?{query}").status() == 200
   for id in @lists.ids() {
     if id.computer == name and instant(id) < (boot, uptime_ms) { @lists.delete(id) }
+  }
+}
+
+fn Trial.delete_computer(edit self, name: Str) {
+  @delete_before(name, 3, 0)
+  expect @home.owner.delete("{@home.path}/computers/{name}").status() == 204
+  _ = @computers.swap_remove(name)
+  for edit each in @lists.receipts {
+    if each.from == name { each.is_sender_gone = true }
   }
 }
 
@@ -85,7 +107,7 @@ fn Trial.step(edit self, edit rng: random.Rng) {
   (sender, message) = (either(edit rng, "a", "b"), either(edit rng, "x", "y"))
   (boot, uptime_ms, text) = (rng.below(2), rng.below(2), either(edit rng, "", "again"))
   fields = json.object().put("uptime_ms", uptime_ms).put("message", message).put("text", text)
-  match rng.below(16) {
+  match rng.below(17) {
     0..=5 => {
       id = @post(sender, fields.put("boot", boot).put("kind", "sent")) else return
       @lists.sends.push(Send { id, message, text })
@@ -102,6 +124,7 @@ fn Trial.step(edit self, edit rng: random.Rng) {
       @lists.delete(id)
     }
     13..=14 => @delete_before(sender, rng.below(3), uptime_ms)
+    15 => @delete_computer(sender)
     else => {
       power_loss()
       start([])
@@ -113,7 +136,7 @@ test "a receipt's send is that of the plain lists, and no row outlasts the event
   scenarios.run(main.main, () => {
     home = home_without_clock("ann")
     var trial = Trial { home, computers: Map() }, rng = random.new(seed)
-    for name in ["a", "b"] { trial.computers[name] = home.add_computer(name) }
+    for name in ["a", "b"] { trial.add_if_missing(name) }
     rows_at_first = keyed_rows()
 
     for _ in 0..50 {
@@ -129,5 +152,5 @@ test "a receipt's send is that of the plain lists, and no row outlasts the event
 }
 
 fn keyed_rows() -> List<Text> {
-  stored_rows().filter(row => row.key != "").map(row => row.table)
+  stored_rows().filter(row => row.key != "").map(row => row.table).sorted()
 }

@@ -52,7 +52,7 @@ SPEC.md is a short brief, so these were decided here. The owner may want them ot
   again, or with one of an earlier boot or uptime. One at the same uptime with another text is a
   resend. A receipt that's deleted and posted again counts as new.
 - Earlier versions didn't record what was deleted. So for their deletions, just the resends that
-  were saved at the time are known to be resends.
+  were saved at the time are known to be resends, and a new computer passes for the old one.
 - If messages don't fit the uptimes of the boots that exchanged them, those boots' uptimes only put
   their events in order. When clocks disagree, it's the clocks that are set aside, not the uptimes.
 - Each clock that disagrees is reported with the one that it misses by the most, so not every pair

@@ -50,7 +50,8 @@ keep a `send` of `null` until it's posted again, or an earlier one is. But if th
 posted, or was deleted before both the receipt and a resend were posted, the resend passes for it, and
 can date the receipt too late. So it's safest to post a resend as a `log`.
 
-A computer that takes over another's name mustn't reuse its message ids.
+If you delete a computer, the receipts that you have from it never pair with the sends of a later
+computer of that name. Receipts that are posted afterwards do, so let the others post theirs first.
 
 ## Queries
 The owner and helpers may `GET` these under `/clusters/:id`. An `earliest` or `latest` of `null`

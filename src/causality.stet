@@ -122,13 +122,15 @@ fn pair_messages(events: [Event]) -> List<Size?> {
   events.map(each => {
     :received(from, message) = each.kind else return none
     send = try first_sends.get((from, message))
-    if follows_deleted_send(events[send], each) { none } else { send }
+    if replaces_deleted(events[send], each) { none } else { send }
   })
 }
 
-fn follows_deleted_send(send: Event, receipt: Event) -> Bool {
+// Whether a message's first saved send is a resend of a deleted one, or is by a later computer.
+fn replaces_deleted(send: Event, receipt: Event) -> Bool {
   if send.is_orphaned_resend { return true }
-  lost = receipt.lost else return false
+  loss = receipt.lost else return false
+  :send(lost) = loss else return true
   sent_at = (send.id.boot, send.id.uptime_ms)
   lost_at = (lost.boot, lost.uptime_ms)
   if sent_at != lost_at { return sent_at > lost_at }

@@ -19,9 +19,9 @@ pub fn add_routes(edit router: http.Router<Text>) {
   router.with(http.Options { cpu: 5s }, group => {
     group.write("DELETE /clusters/:cluster/events/:id", delete_event)
     group.write("DELETE /clusters/:cluster/computers/:name/events", delete_old_events)
+    group.write("DELETE /clusters/:cluster/computers/:name", delete_computer)
   })
 
-  router.write("DELETE /clusters/:cluster/computers/:name", delete_computer)
   router.write("DELETE /clusters/:cluster", delete_cluster)
   router.background(() => jobs.when_due(database, state => state.purges.times(it => it.due), purge))
 }
@@ -63,13 +63,16 @@ fn delete_old_events(
 
 fn delete_computer(caller: SignedIn<Text>, request: Request, cluster: Str, name: Name) -> Response {
   database.write(request, caller, (state, tx) => {
-    computer = access.owner_for(state, tx, cluster).computer(state, name)
+    owner = access.owner_for(state, tx, cluster)
+    computer = owner.computer(state, name)
     if state.events.count_under((cluster, name)) > 0 {
       fail error.conflict("delete the computer's events first", code: "has_events")
     }
 
     api_keys.revoke(edit tx, :team(cluster), computer.key_id)
     state.computers.remove((cluster, name))
+    losses.remember_computer(edit state, owner, name)
+    tx.allow_when_full()
     http.empty(204)
   })
 }
@@ -93,6 +96,7 @@ fn close_cluster(edit state: State, edit tx: Tx, cluster: Str) {
     events: _,
     orphaned_resends: _,
     deleted_sends: _,
+    deleted_computers: _,
     era: _,
     purges: _,
   } = state
@@ -110,6 +114,7 @@ fn purge(edit state: State, edit tx: Tx, cluster: Str) {
   _ = state.events.remove_range(:under(cluster), events_per_change)
   _ = state.orphaned_resends.remove_range(:under(cluster), events_per_change)
   _ = state.deleted_sends.remove_range(:under(cluster), events_per_change)
+  _ = state.deleted_computers.remove_range(:under(cluster), events_per_change)
 
   // None of those tables has more rows than there are events.
   if state.events.count_under(cluster) == 0 {

@@ -166,6 +166,7 @@ test "a deleted cluster's events are purged in steps, and no others are" {
   state.events.put(("c2", "pi", 1, 0, 0), Private("c2", saved))
   state.orphaned_resends.put(("c", "pi", 1, events_per_change, 0), ())
   state.deleted_sends.put(("c", "pi", [0; 32]), Private("c", []))
+  state.deleted_computers.put(("c", "nas"), Private("c", 1))
   state.purges.put("c", Moment.epoch())
 
   purge(edit state, edit tx, "c")
@@ -175,5 +176,6 @@ test "a deleted cluster's events are purged in steps, and no others are" {
     and state.events.size() == 1
     and state.orphaned_resends.size() == 0
     and state.deleted_sends.size() == 0
+    and state.deleted_computers.size() == 0
     and state.purges.size() == 0
 }

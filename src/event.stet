@@ -59,6 +59,10 @@ pub data Counter { drift_ppm: DriftPpm, tick_ms: TickMs }
 // Where a message's first saved send was. It has no `fingerprint` if it was itself a resend.
 pub data DeletedSend { boot: BootNumber, uptime_ms: UptimeMs, fingerprint: u64? }
 
+// What was deleted while a receipt was saved: its message's first send, or the computer that it
+// names.
+pub type Loss = send(DeletedSend) | sender
+
 // All that's known about when an event happened. It had been posted by `posted_by`, which is none
 // if the service's clock isn't trusted. An orphaned resend repeats a send that has been deleted.
 pub data Event {
@@ -67,8 +71,8 @@ pub data Event {
   counter: Counter,
   posted_by: Moment?,
   is_orphaned_resend: Bool = false,
-  fingerprint: u64? = none,   // A hash of its text, if it's a send.
-  lost: DeletedSend? = none,  // The send that was deleted while this receipt was saved.
+  fingerprint: u64? = none,  // A hash of its text, if it's a send.
+  lost: Loss? = none,
 }
 
 pub fn is_in_order(events: [Event]) -> Bool {
@@ -85,7 +89,8 @@ spec fn is_send_of(events: [Event], send: Int, receipt: Int) -> Bool {
 }
 
 // Whether it's the send that was lost, or an earlier one.
-spec fn makes_up_for(send: Event, lost: DeletedSend) -> Bool {
+spec fn makes_up_for(send: Event, loss: Loss) -> Bool {
+  :send(lost) = loss else return false
   is_the_same = send.id.uptime_ms == lost.uptime_ms
     and lost.fingerprint is some(own)
     and send.fingerprint == own

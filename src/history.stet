@@ -19,7 +19,8 @@ pub fn timeline_for(state: State, viewer: Viewer) -> Timeline {
 
   // A saved time is cut to whole milliseconds, hence the extra one.
   allowance = viewer.cluster(state).server_clock_error_ms.map(ms => Duration.from_ms(ms + 1))
-  has_losses = state.deleted_sends.count_under(cluster) > 0
+  has_losses =
+    state.deleted_sends.count_under(cluster) + state.deleted_computers.count_under(cluster) > 0
   var events = List<Event>()
   for ((_, computer), stored) in state.computers.all().under(cluster).to_list() {
     counter = viewer.open(stored).counter
@@ -101,10 +102,9 @@ pub fn view(state: State, viewer: Viewer, timeline: Timeline, at: Size) -> Event
     }
   }
 
-  // A receipt that has lost its first send is never paired with a later one.
-  claim if timeline.causality.sender[at] is some(send) and timeline.events[at].lost is some(lost) {
-    (timeline.events[send].id.boot, timeline.events[send].id.uptime_ms)
-      <= (lost.boot, lost.uptime_ms)
+  // No receipt is shown with a send that's later than one that it lost, or once its sender is gone.
+  claim if result.send is some(some(send)) and timeline.events[at].lost is some(loss) {
+    loss is :send(lost) and (send.boot, send.uptime_ms) <= (lost.boot, lost.uptime_ms)
   }
 
   id = timeline.events[at].id

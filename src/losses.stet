@@ -1,12 +1,13 @@
-// Deletes events, and remembers the sends that receipts lose, so that no others take their place.
+// Deletes events, and remembers the sends and the senders that receipts lose, so that no others
+// take their place.
 //
 // A deletion begins a new era, and concerns the receipts that were posted in earlier ones. So it's
-// saved once, however many receipts its message has, and is forgotten with the last of them.
+// saved once, however many of those there are, and is forgotten with the last of them.
 import sha256
 import xxh
 import server/private_rows { Private }
 import ./access { Viewer }
-import ./event { DeletedSend, Name }
+import ./event { DeletedSend, Loss, Name }
 import ./state { Deletion, Era, EventKey, MessageKey, Report, SavedEvent, State }
 
 // Its sender, and its id.
@@ -28,17 +29,42 @@ fn first_since(deletions: [Deletion], era: Era) -> Size {
 }
 
 // What an event has lost, if it's a receipt.
-pub fn of(state: State, viewer: Viewer, saved: SavedEvent) -> DeletedSend? {
+pub fn of(state: State, viewer: Viewer, saved: SavedEvent) -> Loss? {
   :received(from, id) = saved.report.kind else return none
+  if is_sender_gone(state, viewer, from, saved.era) { return Loss.sender }
   stored = try state.deleted_sends.get(message_key(viewer.cluster_id(), from, id))
   deletions = viewer.open(stored)
-  deletions.get(first_since(deletions, saved.era))?.send
+  Loss.send((try deletions.get(first_since(deletions, saved.era))).send)
+}
+
+fn is_sender_gone(state: State, viewer: Viewer, from: Name, receipt_era: Era) -> Bool {
+  stored = state.deleted_computers.get((viewer.cluster_id(), from)) else return false
+  receipt_era < viewer.open(stored)
+}
+
+pub fn remember_computer(edit state: State, owner: Viewer, name: Name) {
+  state.era += 1
+  state.deleted_computers.put((owner.cluster_id(), name), Private(owner.cluster_id(), state.era))
+  forget_computers(edit state, owner, Map.of_pairs([(name, state.era)]))
+}
+
+// Forgets those of these deletions that concern no receipt.
+fn forget_computers(edit state: State, owner: Viewer, take deleted: Map<Name, Era>) {
+  for row in state.events.all().under(owner.cluster_id()) {
+    if deleted.is_empty() { break }
+    stored = row.value()
+    saved = owner.open(stored)
+    :received(from, _) = saved.report.kind else continue
+    if deleted.get(from) is some(era) and saved.era < era { _ = deleted.swap_remove(from) }
+  }
+
+  for name, _ in deleted { state.deleted_computers.remove((owner.cluster_id(), name)) }
 }
 
 // Removes a run of one computer's events.
 pub fn remove_events(edit state: State, owner: Viewer, keys: [EventKey]) {
   (first, last) = (keys.first() else return, keys[keys.size - 1])
-  var sends = Map<Message, DeletedSend>(), changed = Set<Message>()
+  var sends = Map<Message, DeletedSend>(), changed = Set<Message>(), senders = Map<Name, Era>()
   for key in keys {
     (cluster, computer, boot, uptime_ms, _) = key
     stored = state.events.get(key) else panic("the key came from this state")
@@ -48,8 +74,12 @@ pub fn remove_events(edit state: State, owner: Viewer, keys: [EventKey]) {
         own = if state.orphaned_resends.has(key) { none } else { fingerprint(report) }
         _ = sends.get_or_insert((computer, id), DeletedSend { boot, uptime_ms, fingerprint: own })
       }
-      :received(from, id) if state.deleted_sends.has(message_key(cluster, from, id)) =>
-        changed.add((from, id))
+      :received(from, id) => {
+        if state.deleted_sends.has(message_key(cluster, from, id)) { changed.add((from, id)) }
+        if state.deleted_computers.get((cluster, from)) is some(era) {
+          senders[from] = owner.open(era)
+        }
+      }
       else => {}
     }
 
@@ -61,6 +91,7 @@ pub fn remove_events(edit state: State, owner: Viewer, keys: [EventKey]) {
   keep_first_sends(state, owner, edit sends, first)
   changed.extend(sends.keys())
   save_deletions(edit state, owner, sends, changed)
+  forget_computers(edit state, owner, senders)
 }
 
 // Marks the next send of each message, or it would pass for the first to a receipt that's posted

@@ -94,6 +94,9 @@ pub type State {
   // The deleted sends that saved receipts have lost, in the order of their eras.
   pub deleted_sends: store.Table<MessageKey, Private<List<Deletion>>> = store.Table(),
 
+  // The deleted computers that saved receipts came from, and the era that each deletion began.
+  pub deleted_computers: store.Table<(Text, Name), Private<Era>> = store.Table(),
+
   pub era: Era = 0,
 
   // The deleted clusters that may still have events, and when to remove the next batch.
@@ -135,6 +138,7 @@ pub State is saved_state.Stored {
       events,
       orphaned_resends,
       deleted_sends,
+      deleted_computers,
       era,
       purges: _,
     } = after
@@ -144,6 +148,10 @@ pub State is saved_state.Stored {
       and events.all_changes(before.events, (key, _, row) => is_filed_under(key.0, row))
       and deleted_sends.all_changes(
         before.deleted_sends,
+        (key, _, row) => is_filed_under(key.0, row),
+      )
+      and deleted_computers.all_changes(
+        before.deleted_computers,
         (key, _, row) => is_filed_under(key.0, row),
       )
     tx.guard_rule("a row belongs to the cluster in its key", filed_rightly)
@@ -168,21 +176,25 @@ pub State is saved_state.Stored {
     tx.guard_rule("only its computer adds an event, and nobody edits one", only_own_events)
 
     only_owner_deletes = events.all_changes(before.events, (key, _, row) => {
-      row is not none or before.is_owner(tx.user_id, key.0) or not before.clusters.has(key.0)
+      row is not none or before.may_delete(tx, key.0)
     })
 
     tx.guard_rule("an event is kept until its cluster's owner deletes it", only_owner_deletes)
 
     only_owner_orphans = orphaned_resends.all_changes(before.orphaned_resends, (key, _, _) => {
-      before.is_owner(tx.user_id, key.0) or not before.clusters.has(key.0)
+      before.may_delete(tx, key.0)
     })
 
     tx.guard_rule("only a cluster's owner orphans a resend", only_owner_orphans)
 
-    only_owner_changes_losses = deleted_sends.all_changes(before.deleted_sends, (key, _, _) => {
-      before.is_owner(tx.user_id, key.0) or not before.clusters.has(key.0)
-    })
-
+    only_owner_changes_losses = deleted_sends.all_changes(
+      before.deleted_sends,
+      (key, _, _) => before.may_delete(tx, key.0),
+    )
+      and deleted_computers.all_changes(
+        before.deleted_computers,
+        (key, _, _) => before.may_delete(tx, key.0),
+      )
     tx.guard_rule(
       "only a cluster's owner changes what a receipt has lost",
       only_owner_changes_losses,
@@ -213,6 +225,11 @@ pub State is saved_state.Stored {
     )
     tx.guard_rule("only a cluster's owner invites", only_owner_invites)
   }
+}
+
+// A deleted cluster's rows are purged by a job.
+fn State.may_delete(self, tx: Tx, cluster: Str) -> Bool {
+  @is_owner(tx.user_id, cluster) or not @clusters.has(cluster)
 }
 
 fn is_filed_under<T>(cluster: Str, row: Private<T>?) -> Bool {

@@ -112,6 +112,16 @@ test "only a cluster's owner changes what a receipt has lost" {
   expect not is_allowed(each("helper", "key:k"), state => state.deleted_sends.put(key, own))
 }
 
+test "only a cluster's owner records that a computer was deleted" {
+  key: (Text, Name) = ("c", "nas")
+  expect is_allowed("ann", state => state.deleted_computers.put(key, Private("c", 1)))
+  expect not is_allowed("ann", state => state.deleted_computers.put(key, Private("other", 1)))
+  expect not is_allowed(
+    each("helper", "key:k"),
+    state => state.deleted_computers.put(key, Private("c", 1)),
+  )
+}
+
 test "the era never goes back" {
   expect is_allowed("ann", state => state.era += 1)
   expect not is_allowed("ann", state => state.era -= 1)

@@ -1,3 +1,4 @@
+import tasks
 import server/private_rows { Private }
 import server/scenarios { kill, start, wait }
 import ./main
@@ -126,6 +127,29 @@ test "a receipt isn't paired with a send of a later computer that has its sender
     both = home.get("/events?kind=received")
     expect both.json_at("events.0.event.send") == "null"
     expect both.text_at("events.1.event.send") == "a:1:1000:0"
+  })
+}
+
+// Each run has a different fault, such as a power cut, and another order of the two requests.
+test "whatever fails, a resend that races the deletion of the first send dates no receipt" {
+  scenarios.run(main.main, () => {
+    home = new_home("ann")
+    a = home.add_computer("a")
+    _ = post_events(a, [sent(1_000, "x")])
+    _ = post_events(home.add_computer("b"), [received(2_000, "a", "x")])
+    replies = simulate(() => tasks.map_index(2, i => {
+      if i == 0 {
+        home.owner.delete("{home.path}/events/a:1:1000:0")
+      } else {
+        post_events(a, [sent(60_000, "x")])
+      }
+    }))
+
+    _ = post_events(a, [sent(30_000, "x")])
+    is_kept = home.get("/events?computer=a").contains("a:1:1000:0")
+    if replies[0].end is :status(204) { expect not is_kept }
+    expect home.get("/events?computer=b").json_at("events.0.event.send")
+      == if is_kept { `"a:1:1000:0"` } else { "null" }
   })
 }
 

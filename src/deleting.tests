@@ -1,6 +1,6 @@
 import tasks
 import server/private_rows { Private }
-import server/scenarios { kill, start, wait }
+import server/scenarios { kill, main_host, start, stored_rows, TestClient, wait }
 import ./main
 import ./scenes {
   accept_code, checked, column, home_without_clock, new_home, post_events, power_cut, received,
@@ -202,4 +202,44 @@ test "a deleted cluster's events are purged in steps, and no others are" {
     and state.deleted_sends.size() == 0
     and state.deleted_computers.size() == 0
     and state.purges.size() == 0
+}
+
+fn post_many(computer: TestClient, count: Int, event: fn(Int) -> Text) {
+  for from in 0..count by 1_000 {
+    batch = List.filled_by(1_000, i => event(from + i))
+    expect post_events(computer, batch.map(text => text[..])).status() == 200
+  }
+}
+
+// The store may have a little room left in its file, so this goes on until it's refused a post.
+fn fill_disk(computer: TestClient) {
+  main_host().edit_disk(disk => { disk.free_bytes = 0 })
+  var uptime_ms = 1_000_000
+  loop {
+    batch = List.filled_by(100, i => sent(uptime_ms + i, "filler"))
+    status = post_events(computer, batch.map(text => text[..])).status()
+    if status == 507 { return }
+    expect status == 200
+    uptime_ms += batch.size
+  }
+}
+
+test "old events can be deleted when the disk is full" {
+  scenarios.run(main.main, () => {
+    home = new_home("ann")
+    (a, b) = (home.add_computer("a"), home.add_computer("b"))
+    post_many(a, 4_000, i => sent(i, "{i}"))
+    post_many(b, 4_000, i => received(i, "a", "{i}"))
+    fill_disk(b)
+
+    var deleted = 0
+    while deleted < 200 {
+      reply = home.owner.delete("{home.path}/computers/a/events?before_boot=1&before_uptime_ms=200")
+      expect reply.status() == 200 and reply.int_at("deleted") > 0
+      deleted += reply.int_at("deleted")
+      expect reply.json_at("has_more") == "{deleted < 200}"
+    }
+
+    expect home.get("/events?computer=a&limit=1").text_at("events.0.event.id") == "a:1:200:0"
+  })
 }

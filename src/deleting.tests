@@ -243,3 +243,37 @@ test "old events can be deleted when the disk is full" {
     expect home.get("/events?computer=a&limit=1").text_at("events.0.event.id") == "a:1:200:0"
   })
 }
+
+// The name is as long as it can be, and each send has a resend, so that deleting writes the most.
+test "each way to delete makes headway when the disk is full, however many receipts it concerns" {
+  set_time_limit(120s)
+  (name, gone) = ("a".repeat(63), "z".repeat(63))
+  paths: List<Text> = [
+    "/events/{name}:1:0:0",
+    "/computers/{name}/events?before_boot=1&before_uptime_ms=3000",
+    "/computers/b/events?before_boot=2",
+    "/computers/{gone}",
+    "",
+  ]
+  path = each(paths)
+  scenarios.run(main.main, () => {
+    home = new_home("ann")
+    (a, b, _) = (home.add_computer(name), home.add_computer("b"), home.add_computer(gone))
+    post_many(a, 9_000, i => sent(i, "{i % 3_000}"))
+    post_many(b, 9_000, i => match i % 3 {
+      0 => received(i, name, "{i / 3}")
+      1 => received(i, name, "0")
+      else => received(i, gone, "{i}")
+    })
+
+    fill_disk(b)
+
+    had = stored_rows("events").size + stored_rows("computers").size
+    expect home.owner.delete("{home.path}{path}").status() is 200 | 204
+    wait(1m)
+    has = stored_rows("events").size + stored_rows("computers").size
+
+    // A cluster's three computers go at once, and its events are left to a job.
+    expect has < if path == "" { had - 3 } else { had }
+  })
+}

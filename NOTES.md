@@ -72,6 +72,11 @@ SPEC.md is a short brief, so these were decided here. The owner may want them ot
 - Deleting an event also deletes its evidence, so other events' bounds may widen. If its computer
   posts it again, it comes back. It goes last among those with its uptime, unless its batch has a
   later one of those, which shows where it was.
+- Deleting works when the store is full, but one request may then delete far fewer old events, most
+  of all if they're sends whose receipts are kept. A full disk allows it until the store's reserve of
+  about a megabyte runs out.
+- What's remembered of a deleted send or computer counts toward no quota, and goes with its last
+  receipt. It has hashes of the send's message id and text, and not those themselves.
 - A computer can only be deleted once it has no events. Closing an account deletes its clusters.
 - With `SIGNUP_CODE` set, a sign-up without that code gets 403, whatever else is wrong with it.
 - An invitation works once, for a week, for whoever has its code. Removing a helper withdraws all

@@ -87,7 +87,7 @@ all pages.
 | `POST /invitations/accept` | Joins with a `code` |
 | `DELETE …/members/:member` | Removes a helper, who may also do this to leave |
 | `DELETE …/events/:event` | Deletes one event, such as a wrong clock check |
-| `DELETE …/computers/:name/events?before_boot=&before_uptime_ms=` | Deletes up to 10,000 old events. Repeat it while `has_more` is true |
+| `DELETE …/computers/:name/events?before_boot=&before_uptime_ms=` | Deletes up to 10,000 old events, or fewer if the service's memory or disk is full. Repeat it while `has_more` is true |
 
 The bounds are only as true as three settings. Each millisecond of a computer's uptime may really
 be longer or shorter by `drift_ppm` (500) parts in a million, and a reading may be up to `tick_ms`

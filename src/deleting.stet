@@ -2,6 +2,7 @@
 import error
 import json { Json }
 import server/api_keys
+import server/config
 import server/http { Request, Response, SignedIn }
 import server/jobs
 import server/saved_state { Tx }
@@ -13,6 +14,14 @@ import ./state { database, event_key, State }
 
 // Other writers wait for a change, so one doesn't delete more events than this.
 const events_per_change = 10_000
+
+// With less than this to spare, a change that large may be stopped, so a smaller one is made.
+const memory_for_change = 64 << 20
+const events_when_memory_is_short = 1_000
+
+// A full store only takes a few kilobytes in a change that adds a row, as deleting a send may.
+const events_per_small_step = 4
+const time_for_small_steps = 2s
 
 pub fn add_routes(edit router: http.Router<Text>) {
   // These may go through all of a cluster's events, to find the receipts that they concern.
@@ -49,16 +58,54 @@ fn delete_old_events(
   name: Name,
   cutoff: Cutoff,
 ) -> Response {
+  has_memory = config.has_memory_for_growth(memory_for_change)
+  limit = if has_memory { events_per_change } else { events_when_memory_is_short }
   database.write(request, caller, (state, tx) => {
-    owner = access.owner_for(state, tx, cluster)
-    _ = owner.computer(state, name)
-    end = (cluster, name, cutoff.before_boot, cutoff.before_uptime_ms)
-    keys = state.events.all().under((cluster, name)).before(end).limit(events_per_change + 1).keys()
-    doomed = keys.first_items(events_per_change)
-    losses.remove_events(edit state, owner, doomed)
-    tx.allow_when_full()
-    http.json_of(200, Deleted { deleted: doomed.size, has_more: keys.size > doomed.size })
-  })
+    http.json_of(200, delete_before(edit state, edit tx, cluster, name, cutoff, limit))
+  }) catch error.Error { status: 507, .. } {
+    http.json_of(200, delete_in_small_steps(caller, cluster, name, cutoff))
+  }
+}
+
+fn delete_in_small_steps(
+  caller: SignedIn<Text>,
+  cluster: Str,
+  name: Name,
+  cutoff: Cutoff,
+) -> Deleted {
+  end = Clock.monotonic() + time_for_small_steps
+  var total = Deleted { deleted: 0, has_more: true }
+  while total.has_more and total.deleted < events_per_change and Clock.monotonic() < end {
+    step = database.change(caller, (state, tx) => {
+      delete_before(edit state, edit tx, cluster, name, cutoff, events_per_small_step)
+    }) catch e {
+      // The reply has to count what has gone. The next request will meet the same refusal.
+      if total.deleted > 0 and e.had_no_effect() { break }
+      fail e
+    }
+
+    total = Deleted { deleted: total.deleted + step.deleted, has_more: step.has_more }
+  }
+
+  total
+}
+
+fn delete_before(
+  edit state: State,
+  edit tx: Tx,
+  cluster: Str,
+  name: Name,
+  cutoff: Cutoff,
+  limit: Size,
+) -> Deleted {
+  owner = access.owner_for(state, tx, cluster)
+  _ = owner.computer(state, name)
+  end = (cluster, name, cutoff.before_boot, cutoff.before_uptime_ms)
+  keys = state.events.all().under((cluster, name)).before(end).limit(limit + 1).keys()
+  doomed = keys.first_items(limit)
+  losses.remove_events(edit state, owner, doomed)
+  tx.allow_when_full()
+  Deleted { deleted: doomed.size, has_more: keys.size > doomed.size }
 }
 
 fn delete_computer(caller: SignedIn<Text>, request: Request, cluster: Str, name: Name) -> Response {
@@ -111,10 +158,10 @@ fn close_cluster(edit state: State, edit tx: Tx, cluster: Str) {
 }
 
 fn purge(edit state: State, edit tx: Tx, cluster: Str) {
-  _ = state.events.remove_range(:under(cluster), events_per_change)
-  _ = state.orphaned_resends.remove_range(:under(cluster), events_per_change)
-  _ = state.deleted_sends.remove_range(:under(cluster), events_per_change)
-  _ = state.deleted_computers.remove_range(:under(cluster), events_per_change)
+  _ = state.events.remove_range(:under(cluster), events_when_memory_is_short)
+  _ = state.orphaned_resends.remove_range(:under(cluster), events_when_memory_is_short)
+  _ = state.deleted_sends.remove_range(:under(cluster), events_when_memory_is_short)
+  _ = state.deleted_computers.remove_range(:under(cluster), events_when_memory_is_short)
 
   // None of those tables has more rows than there are events.
   if state.events.count_under(cluster) == 0 {

@@ -1,3 +1,4 @@
+import runtime
 import tasks
 import server/private_rows { Private }
 import server/scenarios { kill, main_host, start, stored_rows, TestClient, wait }
@@ -183,12 +184,12 @@ test "a helper who closes their account leaves the cluster as it was" {
 test "a deleted cluster's events are purged in steps, and no others are" {
   var state = State {}, tx = saved_state.fake_tx("", Moment.epoch())
   saved = SavedEvent { report: Report { kind: :log, text: "" }, posted_at: Moment.epoch() }
-  for uptime_ms in 0..=events_per_change {
+  for uptime_ms in 0..=events_when_memory_is_short {
     state.events.put(("c", "pi", 1, uptime_ms, 0), Private("c", saved))
   }
 
   state.events.put(("c2", "pi", 1, 0, 0), Private("c2", saved))
-  state.orphaned_resends.put(("c", "pi", 1, events_per_change, 0), ())
+  state.orphaned_resends.put(("c", "pi", 1, events_when_memory_is_short, 0), ())
   state.deleted_sends.put(("c", "pi", [0; 32]), Private("c", []))
   state.deleted_computers.put(("c", "nas"), Private("c", 1))
   state.purges.put("c", Moment.epoch())
@@ -224,13 +225,15 @@ fn fill_disk(computer: TestClient) {
   }
 }
 
-test "old events can be deleted when the disk is full" {
+test "old events can be deleted when the disk or the memory is full" {
+  is_disk_full = each(true, false)
   scenarios.run(main.main, () => {
     home = new_home("ann")
     (a, b) = (home.add_computer("a"), home.add_computer("b"))
     post_many(a, 4_000, i => sent(i, "{i}"))
     post_many(b, 4_000, i => received(i, "a", "{i}"))
-    fill_disk(b)
+    if is_disk_full { fill_disk(b) } else { runtime.simulate_memory_shortage(true) }
+    expect post_events(b, [sent(5_000, "more")]).status() == 507
 
     var deleted = 0
     while deleted < 200 {

@@ -140,8 +140,9 @@ fn save_deletions(
   state.era += 1
   for message, eras in receipt_eras {
     key = message_key(cluster, message.0, message.1)
+    was = state.deleted_sends.get(key)
     var deletions = List<Deletion>()
-    if state.deleted_sends.get(key) is some(stored) { deletions.extend(owner.open(stored)) }
+    if was is some(stored) { deletions.extend(owner.open(stored)) }
     if sends.get(message) is some(send) {
       // A receipt that had lost a later send has since been paired with this one.
       deletions.retain(each => (each.send.boot, each.send.uptime_ms) <= (send.boot, send.uptime_ms))
@@ -152,7 +153,7 @@ fn save_deletions(
     kept = needed.filter_map(at => deletions.get(at))
     if kept.is_empty() {
       state.deleted_sends.remove(key)
-    } else {
+    } else if was != Private(cluster, kept) {
       state.deleted_sends.put(key, Private(cluster, kept))
     }
   }

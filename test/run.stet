@@ -104,6 +104,23 @@ fn main() {
   )
   check_that(computers[0].send("/events", one_more).status() == 200, "there's still no room")
 
+  // A receipt whose send was deleted would be disputed if it paired with one of these resends.
+  resends = List.filled_by(1_000, ping => {
+    json.object()
+      .put("boot", 2_000)
+      .put("uptime_ms", ping)
+      .put("kind", "sent")
+      .put("message", "{ping * 5}")
+      .finish()
+  })
+
+  body: Text = "\{\"events\":[{resends.join(",")}]}"
+  _ = computers[1].post_json<Saved>("/events", body)
+  check_that(
+    api.get_json<Counts>("/clusters/{id}/events").contradictions == 0,
+    "a resend passed for a first send",
+  )
+
   // On Windows, :term is a kill.
   stopped = exec.stop(server, :term, 10s)
   if stopped is not :exited(0) and Process.system() is not :windows {

@@ -20,7 +20,7 @@ SPEC.md is a short brief, so these were decided here. The owner may want them ot
 3. If my computers told the truth, each event really happened between its earliest and latest time.
    The limit is a message whose first send was never posted, or was deleted before both the receipt
    and the resend were posted. The resend then passes for the first, and can date the receipt too
-   late.
+   late. So can a new computer's send, if a receipt from the old one is posted after it was deleted.
 4. "Definitely" means definitely: an event that might be outside a range isn't counted as
    definitely inside, and one that might have come later isn't said to have preceded a failure.
 5. Contradictory clock evidence is reported with the events involved, and I'm told what was left
@@ -65,16 +65,16 @@ SPEC.md is a short brief, so these were decided here. The owner may want them ot
 - An outage's `silent_ms` runs from the last event heard, so the computer may have been down for
   less. Totals count the whole of each outage that may touch the range. Both come from dates alone, so
   an undated outage lasted from 0 to `null`.
-- An outage that covers a whole range is only `possibly` inside it, but `definitely_overlaps` it. One
-  that's only known to touch an end of the range doesn't.
+- An outage that covers a whole range is only `possibly` inside it, but `definitely_overlaps` it.
+  One that's only known to touch an end of the range doesn't.
 - A shared outage is the stretch that the most computers share, of the outages that certainly overlap
   the range. A computer that hasn't come back is in none.
 - Deleting an event also deletes its evidence, so other events' bounds may widen. If its computer
   posts it again, it comes back. It goes last among those with its uptime, unless its batch has a
   later one of those, which shows where it was.
 - Deleting works when the store is full, but one request may then delete far fewer old events, most
-  of all if they're sends whose receipts are kept. A full disk allows it until the store's reserve of
-  about a megabyte runs out.
+  of all if they're sends whose receipts are kept. A full disk allows it until the store's reserve
+  of about a megabyte runs out.
 - What's remembered of a deleted send or computer counts toward no quota, and goes with its last
   receipt. It has hashes of the send's message id and text, and not those themselves.
 - A computer can only be deleted once it has no events. Closing an account deletes its clusters.

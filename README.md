@@ -45,10 +45,10 @@ Events aren't numbered, so post those that have the same uptime in the order tha
 a true receipt may be disputed. A line that's logged twice at one uptime is kept once, unless both
 copies are in one batch.
 
-A receipt is dated by the first `sent` of its message. If you delete that, the receipts that you have
-keep a `send` of `null` until it's posted again, or an earlier one is. But if the first send was never
-posted, or was deleted before both the receipt and a resend were posted, the resend passes for it, and
-can date the receipt too late. So it's safest to post a resend as a `log`.
+A receipt is dated by the first `sent` of its message. If you delete that, the receipts that you
+have keep a `send` of `null` until it's posted again, or an earlier one is. But if the first send
+was never posted, or was deleted before both the receipt and a resend were posted, the resend passes
+for it, and can date the receipt too late. So it's safest to post a resend as a `log`.
 
 If you delete a computer, the receipts that you have from it never pair with the sends of a later
 computer of that name. Receipts that are posted afterwards do, so let the others post theirs first.
@@ -70,10 +70,10 @@ Times are RFC 3339, and a range includes `from` but not `to`. Every parameter is
 five take `limit` (100, and at most 1,000) and `offset`, and give the next offset as `next`. Each
 contradiction shows up to 20 of its `event_count` events, from the position `event_offset` (0).
 
-An outage `definitely_overlaps` a range if it's definitely inside, or if `last_heard.latest` is before
-`to` and `came_up.earliest` is after `from`. An end that the range doesn't give is always met, and a
-`null` bound never meets one that it gives. A computer's `definitely_overlapping` counts those, over
-all pages.
+An outage `definitely_overlaps` a range if it's definitely inside, or if `last_heard.latest` is
+before `to` and `came_up.earliest` is after `from`. An end that the range doesn't give is always
+met, and a `null` bound never meets one that it gives. A computer's `definitely_overlapping` counts
+those, over all pages.
 
 ## Managing a cluster
 | Request | What it does |
@@ -104,10 +104,12 @@ in its reply. Reading that list from the store, filtering, paging and writing th
 tested.
 
 **Proved, whatever the evidence**
-- Each receipt is paired with the first send of its message, unless it's disputed or that send is
-  known to have been deleted. Neither of its bounds is then earlier than the send's, and it isn't
-  sorted ahead of it. The same goes for an event and its computer's previous one. The order that
-  breaks ties is checked on every query.
+- Each receipt is paired with the first send of its message, unless it's disputed or that send or
+  its computer is known to have been deleted. Neither of its bounds is then earlier than the send's,
+  and it isn't sorted ahead of it. The same goes for an event and its computer's previous one. The
+  order that breaks ties is checked on every query.
+- A receipt that's recorded as having lost its first send is never shown with one of a later boot or
+  uptime, and one that has lost its sender is shown with none. Keeping that record is only tested.
 - Every event from which a chain of those steps leads to another is listed as preceding it, and no
   other is put down to their `order`.
 - There's an outage wherever a computer's boot number changes, and nowhere else.
@@ -152,6 +154,13 @@ computer's own key adds its events, and no event is edited.
 - Any two computers that were certainly silent together in a range are in one of its shared outages.
 - The solver ends, and stays fast on full clusters that reboot in several patterns.
 - An event is "possibly" inside a range only when its bounds leave that open.
+- An outage is said to definitely overlap a range whenever the rule above says so, and is counted.
+- However sends, receipts and computers are added and deleted, each receipt has the `send` that
+  plain lists give it, and deleting every event leaves no row behind. Deleting works with a full
+  store.
+- A contradiction's pages together are all of its events.
+- A clock check is accepted just if it's in the years 0000 to 9999.
+- The sign-up code isn't in the replies to `/join`, or in the log.
 - An acknowledged event survives crashes and disk faults, and a retry doesn't double it.
 - No reply to an outsider depends on a cluster's events, computers or helpers. How long a reply
   takes isn't compared.

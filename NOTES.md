@@ -3,21 +3,16 @@
 ## Open questions
 SPEC.md is a short brief, so these were decided here. The owner may want them otherwise.
 
-- **Which of two contradictory clock checks is right?** If just one clock disagrees with two or
-  more that agree, it's outvoted. Otherwise the service doesn't guess: it uses none of the clocks
-  that disagree until the owner deletes the wrong checks. So just two checks that say 1970 cost
-  every earlier check on that computer, however many agree. Keeping the majority would save those
-  dates, but would be wrong when most checks used one bad time server.
-- **What if a deleted send has a saved resend at the very same uptime?** If it's posted again, it's
-  usually put after that resend, or taken for a repeat of it, since events aren't numbered. Its
-  receipts then stay unpaired, as rule 8 asks. They only pair again if its batch puts it first.
-- **Should guesses at the sign-up code be limited?** They aren't, so that a wrong code always gets
-  403. A short one could be guessed, and README.md says to choose a long one.
+- **Is a ruling with another note identical?** It isn't, so that no note is dropped. It's saved as a
+  second ruling, and both have to be withdrawn. An empty note counts as none.
+- **What if a stated time's error reaches outside the years 0000 to 9999?** It's accepted, as a
+  check's is, but that bound can't be written and is `null`. Pulling it in would break rule 3, so
+  rule 11 gives way on that side.
 
 ## Rules that must always hold
 1. A message is never shown as received before it was sent.
 2. A computer's events keep their order, within a boot and from one boot to the next.
-3. If my computers told the truth, each event really happened between its earliest and latest time.
+3. If my computers and I told the truth, each event happened between its earliest and latest time.
    The limit is a message whose first send was never posted, or was deleted before both the receipt
    and the resend were posted. The resend then passes for the first, and can date the receipt too
    late. So can a new computer's send, if a receipt from the old one is posted after it was deleted.
@@ -30,13 +25,28 @@ SPEC.md is a short brief, so these were decided here. The owner may want them ot
 7. An event that was acknowledged is kept until I delete it, and posting it again doesn't double it.
 8. Deleting a send or a computer never gets a receipt that I already have dated by a resend, or by
    another computer's send.
-9. If my computers told the truth, an outage that definitely overlaps a range really did.
+9. If my computers and I told the truth, an outage that definitely overlaps a range really did.
 10. While a sign-up code is set, nobody gets an account without it.
+11. An event's bounds lie within the time that I stated, to the millisecond, unless I'm told that
+    another stated time contradicts it.
+12. What a distrusted check or receipt says changes no event's bounds.
+13. Withdrawing a ruling leaves every answer as if I'd never made it.
 
 ## Other rules
 - A bound that no evidence limits is `null`, and never a made-up date.
 - The service's own clock is evidence, since an event happened before it was posted. It has one
   vote, like a clock check, unless the owner turns it off.
+- If just one clock disagrees with two or more that agree, it's outvoted. Otherwise the service
+  doesn't guess, and uses none of the clocks that disagree, however many are on one side.
+- Rulings come before that vote. Distrusted evidence is left out first, then stated times that
+  contradict each other, and then each clock that contradicts a remaining stated time.
+- A contradiction between two times shows first the event that's said to be too late, then the one
+  that's said to be too early, and then the messages between them. If they're one event, it's shown
+  once.
+- A ruling's `id` is text. A ruling is shown without the optional fields that it wasn't given, apart
+  from `error_ms`. Times are compared as instants, so another zone doesn't make another ruling.
+- In the reply to a stated time, `set_aside` goes by what was saved when the request began.
+- Distrusting a boot's clock names its computer and no event, so it outlasts that boot's events.
 - If a message could only have been received before it was sent, the events are kept, the loop is
   reported, and its receipts are shown as disputed, not as receipts.
 - Computers don't number their events, so those with the same boot and uptime are in the order that
@@ -51,6 +61,9 @@ SPEC.md is a short brief, so these were decided here. The owner may want them ot
 - A receipt that's saved when its first send is deleted only pairs with that send, if it's posted
   again, or with one of an earlier boot or uptime. One at the same uptime with another text is a
   resend. A receipt that's deleted and posted again counts as new.
+- If a deleted send has a saved resend at the very same uptime, posting it again usually puts it
+  after that resend, or is taken for a repeat of it. Its receipts then stay unpaired. They only pair
+  again if its batch puts it first.
 - Earlier versions didn't record what was deleted. So for their deletions, just the resends that
   were saved at the time are known to be resends, and a new computer passes for the old one.
 - If messages don't fit the uptimes of the boots that exchanged them, those boots' uptimes only put
@@ -79,10 +92,12 @@ SPEC.md is a short brief, so these were decided here. The owner may want them ot
   receipt. It has hashes of the send's message id and text, and not those themselves.
 - A computer can only be deleted once it has no events. Closing an account deletes its clusters.
 - With `SIGNUP_CODE` set, a sign-up without that code gets 403, whatever else is wrong with it.
+  Guesses aren't limited.
 - An invitation works once, for a week, for whoever has its code. Removing a helper withdraws all
   open invitations, since they might be holding one.
 - A stranger gets 404 for a cluster, and a helper who tries to change one gets 403.
 - Quotas, which give 409: 10 clusters for an owner; 100 computers, 100 helpers and open invitations,
-  and 200,000 events in a cluster; 1,000 events at one uptime. Nothing is dropped to make room.
+  200,000 events and 1,000 rulings in a cluster; 1,000 events at one uptime. Nothing is dropped to
+  make room.
 - A computer's name is 1 to 63 of a-z, 0-9, - and _. A message id is up to 128 bytes, and an uptime
   up to 31 years.

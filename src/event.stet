@@ -63,6 +63,8 @@ pub data DeletedSend { boot: BootNumber, uptime_ms: UptimeMs, fingerprint: u64? 
 // names.
 pub type Loss = send(DeletedSend) | sender
 
+pub type Distrusted = check | receipt
+
 // All that's known about when an event happened. It had been posted by `posted_by`, which is none
 // if the service's clock isn't trusted. An orphaned resend repeats a send that has been deleted.
 pub data Event {
@@ -73,6 +75,19 @@ pub data Event {
   is_orphaned_resend: Bool = false,
   fingerprint: u64? = none,  // A hash of its text, if it's a send.
   lost: Loss? = none,
+  distrusted: Distrusted? = none,  // What it was posted as, if the owner distrusts it.
+}
+
+// Turns a check or a receipt into a log, so that nothing can be worked out from what it says.
+pub fn Event.distrust(edit self) {
+  match @kind {
+    :clock_check(_, _) => @distrusted = Distrusted.check
+    :received(_, _) => @distrusted = Distrusted.receipt
+    :log | :failure | :shutdown | :sent(_) => return
+  }
+
+  @kind = :log
+  @lost = none
 }
 
 pub fn is_in_order(events: [Event]) -> Bool {

@@ -7,6 +7,7 @@ import server/http
 import server/private_rows { Private, Reader }
 import server/saved_state { Tx }
 import ./event { BootNumber, Name, Tie, UptimeMs }
+import ./ruling { Ruling }
 import ./state { Cluster, Computer, Report, Role, State }
 
 // Who may make an account.
@@ -74,6 +75,12 @@ pub fn Viewer.cluster(self, state: State) -> Cluster {
 pub fn Viewer.computer(self, state: State, name: Name) -> Computer {
   stored = error.found(state.computers.get((@cluster_id(), name)))
   @open(stored)
+}
+
+// By id, and oldest first.
+pub fn Viewer.rulings(self, state: State) -> Map<Text, Ruling> {
+  rows = state.rulings.all().under(@cluster_id()).to_list()
+  Map.of(rows, (((_, id), stored)) => (id, copy @open(stored)))
 }
 
 // A computer that has signed in with its key. It can only read what it has posted itself.

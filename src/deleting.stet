@@ -132,7 +132,7 @@ fn delete_cluster(caller: SignedIn<Text>, request: Request, cluster: Str) -> Res
   })
 }
 
-// Ends all access at once, and leaves the events for `purge`.
+// Ends all access at once, and leaves the events and rulings for `purge`.
 fn close_cluster(edit state: State, edit tx: Tx, cluster: Str) {
   // A new table won't compile until it's listed here.
   State {
@@ -145,6 +145,7 @@ fn close_cluster(edit state: State, edit tx: Tx, cluster: Str) {
     deleted_sends: _,
     deleted_computers: _,
     era: _,
+    rulings: _,
     purges: _,
   } = state
 
@@ -158,12 +159,13 @@ fn close_cluster(edit state: State, edit tx: Tx, cluster: Str) {
 }
 
 fn purge(edit state: State, edit tx: Tx, cluster: Str) {
+  _ = state.rulings.remove_range(:under(cluster))
   _ = state.events.remove_range(:under(cluster), events_when_memory_is_short)
   _ = state.orphaned_resends.remove_range(:under(cluster), events_when_memory_is_short)
   _ = state.deleted_sends.remove_range(:under(cluster), events_when_memory_is_short)
   _ = state.deleted_computers.remove_range(:under(cluster), events_when_memory_is_short)
 
-  // None of those tables has more rows than there are events.
+  // None of those tables has more rows left than there are events.
   if state.events.count_under(cluster) == 0 {
     state.purges.remove(cluster)
   } else {

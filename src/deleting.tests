@@ -3,6 +3,7 @@ import tasks
 import server/private_rows { Private }
 import server/scenarios { kill, main_host, start, stored_rows, TestClient, wait }
 import ./main
+import ./ruling { Ruling }
 import ./scenes {
   accept_code, checked, column, home_without_clock, new_home, post_events, power_cut, received,
   sent, sign_up,
@@ -193,6 +194,10 @@ test "a deleted cluster's events are purged in steps, and no others are" {
   state.deleted_sends.put(("c", "pi", [0; 32]), Private("c", []))
   state.deleted_computers.put(("c", "nas"), Private("c", 1))
   state.purges.put("c", Moment.epoch())
+  distrust = Ruling { verdict: :distrust_clock("pi", none), note: none }
+  for cluster in ["c", "c2"] {
+    state.rulings.put((cluster, "r"), Private(cluster, distrust))
+  }
 
   purge(edit state, edit tx, "c")
   expect state.events.size() == 2 and state.purges.get("c") == Moment.from_ms(1)
@@ -203,6 +208,7 @@ test "a deleted cluster's events are purged in steps, and no others are" {
     and state.deleted_sends.size() == 0
     and state.deleted_computers.size() == 0
     and state.purges.size() == 0
+  expect state.rulings.all().keys() == [("c2", "r")]
 }
 
 fn post_many(computer: TestClient, count: Int, event: fn(Int) -> Text) {

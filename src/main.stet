@@ -21,6 +21,7 @@ import ./helpers
 import ./outage_routes
 import ./posting
 import ./queries
+import ./ruling_routes
 import ./state { database }
 
 // A cluster's rows can only be read for those whom these functions' claims let in.
@@ -43,6 +44,7 @@ fn add_routes(edit router: http.Router<Text>) {
   queries.add_routes(edit router)
   outage_routes.add_routes(edit router)
   contradictions.add_routes(edit router)
+  ruling_routes.add_routes(edit router)
   helpers.add_routes(edit router)
   deleting.add_routes(edit router)
   router.health("/healthz", () => true)

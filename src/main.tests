@@ -4,7 +4,7 @@ import server/access_test { Customer }
 import server/request_search
 import server/scenarios { anonymous }
 import server/two_worlds
-import ./scenes { accept_code, new_home, post_events, sign_up }
+import ./scenes { accept_code, distrust_clock, distrust_event, new_home, post_events, sign_up }
 
 with scenarios
 
@@ -32,6 +32,10 @@ fn set_up_customer(name: Str) -> Customer {
     ])
   }
 
+  distrust = json.object().put("kind", "distrust_clock").put("computer", "{name}-pi").put("boot", 3)
+  _ = home.rule(distrust.put("note", name).finish())
+  _ = home.rule(distrust_event("{name}-nas:1:5:0"))
+
   (helper, spare) = (sign_up("{name}-helper"), sign_up("{name}-spare"))
   for member in [helper, spare] { _ = accept_code(member, home.invite()) }
   spare_id = home.get("/members").text_at("members.2.id")
@@ -54,7 +58,7 @@ test "no sequence of requests breaks a rule, panics or gets a 500" (seed: reques
   request_search.run(with_server, seed, set_up_customer)
 }
 
-type Secret = events | computer | helper
+type Secret = events | computer | helper | ruling
 
 // Bo has a cluster too, with the same names in it, and Cy has been removed from Ann's.
 test "no reply to an outsider depends on what's in a cluster" {
@@ -79,12 +83,17 @@ test "no reply to an outsider depends on what's in a cluster" {
         ])
         :computer => ann.owner.post("{ann.path}/computers", `{"name":"nas"}`)
         :helper => accept_code(di, ann.invite())
+        :ruling => ann.rule(distrust_clock("pi"))
       },
     )
 
     for outsider in [bo.owner, cy] {
       for rest in ["/events/pi:1:5:0", "/computers/nas", "/computers/pi"] {
         _ = outsider.delete("{ann.path}{rest}")
+      }
+
+      for body in [distrust_clock("pi"), distrust_clock("nas"), distrust_event("pi:2:5:0")] {
+        for home in [ann, bo] { _ = outsider.post("{home.path}/rulings", body) }
       }
     }
 

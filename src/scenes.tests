@@ -51,6 +51,19 @@ pub fn checked(uptime_ms: Int, time: Str) -> Text {
   in_first_boot(uptime_ms, "clock_check").put("time", time).put("error_ms", 0).finish()
 }
 
+pub fn Home.rule(self, body: Str) -> scenarios.Reply { @owner.post("{@path}/rulings", body) }
+
+pub fn Home.withdraw(self, id: Str) -> scenarios.Reply { @owner.delete("{@path}/rulings/{id}") }
+
+pub fn distrust_clock(computer: Str, boot: Int? = none) -> Text {
+  start = json.object().put("kind", "distrust_clock").put("computer", computer)
+  if boot is some(number) { start.put("boot", number).finish() } else { start.finish() }
+}
+
+pub fn distrust_event(id: Str) -> Text {
+  json.object().put("kind", "distrust_event").put("event", id).finish()
+}
+
 // The night of 28 February 2027. The power fails soon after 02:00, and comes back at 03:00. Only
 // "nas" ever checks its clock, and "cam" exchanges no message after the cut.
 pub fn power_cut(name: Str) -> Home {

@@ -4,6 +4,7 @@ import server/private_rows { Private }
 import server/saved_state { Tx }
 import server/store
 import ./event { BootNumber, Counter, DeletedSend, EventId, Kind, Name, Tie, UptimeMs }
+import ./ruling { Ruling }
 
 pub type Label = Text where 1 <= it.char_count() <= 100
 
@@ -68,6 +69,14 @@ pub type MessageKey = (Text, Name, [u8; 32])
 // `era` is the one that it began.
 pub data Deletion { era: Era, send: DeletedSend }
 
+data RulingIndexes { subject: store.Index<(Text, Text)> }
+
+RulingIndexes is store.Indexes<(Text, Text), Private<Ruling>> {
+  fn add_keys(edit self, key: (Text, Text), stored: Private<Ruling>) {
+    @subject.add((key.0, stored.read_for_index(@subject).verdict.subject()))
+  }
+}
+
 pub data PurgeIndexes { due: store.Due }
 
 pub PurgeIndexes is store.Indexes<Text, Moment> {
@@ -98,6 +107,10 @@ pub type State {
   pub deleted_computers: store.Table<(Text, Name), Private<Era>> = store.Table(),
 
   pub era: Era = 0,
+
+  // By cluster and id, which puts the oldest first.
+  pub rulings: store.Table<(Text, Text), Private<Ruling>, store.InMemory, RulingIndexes> =
+    store.Table(),
 
   // The deleted clusters that may still have events, and when to remove the next batch.
   pub purges: store.Table<Text, Moment, store.InMemory, PurgeIndexes> = store.Table(),
@@ -140,12 +153,14 @@ pub State is saved_state.Stored {
       deleted_sends,
       deleted_computers,
       era,
+      rulings,
       purges: _,
     } = after
 
     filed_rightly = clusters.all_changes(before.clusters, (id, _, row) => is_filed_under(id, row))
       and computers.all_changes(before.computers, ((id, _), _, row) => is_filed_under(id, row))
       and events.all_changes(before.events, (key, _, row) => is_filed_under(key.0, row))
+      and rulings.all_changes(before.rulings, (key, _, row) => is_filed_under(key.0, row))
       and deleted_sends.all_changes(
         before.deleted_sends,
         (key, _, row) => is_filed_under(key.0, row),
@@ -200,6 +215,13 @@ pub State is saved_state.Stored {
       only_owner_changes_losses,
     )
     tx.guard_rule("the era never goes back", era >= before.era)
+
+    only_owner_rules = rulings.all_changes(before.rulings, ((cluster, _), was, row) => {
+      if row is none { return before.may_delete(tx, cluster) }
+      was is none and before.is_owner(tx.user_id, cluster)
+    })
+
+    tx.guard_rule("only a cluster's owner rules, and nobody edits a ruling", only_owner_rules)
 
     roles_are_earned = roles.all_changes(before.roles, ((cluster, member), was, role) => {
       is_self = member == tx.user_id

@@ -14,6 +14,8 @@ const attic = Cluster { name: "attic", server_clock_error_ms: none }
 
 const pi = Computer { counter: Counter { drift_ppm: 0, tick_ms: 1 }, key_id: "k" }
 
+const distrust = Ruling { verdict: :distrust_clock("pi", 1), note: none }
+
 fn put_event(
   edit state: State,
   computer: Name,
@@ -37,6 +39,7 @@ fn anns_cluster() -> State {
   put_event(edit state, "pi", 5, "first")
   state.roles.put(("c", "helper"), :helper)
   state.invitations.put(("c", "open"), invitation(0))
+  state.rulings.put(("c", "old"), Private("c", distrust))
   state
 }
 
@@ -125,4 +128,16 @@ test "only a cluster's owner records that a computer was deleted" {
 test "the era never goes back" {
   expect is_allowed("ann", state => state.era += 1)
   expect not is_allowed("ann", state => state.era -= 1)
+}
+
+test "only a cluster's owner rules, and nobody edits a ruling" {
+  (own, edited) = (Private("c", distrust), Private("c", Ruling { ..distrust, note: "edited" }))
+  expect is_allowed("ann", state => state.rulings.put(("c", "new"), own))
+  expect is_allowed("ann", state => state.rulings.remove(("c", "old")))
+  expect not is_allowed("ann", state => state.rulings.put(("c", "new"), Private("other", distrust)))
+  expect not is_allowed("ann", state => state.rulings.put(("c", "old"), edited))
+
+  other = each("helper", "key:k", "")
+  expect not is_allowed(other, state => state.rulings.put(("c", "new"), own))
+  expect not is_allowed(other, state => state.rulings.remove(("c", "old")))
 }

@@ -35,7 +35,6 @@ pub fn add_routes(edit router: http.Router<Text>) {
   router.background(() => jobs.when_due(database, state => state.purges.times(it => it.due), purge))
 }
 
-// This is how an owner settles a contradiction.
 fn delete_event(caller: SignedIn<Text>, request: Request, cluster: Str, id: EventId) -> Response {
   database.write(request, caller, (state, tx) => {
     owner = access.owner_for(state, tx, cluster)
@@ -119,6 +118,12 @@ fn delete_computer(caller: SignedIn<Text>, request: Request, cluster: Str, name:
     api_keys.revoke(edit tx, :team(cluster), computer.key_id)
     state.computers.remove((cluster, name))
     losses.remember_computer(edit state, owner, name)
+    for id, saved in owner.rulings(state) {
+      if saved.verdict is :distrust_clock(named, _) and named == name {
+        state.rulings.remove((cluster, id))
+      }
+    }
+
     tx.allow_when_full()
     http.empty(204)
   })

@@ -5,8 +5,8 @@ import server/scenarios { kill, main_host, start, stored_rows, TestClient, wait 
 import ./main
 import ./ruling { Ruling }
 import ./scenes {
-  accept_code, checked, column, home_without_clock, new_home, post_events, power_cut, received,
-  sent, sign_up,
+  accept_code, checked, column, distrust_clock, distrust_event, home_without_clock, new_home,
+  post_events, power_cut, received, sent, sign_up,
 }
 import ./state { Report, SavedEvent }
 
@@ -129,6 +129,34 @@ test "a receipt isn't paired with a send of a later computer that has its sender
     both = home.get("/events?kind=received")
     expect both.json_at("events.0.event.send") == "null"
     expect both.text_at("events.1.event.send") == "a:1:1000:0"
+  })
+}
+
+test "deleting an event or a computer withdraws the rulings that name it, and no others" {
+  scenarios.run(main.main, () => {
+    (home, other) = (power_cut("ann"), power_cut("bo"))
+    bodies = [
+      distrust_event("nas:1:1000:0"),
+      distrust_event("nas:2:30000:0"),
+      distrust_clock("nas", 1),
+      distrust_clock("nas"),
+      distrust_event("pi:8:25100:0"),
+      distrust_clock("pi"),
+    ]
+    ids = bodies.map(body => home.rule(body).text_at("id"))
+    for body in bodies { _ = other.rule(body) }
+    for (path, withdrawn) in [
+      ("/events/nas:1:1000:0", 1),
+      ("/computers/nas/events?before_boot=3", 2),
+      ("/computers/nas", 4),
+    ] {
+      expect home.owner.delete("{home.path}{path}").status() < 300
+      expect column(home.get("/rulings"), "rulings", "id") == ids[withdrawn..]
+    }
+
+    expect home.owner.delete(home.path).status() == 204
+    wait(1m)
+    expect stored_rows("rulings").size == 6 and other.get("/rulings").int_at("rulings.size") == 6
   })
 }
 
@@ -284,5 +312,28 @@ test "each way to delete makes headway when the disk is full, however many recei
 
     // A cluster's three computers go at once, and its events are left to a job.
     expect has < if path == "" { had - 3 } else { had }
+  })
+}
+
+test "each way to delete works with a full store, though it withdraws 1,000 rulings" {
+  set_time_limit(120s)
+  is_disk_full = each(true, false)
+  path = each("/events/a:1:1:0", "/computers/a/events?before_boot=2", "/computers/gone", "")
+  scenarios.run(main.main, () => {
+    home = new_home("ann")
+    (a, b, _) = (home.add_computer("a"), home.add_computer("b"), home.add_computer("gone"))
+    _ = post_events(a, [received(1, "b", "x"), sent(2, "x")])
+    _ = post_events(b, [received(1, "a", "x"), received(2, "gone", "x")])
+    body = if path.ends_with("gone") { distrust_clock("gone") } else { distrust_event("a:1:1:0") }
+    ids = List.filled_by(
+      1_000,
+      i => home.rule(body.replace("}", ",\"note\":\"{i}\"}")).text_at("id"),
+    )
+    if is_disk_full { fill_disk(b) } else { runtime.simulate_memory_shortage(true) }
+
+    expect home.withdraw(ids[0]).status() == 204
+    expect home.owner.delete("{home.path}{path}").status() is 200 | 204
+    wait(1m)
+    expect stored_rows("rulings").is_empty()
   })
 }

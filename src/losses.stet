@@ -61,7 +61,7 @@ fn forget_computers(edit state: State, owner: Viewer, take deleted: Map<Name, Er
   for name, _ in deleted { state.deleted_computers.remove((owner.cluster_id(), name)) }
 }
 
-// Removes a run of one computer's events.
+// Removes a run of one computer's events, and the rulings that name them.
 pub fn remove_events(edit state: State, owner: Viewer, keys: [EventKey]) {
   (first, last) = (keys.first() else return, keys[keys.size - 1])
   var sends = Map<Message, DeletedSend>(), changed = Set<Message>(), senders = Map<Name, Era>()
@@ -85,6 +85,7 @@ pub fn remove_events(edit state: State, owner: Viewer, keys: [EventKey]) {
 
     state.events.remove(key)
     state.orphaned_resends.remove(key)
+    for id in state.rulings_naming(key) { state.rulings.remove((cluster, id)) }
   }
 
   orphan_resends(edit state, owner, Set.of(sends.map((message, _) => message.1)), last)

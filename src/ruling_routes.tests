@@ -95,5 +95,10 @@ test "a cluster holds 1,000 rulings, which only its owner changes" {
       expect caller.post(path, distrust_clock("a", 1)).status() == status
       expect caller.delete("{path}/{ids[0]}").status() == status
     }
+
+    expect home.owner.delete("{home.path}/computers/a").status() == 204
+    _ = post_events(home.add_computer("a"), [checked(1_000, "2026-12-01T00:00:01Z")])
+    expect home.get("/rulings").int_at("rulings.size") == 0
+    expect home.get("/events").json_at("events.0.event.set_aside") == "false"
   })
 }

@@ -136,6 +136,16 @@ pub fn State.computer_signed_in_as(self, caller_id: Str) -> (Text, Name)? {
   (try @computers.find(it => it.caller_id, caller_id)).0
 }
 
+// The ids of the rulings that have this `Verdict.subject`, oldest first.
+pub fn State.rulings_on(self, cluster: Str, subject: Str) -> List<Text> {
+  @rulings.all_with_key(it => it.subject, (cluster, subject)).keys().map(((_, id)) => id)
+}
+
+pub fn State.rulings_naming(self, key: EventKey) -> List<Text> {
+  (cluster, computer, boot, uptime_ms, tie) = key
+  @rulings_on(cluster, "{EventId { computer, boot, uptime_ms, tie }}")
+}
+
 pub State is saved_state.Stored {
   keeps_members = true
 
@@ -222,6 +232,12 @@ pub State is saved_state.Stored {
     })
 
     tx.guard_rule("only a cluster's owner rules, and nobody edits a ruling", only_owner_rules)
+
+    no_ruling_is_left = events.all_changes(before.events, (key, _, row) => {
+      row is not none or after.rulings_naming(key).is_empty()
+    })
+
+    tx.guard_rule("a ruling is withdrawn with its event", no_ruling_is_left)
 
     roles_are_earned = roles.all_changes(before.roles, ((cluster, member), was, role) => {
       is_self = member == tx.user_id

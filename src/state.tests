@@ -141,3 +141,15 @@ test "only a cluster's owner rules, and nobody edits a ruling" {
   expect not is_allowed(other, state => state.rulings.put(("c", "new"), own))
   expect not is_allowed(other, state => state.rulings.remove(("c", "old")))
 }
+
+test "a ruling is withdrawn with its event" {
+  id = EventId { computer: "pi", boot: 1, uptime_ms: 5, tie: 0 }
+  expect not is_allowed("ann", state => {
+    state.rulings.put(("c", "new"), Private("c", Ruling {
+      ..distrust,
+      verdict: :distrust_event(id),
+    }))
+
+    state.events.remove(event_key("c", id))
+  })
+}

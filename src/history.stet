@@ -5,6 +5,7 @@ import ./access { Viewer }
 import ./event { Event, EventId }
 import ./honesty { Reality }
 import ./losses
+import ./ruling
 import ./span { Span }
 import ./state { event_key, State }
 import ./timeline { could_be, Timeline }
@@ -12,8 +13,8 @@ import ./timeline { could_be, Timeline }
 // For the routes that call `timeline_for`.
 pub const limits = http.Options { cpu: 20s, memory: 512 << 20 }
 
-// Works out the timeline from the saved events. It isn't kept, since any new event may change it
-// all.
+// Works out the timeline from the saved events and rulings. It isn't kept, since any new one may
+// change it all.
 pub fn timeline_for(state: State, viewer: Viewer) -> Timeline {
   cluster = viewer.cluster_id()
 
@@ -41,10 +42,11 @@ pub fn timeline_for(state: State, viewer: Viewer) -> Timeline {
     }
   }
 
+  ruling.apply_distrust(viewer.rulings(state).map((_, saved) => saved.verdict), edit events)
   Timeline(events)
 }
 
-// A disputed receipt would have come before its own send, so it isn't shown as a receipt.
+// A disputed receipt is distrusted, or would have come before its own send.
 pub type ShownKind = log | failure | shutdown | sent | received | disputed_receipt | clock_check
 
 // A `T??` is left out unless it goes with the event's kind.
@@ -63,13 +65,18 @@ pub data EventView {
   time: Moment?? = none,
   error_ms: Int?? = none,
   set_aside: Bool?? = none,
+  rulings: List<Text>?? = none,  // This is left out if there are none.
 }
 
 pub EventView is Json { writes_null = true }
 
 pub fn shown_kind(timeline: Timeline, at: Size) -> ShownKind {
   match timeline.events[at].kind {
-    :log => :log
+    :log => match timeline.events[at].distrusted {
+      none => :log
+      some(:check) => :clock_check
+      some(:receipt) => :disputed_receipt
+    }
     :failure => :failure
     :shutdown => :shutdown
     :sent(_) => :sent
@@ -110,6 +117,7 @@ pub fn view(state: State, viewer: Viewer, timeline: Timeline, at: Size) -> Event
   id = timeline.events[at].id
   stored = state.events.get(event_key(viewer.cluster_id(), id))
     else panic("the timeline came from this state")
+  report = viewer.open(stored).report
   var shown = EventView {
     id,
     computer: id.computer,
@@ -118,10 +126,17 @@ pub fn view(state: State, viewer: Viewer, timeline: Timeline, at: Size) -> Event
     kind: shown_kind(timeline, at),
     earliest: timeline.spans[at].earliest,
     latest: timeline.spans[at].latest,
-    text: viewer.open(stored).report.text,
+    text: report.text,
   }
 
-  match timeline.events[at].kind {
+  rulings = ruling.subjects_of(id, report.kind)
+    .flat_map(subject => state.rulings_on(viewer.cluster_id(), subject))
+  if not rulings.is_empty() { shown.rulings = some(rulings.sorted()) }
+
+  // The timeline doesn't know what a distrusted event says.
+  is_distrusted = timeline.events[at].distrusted is not none
+  said = if is_distrusted { report.kind } else { timeline.events[at].kind }
+  match said {
     :log | :failure | :shutdown => {}
     :sent(message) => shown.message = some(message)
     :received(from, message) => {
@@ -132,7 +147,7 @@ pub fn view(state: State, viewer: Viewer, timeline: Timeline, at: Size) -> Event
     :clock_check(time, error_ms) => {
       shown.time = some(time)
       shown.error_ms = some(error_ms)
-      shown.set_aside = some(timeline.dating.set_aside.has(:check(at)))
+      shown.set_aside = some(is_distrusted or timeline.dating.set_aside.has(:check(at)))
     }
   }
 

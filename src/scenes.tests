@@ -64,6 +64,21 @@ pub fn distrust_event(id: Str) -> Text {
   json.object().put("kind", "distrust_event").put("event", id).finish()
 }
 
+// A check that says the start of 1970 plus its uptime.
+pub fn checked_in_1970(uptime_ms: Int) -> Text { checked(uptime_ms, "{Moment.from_ms(uptime_ms)}") }
+
+// One field of an event, as JSON.
+pub fn Home.field_of(self, id: Str, field: Str) -> Text {
+  @get("/events/{id}/preceding").json_at("of.{field}")
+}
+
+// An event's bounds on 1 December 2026, as in "02:00:00.999 to null".
+pub fn Home.bounds_of(self, id: Str) -> Text {
+  ["earliest", "latest"]
+    .map(field => copy @field_of(id, field).trim_prefix(`"2026-12-01T`).trim_suffix(`Z"`))
+    .join(" to ")
+}
+
 // The night of 28 February 2027. The power fails soon after 02:00, and comes back at 03:00. Only
 // "nas" ever checks its clock, and "cam" exchanges no message after the cut.
 pub fn power_cut(name: Str) -> Home {

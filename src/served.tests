@@ -123,6 +123,7 @@ pub data ShownEvent {
   latest: Moment?,
   send: EventId?,
   set_aside: Bool = false,
+  rulings: List<Text>?,
 }
 
 pub data EventInRange { inside: Text, event: ShownEvent }

@@ -56,7 +56,7 @@ fn of_clocks(timeline: Timeline, found: Disagreement) -> Contradiction {
 
   Contradiction {
     kind: if found.witness is :service { :check_after_posting } else { :checks_disagree },
-    events: timeline.events_involved(found),
+    events: timeline.events_involved(found.check, found.other, timeline.dating.trails),
     by_ms: Int((found.by_nanos + 999_999) / 1_000_000),
     set_aside,
   }

@@ -2,7 +2,7 @@
 // decides what to set aside when those disagree.
 import ./event { Event }
 import ./honesty
-import ./network { Bound, Nanos, Truth }
+import ./network { Bound, Nanos, Trails, Truth }
 import ./timing { Timing }
 
 // Something that tells the date: the clock check at a position, or the service's own clock.
@@ -18,9 +18,8 @@ pub data Dating {
   disagreements: List<Disagreement> = [],
   set_aside: Set<Witness> = Set(),
 
-  // If there are disagreements, the bounds that showed them, before anything was set aside.
-  disputed_floors: List<Bound?> = [],
-  disputed_ceilings: List<Bound?> = [],
+  // Where the bounds came from that showed the disagreements, if there are any.
+  trails: Trails = Trails {},
 }
 
 pub spec fn Dating.follows(self, timing: Timing) -> Bool {
@@ -79,8 +78,7 @@ pub fn Dating.new(events: [Event], timing: Timing) -> Dating {
   Dating {
     ..settle(first, all_heard.contradicted(events), events, timing),
     disagreements,
-    disputed_floors: all_heard.floors,
-    disputed_ceilings: all_heard.ceilings,
+    trails: Trails(all_heard.floors, all_heard.ceilings),
   }
 }
 
@@ -102,13 +100,6 @@ fn settle(
 
   // Otherwise there's no telling who's wrong, so none of them is used.
   dating_without(contradicted, events, timing)
-}
-
-// The chain of points that leads from a disagreement's check to its other event.
-pub fn Dating.chain_of(self, found: Disagreement) -> List<Size> {
-  by_ceilings = network.trail(@disputed_ceilings, found.check)
-  if by_ceilings.last() == found.other { return by_ceilings }
-  network.trail(@disputed_floors, found.other).reversed()
 }
 
 // A bound's source is the position of its clock check. For a posting, it's the event's position

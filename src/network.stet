@@ -269,13 +269,27 @@ pub spec fn has_leads(truth: Truth, target: Int, leads: [Nanos?]) -> Bool {
     }
 }
 
-// The points that a bound came through, from `point` back to the one that it was given for.
-pub fn trail(bounds: [Bound?], point: Size) -> List<Size> {
-  var points: List<Size> = [point]
-  while bounds[points[points.size - 1]] is some(bound) and bound.via is some(via) {
-    points.push(via)
-  }
+// The point that each floor and each ceiling was carried from. It takes far less memory than they
+// do.
+pub data Trails { of_floors: List<Size?> = [], of_ceilings: List<Size?> = [] }
 
+pub fn Trails.new(floors: [Bound?], ceilings: [Bound?]) -> Trails {
+  Trails {
+    of_floors: floors.map(floor => (try floor).via),
+    of_ceilings: ceilings.map(ceiling => (try ceiling).via),
+  }
+}
+
+// The points from one to the other, if `from` gave `to` its floor, or got its ceiling from it.
+pub fn Trails.chain(self, from: Size, to: Size) -> List<Size> {
+  by_ceilings = trail(@of_ceilings, from)
+  if by_ceilings.last() == to { by_ceilings } else { trail(@of_floors, to).reversed() }
+}
+
+// The points that a bound came through, from `point` back to the one that it was given for.
+fn trail(carried_from: [Size?], point: Size) -> List<Size> {
+  var points: List<Size> = [point]
+  while carried_from[points[points.size - 1]] is some(via) { points.push(via) }
   points
 }
 

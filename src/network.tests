@@ -39,7 +39,8 @@ test "a bound is carried along the links, with its source" {
   expect earliest(links, known).map(floor => floor?.time) == [some(91), some(100), some(100)]
   expect latest(links, known).map(ceiling => ceiling?.time) == [some(93), some(100), none]
   expect earliest(links, known).all(floor => floor?.source == 4)
-  expect trail(earliest(links, known), 2) == [2, 1] and trail(latest(links, known), 1) == [1]
+  trails = Trails(earliest(links, known), latest(links, known))
+  expect trail(trails.of_floors, 2) == [2, 1] and trail(trails.of_ceilings, 1) == [1]
 }
 
 test "the bounds are the tightest that follow" (

@@ -1,9 +1,9 @@
 // Gives every event of a cluster its earliest and latest time, and lists the events in order.
 import ./causality { Causality }
-import ./dating { Dating, Disagreement, is_possible }
+import ./dating { Dating, is_possible }
 import ./event { Event, EventId }
 import ./honesty { Reality }
-import ./network { Nanos }
+import ./network { Nanos, Trails }
 import ./span { Span }
 import ./timing { are_boots, links_causes, Timing, truth_of }
 
@@ -98,9 +98,9 @@ pub fn Timeline.contradiction_count(self) -> Int {
 }
 
 // The two events that disagree, and then the sends and receipts that connect them.
-pub fn Timeline.events_involved(self, found: Disagreement) -> List<Size> {
-  var involved = Set.of([found.check, found.other])
-  chain = @dating.chain_of(found)
+pub fn Timeline.events_involved(self, first: Size, second: Size, trails: Trails) -> List<Size> {
+  var involved = Set.of([first, second])
+  chain = trails.chain(first, second)
   for i in 1..chain.size {
     (from, to) = (chain[i - 1], chain[i])
     if to < @events.size and @causality.sender[to] == from { involved.extend([from, to]) }

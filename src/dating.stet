@@ -1,6 +1,6 @@
-// Puts dates on the network's points, from clock checks and from when events were posted, and
-// decides what to set aside when those disagree.
-import ./event { Event }
+// Puts dates on the network's points, from stated times, clock checks and when events were posted,
+// and decides what to set aside when the clocks disagree.
+import ./event { ErrorMs, Event, StatedTime }
 import ./honesty
 import ./network { Bound, Nanos, Trails, Truth }
 import ./timing { Timing }
@@ -15,6 +15,7 @@ pub data Disagreement { check: Size, other: Size, witness: Witness, by_nanos: Na
 pub data Dating {
   floors: List<Bound?>,
   ceilings: List<Bound?>,
+  stated: List<StatedTime>,  // Those that are used.
   disagreements: List<Disagreement> = [],
   set_aside: Set<Witness> = Set(),
 
@@ -28,6 +29,12 @@ pub spec fn Dating.follows(self, timing: Timing) -> Bool {
     and every link in timing.links {
       network.carries_floor(link, @floors) and network.carries_ceiling(link, @ceilings)
     }
+}
+
+pub spec fn are_true(truth: Truth, stated: [StatedTime]) -> Bool {
+  every each in stated {
+    each.at < truth.times.size and honesty.statement_is_true(each, truth.times[each.at])
+  }
 }
 
 // Whether the links allow these times, and every clock is right that isn't set aside.
@@ -58,25 +65,36 @@ pub spec fn Dating.bounds(self, truth: Truth, timing: Timing) -> Bool {
 // Whether the bounds rule out no timing that's possible.
 pub spec fn Dating.is_sound(self, events: [Event], timing: Timing) -> Bool {
   every truth: Truth {
-    if is_possible(truth, events, timing, @set_aside) { @bounds(truth, timing) }
+    if is_possible(truth, events, timing, @set_aside) and are_true(truth, @stated) {
+      @bounds(truth, timing)
+    }
   }
 }
 
-pub fn Dating.new(events: [Event], timing: Timing) -> Dating {
+// The stated times have to agree with each other, and with every clock that isn't `overruled`. They
+// then take no part in the vote, since no bound that a clock misses can have come from them.
+pub fn Dating.new(
+  events: [Event],
+  timing: Timing,
+  stated: [StatedTime],
+  overruled: Set<Witness>,
+) -> Dating {
   claim result.follows(timing) and result.is_sound(events, timing)
 
   // Clocks that could all be right are all used, and none is reported.
   claim every truth: Truth {
-    if is_possible(truth, events, timing, Set()) {
+    if is_possible(truth, events, timing, Set())
+        and are_true(truth, stated)
+        and overruled.is_empty() {
       result.disagreements.is_empty() and result.set_aside.is_empty()
     }
   }
 
-  all_heard = dating_without(Set(), events, timing)
+  all_heard = dating_without(overruled, stated, events, timing)
   disagreements = all_heard.find_disagreements(events)
   first = disagreements.first() else return all_heard
   Dating {
-    ..settle(first, all_heard.contradicted(events), events, timing),
+    ..settle(first, all_heard.contradicted(events), overruled, stated, events, timing),
     disagreements,
     trails: Trails(all_heard.floors, all_heard.ceilings),
   }
@@ -84,7 +102,9 @@ pub fn Dating.new(events: [Event], timing: Timing) -> Dating {
 
 fn settle(
   first: Disagreement,
-  take contradicted: Set<Witness>,
+  contradicted: Set<Witness>,
+  overruled: Set<Witness>,
+  stated: [StatedTime],
   events: [Event],
   timing: Timing,
 ) -> Dating {
@@ -93,18 +113,28 @@ fn settle(
   // A lone witness is outvoted by two or more that agree. It would be in every disagreement.
   if contradicted.size > 2 {
     for suspect in [Witness.check(first.check), first.witness] {
-      dating = dating_without(Set.of([suspect]), events, timing)
+      dating = dating_without(overruled.union(Set.of([suspect])), stated, events, timing)
       if dating.contradicted(events).is_empty() { return dating }
     }
   }
 
   // Otherwise there's no telling who's wrong, so none of them is used.
-  dating_without(contradicted, events, timing)
+  dating_without(contradicted.union(overruled), stated, events, timing)
+}
+
+// A bound's source is then a position in `stated`.
+pub fn Dating.by_stated_times(stated: [StatedTime], timing: Timing) -> Dating {
+  dating_without(Set(), stated, [], timing)
 }
 
 // A bound's source is the position of its clock check. For a posting, it's the event's position
-// plus the number of events.
-fn dating_without(take set_aside: Set<Witness>, events: [Event], timing: Timing) -> Dating {
+// plus the number of events. The stated times are numbered after those.
+fn dating_without(
+  take set_aside: Set<Witness>,
+  stated: [StatedTime],
+  events: [Event],
+  timing: Timing,
+) -> Dating {
   claim result.follows(timing) and result.is_sound(events, timing)
   claim identical(result.set_aside, old set_aside) and result.disagreements.is_empty()
 
@@ -127,30 +157,52 @@ fn dating_without(take set_aside: Set<Witness>, events: [Event], timing: Timing)
     }
   }
 
+  narrow(edit floors, edit ceilings, stated, 2 * events.size)
   Dating {
     floors: network.earliest(timing.links, floors),
     ceilings: network.latest(timing.links, ceilings),
+    stated,
     set_aside,
   }
 }
 
-fn nanos_of(moment: Moment) -> Nanos { i128(moment.micros()) * 1_000 }
+fn narrow(
+  edit floors: [Bound?],
+  edit ceilings: [Bound?],
+  stated: [StatedTime],
+  first_source: Size,
+) {
+  for number, each in stated {
+    ((low, high), source) = (range_around(each.time, each.error_ms), first_source + number)
+    if floors[each.at] is not some(floor) or floor.time < low {
+      floors[each.at] = Bound { time: low, source }
+    }
 
-// When a clock check says that it happened.
-fn checked_range(checked: Event) -> (Nanos, Nanos)? {
-  :clock_check(time, error_ms) = checked.kind else return none
+    if ceilings[each.at] is not some(ceiling) or ceiling.time > high {
+      ceilings[each.at] = Bound { time: high, source }
+    }
+  }
+}
+
+pub fn nanos_of(moment: Moment) -> Nanos { i128(moment.micros()) * 1_000 }
+
+pub fn range_around(time: Moment, error_ms: ErrorMs) -> (Nanos, Nanos) {
   error = error_ms * 1_000_000
   (nanos_of(time) - error, nanos_of(time) + error)
+}
+
+// When a clock check says that it happened.
+pub fn checked_range(checked: Event) -> (Nanos, Nanos)? {
+  :clock_check(time, error_ms) = checked.kind else return none
+  range_around(time, error_ms)
 }
 
 // The witnesses in use whose word doesn't fit the bounds that the others give.
 fn Dating.contradicted(self, events: [Event]) -> Set<Witness> {
   var found = Set<Witness>()
-  if not @set_aside.has(:service) and @worst_posting(events) is not none { found.add(:service) }
+  if @worst_posting(events) is not none { found.add(:service) }
   for at in 0..events.size {
-    if not @set_aside.has(:check(at)) and not @disagreements_with(at, events).is_empty() {
-      found.add(:check(at))
-    }
+    if not @disagreements_with(at, events).is_empty() { found.add(:check(at)) }
   }
 
   found
@@ -190,6 +242,7 @@ fn Dating.worst_posting(self, events: [Event]) -> Disagreement? {
     if @agrees_with(truth, events) { result is none }
   }
 
+  if @set_aside.has(:service) { return none }
   var worst: Disagreement? = none
   for at, each in events {
     (posted, floor) = (each.posted_by else continue, @floors[at] else continue)
@@ -208,6 +261,7 @@ fn Dating.disagreements_with(self, at: Size, events: [Event]) -> List<Disagreeme
   }
 
   (low, high) = checked_range(events[at]) else return []
+  if @set_aside.has(:check(at)) { return [] }
   var found = List<Disagreement>()
   if @ceilings[at] is some(ceiling) and low > ceiling.time {
     other = ceiling.source % events.size

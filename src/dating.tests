@@ -1,7 +1,9 @@
 import ./causality { Causality }
 import ./samples { exactly, ms, on }
 
-fn dating_of(events: [Event]) -> Dating { Dating(events, Timing(events, Causality(events))) }
+fn dating_of(events: [Event]) -> Dating {
+  Dating(events, Timing(events, Causality(events)), [], Set())
+}
 
 fn Dating.ms_at(self, at: Size) -> (Int?, Int?) { in_ms(@floors[at], @ceilings[at]) }
 

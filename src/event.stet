@@ -90,6 +90,9 @@ pub fn Event.distrust(edit self) {
   @lost = none
 }
 
+// By the ruling with this id, the event at the position `at` happened within `error_ms` of `time`.
+pub data StatedTime { ruling: Text, at: Size, time: Moment, error_ms: ErrorMs }
+
 pub fn is_in_order(events: [Event]) -> Bool {
   every i in 1..events.size { events[i - 1].id < events[i].id }
 }

@@ -1,6 +1,6 @@
-// What it means for the computers to have told the truth. Only claims use this, and they promise
-// nothing if it's false, so it mustn't ask more of a computer than README.md does.
-import ./event { Counter, Event }
+// What it means for the computers and the owner to have told the truth. Only claims use this, and
+// they promise nothing if it's false, so it mustn't ask more of a computer than README.md does.
+import ./event { Counter, Event, StatedTime }
 
 // True times, in nanoseconds since 1970: when an event happened, when its computer's counter
 // reached the uptime that it reports, and when its boot started.
@@ -76,4 +76,16 @@ pub spec fn check_is_true(each: Event, happened: Int) -> Bool {
 // Whether it had happened by the time that the service thinks it was posted.
 pub spec fn posting_is_true(each: Event, happened: Int) -> Bool {
   if each.posted_by is some(posted) { happened <= posted.micros() * 1_000 }
+}
+
+// Whether its event happened when the owner says it did.
+pub spec fn statement_is_true(stated: StatedTime, happened: Int) -> Bool {
+  off = happened - stated.time.micros() * 1_000
+  -stated.error_ms * 1_000_000 <= off <= stated.error_ms * 1_000_000
+}
+
+pub spec fn statements_are_true(reality: Reality, stated: [StatedTime]) -> Bool {
+  every each in stated {
+    each.at < reality.of.size and statement_is_true(each, reality.of[each.at].happened)
+  }
 }

@@ -1,7 +1,8 @@
 // Gives every event of a cluster its earliest and latest time, and lists the events in order.
 import ./causality { Causality }
 import ./dating { Dating, is_possible }
-import ./event { Event, EventId }
+import ./event { Event, EventId, StatedTime }
+import ./hearing { Hearing }
 import ./honesty { Reality }
 import ./network { Nanos, Trails }
 import ./span { Span }
@@ -12,6 +13,7 @@ pub type Timeline {
   pub readonly events: List<Event>,
   pub readonly causality: Causality,
   pub readonly timing: Timing,
+  pub readonly hearing: Hearing,
   pub readonly dating: Dating,
   pub readonly spans: List<Span>,
 }
@@ -52,32 +54,39 @@ pub type Timeline {
   claim links_causes(@timing.links, @causality.previous)
     and links_causes(@timing.links, @causality.sender)
 
-// Whether the uptimes and messages are true, and so is each clock that isn't set aside.
+// Whether the uptimes and messages are true, and so is each clock and stated time that's used.
 pub spec fn could_be(reality: Reality, events: [Event], dating: Dating) -> Bool {
-  honesty.counters_are_true(reality, events) and every at: Size {
-    if at < events.size {
-      happened = reality.of[at].happened
-      (dating.set_aside.has(:check(at)) or honesty.check_is_true(events[at], happened))
-        and (dating.set_aside.has(:service) or honesty.posting_is_true(events[at], happened))
+  honesty.counters_are_true(reality, events)
+    and honesty.statements_are_true(reality, dating.stated)
+    and every at: Size {
+      if at < events.size {
+        happened = reality.of[at].happened
+        (dating.set_aside.has(:check(at)) or honesty.check_is_true(events[at], happened))
+          and (dating.set_aside.has(:service) or honesty.posting_is_true(events[at], happened))
+      }
     }
-  }
 }
 
 // `events` has to be in the order of their ids.
-pub fn Timeline.new(take events: List<Event>) -> Timeline {
+pub fn Timeline.new(take events: List<Event>, stated: [StatedTime] = []) -> Timeline {
   claim result.events == old events
 
-  // If the computers and the service told the truth, no clock is reported or set aside.
+  // If the computers, the service and the owner told the truth, no time is reported or set aside.
   claim every reality: Reality {
-    if honesty.is_honest(reality, old events) {
-      result.dating.disagreements.is_empty() and result.dating.set_aside.is_empty()
+    if honesty.is_honest(reality, old events) and honesty.statements_are_true(reality, stated) {
+      result.dating.disagreements.is_empty()
+        and result.dating.set_aside.is_empty()
+        and result.hearing.disputes.is_empty()
+        and result.hearing.overrulings.is_empty()
     }
   }
 
   // allow(slow-guard): one pass over the events is little beside the rest.
   causality = Causality(events)
   timing = Timing(events, causality)
-  dating = Dating(events, timing)
+  hearing = Hearing(stated, events, timing)
+  overruled = Set.of(hearing.overrulings.map(each => each.clock))
+  dating = Dating(events, timing, hearing.upheld, overruled)
   spans = List.filled_by(
     causality.rank.size,
     at => Span.of_bounds(dating.floors[at], dating.ceilings[at]),
@@ -88,13 +97,17 @@ pub fn Timeline.new(take events: List<Event>) -> Timeline {
     }
   }
 
-  Timeline { events, causality, timing, dating, spans }
+  Timeline { events, causality, timing, hearing, dating, spans }
 }
 
 pub fn Timeline.find(self, id: EventId) -> Size? { @events.find_where(each => each.id == id) }
 
 pub fn Timeline.contradiction_count(self) -> Int {
-  @causality.loops.size + @timing.clashes.size + @dating.disagreements.size
+  @causality.loops.size
+    + @timing.clashes.size
+    + @hearing.disputes.size
+    + @hearing.overrulings.size
+    + @dating.disagreements.size
 }
 
 // The two events that disagree, and then the sends and receipts that connect them.

@@ -4,7 +4,9 @@ import server/http { Request, SignedIn }
 import server/verbs { Verbs }
 import ./access
 import ./dating { Disagreement, Witness }
+import ./hearing { Dispute, Miss, Overruling }
 import ./history { EventView }
+import ./network { Nanos }
 import ./parameters { Paging }
 import ./state { database }
 import ./timeline { Timeline }
@@ -17,6 +19,8 @@ pub fn add_routes(edit router: http.Router<Text>) {
 table Kind            | explanation: Str {
   message_loop        | "Each of these messages would have been received before it was sent."
   uptimes_disagree    | "These messages don't fit the uptimes of the boots that exchanged them."
+  rulings_disagree    | "These two stated times can't both be right."
+  overruled           | "This clock can't be right if the stated time is."
   checks_disagree     | "These two clock checks can't both be right."
   check_after_posting | "By this clock check, an event happened after the service had received it."
 }
@@ -24,13 +28,18 @@ table Kind            | explanation: Str {
 // `set_aside` names what the timeline leaves out because of it.
 data Contradiction { kind: Kind, events: List<Size>, by_ms: Int? = none, set_aside: List<Text> }
 
-// Loops come first, then clashes and then disagreements. Only those on the page that's asked for
+// They're in the order that their evidence is set aside. Only those on the page that's asked for
 // are worked out, since tracing one may take a walk through the whole timeline.
 fn nth(timeline: Timeline, position: Size) -> Contradiction {
   (loops, clashes) = (timeline.causality.loops[..], timeline.timing.clashes[..])
   if loops.get(position) is some(events) { return of_loop(timeline, events) }
   if clashes.get(position - loops.size) is some(clash) { return of_clash(timeline, clash) }
-  of_clocks(timeline, timeline.dating.disagreements[position - loops.size - clashes.size])
+
+  rest = position - loops.size - clashes.size
+  (disputes, overrulings) = (timeline.hearing.disputes[..], timeline.hearing.overrulings[..])
+  if disputes.get(rest) is some(found) { return of_dispute(timeline, found) }
+  if overrulings.get(rest - disputes.size) is some(found) { return of_overruling(timeline, found) }
+  of_clocks(timeline, timeline.dating.disagreements[rest - disputes.size - overrulings.size])
 }
 
 fn of_loop(timeline: Timeline, events: [Size]) -> Contradiction {
@@ -45,22 +54,48 @@ fn of_clash(timeline: Timeline, clash: Clash) -> Contradiction {
   Contradiction { kind: :uptimes_disagree, events: clash.messages, set_aside }
 }
 
+fn of_dispute(timeline: Timeline, found: Dispute) -> Contradiction {
+  Miss { from, to, by_nanos } = found.miss
+  Contradiction {
+    kind: :rulings_disagree,
+    events: timeline.events_involved(from, to, timeline.hearing.dispute_trails),
+    by_ms: ms_rounded_up(by_nanos),
+    set_aside: ["ruling {found.first}", "ruling {found.second}"],
+  }
+}
+
+fn of_overruling(timeline: Timeline, found: Overruling) -> Contradiction {
+  Miss { from, to, by_nanos } = found.miss
+  Contradiction {
+    kind: :overruled,
+    events: timeline.events_involved(from, to, timeline.hearing.overruling_trails),
+    by_ms: ms_rounded_up(by_nanos),
+    set_aside: [name_of(timeline, found.clock)],
+  }
+}
+
 fn of_clocks(timeline: Timeline, found: Disagreement) -> Contradiction {
   witnesses: List<Witness> = [:check(found.check), found.witness]
   set_aside = witnesses
     .filter(witness => timeline.dating.set_aside.has(witness))
-    .map(witness => match witness {
-      :check(at) => "clock check {timeline.events[at].id}"
-      :service => "the service's clock"
-    })
+    .map(witness => name_of(timeline, witness))
 
   Contradiction {
     kind: if found.witness is :service { :check_after_posting } else { :checks_disagree },
     events: timeline.events_involved(found.check, found.other, timeline.dating.trails),
-    by_ms: Int((found.by_nanos + 999_999) / 1_000_000),
+    by_ms: ms_rounded_up(found.by_nanos),
     set_aside,
   }
 }
+
+fn name_of(timeline: Timeline, clock: Witness) -> Text {
+  match clock {
+    :check(at) => "clock check {timeline.events[at].id}"
+    :service => "the service's clock"
+  }
+}
+
+fn ms_rounded_up(nanos: Nanos) -> Int { Int((nanos + 999_999) / 1_000_000) }
 
 // One contradiction may involve every event of a cluster. `event_count` says how many it does.
 const max_events_shown = 20

@@ -38,6 +38,9 @@ pub EventId is FromText {
 pub type MessageId = Text where 1 <= it.size <= 128
 pub type ErrorMs = Int where 0 <= it <= 86_400_000
 
+// Enough for a time that was cut to whole seconds.
+pub const default_error_ms = 1_000
+
 pub type Kind =
   | log
   | failure

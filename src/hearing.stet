@@ -40,7 +40,12 @@ pub fn Hearing.new(stated: [StatedTime], events: [Event], timing: Timing) -> Hea
   }
 }
 
-pub fn rulings_in(disputes: [Dispute]) -> Set<Text> {
+// The rulings that a hearing would set aside.
+pub fn disputed(stated: [StatedTime], timing: Timing) -> Set<Text> {
+  rulings_in(find_disputes(Dating.by_stated_times(stated, timing)))
+}
+
+fn rulings_in(disputes: [Dispute]) -> Set<Text> {
   var named = Set<Text>()
   for dispute in disputes {
     named.add(dispute.first)

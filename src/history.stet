@@ -2,20 +2,37 @@
 import json { Json }
 import server/http
 import ./access { Viewer }
+import ./causality { Causality }
 import ./event { Event, EventId }
+import ./hearing
 import ./honesty { Reality }
 import ./losses
-import ./ruling
+import ./ruling { Ruling }
 import ./span { Span }
 import ./state { event_key, State }
 import ./timeline { could_be, Timeline }
+import ./timing { Timing }
 
-// For the routes that call `timeline_for`.
+// For the routes that call `timeline_for` or `rulings_set_aside`.
 pub const limits = http.Options { cpu: 20s, memory: 512 << 20 }
 
 // Works out the timeline from the saved events and rulings. It isn't kept, since any new one may
 // change it all.
 pub fn timeline_for(state: State, viewer: Viewer) -> Timeline {
+  rulings = viewer.rulings(state)
+  events = events_for(state, viewer, rulings)
+  stated = ruling.stated_times(rulings, events)
+  Timeline(events, stated)
+}
+
+// The ids of those that would be set aside, if these were the cluster's rulings.
+pub fn rulings_set_aside(state: State, viewer: Viewer, rulings: Map<Text, Ruling>) -> Set<Text> {
+  if rulings.count((_, each) => each.verdict is :happened_at(_, _, _)) < 2 { return Set() }
+  events = events_for(state, viewer, rulings)
+  hearing.disputed(ruling.stated_times(rulings, events), Timing(events, Causality(events)))
+}
+
+fn events_for(state: State, viewer: Viewer, rulings: Map<Text, Ruling>) -> List<Event> {
   cluster = viewer.cluster_id()
 
   // A saved time is cut to whole milliseconds, hence the extra one.
@@ -42,8 +59,8 @@ pub fn timeline_for(state: State, viewer: Viewer) -> Timeline {
     }
   }
 
-  ruling.apply_distrust(viewer.rulings(state).map((_, saved) => saved.verdict), edit events)
-  Timeline(events)
+  ruling.apply_distrust(rulings.map((_, each) => each.verdict), edit events)
+  events
 }
 
 // A disputed receipt is distrusted, or would have come before its own send.

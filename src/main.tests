@@ -4,7 +4,9 @@ import server/access_test { Customer }
 import server/request_search
 import server/scenarios { anonymous }
 import server/two_worlds
-import ./scenes { accept_code, distrust_clock, distrust_event, new_home, post_events, sign_up }
+import ./scenes {
+  accept_code, distrust_clock, distrust_event, happened_at, new_home, post_events, sign_up,
+}
 
 with scenarios
 
@@ -35,6 +37,7 @@ fn set_up_customer(name: Str) -> Customer {
   distrust = json.object().put("kind", "distrust_clock").put("computer", "{name}-pi").put("boot", 3)
   _ = home.rule(distrust.put("note", name).finish())
   _ = home.rule(distrust_event("{name}-nas:1:5:0"))
+  _ = home.rule(happened_at("{name}-nas:1:6:0", "2027-02-01T00:00:01Z"))
 
   (helper, spare) = (sign_up("{name}-helper"), sign_up("{name}-spare"))
   for member in [helper, spare] { _ = accept_code(member, home.invite()) }

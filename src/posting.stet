@@ -35,9 +35,6 @@ data Batch is Json { events: NewEvents }
 // `ids` has an id for each event of the batch, and `added` counts those that were new.
 data Saved is Json { added: Int, ids: List<EventId> }
 
-// Enough for a check whose time was cut to whole seconds.
-const default_error_ms = 1_000
-
 // Returns none unless it has just the fields that go with its kind.
 fn NewEvent.full_kind(self) -> Kind? {
   match (@kind, @message, @from, @time, @error_ms) {
@@ -47,7 +44,7 @@ fn NewEvent.full_kind(self) -> Kind? {
     (:sent, some(message), none, none, none) => Kind.sent(message)
     (:received, some(message), some(from), none, none) => Kind.received(from, message)
     (:clock_check, none, none, some(time), error_ms) =>
-      Kind.clock_check(time, error_ms else default_error_ms)
+      Kind.clock_check(time, error_ms else event.default_error_ms)
     else => none
   }
 }

@@ -1,9 +1,10 @@
 // What an owner has ruled about their cluster's evidence.
-import ./event { BootNumber, Event, EventId, Name }
+import ./event { BootNumber, ErrorMs, Event, EventId, Name, StatedTime }
 
 pub type Verdict =
   | distrust_clock(computer: Name, boot: BootNumber?)
   | distrust_event(event: EventId)
+  | happened_at(event: EventId, time: Moment, error_ms: ErrorMs)
 
 pub type Note = Text where it.size <= 500
 
@@ -19,7 +20,7 @@ pub fn Verdict.subject(self) -> Text {
   match self {
     :distrust_clock(computer, none) => computer
     :distrust_clock(computer, some(boot)) => "{computer}:{boot}"
-    :distrust_event(id) => "{id}"
+    :distrust_event(id) | :happened_at(id, _, _) => "{id}"
   }
 }
 
@@ -42,8 +43,20 @@ pub fn apply_distrust(verdicts: [Verdict], edit events: [Event]) {
         }
       }
       :distrust_event(id) => events[position_of_saved(id, events)].distrust()
+      :happened_at(_, _, _) => {}
     }
   }
+}
+
+// Lists them in the order of their events, as clock checks are. `rulings` is by id.
+pub fn stated_times(rulings: Map<Text, Ruling>, events: [Event]) -> List<StatedTime> {
+  var stated = List<StatedTime>()
+  for id, each in rulings {
+    :happened_at(named, time, error_ms) = each.verdict else continue
+    stated.push(StatedTime { ruling: id, at: position_of_saved(named, events), time, error_ms })
+  }
+
+  stated.sorted_by(each => each.at)
 }
 
 // Where an event with this id is, or would be.

@@ -39,6 +39,8 @@ fn in_first_boot(uptime_ms: Int, kind: Str) -> json.Writer {
   json.object().put("boot", 1).put("uptime_ms", uptime_ms).put("kind", kind)
 }
 
+pub fn logged(uptime_ms: Int, kind: Str = "log") -> Text { in_first_boot(uptime_ms, kind).finish() }
+
 pub fn sent(uptime_ms: Int, message: Str) -> Text {
   in_first_boot(uptime_ms, "sent").put("message", message).finish()
 }
@@ -62,6 +64,11 @@ pub fn distrust_clock(computer: Str, boot: Int? = none) -> Text {
 
 pub fn distrust_event(id: Str) -> Text {
   json.object().put("kind", "distrust_event").put("event", id).finish()
+}
+
+pub fn happened_at(id: Str, time: Str, error_ms: Int? = 0) -> Text {
+  start = json.object().put("kind", "happened_at").put("event", id).put("time", time)
+  if error_ms is some(ms) { start.put("error_ms", ms).finish() } else { start.finish() }
 }
 
 // A check that says the start of 1970 plus its uptime.

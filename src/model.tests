@@ -1,6 +1,6 @@
 // A slow, plain timeline, written from README.md and NOTES.md. It shares no code with the real one.
 // Evidence is named as /contradictions names it, and whatever is in `left_out` isn't used.
-import ./event { Event }
+import ./event { Event, StatedTime }
 
 // For each two points, the least time from one to the other, in nanoseconds.
 type Gaps = List<List<i128?>>
@@ -109,6 +109,18 @@ fn words_of(events: [Event]) -> List<Word> {
   }
 
   words
+}
+
+// Each stated time that isn't left out is one more clock.
+pub fn Model.with_stated(self, stated: [StatedTime], left_out: Set<Text>) -> Model {
+  words = stated.map(each => Word {
+    clock: "ruling {each.ruling}",
+    at: each.at,
+    low: nanos(each.time) - each.error_ms * 1_000_000,
+    high: nanos(each.time) + each.error_ms * 1_000_000,
+  })
+
+  Model { gaps: @gaps, words: @words + words.filter(word => not left_out.has(word.clock)) }
 }
 
 // By the first clock, the event at `late` came after the second clock allows.

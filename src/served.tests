@@ -178,3 +178,6 @@ pub data Contradiction {
 }
 
 pub data Contradictions is Json { total: Int, contradictions: List<Contradiction> }
+
+pub data ShownRuling { id: Text, event_count: Int, set_aside: Bool }
+pub data Rulings is Json { rulings: List<ShownRuling> }

@@ -1,9 +1,12 @@
+import json
+import tasks
 import server/scenarios { kill, start }
 import ./main
 import ./scenes {
-  accept_code, checked, column, distrust_clock, distrust_event, home_without_clock, post_events,
-  received, sent, sign_up,
+  accept_code, checked, column, distrust_clock, distrust_event, happened_at, home_without_clock,
+  logged, post_events, received, sent, sign_up,
 }
+import ./served { Rulings }
 
 with scenarios
 
@@ -100,5 +103,83 @@ test "a cluster holds 1,000 rulings, which only its owner changes" {
     _ = post_events(home.add_computer("a"), [checked(1_000, "2026-12-01T00:00:01Z")])
     expect home.get("/rulings").int_at("rulings.size") == 0
     expect home.get("/events").json_at("events.0.event.set_aside") == "false"
+  })
+}
+
+test "a stated time has a clock check's limits and default" {
+  scenarios.run(main.main, () => {
+    (home, id, time) = (home_without_clock("ann"), "a:1:1000:0", "2026-12-01T03:00:00.0005Z")
+    _ = post_events(home.add_computer("a"), [logged(1_000)])
+    expect home.rule(happened_at("a:1:999:0", time)).status() == 404
+    for bad in [
+      happened_at(id, time, -1),
+      happened_at(id, time, 86_400_001),
+      happened_at(id, "9999-12-31T23:59:59-01:00"),
+      happened_at(id, "0000-01-01T00:00:00+01:00"),
+      happened_at(id, "yesterday"),
+      `{"kind":"happened_at","event":"a:1:1000:0"}`,
+      `{"kind":"distrust_clock","computer":"a","error_ms":0}`,
+    ] {
+      expect home.rule(bad).status() == 400
+    }
+
+    for error_ms in [0, 1_000, 86_400_000] {
+      expect home.rule(happened_at(id, time, error_ms)).status() == 201
+    }
+
+    kill()
+    start([])
+    expect home.rule(happened_at(id, "2026-12-01T04:00:00.0005+01:00", none)).status() == 200
+    expect home.bounds_of(id) == "03:00:00.000 to 03:00:00.001"
+  })
+}
+
+test "a stated time's bound is null if its error takes it outside the years that can be written" {
+  (time, outer) =
+    each(("0000-01-01T00:00:00.000Z", "earliest"), ("9999-12-31T23:59:59.999Z", "latest"))
+  scenarios.run(main.main, () => {
+    home = home_without_clock("ann")
+    _ = post_events(home.add_computer("a"), [logged(1_000)])
+    _ = home.rule(happened_at("a:1:1000:0", time, 1))
+    expect home.field_of("a:1:1000:0", outer) == "null"
+    _ = home.rule(happened_at("a:1:1000:0", time, 0))
+    expect home.field_of("a:1:1000:0", outer) == json.quote(time)
+  })
+}
+
+// In these two, each run has a different fault, such as a power cut, and another order of requests.
+test "whatever fails, a ruling that's posted twice at once is saved once, and kept" {
+  scenarios.run(main.main, () => {
+    home = home_without_clock("ann")
+    _ = post_events(home.add_computer("a"), [logged(1_000)])
+    body = happened_at("a:1:1000:0", "2026-12-01T03:00:00Z")
+    replies = simulate(() => tasks.map_index(2, _ => home.rule(body)))
+
+    ids = column(home.get("/rulings"), "rulings", "id")
+    expect ids.size <= 1 and replies.count(reply => reply.end is :status(201)) <= 1
+    for reply in replies {
+      if reply.end is :status(200 | 201) { expect ids == [reply.text_at("id")] }
+    }
+  })
+}
+
+test "whatever fails, a ruling that races the deletion of its event doesn't outlast it" {
+  scenarios.run(main.main, () => {
+    home = home_without_clock("ann")
+    _ = post_events(home.add_computer("a"), [logged(1_000)])
+    _ = home.rule(happened_at("a:1:1000:0", "2026-12-01T03:00:00Z"))
+    replies = simulate(() => tasks.map_index(2, i => {
+      if i == 0 {
+        home.rule(happened_at("a:1:1000:0", "2026-12-01T04:00:00Z"))
+      } else {
+        home.owner.delete("{home.path}/events/a:1:1000:0")
+      }
+    }))
+
+    rulings = json.decode<Rulings>(home.get("/rulings").body).rulings
+    is_kept = home.get("/events").int_at("events.size") == 1
+    expect rulings.is_empty() != is_kept
+    if replies[1].end is :status(204) { expect not is_kept }
+    if replies[0].end is :status(201) and is_kept { expect rulings.size == 2 }
   })
 }

@@ -80,6 +80,7 @@ pub fn Dating.new(
   overruled: Set<Witness>,
 ) -> Dating {
   claim result.follows(timing) and result.is_sound(events, timing)
+  claim result.stated == stated
 
   // Clocks that could all be right are all used, and none is reported.
   claim every truth: Truth {
@@ -109,6 +110,7 @@ fn settle(
   timing: Timing,
 ) -> Dating {
   claim result.follows(timing) and result.is_sound(events, timing)
+  claim result.stated == stated
 
   // A lone witness is outvoted by two or more that agree. It would be in every disagreement.
   if contradicted.size > 2 {
@@ -137,6 +139,7 @@ fn dating_without(
 ) -> Dating {
   claim result.follows(timing) and result.is_sound(events, timing)
   claim identical(result.set_aside, old set_aside) and result.disagreements.is_empty()
+  claim result.stated == stated
 
   var floors = List<Bound?>.filled(timing.point_count, none), ceilings = copy floors
   for at, each in events {
@@ -172,6 +175,15 @@ fn narrow(
   stated: [StatedTime],
   first_source: Size,
 ) {
+  claim floors.size == (old floors).size and ceilings.size == (old ceilings).size
+  claim every truth: Truth {
+    if are_true(truth, stated)
+        and network.is_above(truth, old floors)
+        and network.is_below(truth, old ceilings) {
+      network.is_above(truth, floors) and network.is_below(truth, ceilings)
+    }
+  }
+
   for number, each in stated {
     ((low, high), source) = (range_around(each.time, each.error_ms), first_source + number)
     if floors[each.at] is not some(floor) or floor.time < low {
@@ -209,7 +221,7 @@ fn Dating.contradicted(self, events: [Event]) -> Set<Witness> {
 }
 
 // Whether these times are within the bounds, and every clock is right about them.
-spec fn Dating.agrees_with(self, truth: Truth, events: [Event]) -> Bool {
+pub spec fn Dating.agrees_with(self, truth: Truth, events: [Event]) -> Bool {
   events.size <= truth.times.size
     and network.is_above(truth, @floors)
     and network.is_below(truth, @ceilings)

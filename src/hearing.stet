@@ -1,8 +1,8 @@
 // Holds the times that the owner has stated against each other, and then each clock against those
 // that are left. The vote between clocks comes afterwards.
-import ./dating { Dating, Witness }
+import ./dating { are_true, Dating, is_possible, Witness }
 import ./event { Event, StatedTime }
-import ./network { Nanos, Trails }
+import ./network { Nanos, Trails, Truth }
 import ./timing { Timing }
 
 // What's said of the event at `from` puts the one at `to` later than what's said of that allows.
@@ -23,6 +23,13 @@ pub data Hearing {
 }
 
 pub fn Hearing.new(stated: [StatedTime], events: [Event], timing: Timing) -> Hearing {
+  // Stated times and clocks that could all be right are all used, and none is reported.
+  claim every truth: Truth {
+    if is_possible(truth, events, timing, Set()) and are_true(truth, stated) {
+      result.upheld == stated and result.disputes.is_empty() and result.overrulings.is_empty()
+    }
+  }
+
   if stated.is_empty() { return Hearing {} }
   var bounds = Dating.by_stated_times(stated, timing)
   (disputes, dispute_trails) = (find_disputes(bounds), Trails(bounds.floors, bounds.ceilings))
@@ -57,6 +64,10 @@ fn rulings_in(disputes: [Dispute]) -> Set<Text> {
 
 // Pairs each stated time with the one that it's most too late for, and most too early for.
 fn find_disputes(bounds: Dating) -> List<Dispute> {
+  claim every truth: Truth {
+    if bounds.agrees_with(truth, []) and are_true(truth, bounds.stated) { result.is_empty() }
+  }
+
   var found = Set<Dispute>()
   for each in bounds.stated {
     (low, high) = dating.range_around(each.time, each.error_ms)
@@ -74,6 +85,10 @@ fn find_disputes(bounds: Dating) -> List<Dispute> {
 
 // The stated times agree with each other by now, so no check is both too late and too early.
 fn find_overrulings(bounds: Dating, events: [Event]) -> List<Overruling> {
+  claim every truth: Truth {
+    if bounds.agrees_with(truth, events) { result.is_empty() }
+  }
+
   var found = List<Overruling>(), worst_posting: Miss? = none
   for at, each in events {
     if each.posted_by is some(posted)

@@ -88,12 +88,12 @@ pub data EventView {
 pub EventView is Json { writes_null = true }
 
 pub fn shown_kind(timeline: Timeline, at: Size) -> ShownKind {
+  if timeline.events[at].distrusted is some(posted_as) {
+    return if posted_as is :check { :clock_check } else { :disputed_receipt }
+  }
+
   match timeline.events[at].kind {
-    :log => match timeline.events[at].distrusted {
-      none => :log
-      some(:check) => :clock_check
-      some(:receipt) => :disputed_receipt
-    }
+    :log => :log
     :failure => :failure
     :shutdown => :shutdown
     :sent(_) => :sent

@@ -71,6 +71,18 @@ pub spec fn Dating.is_sound(self, events: [Event], timing: Timing) -> Bool {
   }
 }
 
+// Whether each stated time's event has bounds that are at least as tight as it is.
+pub spec fn keep_to(floors: [Bound?], ceilings: [Bound?], stated: [StatedTime]) -> Bool {
+  every each in stated {
+    (time, error) = (each.time.micros() * 1_000, each.error_ms * 1_000_000)
+    each.at < min(floors.size, ceilings.size)
+      and floors[each.at] is some(floor)
+      and floor.time >= time - error
+      and ceilings[each.at] is some(ceiling)
+      and ceiling.time <= time + error
+  }
+}
+
 // The stated times have to agree with each other, and with every clock that isn't `overruled`. They
 // then take no part in the vote, since no bound that a clock misses can have come from them.
 pub fn Dating.new(
@@ -80,7 +92,7 @@ pub fn Dating.new(
   overruled: Set<Witness>,
 ) -> Dating {
   claim result.follows(timing) and result.is_sound(events, timing)
-  claim result.stated == stated
+  claim result.stated == stated and keep_to(result.floors, result.ceilings, stated)
 
   // Clocks that could all be right are all used, and none is reported.
   claim every truth: Truth {
@@ -110,7 +122,7 @@ fn settle(
   timing: Timing,
 ) -> Dating {
   claim result.follows(timing) and result.is_sound(events, timing)
-  claim result.stated == stated
+  claim result.stated == stated and keep_to(result.floors, result.ceilings, stated)
 
   // A lone witness is outvoted by two or more that agree. It would be in every disagreement.
   if contradicted.size > 2 {
@@ -139,7 +151,7 @@ fn dating_without(
 ) -> Dating {
   claim result.follows(timing) and result.is_sound(events, timing)
   claim identical(result.set_aside, old set_aside) and result.disagreements.is_empty()
-  claim result.stated == stated
+  claim result.stated == stated and keep_to(result.floors, result.ceilings, stated)
 
   var floors = List<Bound?>.filled(timing.point_count, none), ceilings = copy floors
   for at, each in events {
@@ -176,6 +188,7 @@ fn narrow(
   first_source: Size,
 ) {
   claim floors.size == (old floors).size and ceilings.size == (old ceilings).size
+  claim keep_to(floors, ceilings, stated)
   claim every truth: Truth {
     if are_true(truth, stated)
         and network.is_above(truth, old floors)

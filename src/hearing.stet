@@ -22,7 +22,15 @@ pub data Hearing {
   overruling_trails: Trails = Trails {},
 }
 
+pub spec fn Hearing.reports(self, ruling: Text) -> Bool { are_about(@disputes, ruling) }
+
+spec fn are_about(disputes: [Dispute], ruling: Text) -> Bool {
+  any dispute in disputes { dispute.first == ruling or dispute.second == ruling }
+}
+
 pub fn Hearing.new(stated: [StatedTime], events: [Event], timing: Timing) -> Hearing {
+  claim every each in stated { result.upheld.has(each) or result.reports(each.ruling) }
+
   // Stated times and clocks that could all be right are all used, and none is reported.
   claim every truth: Truth {
     if is_possible(truth, events, timing, Set()) and are_true(truth, stated) {
@@ -53,6 +61,10 @@ pub fn disputed(stated: [StatedTime], timing: Timing) -> Set<Text> {
 }
 
 fn rulings_in(disputes: [Dispute]) -> Set<Text> {
+  claim every ruling: Text {
+    if result.has(ruling) { are_about(disputes, ruling) }
+  }
+
   var named = Set<Text>()
   for dispute in disputes {
     named.add(dispute.first)

@@ -163,6 +163,10 @@ inline fn raise(edit floors: [Bound?], link: Link) -> Bool {
 pub fn latest(links: [Link], known: [Bound?]) -> List<Bound?> {
   claim result.size == known.size
   claim every link in links { carries_ceiling(link, result) }
+  claim every point in 0..known.size {
+    if known[point] is some(ceiling) { result[point] is some(lower) and lower.time <= ceiling.time }
+  }
+
   claim every truth: Truth {
     if obeys(truth, links) and is_below(truth, known) { is_below(truth, result) }
   }

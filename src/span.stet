@@ -28,6 +28,16 @@ pub type WritableTime = Moment
   where first_ms <= it.micros().floor_div(1_000) <= last_ms,
     "must be in the years 0000 to 9999 in UTC"
 
+// Whether it's within `error_ms` of `time`, to the millisecond. This asks nothing of an end that's
+// outside the years that can be written.
+pub spec fn Span.is_within(self, time: Moment, error_ms: Int) -> Bool {
+  (low, high) = (time.micros() - error_ms * 1_000, time.micros() + error_ms * 1_000)
+  (not can_write(low) or (@earliest is some(earliest) and earliest.micros() > low - 1_000))
+    and (not can_write(high) or (@latest is some(latest) and latest.micros() < high + 1_000))
+}
+
+spec fn can_write(micros: Int) -> Bool { first_ms * 1_000 <= micros <= last_ms * 1_000 }
+
 // Rounds outward to whole milliseconds. A bound beyond the years that can be written is loosened to
 // one that can be, or to none.
 pub fn Span.of_bounds(floor: Bound?, ceiling: Bound?) -> Span {

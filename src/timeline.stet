@@ -81,6 +81,13 @@ pub fn Timeline.new(take events: List<Event>, stated: [StatedTime] = []) -> Time
     }
   }
 
+  // An event's bounds lie within the time that's stated for it, unless that ruling is reported.
+  claim every each in stated {
+    if each.at < result.events.size and not result.hearing.reports(each.ruling) {
+      result.spans[each.at].is_within(each.time, each.error_ms)
+    }
+  }
+
   // allow(slow-guard): one pass over the events is little beside the rest.
   causality = Causality(events)
   timing = Timing(events, causality)

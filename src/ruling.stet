@@ -30,21 +30,77 @@ pub fn subjects_of(id: EventId, kind: event.Kind) -> List<Text> {
   ["{id}", "{id.computer}:{id.boot}", id.computer]
 }
 
+// This is `event.is_in_order` for every pair, which is what a binary search needs.
+spec fn are_sorted(events: [Event]) -> Bool {
+  every i in 0..events.size {
+    every j in i + 1..events.size { events[i].id < events[j].id }
+  }
+}
+
+// Whether the event still says something that this distrusts.
+spec fn Verdict.objects_to(self, each: Event) -> Bool {
+  match self {
+    :distrust_clock(computer, boot) => each.kind is :clock_check(_, _)
+      and each.id.computer == computer
+      and (boot is not some(only) or each.id.boot == only)
+    :distrust_event(id) => each.id == id and each.kind is :clock_check(_, _) | :received(_, _)
+    :happened_at(_, _, _) => false
+  }
+}
+
 // Erases what each distrusted event says. `events` has to be in the order of their ids.
 pub fn apply_distrust(verdicts: [Verdict], edit events: [Event]) {
-  // Many rulings may differ only in their notes.
-  for verdict in Set.of(verdicts) {
-    match verdict {
-      :distrust_clock(computer, boot) => {
-        first = position(EventId { computer, boot: boot else 0, uptime_ms: 0, tie: 0 }, events)
-        for edit each in events[first..] {
-          if each.id.computer != computer or (boot is some(only) and each.id.boot != only) { break }
-          if each.kind is :clock_check(_, _) { each.distrust() }
-        }
-      }
-      :distrust_event(id) => events[position_of_saved(id, events)].distrust()
-      :happened_at(_, _, _) => {}
+  claim events.size == (old events).size
+  claim if are_sorted(old events) {
+    every at in 0..events.size {
+      is_distrusted = any verdict in verdicts { verdict.objects_to((old events)[at]) }
+      is_erased_if(is_distrusted, (old events)[at], events[at])
     }
+  }
+
+  // Many rulings may differ only in their notes.
+  distinct = Set.of(verdicts).keys()
+  for done, verdict in distinct {
+    invariant if are_sorted(old events) {
+      every at in 0..events.size {
+        is_distrusted = any each in distinct[..done] { each.objects_to((old events)[at]) }
+        is_erased_if(is_distrusted, (old events)[at], events[at])
+      }
+    }
+
+    verdict.erase(edit events)
+  }
+}
+
+// Whether it's now a log in the same place if it's distrusted, and otherwise as it was.
+spec fn is_erased_if(is_distrusted: Bool, was: Event, now: Event) -> Bool {
+  now
+    == if is_distrusted {
+      Event { ..was, kind: :log, lost: none, distrusted: now.distrusted }
+    } else {
+      was
+    }
+}
+
+fn Verdict.erase(self, edit events: [Event]) {
+  claim events.size == (old events).size
+  claim if are_sorted(old events) {
+    every at in 0..events.size {
+      is_erased_if(@objects_to((old events)[at]), (old events)[at], events[at])
+    }
+  }
+
+  match self {
+    :distrust_clock(computer, boot) => {
+      first = position(EventId { computer, boot: boot else 0, uptime_ms: 0, tie: 0 }, events)
+      for at in first..events.size {
+        edit each = events[at]
+        if each.id.computer != computer or (boot is some(only) and each.id.boot != only) { break }
+        if each.kind is :clock_check(_, _) { each.distrust() }
+      }
+    }
+    :distrust_event(id) => events[position_of_saved(id, events)].distrust()
+    :happened_at(_, _, _) => {}
   }
 }
 

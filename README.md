@@ -75,6 +75,57 @@ before `to` and `came_up.earliest` is after `from`. An end that the range doesn'
 met, and a `null` bound never meets one that it gives. A computer's `definitely_overlapping` counts
 those, over all pages.
 
+## Rulings
+When you know which evidence is wrong, or when something happened, say so with
+`POST /clusters/:id/rulings`. It takes a `kind`, that kind's fields, and a `note` of up to 500 bytes
+if you like. It answers 201 with the ruling and its `id`, or 200 if an identical one is saved.
+
+| `kind` | Its other fields | Meaning |
+|-|-|-|
+| `distrust_clock` | `computer`, and `boot` if you like | Distrust every clock check of that computer or boot, including those posted later |
+| `distrust_event` | `event` | Distrust one clock check or receipt |
+| `happened_at` | `event`, and `time` and `error_ms` as for a `clock_check` | State when any event happened |
+
+`GET …/rulings` lists them, oldest first, each with the `event_count` that it applies to.
+`DELETE …/rulings/:ruling` withdraws one, and so does deleting the event or computer that it names.
+Only the owner changes them, and a cluster holds 1,000. They take effect in this order:
+
+1. A distrusted check shows `set_aside` true, and a distrusted receipt is a `disputed_receipt` with
+   no send. Their order and uptimes still count.
+2. Stated times that can't both be true are all `set_aside`, and reported as `rulings_disagree`.
+3. Each clock that can't be true along with the other stated times is set aside, even the service's.
+   It's reported once, as `overruled`, with the stated time that it misses by the most.
+4. The clocks that are left vote (see NOTES.md). Those that are kept, and the stated times that
+   remain, date the timeline.
+
+An event's `rulings` are the ids of those that distrust it or state its time, if there are any.
+
+### Recovering from a 1970 boot
+Going on from the example above, pi reboots and posts two checks that say 1970. They outvote its
+right one, and drag the failure back to 1969. `/contradictions` shows which boot they came from:
+
+    send $KEY /events '{"events": [
+      {"boot": 9, "uptime_ms": 5000, "kind": "clock_check", "time": "1970-01-01T00:00:05Z"},
+      {"boot": 9, "uptime_ms": 6000, "kind": "clock_check", "time": "1970-01-01T00:00:06Z"}
+    ]}'
+    send $TOKEN /clusters/$CLUSTER/contradictions
+
+Distrust that boot's clock, and the right check counts again, however often pi reposts. If the clock
+was put right later in that boot, use `distrust_event` on just the wrong checks instead.
+
+    RULING=$(send $TOKEN /clusters/$CLUSTER/rulings \
+      '{"kind": "distrust_clock", "computer": "pi", "boot": 9, "note": "woke up in 1970"}' | field id)
+
+If you know when the power came back, say so, to date that boot too:
+
+    send $TOKEN /clusters/$CLUSTER/rulings \
+      '{"kind": "happened_at", "event": "pi:9:5000:0", "time": "2026-12-01T04:00:00Z", "error_ms": 60000}'
+    send $TOKEN /clusters/$CLUSTER/outages
+
+To take a ruling back:
+
+    curl -X DELETE 127.0.0.1:8080/clusters/$CLUSTER/rulings/$RULING -H "Authorization: Bearer $TOKEN"
+
 ## Managing a cluster
 | Request | What it does |
 |-|-|
@@ -86,7 +137,7 @@ those, over all pages.
 | `POST`, `DELETE …/invitations` | Makes a `code` for one helper, or withdraws all open codes |
 | `POST /invitations/accept` | Joins with a `code` |
 | `DELETE …/members/:member` | Removes a helper, who may also do this to leave |
-| `DELETE …/events/:event` | Deletes one event, such as a wrong clock check |
+| `DELETE …/events/:event` | Deletes one event. It comes back if its computer posts it again |
 | `DELETE …/computers/:name/events?before_boot=&before_uptime_ms=` | Deletes up to 10,000 old events, or fewer if the service's memory or disk is full. Repeat it while `has_more` is true |
 
 The bounds are only as true as three settings. Each millisecond of a computer's uptime may really
@@ -96,12 +147,13 @@ from being used.
 
 A cluster holds 200,000 events. Each query works out the whole timeline, which for a full cluster
 took under a second, and up to three with thousands of contradictions. The worst that was found, with
-100,000 boots whose uptimes all clash, took 12.
+100,000 boots whose uptimes all clash, took 12. Those hold with 1,000 rulings too. Once a cluster has
+stated times, stating another or listing the rulings may take as long as a query.
 
 ## What's proved, and what isn't
-The proofs about time start from a cluster's list of events, and end at the values that a route puts
-in its reply. Reading that list from the store, filtering, paging and writing the reply are only
-tested.
+The proofs about time start from a cluster's lists of events and stated times, and end at the values
+that a route puts in its reply. Reading those lists from the store, filtering, paging and writing
+the reply are only tested.
 
 **Proved, whatever the evidence**
 - Each receipt is paired with the first send of its message, unless it's disputed or that send or
@@ -113,10 +165,15 @@ tested.
 - Every event from which a chain of those steps leads to another is listed as preceding it, and no
   other is put down to their `order`.
 - There's an outage wherever a computer's boot number changes, and nowhere else.
+- Each distrusted check or receipt is turned into a plain log, and no other event is changed. That
+  every query makes its timeline from those, so that what they said changes no bound, is only tested.
+- An event's `earliest` is no earlier than its stated time allows, and its `latest` no later, to the
+  millisecond, unless that ruling is reported in a `rulings_disagree`. This leaves out an end of the
+  stated time that's outside the years 0000 to 9999.
 
-**Proved, if the evidence is true.** That means the events' order, uptimes and messages, and each
-clock that isn't set aside. It also means that no resend passes for a first send that's missing (see
-NOTES.md). src/honesty.stet defines it.
+**Proved, if the evidence is true.** That means the events' order, uptimes and trusted messages,
+and each clock and stated time that isn't set aside. It also means that no resend passes for a first
+send that's missing (see NOTES.md). src/honesty.stet defines it.
 - Each event happened between its earliest and latest time.
 - The number of events that happened in a range is at least `definitely_inside`, and at most that
   plus `possibly_inside`. An event or an outage that's called definitely inside was, and one that's
@@ -126,7 +183,7 @@ NOTES.md). src/honesty.stet defines it.
 - Each outage began, ended and lasted within its bounds. A computer that's named in a shared outage
   was silent for all of it. A total allows for the true lengths of the outages that it's given, if
   they came one after another.
-- If every clock was right, none is reported or set aside.
+- If every stated time and every trusted clock was right, none is reported or set aside.
 
 A service whose bounds were all `null` would meet most of those. That an event's are tight is only
 tested, and an outage's length may be looser than the uptimes allow.
@@ -140,16 +197,20 @@ tested, and an outage's length may be looser than the uptimes allow.
 - Nobody is signed up until the check of the sign-up code has passed, and while a code is set, that
   passes just for that code. Reading the two codes from the setting and the request is only tested.
 
-**Checked on every change:** only the owner changes a cluster, invites or deletes events, only a
-computer's own key adds its events, and no event is edited.
+**Checked on every change:** only the owner changes a cluster, invites, rules or deletes events,
+only a computer's own key adds its events, no event or ruling is edited, and deleting an event
+leaves no ruling that names it.
 
-**Only tested.** The first three post made-up histories to the server, and ask its routes.
+**Only tested.** The first five post made-up histories to the server, and ask its routes.
 - With true evidence, bounds, counts, outages, totals and shared outages fit what really happened,
   and nothing is reported. Events stay within their bounds when others are deleted.
 - With wrong evidence, every bound and every list of what preceded an event is exactly what a slow,
   plain model gets from all the evidence that `/contradictions` doesn't name as set aside.
 - The clocks that it names are just those that the rule in NOTES.md picks. A receipt is disputed
   just when it leads to its own send, and uptimes are only set aside if they can't all be true.
+- With rulings too, the answers are the model's, and each of the four steps sets aside just what it
+  should. So two stated times are only reported if they really disagree.
+- Withdrawing rulings leaves every query's reply as it was before they were made.
 - No event is listed ahead of one that preceded it because of the `clocks`.
 - Any two computers that were certainly silent together in a range are in one of its shared outages.
 - The solver ends, and stays fast on full clusters that reboot in several patterns.
@@ -159,8 +220,8 @@ computer's own key adds its events, and no event is edited.
   plain lists give it, and deleting every event leaves no row behind. Deleting works with a full
   store.
 - A contradiction's pages together are all of its events.
-- A clock check is accepted just if it's in the years 0000 to 9999.
+- A clock check or a stated time is accepted just if it's in the years 0000 to 9999.
 - The sign-up code isn't in the replies to `/join`, or in the log.
-- An acknowledged event survives crashes and disk faults, and a retry doesn't double it.
-- No reply to an outsider depends on a cluster's events, computers or helpers. How long a reply
-  takes isn't compared.
+- An acknowledged event or ruling survives crashes and disk faults, and a retry doesn't double it.
+- No reply to an outsider depends on a cluster's events, computers, rulings or helpers. How long a
+  reply takes isn't compared.

@@ -124,7 +124,7 @@ If you know when the power came back, say so, to date that boot too:
 
 To take a ruling back:
 
-    curl -X DELETE 127.0.0.1:8080/clusters/$CLUSTER/rulings/$RULING -H "Authorization: Bearer $TOKEN"
+    curl -sX DELETE 127.0.0.1:8080/clusters/$CLUSTER/rulings/$RULING -H "Authorization: Bearer $TOKEN"
 
 ## Managing a cluster
 | Request | What it does |
@@ -206,8 +206,9 @@ leaves no ruling that names it.
   and nothing is reported. Events stay within their bounds when others are deleted.
 - With wrong evidence, every bound and every list of what preceded an event is exactly what a slow,
   plain model gets from all the evidence that `/contradictions` doesn't name as set aside.
-- The clocks that it names are just those that the rule in NOTES.md picks. A receipt is disputed
-  just when it leads to its own send, and uptimes are only set aside if they can't all be true.
+- The clocks that it names are just those that the rule in NOTES.md picks. A trusted receipt is
+  disputed just when it leads to its own send, and uptimes are only set aside if they can't all be
+  true.
 - With rulings too, the answers are the model's, and each of the four steps sets aside just what it
   should. So two stated times are only reported if they really disagree.
 - Withdrawing rulings leaves every query's reply as it was before they were made.

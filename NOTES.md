@@ -3,15 +3,16 @@
 ## Open questions
 SPEC.md is a short brief, so these were decided here. The owner may want them otherwise.
 
-- **Is a ruling with another note identical?** It isn't, so that no note is dropped. It's saved as a
-  second ruling, and both have to be withdrawn. An empty note counts as none.
-- **What if a stated time's error reaches outside the years 0000 to 9999?** It's accepted, as a
-  check's is, but that bound can't be written and is `null`. Pulling it in would break rule 3, so
-  rule 11 gives way on that side.
+- **What if an event's only bound, taken as its guess, would show it out of order?** A send that's
+  only known to be by 03:00:01 would be shown after a receipt that's guessed at 03:00:00. Rules 1
+  and 2 come first, so on just those inputs the guess moves off its bound, as far as they need. A
+  guess that's halfway between two bounds never moves. If an event with only a `latest` clashes with
+  a later one that has only an `earliest`, it's the later one that moves.
 
 ## Rules that must always hold
-1. A message is never shown as received before it was sent.
-2. A computer's events keep their order, within a boot and from one boot to the next.
+1. A message is never shown as received before it was sent, by its bounds or by its best guess.
+2. A computer's events keep their order, within a boot and from one boot to the next. So do their
+   best guesses.
 3. If my computers and I told the truth, each event happened between its earliest and latest time.
    The limit is a message whose first send was never posted, or was deleted before both the receipt
    and the resend were posted. The resend then passes for the first, and can date the receipt too
@@ -28,9 +29,12 @@ SPEC.md is a short brief, so these were decided here. The owner may want them ot
 9. If my computers and I told the truth, an outage that definitely overlaps a range really did.
 10. While a sign-up code is set, nobody gets an account without it.
 11. An event's bounds lie within the time that I stated, to the millisecond, unless I'm told that
-    another stated time contradicts it.
+    another stated time contradicts it. If its error reaches outside the years 0000 to 9999, it's
+    accepted, but the bound on that side is `null`, since pulling it in would break rule 3.
 12. What a distrusted check or receipt says changes no event's bounds.
 13. Withdrawing a ruling leaves every answer as if I'd never made it.
+14. An event's best guess is never outside its bounds.
+15. A guess is never taken for evidence, so it changes no bound, count or contradiction.
 
 ## Other rules
 - A bound that no evidence limits is `null`, and never a made-up date.
@@ -45,6 +49,8 @@ SPEC.md is a short brief, so these were decided here. The owner may want them ot
   once.
 - A ruling's `id` is text. A ruling is shown without the optional fields that it wasn't given, apart
   from `error_ms`. Times are compared as instants, so another zone doesn't make another ruling.
+- A ruling with another note is a second ruling, and both have to be withdrawn. An empty note counts
+  as none.
 - In the reply to a stated time, `set_aside` goes by what was saved when the request began.
 - Distrusting a boot's clock names its computer and no event, so it outlasts that boot's events.
 - If a message could only have been received before it was sent, the events are kept, the loop is

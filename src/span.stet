@@ -6,6 +6,8 @@ import ./network { Bound }
 pub data Span { earliest: Moment?, latest: Moment? }
 pub Span is Json { writes_null = true }
 
+pub fn Span.is_unbounded(self) -> Bool { @earliest is none and @latest is none }
+
 // A true time, in nanoseconds since 1970. It may fall between two Moments, or outside them all.
 pub spec data Instant { nanos: Int }
 

@@ -75,6 +75,7 @@ pub data EventView {
   kind: ShownKind,
   earliest: Moment?,
   latest: Moment?,
+  best_guess: Moment?,
   text: Text,
   message: Text?? = none,
   from: Text?? = none,
@@ -143,6 +144,7 @@ pub fn view(state: State, viewer: Viewer, timeline: Timeline, at: Size) -> Event
     kind: shown_kind(timeline, at),
     earliest: timeline.spans[at].earliest,
     latest: timeline.spans[at].latest,
+    best_guess: timeline.best_guess(at),
     text: report.text,
   }
 

@@ -2,6 +2,7 @@
 import ./causality { Causality }
 import ./dating { Dating, is_possible }
 import ./event { Event, EventId, StatedTime }
+import ./guess
 import ./hearing { Hearing }
 import ./honesty { Reality }
 import ./network { Nanos, Trails }
@@ -16,8 +17,10 @@ pub type Timeline {
   pub readonly hearing: Hearing,
   pub readonly dating: Dating,
   pub readonly spans: List<Span>,
+  guesses: List<Moment?>,
 }
   claim @spans.size == @events.size and @causality.describes(@events)
+  claim @guesses.size == @events.size
 
   // A message is never shown as received before it was sent.
   claim every receipt in 0..@events.size {
@@ -104,8 +107,12 @@ pub fn Timeline.new(take events: List<Event>, stated: [StatedTime] = []) -> Time
     }
   }
 
-  Timeline { events, causality, timing, hearing, dating, spans }
+  guesses = guess.best_guesses(spans, causality)
+  Timeline { events, causality, timing, hearing, dating, spans, guesses }
 }
+
+// A guess isn't evidence, so package.stet keeps this to the code that shows an event.
+pub fn Timeline.best_guess(self, at: Size) -> Moment? { @guesses[at] }
 
 pub fn Timeline.find(self, id: EventId) -> Size? { @events.find_where(each => each.id == id) }
 

@@ -165,3 +165,32 @@ pub fn Model.lead(self, from: Size, to: Size) -> i128? {
 
   leads.max()
 }
+
+// Each event's best guess, given its earliest and latest time.
+pub fn guesses(
+  events: [Event],
+  bounds: [(Moment?, Moment?)],
+  left_out: Set<Text>,
+) -> List<Moment?> {
+  positions = List<Size>.filled_by(events.size, at => at)
+  is_cause = positions.map(effect => causes(events, effect, left_out))
+  halfway = bounds.map(((earliest, latest)) => halfway_between(earliest, latest))
+  by_latest = positions.map(at => {
+    latest = bounds[at].1 else return none
+    halfway[at] else {
+      effects = positions.filter(other => is_cause[other][at])
+      (effects.filter_map(other => halfway[other]) + [latest]).min()
+    }
+  })
+
+  positions.map(at => by_latest[at] else {
+    earliest = bounds[at].0 else return none
+    before = positions.filter(other => is_cause[at][other])
+    (before.filter_map(other => by_latest[other]) + [earliest]).max()
+  })
+}
+
+fn halfway_between(earliest: Moment?, latest: Moment?) -> Moment? {
+  (low, high) = (try earliest, try latest)
+  low + 1ms * ((high.ms() - low.ms()) / 2)
+}

@@ -121,6 +121,7 @@ pub data ShownEvent {
   text: Text,
   earliest: Moment?,
   latest: Moment?,
+  best_guess: Moment?,
   send: EventId?,
   set_aside: Bool = false,
   rulings: List<Text>?,
@@ -137,7 +138,7 @@ pub data Events is Json {
 }
 
 pub data EarlierEvent { because: Text, at_least_ms_before: Int, event: ShownEvent }
-pub data Preceding is Json { total: Int, events: List<EarlierEvent> }
+pub data Preceding is Json { of: ShownEvent, total: Int, events: List<EarlierEvent> }
 
 pub data Bounds { earliest: Moment?, latest: Moment? }
 pub data Silence { at_least: Int, at_most: Int? }

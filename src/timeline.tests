@@ -1,3 +1,5 @@
+import random
+import ./model
 import ./samples { exactly, ms, on }
 import ./worlds { garbled_events, honest_world }
 
@@ -66,6 +68,42 @@ test "however wrong the evidence, spans aren't empty and nothing is listed befor
       // A resend may come after the receipt.
       first = events.find_where(each => each.id.computer == from and each.kind == :sent(message))
       expect not listed[position..].any(later => first == later)
+    }
+  }
+}
+
+// Few of its events have a date, so that many have one bound or none.
+fn sparsely_dated(seed: Int, is_garbled: Bool) -> Timeline {
+  var rng = random.stream(seed, 3)
+  var events = if is_garbled { garbled_events(seed, 40) } else { honest_world(seed, 40).events }
+  for edit each in events {
+    if rng.below(4) != 0 { each.posted_by = none }
+    if each.kind is :clock_check(time, _) {
+      each.kind = if rng.below(4) == 0 { :clock_check(time, rng.below(200_000)) } else { :log }
+    }
+  }
+
+  Timeline(events)
+}
+
+fn Timeline.disputed_receipts(self) -> Set<Text> {
+  positions = List<Size>.filled_by(@events.size, at => at).filter(at => @causality.is_disputed[at])
+  Set.of(positions.map(at => "receipt {@events[at].id}"))
+}
+
+test "with few dates, the guesses are the plain model's" (seed: Int, is_garbled: Bool) {
+  timeline = sparsely_dated(seed, is_garbled)
+  bounds = timeline.spans.map(span => (span.earliest, span.latest))
+  expect timeline.guesses == model.guesses(timeline.events, bounds, timeline.disputed_receipts())
+}
+
+test "no guess is outside its bounds, or earlier than a cause's" (seed: Int, is_garbled: Bool) {
+  timeline = sparsely_dated(seed, is_garbled)
+  for at, span in timeline.spans {
+    time = timeline.guesses[at] else continue
+    expect (span.earliest else time) <= time <= (span.latest else time)
+    for other, is_cause in model.causes(timeline.events, at, timeline.disputed_receipts()) {
+      if is_cause and timeline.guesses[other] is some(before) { expect before <= time }
     }
   }
 }

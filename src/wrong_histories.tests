@@ -57,10 +57,14 @@ fn check_answers(served: Served, reported: [Contradiction], plain: Model, left_o
       )
     )
     .is_sorted()
+  bounds = List.filled_by(
+    served.events.size,
+    at => (plain.earliest(happened(at)), plain.latest(happened(at))),
+  )
+  guesses = model.guesses(served.events, bounds, left_out)
   for found in listed.events {
     (shown, at) = (found.event, served.position(found.event.id))
-    expect (shown.earliest, shown.latest)
-      == (plain.earliest(happened(at)), plain.latest(happened(at)))
+    expect (shown.earliest, shown.latest) == bounds[at] and shown.best_guess == guesses[at]
     expect shown.set_aside == left_out.has("clock check {shown.id}")
     is_disputed = left_out.has("receipt {shown.id}")
     send = if is_disputed { none } else { model.first_send(served.events, at) }
@@ -86,6 +90,12 @@ fn check_answers(served: Served, reported: [Contradiction], plain: Model, left_o
   expect preceding.total == expected.size
   expect preceding.events.map(it => (it.event.id, it.because[..], it.at_least_ms_before))
     == expected
+
+  elsewhere =
+    [preceding.of] + preceding.events.map(it => it.event) + reported.flat_map(it => it.events)
+  for shown in elsewhere {
+    expect shown.best_guess == guesses[served.position(shown.id)]
+  }
 }
 
 test "a lone wrong clock is named as set aside, or else all that disagree are, and no other" (

@@ -4,6 +4,7 @@ import server/http
 import ./access { Viewer }
 import ./causality { Causality }
 import ./event { Event, EventId }
+import ./guess { are_in_order }
 import ./hearing
 import ./honesty { Reality }
 import ./losses
@@ -110,7 +111,7 @@ pub fn shown_kind(timeline: Timeline, at: Size) -> ShownKind {
 pub fn view(state: State, viewer: Viewer, timeline: Timeline, at: Size) -> EventView {
   claim result.earliest == timeline.spans[at].earliest
     and result.latest == timeline.spans[at].latest
-  claim result.id == timeline.events[at].id
+  claim result.id == timeline.events[at].id and result.best_guess == timeline.best_guess(at)
 
   // If the evidence that's used is true, it happened between the two times that are shown.
   claim every reality: Reality {
@@ -124,6 +125,7 @@ pub fn view(state: State, viewer: Viewer, timeline: Timeline, at: Size) -> Event
     if result.kind is :received and event.is_first_send(timeline.events, send, at) {
       result.send == some(some(timeline.events[send].id))
         and timeline.spans[send].is_no_later_than(timeline.spans[at])
+        and are_in_order(timeline.best_guess(send), result.best_guess)
     }
   }
 

@@ -22,6 +22,11 @@ pub spec fn Span.is_no_later_than(self, other: Span) -> Bool {
     and (other.latest is not some(theirs) or (@latest is some(mine) and mine <= theirs))
 }
 
+pub spec fn Span.is_in_whole_ms(self) -> Bool {
+  (@earliest is not some(earliest) or earliest.micros() % 1_000 == 0)
+    and (@latest is not some(latest) or latest.micros() % 1_000 == 0)
+}
+
 // The years 0 to 9999, which are all that a timestamp's text can hold.
 const first_ms = -62_167_219_200_000
 const last_ms = 253_402_300_799_999
@@ -43,6 +48,7 @@ spec fn can_write(micros: Int) -> Bool { first_ms * 1_000 <= micros <= last_ms *
 // Rounds outward to whole milliseconds. A bound beyond the years that can be written is loosened to
 // one that can be, or to none.
 pub fn Span.of_bounds(floor: Bound?, ceiling: Bound?) -> Span {
+  claim result.is_in_whole_ms()
   claim if result.earliest is some(shown) {
     floor is some(bound) and shown.micros() * 1_000 <= bound.time
   }

@@ -20,7 +20,6 @@ pub type Timeline {
   guesses: List<Moment?>,
 }
   claim @spans.size == @events.size and @causality.describes(@events)
-  claim @guesses.size == @events.size
 
   // A message is never shown as received before it was sent.
   claim every receipt in 0..@events.size {
@@ -35,6 +34,18 @@ pub type Timeline {
   claim every at in 1..@events.size {
     if @events[at - 1].id.computer == @events[at].id.computer {
       @spans[at - 1].is_no_later_than(@spans[at])
+    }
+  }
+
+  // An event's guess is halfway between its bounds if it has both, and is never outside them.
+  claim @guesses.size == @events.size and every at in 0..@events.size {
+    guess.is_by_rule(@guesses[at], @spans[at]) and guess.is_inside(@guesses[at], @spans[at])
+  }
+
+  // The guesses keep messages and each computer's events in order too.
+  claim every from in 0..@events.size {
+    every to in 0..@events.size {
+      if @causality.leads_to(from, to) { guess.are_in_order(@guesses[from], @guesses[to]) }
     }
   }
 

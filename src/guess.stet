@@ -135,7 +135,6 @@ fn push_on_effects(edit times: [Moment?], spans: [Span], causality: Causality) {
   claim every at in 0..spans.size { follows_causes(at, times, causality) }
 
   for done, at in causality.order {
-    invariant keep_to(times, spans)
     invariant every each in 0..spans.size {
       if causality.rank[each] < done or spans[each].latest is not none {
         follows_causes(each, times, causality)

@@ -75,6 +75,26 @@ before `to` and `came_up.earliest` is after `from`. An end that the range doesn'
 met, and a `null` bound never meets one that it gives. A computer's `definitely_overlapping` counts
 those, over all pages.
 
+### One time for each event
+Wherever an event is shown, it has a `best_guess`. **It's only a guess:** the event may have
+happened anywhere within its bounds, and with only one, any length of time from it. It's the same in
+every query, and nothing is worked out from it.
+
+| The event's bounds | Its `best_guess` |
+|-|-|
+| Both | Halfway between them, or the earlier millisecond if that falls between two |
+| Only `latest` | That bound, or earlier if a halfway guess that has to come after it is earlier |
+| Only `earliest` | That bound, or later if a guess that has to come before it is later |
+| Neither | `null` |
+
+A guess leaves its one bound just far enough that no receipt is guessed before its send, and no
+computer's events are out of order. So a send that's only known to be by 03:00:01, and whose receipt
+is guessed at 03:00:00, is guessed at 03:00:00 too. Several events may then share a time.
+
+Lists go by the bounds, so the guesses needn't rise from one line to the next. Nor do they always
+show the gaps that uptimes give, and an event that preceded another only because of the `clocks` may
+have the later guess.
+
 ## Rulings
 When you know which evidence is wrong, or when something happened, say so with
 `POST /clusters/:id/rulings`. It takes a `kind`, that kind's fields, and a `note` of up to 500 bytes
@@ -148,7 +168,9 @@ from being used.
 A cluster holds 200,000 events. Each query works out the whole timeline, which for a full cluster
 took under a second, and up to three with thousands of contradictions. The worst that was found, with
 100,000 boots whose uptimes all clash, took 12. Those hold with 1,000 rulings too. Once a cluster has
-stated times, stating another or listing the rulings may take as long as a query.
+stated times, stating another or listing the rulings may take as long as a query. Guesses add nothing
+that could be measured, though when they were timed, another cluster whose uptimes all clash took 25
+seconds, both with and without them.
 
 ## What's proved, and what isn't
 The proofs about time start from a cluster's lists of events and stated times, and end at the values
@@ -170,6 +192,11 @@ the reply are only tested.
 - An event's `earliest` is no earlier than its stated time allows, and its `latest` no later, to the
   millisecond, unless that ruling is reported in a `rulings_disagree`. This leaves out an end of the
   stated time that's outside the years 0000 to 9999.
+- An event has a best guess just if it has a bound, and with two, it's halfway as described above.
+  It's never outside its bounds, so long as `earliest` isn't after `latest`. That those two never
+  cross, even with wrong evidence, is only tested.
+- No event is guessed earlier than one from which a chain of messages and same-computer steps leads
+  to it. That a guess leaves its only bound no further than that needs is only tested.
 
 **Proved, if the evidence is true.** That means the events' order, uptimes and trusted messages,
 and each clock and stated time that isn't set aside. It also means that no resend passes for a first
@@ -201,10 +228,14 @@ tested, and an outage's length may be looser than the uptimes allow.
 only a computer's own key adds its events, no event or ruling is edited, and deleting an event
 leaves no ruling that names it.
 
+**Checked by the compiler:** guesses are made from the finished bounds, and outside src/timeline.stet
+only src/history.stet, which shows an event, may ask for one. That they change no bound, count or
+contradiction is tested against a model that works those out with no guesses.
+
 **Only tested.** The first five post made-up histories to the server, and ask its routes.
 - With true evidence, bounds, counts, outages, totals and shared outages fit what really happened,
   and nothing is reported. Events stay within their bounds when others are deleted.
-- With wrong evidence, every bound and every list of what preceded an event is exactly what a slow,
+- With wrong evidence, every bound, guess and list of what preceded an event is exactly what a slow,
   plain model gets from all the evidence that `/contradictions` doesn't name as set aside.
 - The clocks that it names are just those that the rule in NOTES.md picks. A trusted receipt is
   disputed just when it leads to its own send, and uptimes are only set aside if they can't all be

@@ -178,29 +178,32 @@ that a route puts in its reply. Reading those lists from the store, filtering, p
 the reply are only tested.
 
 **Proved, whatever the evidence**
-- Each receipt is paired with the first send of its message, unless it's disputed or that send or
-  its computer is known to have been deleted. Neither of its bounds is then earlier than the send's,
-  and it isn't sorted ahead of it. The same goes for an event and its computer's previous one. The
-  order that breaks ties is checked on every query.
-- A receipt that's recorded as having lost its first send is never shown with one of a later boot or
-  uptime, and one that has lost its sender is shown with none. Keeping that record is only tested.
-- Every event from which a chain of those steps leads to another is listed as preceding it, and no
-  other is put down to their `order`.
+- Each receipt is paired with the first saved send of its message, unless it's disputed, or its own
+  send or sender is known to have been deleted. One that isn't paired may be shown before its send.
+- A paired receipt is never listed before its send, and neither of its bounds is earlier than the
+  send's. The same goes for an event and its computer's previous one. The order that breaks ties is
+  checked on every query.
+- Once the service has recorded that a receipt's send was deleted, it never pairs it with a send of a
+  later boot or uptime, or with any if the sender was deleted. Keeping that record is only tested.
+- An event is listed as preceding another because of their `order` just when a chain of paired
+  messages and same-computer steps leads from it to the other.
 - There's an outage wherever a computer's boot number changes, and nowhere else.
-- Each distrusted check or receipt is turned into a plain log, and no other event is changed. That
-  every query makes its timeline from those, so that what they said changes no bound, is only tested.
+- Distrust erases what a check or a receipt says from the evidence, and touches no other event. That
+  every query does this first, so that what was distrusted changes no bound, is only tested.
 - An event's `earliest` is no earlier than its stated time allows, and its `latest` no later, to the
   millisecond, unless that ruling is reported in a `rulings_disagree`. This leaves out an end of the
   stated time that's outside the years 0000 to 9999.
-- An event has a best guess just if it has a bound, and with two, it's halfway as described above.
-  It's never outside its bounds, so long as `earliest` isn't after `latest`. That those two never
-  cross, even with wrong evidence, is only tested.
-- No event is guessed earlier than one from which a chain of messages and same-computer steps leads
-  to it. That a guess leaves its only bound no further than that needs is only tested.
+- An event has a best guess just if it has a bound. With two bounds, the guess is halfway between
+  them. With one, it's only tested that the guess is that bound, or as near it as the order allows.
+- A guess is never outside its bounds, so long as `earliest` isn't after `latest`. That those two
+  never cross, even with wrong evidence, is only tested.
+- No event is guessed earlier than one that preceded it because of their `order`.
 
-**Proved, if the evidence is true.** That means the events' order, uptimes and trusted messages,
-and each clock and stated time that isn't set aside. It also means that no resend passes for a first
-send that's missing (see NOTES.md). src/honesty.stet defines it.
+**Proved, if the evidence is true.** That means all of the cluster's boot numbers, uptimes (within
+`drift_ppm` and `tick_ms`) and trusted messages, and each clock and stated time that isn't set aside.
+It also means that no receipt is paired with a resend, or with a new computer's send, in place of its
+own (see NOTES.md). src/honesty.stet defines it. So while an `uptimes_disagree` or a `message_loop` is
+reported, don't count on these for any event of the cluster: its answers are then only tested.
 - Each event happened between its earliest and latest time.
 - The number of events that happened in a range is at least `definitely_inside`, and at most that
   plus `possibly_inside`. An event or an outage that's called definitely inside was, and one that's
@@ -208,8 +211,9 @@ send that's missing (see NOTES.md). src/honesty.stet defines it.
 - Whatever is listed as preceding an event came at least `at_least_ms_before` earlier. If that's
   because of the `clocks`, the two weren't simultaneous.
 - Each outage began, ended and lasted within its bounds. A computer that's named in a shared outage
-  was silent for all of it. A total allows for the true lengths of the outages that it's given, if
-  they came one after another.
+  was silent for all of it. Silent means that it has no saved event then, not that it was down.
+- A computer's total silence is within its bounds. That the right outages are added up, in their
+  order, is only tested.
 - If every stated time and every trusted clock was right, none is reported or set aside.
 
 A service whose bounds were all `null` would meet most of those. That an event's are tight is only
@@ -228,9 +232,9 @@ tested, and an outage's length may be looser than the uptimes allow.
 only a computer's own key adds its events, no event or ruling is edited, and deleting an event
 leaves no ruling that names it.
 
-**Checked by the compiler:** guesses are made from the finished bounds, and outside src/timeline.stet
-only src/history.stet, which shows an event, may ask for one. That they change no bound, count or
-contradiction is tested against a model that works those out with no guesses.
+**Checked by the compiler:** only src/timeline.stet makes guesses, and only src/history.stet, which
+shows an event, may ask it for one. That they change no bound, count or contradiction is only tested,
+against a model that works those out with no guesses.
 
 **Only tested.** The first five post made-up histories to the server, and ask its routes.
 - With true evidence, bounds, counts, outages, totals and shared outages fit what really happened,
@@ -245,7 +249,8 @@ contradiction is tested against a model that works those out with no guesses.
 - Withdrawing rulings leaves every query's reply as it was before they were made.
 - No event is listed ahead of one that preceded it because of the `clocks`.
 - Any two computers that were certainly silent together in a range are in one of its shared outages.
-- The solver ends, and stays fast on full clusters that reboot in several patterns.
+- Queries end, and stay fast on full clusters that reboot in several patterns. No test times a full
+  cluster whose uptimes clash, and its queries can time out (see REVIEWS.md).
 - An event is "possibly" inside a range only when its bounds leave that open.
 - An outage is said to definitely overlap a range whenever the rule above says so, and is counted.
 - However sends, receipts and computers are added and deleted, each receipt has the `send` that

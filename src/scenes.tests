@@ -30,6 +30,12 @@ pub fn Home.add_computer(self, name: Str) -> TestClient {
   as_user(name).with_login(@owner.post("{@path}/computers", body), token_at: "key")
 }
 
+// The same, with the default `drift_ppm` and `tick_ms`.
+pub fn Home.add_usual_computer(self, name: Str) -> TestClient {
+  body = json.object().put("name", name).finish()
+  as_user(name).with_login(@owner.post("{@path}/computers", body), token_at: "key")
+}
+
 // Posts events, which are written as JSON objects.
 pub fn post_events(computer: TestClient, events: [Str]) -> scenarios.Reply {
   computer.post("/events", "\{\"events\":[{events.join(",")}]}")

@@ -1,0 +1,121 @@
+// What posting a log again does to the order of the events that have one boot and uptime.
+import json
+import server/scenarios { kill, start, TestClient }
+import ./main
+import ./scenes {
+  checked, column, distrust_event, Home, home_without_clock, post_events, received, sent,
+}
+
+with scenarios
+
+fn listed(home: Home, field: Str) -> List<Text> {
+  column(home.get("/events?limit=1000"), "events", "event.{field}")
+}
+
+// Posts a batch of logs at the uptime 5, with one for each word.
+fn post_words(computer: TestClient, words: Str) -> scenarios.Reply {
+  lines = words.words()
+    .map(word => json.object().put("boot", 1).put("uptime_ms", 5).put("text", word).finish())
+  post_events(computer, lines.map(line => line[..]))
+}
+
+fn delete(home: Home, id: Str) {
+  expect home.owner.delete("{home.path}/events/{id}").status() == 204
+}
+
+const failure = `{"boot":1,"uptime_ms":9000,"kind":"failure","text":"I/O error"}`
+
+test "a failure that was logged twice comes before a later check, once the whole log is posted" {
+  scenarios.run(main.main, () => {
+    home = home_without_clock("ann")
+    (a, check) = (home.add_usual_computer("a"), checked(9_000, "2026-12-01T03:00:00.900Z"))
+    _ = home.owner.patch("{home.path}/computers/a", `{"tick_ms":1000}`)
+    for line in [failure, failure, check[..]] { _ = post_events(a, [line]) }
+
+    ids: List<Text> = ["a:1:9000:0", "a:1:9000:2", "a:1:9000:1"]
+    for added in [1, 0] {
+      saved = post_events(a, [failure, failure, check])
+      expect saved.int_at("added") == added and saved.json_at("ids") == json.encode(ids)
+      kill()
+      start([])
+
+      expect listed(home, "id") == ids
+      for id in ids[..2] { expect home.bounds_of(id) == "02:59:59.899 to 03:00:00.900" }
+      late = home.get("/events?kind=failure&from=2026-12-01T03:00:00.500Z")
+      expect late.int_at("definitely_inside") == 0 and late.int_at("possibly_inside") == 2
+      for at, id in ids {
+        expect column(home.get("/events/{id}/preceding"), "events", "event.id")
+          == ids[..at].reversed()
+      }
+    }
+  })
+}
+
+test "a ruling stays on its event when another is put before that" {
+  scenarios.run(main.main, () => {
+    home = home_without_clock("ann")
+    (a, check) = (home.add_usual_computer("a"), checked(9_000, "2026-12-01T03:00:00.900Z"))
+    for line in [failure, failure, check[..]] { _ = post_events(a, [line]) }
+    ruling = home.rule(distrust_event("a:1:9000:1")).text_at("id")
+    _ = post_events(a, [failure, failure, check])
+    expect listed(home, "kind") == ["failure", "failure", "clock_check"]
+    expect home.field_of("a:1:9000:1", "rulings") == json.encode([ruling])
+    expect home.field_of("a:1:9000:1", "set_aside") == "true"
+    expect not home.get("/events?kind=failure").contains(ruling)
+  })
+}
+
+test "a question that's posted after its answer comes before it, if its batch has both" {
+  was_deleted = each(true, false)
+  scenarios.run(main.main, () => {
+    home = home_without_clock("ann")
+    (a, question, answer) = (home.add_usual_computer("a"), sent(5, "q"), received(5, "b", "r"))
+    _ = post_events(home.add_usual_computer("b"), [received(70, "a", "q"), sent(70, "r")])
+    if was_deleted { delete(home, post_events(a, [question]).text_at("ids.0")) }
+    expect post_events(a, [answer]).text_at("ids.0") == "a:1:5:0"
+    expect post_events(a, [question, answer]).json_at("ids") == `["a:1:5:1","a:1:5:0"]`
+
+    expect listed(home, "id") == ["a:1:5:1", "b:1:70:0", "b:1:70:1", "a:1:5:0"]
+    receipts = home.get("/events?kind=received")
+    expect column(receipts, "events", "event.send") == ["a:1:5:1", "b:1:70:1"]
+    expect receipts.int_at("contradictions") == 0
+  })
+}
+
+test "a saved event is the first line that fits" {
+  scenarios.run(main.main, () => {
+    home = home_without_clock("ann")
+    a = home.add_usual_computer("a")
+    for batch in ["A", "B A"] { _ = post_words(a, batch) }
+    expect listed(home, "text") == ["B", "A"]
+    _ = post_words(a, "A B A")
+    expect listed(home, "text") == ["A", "B", "A"] and listed(home, "id")[2] == "a:1:5:0"
+    _ = post_words(a, "A A B A A")
+    expect listed(home, "id") == ["a:1:5:2", "a:1:5:3", "a:1:5:1", "a:1:5:0", "a:1:5:4"]
+  })
+}
+
+test "a batch settles no order if it lacks a saved event, or has them in another order" {
+  steps: List<(Str, Str)> = each(
+    [("A C", "A C"), ("B A", "A C B"), ("A C B A", "A C B A")],
+    [("A B", "A B"), ("B A", "A B"), ("C B A", "A B C")],
+  )
+  scenarios.run(main.main, () => {
+    home = home_without_clock("ann")
+    a = home.add_usual_computer("a")
+    for (batch, expected) in steps {
+      _ = post_words(a, batch)
+      expect listed(home, "text").join(" ") == expected
+    }
+  })
+}
+
+test "a deleted event that's posted again alone goes last" {
+  scenarios.run(main.main, () => {
+    home = home_without_clock("ann")
+    a = home.add_usual_computer("a")
+    delete(home, post_words(a, "A B").text_at("ids.0"))
+    _ = post_words(a, "A")
+    expect listed(home, "text") == ["B", "A"]
+  })
+}

@@ -22,18 +22,20 @@ data Receipt {
   is_sender_gone: Bool = false,
 }
 
+// The sends of one boot and uptime are listed in the order that they happened.
 data Lists { sends: List<Send> = [], receipts: List<Receipt> = [] }
 
 fn instant(id: EventId) -> (Int, Int) { (id.boot, id.uptime_ms) }
 
 fn Lists.ids(self) -> List<EventId> {
-  (@sends.map(each => each.id) + @receipts.map(each => each.id)).sorted()
+  (@sends.map(each => each.id) + @receipts.map(each => each.id)).sorted_by(id => instant(id))
 }
 
 fn Lists.first_saved(self, receipt: Receipt) -> Send? {
   @sends
     .filter(each => each.id.computer == receipt.from and each.message == receipt.message)
-    .min_by(each => each.id)
+    .sorted_by(each => instant(each.id))
+    .first()
 }
 
 fn Lists.send_of(self, receipt: Receipt) -> EventId? {
@@ -54,8 +56,9 @@ fn Lists.delete(edit self, id: EventId) {
 
   if @sends.find_where(each => each.id == id) is some(at) {
     gone = @sends.remove(at)
-    for edit each in @sends {
-      if each.id.computer == id.computer and each.message == gone.message and each.id > id {
+    for other, edit each in @sends {
+      is_later = (instant(each.id), other) >= (instant(id), at)
+      if each.id.computer == id.computer and each.message == gone.message and is_later {
         each.is_resend = true
       }
     }
@@ -77,6 +80,27 @@ fn Trial.post(edit self, name: Str, take fields: json.Writer) -> EventId? {
   @add_if_missing(name)
   saved = post_events(@computers[name], [fields.finish()])
   if saved.int_at("added") == 0 { none } else { EventId.read(saved.text_at("ids.0")) }
+}
+
+fn Send.to_json(self) -> Text {
+  json.object()
+    .put("boot", @id.boot)
+    .put("uptime_ms", @id.uptime_ms)
+    .put("kind", "sent")
+    .put("message", @message)
+    .put("text", @text)
+    .finish()
+}
+
+// Posts a new send just before the one at `at`, in a batch with all the others of that uptime.
+fn Trial.insert_send(edit self, at: Size, message: Str, text: Str) {
+  next = copy @lists.sends[at].id
+  @lists.sends.insert(at, Send { id: next, message, text })
+  batch = @lists.sends.filter(each => EventId { ..each.id, tie: next.tie } == next)
+  lines = batch.map(each => each.to_json())
+  saved = post_events(@computers[next.computer], lines.map(line => line[..]))
+  new = batch.find_where(each => each.id == next) else panic("it's in its batch")
+  @lists.sends[at].id = EventId.read(saved.text_at("ids.{new}")) else panic("it isn't an id")
 }
 
 fn Trial.delete_before(edit self, name: Str, boot: Int, uptime_ms: Int) {
@@ -107,7 +131,7 @@ fn Trial.step(edit self, edit rng: random.Rng) {
   (sender, message) = (either(edit rng, "a", "b"), either(edit rng, "x", "y"))
   (boot, uptime_ms, text) = (rng.below(2), rng.below(2), either(edit rng, "", "again"))
   fields = json.object().put("uptime_ms", uptime_ms).put("message", message).put("text", text)
-  match rng.below(17) {
+  match rng.below(22) {
     0..=5 => {
       id = @post(sender, fields.put("boot", boot).put("kind", "sent")) else return
       @lists.sends.push(Send { id, message, text })
@@ -125,6 +149,11 @@ fn Trial.step(edit self, edit rng: random.Rng) {
     }
     13..=14 => @delete_before(sender, rng.below(3), uptime_ms)
     15 => @delete_computer(sender)
+    16..=20 => {
+      at = rng.below(@lists.sends.size + 1)
+      next = @lists.sends.get(at) else return
+      if next.message != message or next.text != text { @insert_send(at, message, text) }
+    }
     else => {
       power_loss()
       start([])
@@ -139,7 +168,7 @@ test "a receipt's send is that of the plain lists, and no row outlasts the event
     for name in ["a", "b"] { trial.add_if_missing(name) }
     rows_at_first = keyed_rows()
 
-    for _ in 0..50 {
+    for _ in 0..65 {
       trial.step(edit rng)
       shown = json.decode<Events>(home.get("/events?kind=received").body).events
       expect Map.of(shown, found => (found.event.id, found.event.send))

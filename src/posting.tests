@@ -1,3 +1,4 @@
+import random
 import tasks
 import time
 import server/scenarios { anonymous, as_user, power_loss, start }
@@ -156,9 +157,12 @@ type Lines = List<Logged> where it.size <= 4
 type Step = post(Lines) | delete(uptime_ms: Few, tie: Few) | lose_power
 type Steps = List<Step> where it.size <= 10
 
-data Kept { logged: Logged, tie: Int }
+// `place` orders the events of one uptime, and a deleted one leaves a gap.
+data Kept { logged: Logged, place: Int, tie: Int? = none }
 
-fn Kept.id(self) -> Text { "pi:1:{@logged.uptime_ms}:{@tie}" }
+fn Kept.id(self) -> Text {
+  "pi:1:{@logged.uptime_ms}:{@tie else panic("it's been numbered")}"
+}
 
 // The nth copy of a line in a batch stands for the nth that's kept, and is new if there's none.
 fn place_last(kept: [Kept], lines: [Logged]) -> List<Kept> {
@@ -166,7 +170,7 @@ fn place_last(kept: [Kept], lines: [Logged]) -> List<Kept> {
   for at, logged in lines {
     nth = lines[..at].count(earlier => earlier == logged)
     if all.count(each => each.logged == logged) == nth {
-      all.push(Kept { logged, tie: (all.map(each => each.tie).max() else -1) + 1 })
+      all.push(Kept { logged, place: (all.map(each => each.place).max() else -1) + 1 })
     }
 
     placed.push(all.filter(each => each.logged == logged)[nth])
@@ -175,32 +179,87 @@ fn place_last(kept: [Kept], lines: [Logged]) -> List<Kept> {
   placed
 }
 
-// If that's out of order, they go in the first run of ties that adds as many, and replaces none.
+// If that's out of order, they go in the first run of places that adds as many, and replaces none.
 fn place(kept: [Kept], lines: [Logged]) -> List<Kept> {
   last = place_last(kept, lines)
-  if last.map(each => each.tie).is_sorted() { return last }
-  for first in 0..kept[kept.size - 1].tie + 1 {
-    run = List.filled_by(lines.size, i => Kept { logged: lines[i], tie: first + i })
+  if last.map(each => each.place).is_sorted() { return last }
+  for first in 0..kept[kept.size - 1].place + 1 {
+    run = List.filled_by(lines.size, i => {
+      tie = kept.first_where(each => each.place == first + i)?.tie
+      Kept { logged: lines[i], place: first + i, tie }
+    })
+
     new = run.filter(each => not kept.has(each))
-    is_free = new.all(each => not kept.any(other => other.tie == each.tie))
+    is_free = new.all(each => each.tie is none)
     if is_free and new.size == last.count(each => not kept.has(each)) { return run }
   }
 
   last
 }
 
+// If the batch has all that's kept, in its order, each new line is squeezed in where the batch has
+// it. Returns none for any other batch.
+fn settle(kept: [Kept], lines: [Logged]) -> List<Kept>? {
+  var all = copy kept
+  for at, logged in lines {
+    if all.get(at)?.logged == logged { continue }
+    free = if at == 0 { 0 } else { all[at - 1].place + 1 }
+    if all.get(at)?.place == free {
+      for edit later in all[at..] { later.place += 1 }
+    }
+
+    all.insert(at, Kept { logged, place: free })
+  }
+
+  if all.size > lines.size { return none }
+  usual = place(kept, lines).map(each => each.place)
+  if usual.is_sorted() {
+    List.filled_by(all.size, i => Kept { ..all[i], place: usual[i] })
+  } else {
+    all
+  }
+}
+
+// A new event's tie is the first free one from its place on.
+fn number(take placed: List<Kept>, kept: [Kept]) -> List<Kept> {
+  for at in 0..placed.size {
+    if placed[at].tie is not none { continue }
+    var tie = placed[at].place
+    while (kept + placed).any(each => each.tie == tie) { tie += 1 }
+    placed[at].tie = tie
+  }
+
+  placed
+}
+
 fn post_to_list(edit kept: List<Kept>, lines: [Logged]) -> List<Text> {
   var by_uptime = List.filled_by(2, ms => {
-    place(kept.filter(it => it.logged.uptime_ms == ms), lines.filter(it => it.uptime_ms == ms))
+    (own, batch) =
+      (kept.filter(it => it.logged.uptime_ms == ms), lines.filter(it => it.uptime_ms == ms))
+    number(settle(own, batch) else place(own, batch), own)
   })
 
   placed = lines.map(logged => by_uptime[logged.uptime_ms].remove(0))
-  for each in placed { kept.push_unique(each) }
-  kept.sort_by(each => each.tie)
-  placed.map(each => each.id())
+  ids = placed.map(each => each.id())
+  kept = (kept.filter(each => not ids.has(each.id())) + placed).sorted_by(each => each.place)
+  ids
 }
 
 test "the events are those of a plain list, however they're repeated and deleted" (steps: Steps) {
+  compare_with_list(steps)
+}
+
+// Batches that grow are the likeliest to have all that's saved.
+test "so are those of one uptime, as longer and longer batches are posted" (seed: Int) {
+  var rng = random.new(seed)
+  compare_with_list(List<Step>.filled_by(10, done => {
+    if rng.below(3) == 0 { return :delete(0, rng.below(2)) }
+    size = 1 + rng.below(min(done + 1, 4))
+    :post(List.filled_by(size, _ => Logged { uptime_ms: 0, word: rng.below(2) }))
+  }))
+}
+
+fn compare_with_list(steps: Steps) {
   scenarios.run(main.main, () => {
     home = new_home("ann")
     pi = home.add_computer("pi")

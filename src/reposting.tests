@@ -119,3 +119,22 @@ test "a deleted event that's posted again alone goes last" {
     expect listed(home, "text") == ["B", "A"]
   })
 }
+
+// Tries every log of four lines, and every way to split it.
+test "a log that's posted in any batches and then whole is just that log, and its ids last" {
+  log = List<Text>.filled_by(4, at => if at == 0 { "A" } else { each("A", "B", "C") })
+  gaps = List<Text>.filled_by(3, _ => each(" ", ","))
+  batches: Text = "{log[0]}{gaps[0]}{log[1]}{gaps[1]}{log[2]}{gaps[2]}{log[3]}"
+  scenarios.run(main.main, () => {
+    home = home_without_clock("ann")
+    a = home.add_usual_computer("a")
+    for batch in batches.split(',') { _ = post_words(a, batch) }
+    (old_ids, old_texts) = (listed(home, "id"), listed(home, "text"))
+
+    whole = post_words(a, log.join(" "))
+    ids = listed(home, "id")
+    expect listed(home, "text") == log and whole.json_at("ids") == json.encode(ids)
+    expect ids.filter(id => old_ids.has(id)) == old_ids
+    expect old_ids.filter_map(id => log[try ids.find(id)]) == old_texts
+  })
+}

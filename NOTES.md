@@ -35,6 +35,9 @@ SPEC.md is a short brief, so these were decided here. The owner may want them ot
 13. Withdrawing a ruling leaves every answer as if I'd never made it.
 14. An event's best guess is never outside its bounds.
 15. A guess is never taken for evidence, so it changes no bound, count or contradiction.
+16. If a computer posts its log in order, in any batches, and then posts it whole in one batch, I see
+    just that log, in that order.
+17. An id names the same event until I delete that event.
 
 ## Other rules
 - A bound that no evidence limits is `null`, and never a made-up date.
@@ -56,8 +59,11 @@ SPEC.md is a short brief, so these were decided here. The owner may want them ot
 - If a message could only have been received before it was sent, the events are kept, the loop is
   reported, and its receipts are shown as disputed, not as receipts.
 - Computers don't number their events, so those with the same boot and uptime are in the order that
-  they were posted. One that's identical to an event from an earlier batch is taken for a repeat,
-  but two in one batch are both kept.
+  they were posted, until a batch that has them all settles it. One that's identical to an event from
+  an earlier batch is taken for a repeat, but two in one batch are both kept.
+- A saved event that a batch moves along may stand for a later copy of its line. So to keep rule 3,
+  the service's clock dates it a tick after its first posting, or by that batch if that's sooner.
+- A new event may get the id of a deleted one with its boot and uptime.
 - A time is cut to microseconds, and a leap second is read as the second after it. A check that's
   then outside the years 0000 to 9999 is refused. If an earlier version saved one, it's still used
   and shown as it is, until the owner deletes it.
@@ -89,8 +95,8 @@ SPEC.md is a short brief, so these were decided here. The owner may want them ot
 - A shared outage is the stretch that the most computers share, of the outages that certainly overlap
   the range. A computer that hasn't come back is in none.
 - Deleting an event also deletes its evidence, so other events' bounds may widen. If its computer
-  posts it again, it comes back. It goes last among those with its uptime, unless its batch has a
-  later one of those, which shows where it was.
+  posts it again, it comes back. It goes last among those with its uptime, unless its batch settles
+  their order, or is an unbroken run of them that shows which gap it left.
 - Deleting works when the store is full, but one request may then delete far fewer old events, most
   of all if they're sends whose receipts are kept. A full disk allows it until the store's reserve
   of about a megabyte runs out.

@@ -45,6 +45,19 @@ Events aren't numbered, so post those that have the same uptime in the order tha
 a true receipt may be disputed. A line that's logged twice at one uptime is kept once, unless both
 copies are in one batch.
 
+When a batch has all that's saved at a boot and uptime, in the saved order, that uptime's events end
+up in the batch's order. So if a computer posts its log in order, in any batches, and then whole in
+one, you see just that log. Saved events keep their ids, their rulings and their order among
+themselves, so an id's last number needn't show its place. That has limits:
+- If several identical lines could be the saved one, it's the first that fits. The batches [A] and
+  [B, A] list B, A, even if the log was A, B, A. Posting that whole puts a new A first, and any
+  ruling on the saved one stays with the last.
+- A batch that lacks a saved event of that uptime, or has them in another order, settles nothing.
+  Its new events go last, unless it shows that they fill a gap that deleted ones left. So [A, C] and
+  [B, A] list A, C, B, and a deleted event that's posted again alone goes last.
+- No batch can mend saved events that are out of order, such as those that an earlier version
+  misplaced. Delete the misplaced ones, and post the log again.
+
 A receipt is dated by the first `sent` of its message. If you delete that, the receipts that you
 have keep a `send` of `null` until it's posted again, or an earlier one is. But if the first send
 was never posted, or was deleted before both the receipt and a resend were posted, the resend passes
@@ -229,8 +242,8 @@ tested, and an outage's length may be looser than the uptimes allow.
   passes just for that code. Reading the two codes from the setting and the request is only tested.
 
 **Checked on every change:** only the owner changes a cluster, invites, rules or deletes events,
-only a computer's own key adds its events, no event or ruling is edited, and deleting an event
-leaves no ruling that names it.
+only a computer's own key adds or moves its events, no event or ruling is edited, and deleting an
+event leaves no ruling that names it.
 
 **Checked by the compiler:** only src/timeline.stet makes guesses, and only src/history.stet, which
 shows an event, may ask it for one. That they change no bound, count or contradiction is only tested,
@@ -253,8 +266,9 @@ against a model that works those out with no guesses.
   cluster whose uptimes clash, and its queries can time out (see REVIEWS.md).
 - An event is "possibly" inside a range only when its bounds leave that open.
 - An outage is said to definitely overlap a range whenever the rule above says so, and is counted.
-- However sends, receipts and computers are added and deleted, each receipt has the `send` that
-  plain lists give it, and deleting every event leaves no row behind. Deleting works with a full
+- A log that's posted in order and then whole is listed as just that log, and no id changes its event.
+- However sends, receipts and computers are added, moved and deleted, each receipt has the `send`
+  that plain lists give it, and deleting every event leaves no row behind. Deleting works with a full
   store.
 - A contradiction's pages together are all of its events.
 - A clock check or a stated time is accepted just if it's in the years 0000 to 9999.

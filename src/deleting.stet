@@ -10,7 +10,7 @@ import server/verbs { Verbs }
 import ./access
 import ./event { BootNumber, EventId, Name, UptimeMs }
 import ./losses
-import ./state { database, event_key, State }
+import ./state { database, event_key, instant_of, State }
 
 // Other writers wait for a change, so one doesn't delete more events than this.
 const events_per_change = 10_000
@@ -100,7 +100,14 @@ fn delete_before(
   owner = access.owner_for(state, tx, cluster)
   _ = owner.computer(state, name)
   end = (cluster, name, cutoff.before_boot, cutoff.before_uptime_ms)
-  keys = state.events.all().under((cluster, name)).before(end).limit(limit + 1).keys()
+  var keys = state.events.all().under((cluster, name)).before(end).limit(limit + 1).keys()
+
+  // The limit may fall among one uptime's events, whose oldest needn't have the first keys.
+  if copy keys.last() is some(last) {
+    keys.append(state.events.all().under(instant_of(last)).after(last).keys())
+  }
+
+  keys.sort_by(key => owner.order_of(state, key))
   doomed = keys.first_items(limit)
   losses.remove_events(edit state, owner, doomed)
   tx.allow_when_full()
@@ -146,6 +153,7 @@ fn close_cluster(edit state: State, edit tx: Tx, cluster: Str) {
     invitations: _,
     computers: _,
     events: _,
+    moves: _,
     orphaned_resends: _,
     deleted_sends: _,
     deleted_computers: _,
@@ -166,6 +174,7 @@ fn close_cluster(edit state: State, edit tx: Tx, cluster: Str) {
 fn purge(edit state: State, edit tx: Tx, cluster: Str) {
   _ = state.rulings.remove_range(:under(cluster))
   _ = state.events.remove_range(:under(cluster), events_when_memory_is_short)
+  _ = state.moves.remove_range(:under(cluster), events_when_memory_is_short)
   _ = state.orphaned_resends.remove_range(:under(cluster), events_when_memory_is_short)
   _ = state.deleted_sends.remove_range(:under(cluster), events_when_memory_is_short)
   _ = state.deleted_computers.remove_range(:under(cluster), events_when_memory_is_short)

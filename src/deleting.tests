@@ -8,7 +8,7 @@ import ./scenes {
   accept_code, checked, column, distrust_clock, distrust_event, home_without_clock, new_home,
   post_events, power_cut, received, sent, sign_up,
 }
-import ./state { Report, SavedEvent }
+import ./state { Computer, Move, Report, SavedEvent }
 
 with scenarios
 
@@ -237,6 +237,26 @@ test "a deleted cluster's events are purged in steps, and no others are" {
     and state.deleted_computers.size() == 0
     and state.purges.size() == 0
   expect state.rulings.all().keys() == [("c2", "r")]
+}
+
+test "a deletion that stops among one uptime's events takes the oldest, whatever their ids" {
+  var state = State {}, tx = saved_state.fake_tx("ann", Moment.epoch())
+  state.roles.put(("c", "ann"), :owner)
+  counter = event.Counter { drift_ppm: 0, tick_ms: 1 }
+  state.computers.put(("c", "pi"), Private("c", Computer { counter, key_id: "k" }))
+  saved = SavedEvent { report: Report { kind: :sent("m"), text: "" }, posted_at: Moment.epoch() }
+  for tie in 0..4 {
+    state.events.put(("c", "pi", 1, 5, tie), Private("c", saved))
+    state.moves.put(("c", "pi", 1, 5, tie), Private("c", Move {
+      place: 3 - tie,
+      posted_at: tx.now,
+    }))
+  }
+
+  expect delete_before(edit state, edit tx, "c", "pi", Cutoff { before_boot: 2 }, 1)
+    == Deleted { deleted: 1, has_more: true }
+  expect state.events.all().keys().map(key => Int(key.4)) == [0, 1, 2]
+  expect state.orphaned_resends.all().keys() == [("c", "pi", 1, 5, 2)]
 }
 
 fn post_many(computer: TestClient, count: Int, event: fn(Int) -> Text) {

@@ -12,12 +12,23 @@ pub type BootNumber = Int where 0 <= it <= 1_000_000_000_000_000
 // Up to 31 years, so that it fits in an Int as nanoseconds.
 pub type UptimeMs = Int where 0 <= it <= 1_000_000_000_000
 
-// Numbers the events of one boot that have the same uptime, in the order that they were posted.
-pub type Tie = Int where 0 <= it < 1_000
+pub const max_per_uptime = 1_000
 
-// Ids sort in the order that each computer's events happened. As text, one is like "pi:3:1500:0".
+// Tells apart the events of one boot that have the same uptime.
+pub type Tie = Int where 0 <= it < max_per_uptime
+
+// Puts those events in order. An event's place is its tie, unless a batch has moved it.
+pub type Place = Int where 0 <= it < max_per_uptime
+
+// As text, one is like "pi:3:1500:0".
 pub data EventId { computer: Name, boot: BootNumber, uptime_ms: UptimeMs, tie: Tie }
 pub EventId is Ordered
+
+// Goes by computer, boot and uptime, since a tie needn't show an event's place.
+pub fn EventId.is_before(self, other: EventId) -> Bool {
+  if @computer != other.computer { return @computer < other.computer }
+  (@boot, @uptime_ms) < (other.boot, other.uptime_ms)
+}
 
 pub EventId is Shown {
   fn text(self) -> Text { "{@computer}:{@boot}:{@uptime_ms}:{@tie}" }
@@ -96,8 +107,9 @@ pub fn Event.distrust(edit self) {
 // By the ruling with this id, the event at the position `at` happened within `error_ms` of `time`.
 pub data StatedTime { ruling: Text, at: Size, time: Moment, error_ms: ErrorMs }
 
+// Events with the same boot and uptime are taken to have happened in the order that they're listed.
 pub fn is_in_order(events: [Event]) -> Bool {
-  every i in 1..events.size { events[i - 1].id < events[i].id }
+  every i in 1..events.size { not events[i].id.is_before(events[i - 1].id) }
 }
 
 spec fn is_send_of(events: [Event], send: Int, receipt: Int) -> Bool {

@@ -6,9 +6,9 @@
 import sha256
 import xxh
 import server/private_rows { Private }
-import ./access { Viewer }
+import ./access { Order, Viewer }
 import ./event { DeletedSend, Loss, Name }
-import ./state { Deletion, Era, EventKey, MessageKey, Report, SavedEvent, State }
+import ./state { Deletion, Era, EventKey, instant_of, MessageKey, Report, SavedEvent, State }
 
 // Its sender, and its id.
 type Message = (Name, Text)
@@ -61,9 +61,10 @@ fn forget_computers(edit state: State, owner: Viewer, take deleted: Map<Name, Er
   for name, _ in deleted { state.deleted_computers.remove((owner.cluster_id(), name)) }
 }
 
-// Removes a run of one computer's events, and the rulings that name them.
+// Removes a run of one computer's events, given in their order, and the rulings that name them.
 pub fn remove_events(edit state: State, owner: Viewer, keys: [EventKey]) {
   (first, last) = (keys.first() else return, keys[keys.size - 1])
+  (start, end) = (owner.order_of(state, first), owner.order_of(state, last))
   var sends = Map<Message, DeletedSend>(), changed = Set<Message>(), senders = Map<Name, Era>()
   for key in keys {
     (cluster, computer, boot, uptime_ms, _) = key
@@ -84,12 +85,13 @@ pub fn remove_events(edit state: State, owner: Viewer, keys: [EventKey]) {
     }
 
     state.events.remove(key)
+    state.moves.remove(key)
     state.orphaned_resends.remove(key)
     for id in state.rulings_naming(key) { state.rulings.remove((cluster, id)) }
   }
 
-  orphan_resends(edit state, owner, Set.of(sends.map((message, _) => message.1)), last)
-  keep_first_sends(state, owner, edit sends, first)
+  orphan_resends(edit state, owner, Set.of(sends.map((message, _) => message.1)), last, end)
+  keep_first_sends(state, owner, edit sends, first, start)
   changed.extend(sends.keys())
   save_deletions(edit state, owner, sends, changed)
   forget_computers(edit state, owner, senders)
@@ -97,14 +99,20 @@ pub fn remove_events(edit state: State, owner: Viewer, keys: [EventKey]) {
 
 // Marks the next send of each message, or it would pass for the first to a receipt that's posted
 // later.
-fn orphan_resends(edit state: State, owner: Viewer, take ids: Set<Text>, last: EventKey) {
-  for row in state.events.all().under((last.0, last.1)).after(last) {
-    if ids.is_empty() { break }
+fn orphan_resends(edit state: State, owner: Viewer, ids: Set<Text>, last: EventKey, end: Order) {
+  if ids.is_empty() { return }
+  var next = Map<Text, (Order, EventKey)>()
+  for row in state.events.all().under((last.0, last.1)).from(instant_of(last)) {
     stored = row.value()
-    if owner.open(stored).report.kind is :sent(id) and ids.swap_remove(id) {
-      state.orphaned_resends.put(row.key(), ())
+    :sent(id) = owner.open(stored).report.kind else continue
+    if not ids.has(id) { continue }
+    order = owner.order_of(state, row.key())
+    if order > end and (next.get(id) is not some((found, _)) or order < found) {
+      next[id] = (order, row.key())
     }
   }
+
+  for _, (_, key) in next { state.orphaned_resends.put(key, ()) }
 }
 
 // A receipt loses nothing if an earlier send of its message is still saved.
@@ -113,11 +121,17 @@ fn keep_first_sends(
   owner: Viewer,
   edit sends: Map<Message, DeletedSend>,
   first: EventKey,
+  start: Order,
 ) {
-  for row in state.events.all().under((first.0, first.1)).before(first) {
+  (cluster, computer, boot, uptime_ms, _) = first
+  rows = state.events.all().under((cluster, computer))
+  for row in rows.through((cluster, computer, boot, uptime_ms, event.max_per_uptime - 1)) {
     if sends.is_empty() { break }
     stored = row.value()
-    if owner.open(stored).report.kind is :sent(id) { _ = sends.swap_remove((first.1, id)) }
+    :sent(id) = owner.open(stored).report.kind else continue
+    if sends.has((computer, id)) and owner.order_of(state, row.key()) < start {
+      _ = sends.swap_remove((computer, id))
+    }
   }
 }
 

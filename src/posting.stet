@@ -7,8 +7,9 @@ import server/saved_state { Tx }
 import server/verbs { Verbs }
 import ./access { Poster }
 import ./event { BootNumber, ErrorMs, EventId, Kind, KindName, MessageId, Name, Tie, UptimeMs }
+import ./placing { Spot }
 import ./span { WritableTime }
-import ./state { database, event_key, EventText, Report, SavedEvent, State }
+import ./state { database, event_key, EventText, Move, Report, SavedEvent, State }
 
 pub const max_events_per_cluster = 200_000
 
@@ -83,62 +84,28 @@ fn save(edit state: State, tx: Tx, poster: Poster, events: [NewEvent]) -> Saved 
 
   cluster = poster.cluster_id()
   for (boot, uptime_ms), positions in instants {
-    kept = Map.of_pairs(poster.reports_at(state, boot, uptime_ms))
-    ties = ties_for(positions.map(at => reports[at]), kept)
+    kept = poster.kept_at(state, boot, uptime_ms)
+    spots = placing.spots_for(positions.map(at => reports[at]), kept)
+      else fail error.conflict("too many events have the same boot and uptime", code: "over_quota")
+    old_places = Map.of(kept, each => (each.tie, each.place))
     for i, at in positions {
-      tie = Tie.of(ties[i]) else fail error.conflict(
-        "too many events have the same boot and uptime",
-        code: "over_quota",
-      )
+      Spot { tie, place } = spots[i]
       saved.ids[at].tie = tie
-      if kept.has(tie) { continue }
-      state.events.insert(
-        event_key(cluster, saved.ids[at]),
-        Private(cluster, SavedEvent { report: reports[at], posted_at: tx.now, era: state.era }),
-      )
+      key = event_key(cluster, saved.ids[at])
+      if place != (old_places.get(tie) else tie) {
+        state.moves.put(key, Private(cluster, Move { place, posted_at: tx.now }))
+      }
+
+      if old_places.has(tie) { continue }
+      state.events.insert(key, Private(cluster, SavedEvent {
+        report: reports[at],
+        posted_at: tx.now,
+        era: state.era,
+      }))
+
       saved.added += 1
     }
   }
 
   saved
-}
-
-// Numbers a batch's events that have one boot and uptime. `kept` is what's saved there, by tie.
-// Each of those stands for just one of the batch, which keeps both copies of a line that was logged
-// twice in one tick.
-fn ties_for(batch: [Report], kept: Map<Tie, Report>) -> List<Int> {
-  var unmatched = kept.keys(), ties = List<Int>(), added = 0
-  end = if unmatched.last() is some(tie) { tie + 1 } else { 0 }
-  for report in batch {
-    if unmatched.find_where(tie => kept[tie] == report) is some(at) {
-      ties.push(unmatched.remove(at))
-    } else {
-      ties.push(end + added)
-      added += 1
-    }
-  }
-
-  if ties.is_sorted() { return ties }
-
-  // That would break the batch's order, so look for where it was saved before. Some of its
-  // events may have been deleted since.
-  for first in 0..end {
-    if repeats_from(first, batch, kept) == batch.size - added {
-      return List.filled_by(batch.size, i => first + i)
-    }
-  }
-
-  ties
-}
-
-// How many of the batch are repeats if it's numbered from `first`, or none if it doesn't fit there.
-fn repeats_from(first: Int, batch: [Report], kept: Map<Tie, Report>) -> Int? {
-  var repeats = 0
-  for i, report in batch {
-    saved = kept.get(try Tie.of(first + i)) else continue
-    if saved != report { return none }
-    repeats += 1
-  }
-
-  repeats
 }

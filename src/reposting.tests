@@ -1,10 +1,13 @@
 // What posting a log again does to the order of the events that have one boot and uptime.
 import json
-import server/scenarios { kill, start, TestClient }
+import tasks
+import time
+import server/scenarios { kill, start, stored_rows, TestClient, wait }
 import ./main
 import ./scenes {
-  checked, column, distrust_event, Home, home_without_clock, post_events, received, sent,
+  checked, column, distrust_event, Home, home_without_clock, new_home, post_events, received, sent,
 }
+import ./served
 
 with scenarios
 
@@ -117,6 +120,62 @@ test "a deleted event that's posted again alone goes last" {
     delete(home, post_words(a, "A B").text_at("ids.0"))
     _ = post_words(a, "A")
     expect listed(home, "text") == ["B", "A"]
+  })
+}
+
+test "a deleted event comes back where its batch shows, though others have been moved" {
+  scenarios.run(main.main, () => {
+    home = home_without_clock("ann")
+    a = home.add_usual_computer("a")
+    delete(home, post_words(a, "B C D").text_at("ids.1"))
+    for batch in ["A B D", "C D"] { _ = post_words(a, batch) }
+    expect listed(home, "text") == ["A", "B", "C", "D"]
+
+    expect home.owner.delete(home.path).status() == 204
+    wait(1m)
+    expect stored_rows("moves").is_empty()
+  })
+}
+
+test "a full uptime takes a batch's order too, and each of its events has its own id" {
+  scenarios.run(main.main, () => {
+    home = home_without_clock("ann")
+    (a, words) = (home.add_usual_computer("a"), List<Text>.filled_by(1_000, i => "{i}"))
+    delete(home, post_words(a, words.join(" ")).text_at("ids.0"))
+    log = words[1..500] + ["new"] + words[500..]
+    expect post_words(a, log.join(" ")).text_at("ids.499") == "a:1:5:0"
+    expect json.decode<served.Events>(home.get("/events?limit=1000").body).events
+        .map(found => found.event.text)
+      == log
+    expect post_words(a, "more").status() == 409
+  })
+}
+
+test "an event isn't dated by the posting of a line that it's later put before" {
+  scenarios.run(main.main, () => {
+    home = new_home("ann")
+    a = home.add_usual_computer("a")
+    _ = home.owner.patch("{home.path}/computers/a", `{"tick_ms":60000}`)
+    _ = post_words(a, "A")
+    wait(59s)
+    happened = Clock.now()
+    wait(1h)
+    id = post_words(a, "B A").text_at("ids.0")
+    shown = home.get("/events/{id}/preceding").text_at("of.latest")
+    expect time.parse(shown) is some(latest) and happened <= latest < happened + 4s
+  })
+}
+
+// Each run has a different fault, such as a power cut, and another order of the posts.
+test "whatever fails, posts that race to put a log in order leave it in order" {
+  scenarios.run(main.main, () => {
+    home = new_home("ann")
+    a = home.add_usual_computer("a")
+    _ = post_words(a, "C")
+    _ = simulate(() => tasks.map_index(2, i => post_words(a, ["B C", "A B C"][i])))
+    expect listed(home, "text").is_sorted() and listed(home, "id").last() == "a:1:5:0"
+    _ = post_words(a, "A B C")
+    expect listed(home, "text") == ["A", "B", "C"]
   })
 }
 

@@ -30,10 +30,13 @@ pub fn subjects_of(id: EventId, kind: event.Kind) -> List<Text> {
   ["{id}", "{id.computer}:{id.boot}", id.computer]
 }
 
-// This is `event.is_in_order` for every pair, which is what a binary search needs.
+// This is `event.is_in_order` for every pair, which is what a binary search needs. No id is
+// repeated.
 spec fn are_sorted(events: [Event]) -> Bool {
   every i in 0..events.size {
-    every j in i + 1..events.size { events[i].id < events[j].id }
+    every j in i + 1..events.size {
+      not events[j].id.is_before(events[i].id) and events[i].id != events[j].id
+    }
   }
 }
 
@@ -48,7 +51,7 @@ spec fn Verdict.objects_to(self, each: Event) -> Bool {
   }
 }
 
-// Erases what each distrusted event says. `events` has to be in the order of their ids.
+// Erases what each distrusted event says. `events` has to be in order.
 pub fn apply_distrust(verdicts: [Verdict], edit events: [Event]) {
   claim events.size == (old events).size
   claim if are_sorted(old events) {
@@ -115,11 +118,15 @@ pub fn stated_times(rulings: Map<Text, Ruling>, events: [Event]) -> List<StatedT
   stated.sorted_by(each => each.at)
 }
 
-// Where an event with this id is, or would be.
-fn position(id: EventId, events: [Event]) -> Size { events.partition_point(each => each.id < id) }
+// Where the events with this id's computer, boot and uptime begin, or would.
+fn position(id: EventId, events: [Event]) -> Size {
+  events.partition_point(each => each.id.is_before(id))
+}
 
 fn position_of_saved(id: EventId, events: [Event]) -> Size {
-  at = position(id, events)
-  if at == events.size or events[at].id != id { panic("a ruling is withdrawn with its event") }
-  at
+  for at in position(id, events)..events.size {
+    if events[at].id == id { return at }
+  }
+
+  panic("a ruling is withdrawn with its event")
 }

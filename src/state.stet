@@ -3,7 +3,7 @@
 import server/private_rows { Private }
 import server/saved_state { Tx }
 import server/store
-import ./event { BootNumber, Counter, DeletedSend, EventId, Kind, Name, Tie, UptimeMs }
+import ./event { BootNumber, Counter, DeletedSend, EventId, Kind, Name, Place, Tie, UptimeMs }
 import ./ruling { Ruling }
 
 pub type Label = Text where 1 <= it.char_count() <= 100
@@ -63,6 +63,14 @@ pub fn event_key(cluster: Str, id: EventId) -> EventKey {
   (cluster, id.computer, id.boot, id.uptime_ms, id.tie)
 }
 
+// The part of a key that the events with one boot and uptime share.
+pub fn instant_of(key: EventKey) -> (Text, Name, BootNumber, UptimeMs) {
+  (key.0, key.1, key.2, key.3)
+}
+
+// The place that a batch gave an event, and when that batch was posted.
+pub data Move { place: Place, posted_at: Moment }
+
 // A cluster's id, a sender, and the hash of a message's id, since a key isn't private.
 pub type MessageKey = (Text, Name, [u8; 32])
 
@@ -96,6 +104,9 @@ pub type State {
   pub computers: store.Table<(Text, Name), Private<Computer>, store.InMemory, ComputerIndexes> =
     store.Table(),
   pub events: store.Table<EventKey, Private<SavedEvent>> = store.Table(),
+
+  // The events whose place isn't their tie, or once wasn't.
+  pub moves: store.Table<EventKey, Private<Move>> = store.Table(),
 
   // The sends that repeat one which has been deleted. A receipt may have come before any of these.
   pub orphaned_resends: store.Table<EventKey, ()> = store.Table(),
@@ -159,6 +170,7 @@ pub State is saved_state.Stored {
       invitations,
       computers,
       events,
+      moves,
       orphaned_resends,
       deleted_sends,
       deleted_computers,
@@ -170,6 +182,7 @@ pub State is saved_state.Stored {
     filed_rightly = clusters.all_changes(before.clusters, (id, _, row) => is_filed_under(id, row))
       and computers.all_changes(before.computers, ((id, _), _, row) => is_filed_under(id, row))
       and events.all_changes(before.events, (key, _, row) => is_filed_under(key.0, row))
+      and moves.all_changes(before.moves, (key, _, row) => is_filed_under(key.0, row))
       and rulings.all_changes(before.rulings, (key, _, row) => is_filed_under(key.0, row))
       and deleted_sends.all_changes(
         before.deleted_sends,
@@ -205,6 +218,17 @@ pub State is saved_state.Stored {
     })
 
     tx.guard_rule("an event is kept until its cluster's owner deletes it", only_owner_deletes)
+
+    only_own_moves = moves.all_changes(before.moves, (key, _, row) => {
+      if row is none { return before.may_delete(tx, key.0) }
+      events.has(key) and before.computer_signed_in_as(tx.user_id) == (key.0, key.1)
+    })
+
+    tx.guard_rule("only its computer moves an event", only_own_moves)
+
+    no_move_is_left =
+      events.all_changes(before.events, (key, _, row) => row is not none or not moves.has(key))
+    tx.guard_rule("a move is forgotten with its event", no_move_is_left)
 
     only_owner_orphans = orphaned_resends.all_changes(before.orphaned_resends, (key, _, _) => {
       before.may_delete(tx, key.0)

@@ -16,6 +16,8 @@ const pi = Computer { counter: Counter { drift_ppm: 0, tick_ms: 1 }, key_id: "k"
 
 const distrust = Ruling { verdict: :distrust_clock("pi", 1), note: none }
 
+const moved: EventKey = ("c", "pi", 1, 9, 0)
+
 fn put_event(
   edit state: State,
   computer: Name,
@@ -37,6 +39,8 @@ fn anns_cluster() -> State {
   state.roles.put(("c", "ann"), :owner)
   state.computers.put(("c", "pi"), Private("c", pi))
   put_event(edit state, "pi", 5, "first")
+  put_event(edit state, "pi", 9, "moved")
+  state.moves.put(moved, Private("c", Move { place: 1, posted_at: Moment.epoch() }))
   state.roles.put(("c", "helper"), :helper)
   state.invitations.put(("c", "open"), invitation(0))
   state.rulings.put(("c", "old"), Private("c", distrust))
@@ -99,6 +103,22 @@ test "an event is kept until its cluster's owner deletes it" {
     each("helper", "key:k", ""),
     state => state.events.remove(("c", "pi", 1, 5, 0)),
   )
+}
+
+test "only its computer moves an event, and a move is forgotten with its event" {
+  key: EventKey = ("c", "pi", 1, 5, 0)
+  move = Move { place: 1, posted_at: Moment.epoch() }
+  expect is_allowed("key:k", state => state.moves.put(key, Private("c", move)))
+  expect not is_allowed("key:k", state => state.moves.put(key, Private("other", move)))
+  expect not is_allowed("key:k", state => state.moves.put(("c", "pi", 1, 6, 0), Private("c", move)))
+  expect not is_allowed(each("ann", "helper"), state => state.moves.put(key, Private("c", move)))
+
+  expect not is_allowed(each("helper", "key:k"), state => state.moves.remove(moved))
+  expect not is_allowed("ann", state => state.events.remove(moved))
+  expect is_allowed("ann", state => {
+    state.events.remove(moved)
+    state.moves.remove(moved)
+  })
 }
 
 test "only a cluster's owner orphans a resend" {

@@ -81,7 +81,7 @@ pub spec fn could_be(reality: Reality, events: [Event], dating: Dating) -> Bool 
     }
 }
 
-// `events` has to be in the order of their ids.
+// `events` has to be in order (see `event.is_in_order`).
 pub fn Timeline.new(take events: List<Event>, stated: [StatedTime] = []) -> Timeline {
   claim result.events == old events
 

@@ -1,6 +1,8 @@
 import server/scenarios { kill, start }
 import ./main
-import ./scenes { column, new_home, post_events, power_cut }
+import ./scenes {
+  column, home_without_clock, logged, new_home, post_events, power_cut, received, sent,
+}
 
 with scenarios
 
@@ -85,5 +87,25 @@ test "events with no date are listed in an order that their uptimes allow" {
       == ["after a minute", "after an hour"]
     expect column(home.get("/events/nas:1:3601000:0/preceding?kind=log"), "events", "event.text")
       == ["after an hour", "after a minute"]
+  })
+}
+
+test "a send that may be just before a failure is listed ahead of what came an hour before" {
+  scenarios.run(main.main, () => {
+    home = home_without_clock("ann")
+    _ = post_events(home.add_usual_computer("a"), [sent(1_000, "x")])
+    _ = post_events(home.add_usual_computer("z"), [sent(1_000, "y")])
+    _ = post_events(home.add_usual_computer("m"), [
+      received(1_000, "z", "y"),
+      received(3_600_000, "a", "x"),
+      logged(3_601_000, "failure"),
+    ])
+
+    all = home.get("/events/m:1:3601000:0/preceding")
+    ids = column(all, "events", "event.id")
+    expect ids == ["m:1:3600000:0", "a:1:1000:0", "m:1:1000:0", "z:1:1000:0"]
+    expect column(all, "events", "at_least_ms_before") == ["989", "989", "3598189", "3598189"]
+    page = home.get("/events/m:1:3601000:0/preceding?limit=2")
+    expect column(page, "events", "event.id") == ids[..2] and page.int_at("next") == 2
   })
 }

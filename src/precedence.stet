@@ -38,6 +38,9 @@ pub fn predecessors(timeline: Timeline, target: Size) -> List<Predecessor> {
       == any found in result { found.at == at and found.reason is :order }
   }
 
+  // Down the list, the leads never fall.
+  claim every i in 1..result.size { result[i - 1].lead_ms <= result[i].lead_ms }
+
   is_cause = timeline.causality.causes_of(target)
   leads =
     leads_over(target, timeline.timing.links, timeline.dating.floors, timeline.dating.ceilings)

@@ -71,6 +71,23 @@ test "no event is listed ahead of one that's said to have preceded it" (
   }
 }
 
+test "leads never fall, and no event is listed as nearer than one that it led to" (
+  seed: Int,
+  is_honest: Bool,
+  dates: Dates,
+) {
+  events = if is_honest { honest_world(seed, 30).events } else { garbled_events(seed, 30) }
+  timeline = Timeline(events.map(each => keeping(dates, each)))
+  for target in 0..events.size {
+    listed = predecessors(timeline, target)
+    expect listed.map(found => found.lead_ms).is_sorted()
+    for position, found in listed {
+      is_cause = timeline.causality.causes_of(found.at)
+      expect not listed[..position].any(nearer => is_cause[nearer.at])
+    }
+  }
+}
+
 test "dates order two events that are shown in the same millisecond" {
   timeline = Timeline([
     on("a", 1, 5, :clock_check(Moment.epoch() + 700us, 0)),

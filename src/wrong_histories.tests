@@ -89,7 +89,7 @@ fn check_answers(served: Served, reported: [Contradiction], plain: Model, left_o
   preceding = served.ask<Preceding>("/events/{served.events[target].id}/preceding")
   expect preceding.total == expected.size
   expect preceding.events.map(it => (it.event.id, it.because[..], it.at_least_ms_before))
-    == expected
+    == expected.sorted_by(((_, _, lead_ms)) => lead_ms)
 
   elsewhere =
     [preceding.of] + preceding.events.map(it => it.event) + reported.flat_map(it => it.events)

@@ -38,6 +38,8 @@ SPEC.md is a short brief, so these were decided here. The owner may want them ot
 16. If a computer posts its log in order, in any batches, and then posts it whole in one batch, I see
     just that log, in that order.
 17. An id names the same event until I delete that event.
+18. Down a `/preceding` list, `at_least_ms_before` never falls, and no event is listed as nearer than
+    one that it led to.
 
 ## Other rules
 - A bound that no evidence limits is `null`, and never a made-up date.
@@ -84,8 +86,8 @@ SPEC.md is a short brief, so these were decided here. The owner may want them ot
   that disagrees is listed.
 - One `event_offset` applies to every contradiction on the page. Past its end, one shows no events.
 - Events are listed by latest time, then by earliest, and never ahead of one that definitely preceded
-  them. New evidence can move them between pages. "Nearest first" is the reverse of that order, so
-  `at_least_ms_before` needn't rise.
+  them. New evidence can move them between pages. In `/preceding`, those with the same
+  `at_least_ms_before` are in the reverse of that order.
 - Bounds are rounded outward to milliseconds, and loosened if they're outside the years 0 to 9999.
 - An outage's `silent_ms` runs from the last event heard, so the computer may have been down for
   less. Totals count the whole of each outage that may touch the range. Both come from dates alone, so

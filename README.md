@@ -73,7 +73,7 @@ means that no evidence limits that side.
 | Path | Answer |
 |-|-|
 | `/events?from=&to=&computer=&kind=` | The events in order, with counts of those `definitely_inside` the range and those only `possibly_inside` it |
-| `/events/:event/preceding?computer=&kind=` | What definitely came before an event, nearest first, and by at least how long. It's `because` of the `order` of messages and boots, or of the `clocks` |
+| `/events/:event/preceding?computer=&kind=` | What definitely came before an event, and by at least how long, with the smallest `at_least_ms_before` first. It's `because` of the `order` of messages and boots, or of the `clocks` |
 | `/outages?from=&to=` | Each gap from a boot's last event to the next boot, with totals for each computer |
 | `/shared-outages?from=&to=` | When several computers were certainly silent together, as in a power cut |
 | `/contradictions` | Evidence that can't all be true, the events involved, and what was `set_aside`. The other queries say how many there are |
@@ -200,6 +200,7 @@ the reply are only tested.
   later boot or uptime, or with any if the sender was deleted. Keeping that record is only tested.
 - An event is listed as preceding another because of their `order` just when a chain of paired
   messages and same-computer steps leads from it to the other.
+- Down the list of what preceded an event, `at_least_ms_before` never falls.
 - There's an outage wherever a computer's boot number changes, and nowhere else.
 - Distrust erases what a check or a receipt says from the evidence, and touches no other event. That
   every query does this first, so that what was distrusted changes no bound, is only tested.
@@ -261,6 +262,7 @@ against a model that works those out with no guesses.
   should. So two stated times are only reported if they really disagree.
 - Withdrawing rulings leaves every query's reply as it was before they were made.
 - No event is listed ahead of one that preceded it because of the `clocks`.
+- `/preceding` lists no event as nearer than one that it led to.
 - Any two computers that were certainly silent together in a range are in one of its shared outages.
 - Queries end, and stay fast on full clusters that reboot in several patterns. No test times a full
   cluster whose uptimes clash, and its queries can time out (see REVIEWS.md).

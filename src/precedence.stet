@@ -20,7 +20,8 @@ spec fn Predecessor.is_true(self, reality: Reality, target: Size) -> Bool {
   }
 }
 
-// Lists them from the nearest to the furthest.
+// Lists them from the nearest to the furthest. Those with the same lead are in the reverse of the
+// timeline's order, so none is listed as nearer than one that it led to.
 pub fn predecessors(timeline: Timeline, target: Size) -> List<Predecessor> {
   require target < timeline.events.size
 
@@ -50,7 +51,7 @@ pub fn predecessors(timeline: Timeline, target: Size) -> List<Predecessor> {
     causes_lead(at, target, target, timeline.causality, timeline.timing.links, leads)
   }
 
-  timeline.in_order().reversed().filter_map(at => {
+  latest_first = timeline.in_order().reversed().filter_map(at => {
     lead = try leads[at]
     if not is_cause[at] and lead <= 0 { return none }
     Predecessor {
@@ -59,6 +60,14 @@ pub fn predecessors(timeline: Timeline, target: Size) -> List<Predecessor> {
       lead_ms: Int(lead / 1_000_000),
     }
   })
+
+  prove every at in 0..timeline.events.size {
+    if is_cause[at] {
+      any found in latest_first { found.at == at and found.reason is :order }
+    }
+  }
+
+  latest_first.sorted_by(found => found.lead_ms)
 }
 
 // Whatever comes before an event with a lead of 0 or more has such a lead too.

@@ -1,6 +1,6 @@
 import server/scenarios
 import ./main
-import ./scenes { column, home_without_clock, new_home, post_events, power_cut }
+import ./scenes { column, home_without_clock, logged, new_home, post_events, power_cut }
 
 with scenarios
 
@@ -123,5 +123,23 @@ test "an outage counts the boots that it skips, and says whether it began with a
     found = home.get("/outages")
     expect column(found, "outages", "outage.unreported_boots") == ["0", "3"]
     expect column(found, "outages", "outage.was_shut_down") == ["true", "false"]
+  })
+}
+
+test "a shutdown counts though a line was logged after it, until it's deleted" {
+  scenarios.run(main.main, () => {
+    home = home_without_clock("ann")
+    _ = post_events(home.add_usual_computer("a"), [
+      logged(1_000, "shutdown"),
+      logged(1_005),
+      `{"boot":2,"uptime_ms":10}`,
+      `{"boot":3,"uptime_ms":10}`,
+    ])
+    found = home.get("/outages")
+    expect column(found, "outages", "outage.was_shut_down") == ["true", "false"]
+    expect found.text_at("outages.0.outage.last_event") == "a:1:1005:0"
+
+    expect home.owner.delete("{home.path}/events/a:1:1000:0").status() == 204
+    expect column(home.get("/outages"), "outages", "outage.was_shut_down") == ["false", "false"]
   })
 }

@@ -137,7 +137,9 @@ test "each outage is listed, and began, ended and lasted within its bounds" (see
       (last, next) = (served.events[truth.last], served.events[truth.last + 1])
       outage = shown.first_where(each => each.last_event == last.id) else panic("it isn't listed")
       expect outage.computer == truth.computer and outage.next_event == next.id
-      expect outage.was_shut_down == (last.kind is :shutdown)
+      boot =
+        served.events.filter(it => it.id.computer == truth.computer and it.id.boot == last.id.boot)
+      expect outage.was_shut_down == boot.any(each => each.kind is :shutdown)
       expect last.id.boot + outage.unreported_boots + 1 == next.id.boot
       expect is_within(outage.last_heard, truth.from) and is_within(outage.came_up, truth.to)
       expect allows(outage.silent_ms, truth.to - truth.from)

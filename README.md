@@ -88,6 +88,9 @@ before `to` and `came_up.earliest` is after `from`. An end that the range doesn'
 met, and a `null` bound never meets one that it gives. A computer's `definitely_overlapping` counts
 those, over all pages.
 
+An outage's `was_shut_down` is true just if the boot that ended has a saved `shutdown` anywhere in
+it. So a shutdown that was called off counts too.
+
 ### One time for each event
 Wherever an event is shown, it has a `best_guess`. **It's only a guess:** the event may have
 happened anywhere within its bounds, and with only one, any length of time from it. It's the same in

@@ -59,6 +59,17 @@ pub fn all_in(timeline: Timeline) -> List<Outage> {
   outages
 }
 
+// Whether the boot that ended has a shutdown anywhere in it.
+pub fn Outage.was_shut_down(self, events: [Event]) -> Bool {
+  last = events[@last].id
+  for each in reverse events[..@last + 1] {
+    if each.id.boot != last.boot or each.id.computer != last.computer { break }
+    if each.kind is :shutdown { return true }
+  }
+
+  false
+}
+
 // All the time that it might have covered.
 pub fn Outage.extent(self) -> Span {
   claim every real: TrueOutage {

@@ -36,7 +36,7 @@ fn view(timeline: Timeline, outage: Outage) -> OutageView {
     computer: last.computer,
     last_event: last,
     next_event: next,
-    was_shut_down: timeline.events[outage.last].kind is :shutdown,
+    was_shut_down: outage.was_shut_down(timeline.events),
     unreported_boots: next.boot - last.boot - 1,
     last_heard: outage.last_heard,
     came_up: outage.came_up,

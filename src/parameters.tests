@@ -50,3 +50,34 @@ test "a stranger can't tell which computers a cluster has" {
     }
   })
 }
+
+// Every parameter that some route takes, and a few that none does.
+const examples: List<Text> = [
+  "from=2026-12-01T00:00:00Z", "to=2026-12-01T00:00:00Z", "computer=a", "kind=log", "limit=5",
+  "offset=1", "event_offset=1", "before_boot=2", "before_uptime_ms=5", "cluster=x", "id=x",
+  "name=a", "Limit=5", "limits=", "limi",
+]
+
+test "each route takes just the parameters that README.md gives it" {
+  (start, own) = each(
+    ("/events?", "from to computer kind limit offset"),
+    ("/events/a:1:2000:0/preceding?", "computer kind limit offset"),
+    ("/outages?", "from to limit offset"),
+    ("/shared-outages?", "from to limit offset"),
+    ("/contradictions?", "limit offset event_offset"),
+    ("/computers/a/events?before_boot=2&", "before_uptime_ms"),
+  )
+  with_two_logs(home => {
+    for example in examples.filter(it => not start.contains(it)) {
+      (path, name) = ("{home.path}{start}{example}", example.cut('=').0)
+      is_deletion = start.starts_with("/computers")
+      reply = if is_deletion { home.owner.delete(path) } else { home.owner.get(path) }
+      expect if own.words().has(name) { reply.status() == 200 } else { refuses(reply, name) }
+    }
+  })
+}
+
+test "a parameter's name may be escaped, and a query may have empty parts" {
+  query = each("?", "?&", "?%6cimit=5&", "?from=&kind=")
+  with_two_logs(home => { expect home.get("/events{query}").int_at("events.size") == 2 })
+}

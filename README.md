@@ -83,6 +83,10 @@ Times are RFC 3339, and a range includes `from` but not `to`. Every parameter is
 five take `limit` (100, and at most 1,000) and `offset`, and give the next offset as `next`. Each
 contradiction shows up to 20 of its `event_count` events, from the position `event_offset` (0).
 
+Those five, and deleting old events, refuse a parameter that they don't take, with a 400 whose
+`field` names it. A `computer` that's none of the cluster's gets 400 too. A refused deletion deletes
+nothing.
+
 An outage `definitely_overlaps` a range if it's definitely inside, or if `last_heard.latest` is
 before `to` and `came_up.earliest` is after `from`. An end that the range doesn't give is always
 met, and a `null` bound never meets one that it gives. A computer's `definitely_overlapping` counts

@@ -121,6 +121,7 @@ fn list(
   paging: Paging,
   event_paging: EventPaging,
 ) -> Contradictions {
+  parameters.allow_only(request, ["limit", "offset", "event_offset"])
   event_page = Paging { offset: event_paging.event_offset, limit: max_events_shown }
   database.read(request, state => {
     viewer = access.viewer_for(state, caller, cluster)

@@ -10,6 +10,7 @@ import server/verbs { Verbs }
 import ./access
 import ./event { BootNumber, EventId, Name, UptimeMs }
 import ./losses
+import ./parameters
 import ./state { database, event_key, instant_of, State }
 
 // Other writers wait for a change, so one doesn't delete more events than this.
@@ -55,8 +56,11 @@ fn delete_old_events(
   request: Request,
   cluster: Str,
   name: Name,
-  cutoff: Cutoff,
+  query: http.Later<Cutoff>,
 ) -> Response {
+  // This comes first, so that a mistyped `before_boot` is named, and not just missed.
+  parameters.allow_only(request, ["before_boot", "before_uptime_ms"])
+  cutoff = query.read()
   has_memory = config.has_memory_for_growth(memory_for_change)
   limit = if has_memory { events_per_change } else { events_when_memory_is_short }
   database.write(request, caller, (state, tx) => {

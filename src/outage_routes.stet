@@ -72,6 +72,7 @@ fn list(
   when: When,
   paging: Paging,
 ) -> Outages {
+  parameters.allow_only(request, ["from", "to", "limit", "offset"])
   range = when.range()
   database.read(request, state => {
     timeline = history.timeline_for(state, access.viewer_for(state, caller, cluster))
@@ -122,6 +123,7 @@ fn list_shared(
   when: When,
   paging: Paging,
 ) -> SharedOutages {
+  parameters.allow_only(request, ["from", "to", "limit", "offset"])
   range = when.range()
   database.read(request, state => {
     timeline = history.timeline_for(state, access.viewer_for(state, caller, cluster))

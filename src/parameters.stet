@@ -1,7 +1,22 @@
 // Query parameters that several routes share.
 import error
+import url
 import server/http
 import ./span { Range }
+
+// The library ignores a name that no `Query` has, so a mistyped one would get a confident answer.
+pub fn allow_only(request: http.Request, names: [Str]) {
+  query = request.target().cut('?').1 else return
+  for given in url.parse_query(query) {
+    if not names.has(given.name) {
+      fail refusal(given.name, "isn't a parameter of this request")
+    }
+  }
+}
+
+pub fn refusal(name: Str, reason: error.Sentence) -> error.Error {
+  error.with_field(error.bad_request(reason), name)
+}
 
 pub type PageSize = Int where 1 <= it <= 1_000
 pub data Paging is http.Query { offset: Size = 0, limit: PageSize = 100 }

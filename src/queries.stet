@@ -3,14 +3,14 @@ import error
 import json { Json }
 import server/http { Request, SignedIn }
 import server/verbs { Verbs }
-import ./access
+import ./access { Viewer }
 import ./event { EventId, Name }
 import ./history { EventView, ShownKind }
 import ./honesty { Reality }
 import ./parameters { Paging, When }
 import ./precedence { Reason }
 import ./span { Inside, Range }
-import ./state { database }
+import ./state { database, State }
 import ./timeline { could_be, Timeline }
 
 pub fn add_routes(edit router: http.Router<Text>) {
@@ -20,7 +20,15 @@ pub fn add_routes(edit router: http.Router<Text>) {
   })
 }
 
-data Filter is http.Query { computer: Name?, kind: ShownKind? }
+// An empty `computer` is `some(none)`.
+data Filter is http.Query { computer: Name??, kind: ShownKind? }
+
+// This takes a Viewer so that a stranger can't learn which names a cluster has.
+fn Filter.check_computer(self, state: State, viewer: Viewer) {
+  given = @computer else return
+  if given is some(name) and state.computers.has((viewer.cluster_id(), name)) { return }
+  fail parameters.refusal("computer", "isn't one of the cluster's computers")
+}
 
 fn Filter.passes(self, timeline: Timeline, at: Size) -> Bool {
   (@computer is not some(name) or name == timeline.events[at].id.computer)
@@ -100,9 +108,11 @@ fn events_in_range(
   filter: Filter,
   paging: Paging,
 ) -> EventsInRange {
+  parameters.allow_only(request, ["from", "to", "computer", "kind", "limit", "offset"])
   range = when.range()
   database.read(request, state => {
     viewer = access.viewer_for(state, caller, cluster)
+    filter.check_computer(state, viewer)
     timeline = history.timeline_for(state, viewer)
     Selection { found, definitely, possibly } = select(timeline, range, filter)
     EventsInRange {
@@ -138,8 +148,10 @@ fn preceding(
   filter: Filter,
   paging: Paging,
 ) -> Preceding {
+  parameters.allow_only(request, ["computer", "kind", "limit", "offset"])
   database.read(request, state => {
     viewer = access.viewer_for(state, caller, cluster)
+    filter.check_computer(state, viewer)
     timeline = history.timeline_for(state, viewer)
     target = error.found(timeline.find(id))
     found =

@@ -2,6 +2,7 @@
 // slower. Each is timed beside a cluster that doesn't drift, so the machine's speed doesn't matter.
 import exec
 import json { Json }
+import random
 import web
 import ./built { check_that, Counts, Saved }
 
@@ -117,11 +118,24 @@ fn check_smaller_cluster(owner: web.Client) {
   check_that(found == expected.reversed(), "a cluster's contradictions have changed")
 }
 
+fn check_drawn_shapes(owner: web.Client, plain: Str) {
+  var rng = random.new(1)
+  for boot_minutes in [2, 3, 20, 96, 144, 200] {
+    // Over a boot, this gains from 2 to 5 times what a round trip's ticks allow for.
+    gain_ppm = (50 + rng.below(70)) * 1_000_000 / (boot_minutes * 60_000)
+    shape = Shape { computers: [2, 3, 4, 100][rng.below(4)], boot_minutes, gain_ppm }
+    cluster = fill(owner, shape)
+    if not is_fast(owner, plain, cluster, "events") { panic("a query is slow for {shape}") }
+    _ = owner.request("/clusters/{cluster}", web.Request { method: "DELETE" })
+  }
+}
+
 fn main() {
   server = built.start()
   owner = built.sign_up()
   check_smaller_cluster(owner)
   plain = fill(owner, Shape { gain_ppm: 0 })
+  check_drawn_shapes(owner, plain)
   check_every_query(owner, plain)
   _ = exec.stop(server, :kill, 0s)
 }

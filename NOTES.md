@@ -8,6 +8,13 @@ SPEC.md is a short brief, so these were decided here. The owner may want them ot
   and 2 come first, so on just those inputs the guess moves off its bound, as far as they need. A
   guess that's halfway between two bounds never moves. If an event with only a `latest` clashes with
   a later one that has only an `earliest`, it's the later one that moves.
+- **May a cluster that was answered slowly get other contradictions, now that it's answered fast?**
+  Where clashes between uptimes overlap, several choices of boots to set aside are right, and the
+  first search's choice can only be had by running it. So it still runs where it looks set to finish
+  in time, and those clusters' answers are just as they were. That covers all that were tried which
+  took it under 2.5 seconds. For slower ones, three seconds came first, and a quicker search finds the
+  rest. Each clash is still real, but they may come in another order and show other messages. Where
+  they overlap, other boots may be set aside, which changes bounds.
 
 ## Rules that must always hold
 1. A message is never shown as received before it was sent, by its bounds or by its best guess.

@@ -186,11 +186,11 @@ be longer or shorter by `drift_ppm` (500) parts in a million, and a reading may 
 from being used.
 
 A cluster holds 200,000 events. Each query works out the whole timeline, which for a full cluster
-took under a second, and up to three with thousands of contradictions. The worst that was found, with
-100,000 boots whose uptimes all clash, took 12. Those hold with 1,000 rulings too. Once a cluster has
-stated times, stating another or listing the rulings may take as long as a query. Guesses add nothing
-that could be measured, though when they were timed, another cluster whose uptimes all clash took 25
-seconds, both with and without them.
+took under a second, and up to about three with thousands of contradictions. Those hold with 1,000
+rulings too. Once a cluster has stated times, stating another or listing the rulings may take as long
+as a query. Two kinds of cluster were found to be slower: 100 computers that all drift and ping each
+other at random took about four seconds, and a page of 1,000 contradictions between clocks that
+were 98,000 reboots apart took ten.
 
 ## What's proved, and what isn't
 The proofs about time start from a cluster's lists of events and stated times, and end at the values
@@ -271,8 +271,9 @@ against a model that works those out with no guesses.
 - No event is listed ahead of one that preceded it because of the `clocks`.
 - `/preceding` lists no event as nearer than one that it led to.
 - Any two computers that were certainly silent together in a range are in one of its shared outages.
-- Queries end, and stay fast on full clusters that reboot in several patterns. No test times a full
-  cluster whose uptimes clash, and its queries can time out (see REVIEWS.md).
+- Queries end, and stay fast on full clusters that reboot and drift in several patterns.
+- The quicker search that takes over when many uptimes clash sets aside only those that can't all be
+  true, and leaves none that can't.
 - An event is "possibly" inside a range only when its bounds leave that open.
 - An outage is said to definitely overlap a range whenever the rule above says so, and is counted.
 - A log that's posted in order and then whole is listed as just that log, and no id changes its event.

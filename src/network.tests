@@ -66,7 +66,37 @@ test "the bounds are the tightest that follow" (
 
 test "impossible loops are found exactly when there are some" (drawn: List<(Point, Point, Small)>) {
   links = links_of(drawn)
-  loops = if schedule(point_count, links) is :impossible(found) { copy found } else { [] }
+  var work = 0
+  check_loops(
+    links,
+    if schedule(point_count, links, edit work) is :impossible(found) { copy found } else { [] },
+  )
+}
+
+test "they're found from any floors, again and again as links are removed" (
+  drawn: List<(Point, Point, Small)>,
+  given: [Small; 5],
+) {
+  var floors = List<Bound?>.filled_by(point_count, i => Bound { time: given[i], source: 0 })
+  var work = 0
+  for removed in 0..drawn.size {
+    links = links_of(drawn[removed..])
+    check_loops(links, find_loops(edit floors, links, edit work))
+  }
+}
+
+test "plain Ints raise the same floors from the same points, even if they overflow" (
+  drawn: List<(Point, Point, Small)>,
+  is_huge: Bool,
+) {
+  scale = if is_huge { 1_000_000_000_000_000_000 } else { 1 }
+  links = links_of(drawn).map(link => Link { ..link, gap: link.gap * scale })
+  var floors = List<Bound?>.filled(point_count, Bound { time: 0, source: 0 })
+  var work = raise_by_stretches(edit floors, links)
+  expect raised_from_zero(point_count, links, edit work) == floors
+}
+
+fn check_loops(links: [Link], loops: [List<Size>]) {
   expect loops.is_empty() == is_possible(links)
   for found in loops {
     var total = 0
@@ -87,7 +117,7 @@ test "the agenda alone settles links that can all hold, and ends on those that c
   var links = List<Link>()
   for link in links_of(drawn) {
     var floors = copy known
-    raise_by_agenda(edit floors, links + [link])
+    _ = raise_by_agenda(edit floors, links + [link])
     if not is_possible(links + [link]) { continue }
     links.push(link)
     expect floors.map(floor => floor?.time) == earliest(links, known).map(floor => floor?.time)

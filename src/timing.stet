@@ -7,7 +7,8 @@
 import ./causality { Causality }
 import ./event { Counter, Event, UptimeMs }
 import ./honesty { Reality }
-import ./network { Link, Nanos, Truth }
+import ./network { Link, Nanos, Truth, Work }
+import ./sweep { Sweep }
 
 // The positions of a boot's first and last events.
 pub data Boot { first: Size, last: Size }
@@ -80,7 +81,17 @@ pub spec fn allows_honest_timings(links: [Link], boots: [Boot], events: [Event])
   }
 }
 
-pub fn Timing.new(events: [Event], causality: Causality) -> Timing {
+// About as much as a query has time for. Where clashes overlap, which are found depends on how
+// they're looked for, so changing this, or how `network.schedule` searches, changes some answers.
+const usual_max_work = 1_200_000_000
+
+// Searches the whole network for clashes, again and again until none is left. But a search may find
+// just one of hundreds, so if that would cost more than `max_work`, a sweep finds the rest.
+pub fn Timing.new(
+  events: [Event],
+  causality: Causality,
+  max_work: Work = usual_max_work,
+) -> Timing {
   proved require causality.describes(events)
   claim result.point_count == 2 * events.size + result.boots.size
     and are_boots(result.boots, events)
@@ -88,11 +99,12 @@ pub fn Timing.new(events: [Event], causality: Causality) -> Timing {
   claim links_causes(result.links, causality.previous)
   claim links_causes(result.links, causality.sender)
 
-  var layout = Layout(events), clashes = List<Clash>()
+  var layout = Layout(events), clashes = List<Clash>(), work = 0
+  var with_sweep: List<Clash>? = none, sweep_work = 0
   point_count = 2 * events.size + layout.boots.size
   loop {
     links = layout.links(events, causality)
-    loops = match take network.schedule(point_count, links) {
+    loops = match take network.schedule(point_count, links, edit work) {
       :possible(schedule) => return Timing {
         boots: layout.boots,
         links,
@@ -103,12 +115,26 @@ pub fn Timing.new(events: [Event], causality: Causality) -> Timing {
       :impossible(found) => found
     }
 
-    // Such a loop has a gap above 0, which only a trusted boot gives, so this makes progress.
-    for clash in loops.map(points => layout.clash_of(points, causality)) {
-      for boot in clash.boots { layout.is_trusted[boot] = false }
-      clashes.push(clash)
+    clashes.append(layout.set_aside(loops, causality))
+
+    // A sweep costs about this much itself. It also shows how many clashes there are to find.
+    if work < max_work / 8 { continue }
+    if with_sweep is none {
+      with_sweep = clashes + sweep_clashes(layout, events, causality, edit sweep_work)
+    }
+
+    if with_sweep is some(all)
+        and sweep_work + hopeful_total(work, clashes.size, all.size) > max_work {
+      clashes = all
+      layout.is_trusted.fill(true)
+      layout.distrust(all)
     }
   }
+}
+
+// What finding all the clashes would cost, if the rest came three times as fast as those so far.
+fn hopeful_total(work: Work, found: Size, all: Size) -> Work {
+  work + work * max(all - found, 0) / (3 * found)
 }
 
 // `boot_of` has an item for each event, and `is_trusted` has one for each boot.
@@ -160,6 +186,7 @@ fn Layout.links(self, events: [Event], causality: Causality) -> List<Link> {
   claim allows_honest_timings(result, @boots, events)
 
   var links = List<Link>()
+  links.reserve(6 * events.size)
   for done, at in causality.order {
     invariant every each in 0..events.size {
       if causality.rank[each] < done {
@@ -203,6 +230,61 @@ fn shortest_nanos(counted_ms: UptimeMs, counter: Counter) -> Int {
 
 fn longest_nanos(counted_ms: UptimeMs, counter: Counter) -> Int {
   counted_ms * (1_000_000 + counter.drift_ppm)
+}
+
+const first_window_size = 1_024
+const window_growth = 4
+
+// Finds clashes until none is left. One loop can hide all the others that are searched with
+// it, so this looks at a few links at a time, and then at more and more, until it looks at them
+// all.
+fn sweep_clashes(
+  take layout: Layout,
+  events: [Event],
+  causality: Causality,
+  edit work: Work,
+) -> List<Clash> {
+  proved require layout.describes(events) and causality.describes(events)
+
+  var search = Sweep(layout.start_point(layout.boots.size))
+  var clashes = List<Clash>()
+  var size = first_window_size
+  loop {
+    links = layout.links(events, causality)
+    for window in links.chunks(size) {
+      search.move_to(window)
+      loop {
+        search.loosen(link => layout.gap_now(link))
+        loops = search.find_loops(edit work)
+        if loops.is_empty() { break }
+        clashes.append(layout.set_aside(loops, causality))
+      }
+    }
+
+    if size >= links.size { return clashes }
+    size *= window_growth
+  }
+}
+
+// What's left of a link, if its boot's uptimes have been set aside since it was made.
+fn Layout.gap_now(self, link: Link) -> Int? {
+  if link.gap == 0 { return 0 }
+  boot = (@boot_of_reading(link.to) else @boot_of_reading(link.from))
+    else panic("only an uptime gives a gap")
+  if @is_trusted[boot] { link.gap } else if link.gap > 0 { 0 } else { none }
+}
+
+// Each loop has a gap above 0, which only a trusted boot gives, so this makes progress.
+fn Layout.set_aside(edit self, loops: [List<Size>], causality: Causality) -> List<Clash> {
+  clashes = loops.map(points => @clash_of(points, causality))
+  @distrust(clashes)
+  clashes
+}
+
+fn Layout.distrust(edit self, clashes: [Clash]) {
+  for clash in clashes {
+    for boot in clash.boots { @is_trusted[boot] = false }
+  }
 }
 
 fn Layout.clash_of(self, points: [Size], causality: Causality) -> Clash {

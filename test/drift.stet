@@ -52,18 +52,18 @@ fn fill(owner: web.Client, shape: Shape) -> Text {
 }
 
 // A request with a body is a POST.
-fn time_of(owner: web.Client, cluster: Str, rest: Literal, body: Str? = none) -> Duration {
+fn time_of(owner: web.Client, path: Url, body: Str? = none) -> Duration {
   var request = web.Request {}
   if body is some(text) { request = web.Request { method: "POST", body: :json(text) } }
   start = Clock.monotonic()
-  _ = owner.request("/clusters/{cluster}/{rest}", request)
+  _ = owner.request(path, request)
   Clock.monotonic() - start
 }
 
 // It gets three tries, since other work on the machine may hold one up.
-fn is_fast(owner: web.Client, plain: Str, cluster: Str, rest: Literal, body: Str? = none) -> Bool {
+fn is_fast(owner: web.Client, plain: Str, path: Url, body: Str? = none) -> Bool {
   [1, 2, 3].any(
-    _ => time_of(owner, cluster, rest, body) < time_of(owner, plain, "events") * max_slowdown
+    _ => time_of(owner, path, body) < time_of(owner, "/clusters/{plain}/events") * max_slowdown
   )
 }
 
@@ -82,13 +82,14 @@ fn check_every_query(owner: web.Client, plain: Str) {
   clashes = contradictions(owner, cluster).count(each => each.kind == "uptimes_disagree")
   check_that(counts.contradictions == 521 and clashes == 521, "each two boots should clash")
 
-  queries: List<Literal> = [
-    "events?limit=1000", "events/c0:520:0:0/preceding?limit=1000", "outages?limit=1000",
-    "shared-outages?limit=1000", "contradictions?limit=1000",
+  queries: List<Url> = [
+    "/clusters/{cluster}/events?limit=1000",
+    "/clusters/{cluster}/events/c0:520:0:0/preceding?limit=1000",
+    "/clusters/{cluster}/outages?limit=1000",
+    "/clusters/{cluster}/shared-outages?limit=1000",
+    "/clusters/{cluster}/contradictions?limit=1000",
   ]
-  for query in queries {
-    check_that(is_fast(owner, plain, cluster, query), "a query is slow")
-  }
+  for query in queries { check_that(is_fast(owner, plain, query), "a query is slow") }
 
   // Only the second has to be held against another.
   for id in ["c0:0:0:0", "c0:1:0:0"] {
@@ -97,7 +98,7 @@ fn check_every_query(owner: web.Client, plain: Str) {
       .put("event", id)
       .put("time", "2020-01-01T00:00:00Z")
       .finish()
-    check_that(is_fast(owner, plain, cluster, "rulings", body), "stating a time is slow")
+    check_that(is_fast(owner, plain, "/clusters/{cluster}/rulings", body), "stating a time is slow")
   }
 }
 
@@ -125,7 +126,10 @@ fn check_drawn_shapes(owner: web.Client, plain: Str) {
     gain_ppm = (50 + rng.below(70)) * 1_000_000 / (boot_minutes * 60_000)
     shape = Shape { computers: [2, 3, 4, 100][rng.below(4)], boot_minutes, gain_ppm }
     cluster = fill(owner, shape)
-    if not is_fast(owner, plain, cluster, "events") { panic("a query is slow for {shape}") }
+    if not is_fast(owner, plain, "/clusters/{cluster}/events") {
+      panic("a query is slow for {shape}")
+    }
+
     _ = owner.request("/clusters/{cluster}", web.Request { method: "DELETE" })
   }
 }

@@ -1,13 +1,8 @@
 # Notes
 
 ## Open questions
-SPEC.md is a short brief, so these were decided here. The owner may want them otherwise.
+This was decided here. The owner may want it otherwise.
 
-- **What if an event's only bound, taken as its guess, would show it out of order?** A send that's
-  only known to be by 03:00:01 would be shown after a receipt that's guessed at 03:00:00. Rules 1
-  and 2 come first, so on just those inputs the guess moves off its bound, as far as they need. A
-  guess that's halfway between two bounds never moves. If an event with only a `latest` clashes with
-  a later one that has only an `earliest`, it's the later one that moves.
 - **May a cluster that was answered slowly get other contradictions, now that it's answered fast?**
   Where clashes between uptimes overlap, several choices of boots to set aside are right, and the
   first search's choice can only be had by running it. So it still runs where it looks set to finish
@@ -24,6 +19,7 @@ SPEC.md is a short brief, so these were decided here. The owner may want them ot
    The limit is a message whose first send was never posted, or was deleted before both the receipt
    and the resend were posted. The resend then passes for the first, and can date the receipt too
    late. So can a new computer's send, if a receipt from the old one is posted after it was deleted.
+   Events with one uptime that are saved out of order (see README.md) can be off by a tick.
 4. "Definitely" means definitely: an event that might be outside a range isn't counted as
    definitely inside, and one that might have come later isn't said to have preceded a failure.
 5. Contradictory clock evidence is reported with the events involved, and I'm told what was left
@@ -50,6 +46,9 @@ SPEC.md is a short brief, so these were decided here. The owner may want them ot
 
 ## Other rules
 - A bound that no evidence limits is `null`, and never a made-up date.
+- A guess leaves its only bound as far as rules 1 and 2 need, and no further. One that's halfway
+  between two bounds never moves. If an event with only a `latest` clashes with a later one that has
+  only an `earliest`, it's the later one that moves.
 - The service's own clock is evidence, since an event happened before it was posted. It has one
   vote, like a clock check, unless the owner turns it off.
 - If just one clock disagrees with two or more that agree, it's outvoted. Otherwise the service

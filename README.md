@@ -34,6 +34,9 @@ A computer sends `POST /events` with its key, and up to 1,000 events in 4 MiB. E
 number that goes up at every boot, its `uptime_ms`, which has to include any time spent suspended,
 and a `text` of up to 2,000 bytes if you like. Posting an event again is harmless.
 
+A repeated boot number merges two boots unnoticed. Their events are mixed by uptime, no outage is
+shown between them, and a line that both logged at one uptime may be taken for a repeat.
+
 | `kind` | Its other fields |
 |-|-|
 | `log` (the default), `failure`, `shutdown` | None |
@@ -191,6 +194,10 @@ rulings too. Once a cluster has stated times, stating another or listing the rul
 as a query. Two kinds of cluster were found to be slower: 100 computers that all drift and ping each
 other at random took about four seconds, and a page of 1,000 contradictions between clocks that
 were 98,000 reboots apart took ten.
+
+A full cluster needs about 512 MB of memory to answer one query at a time, and 1 GB for several at
+once, or if its texts are as long as they can be. `STET_MEMORY`, as in `STET_MEMORY=1G`, sets how
+much the service uses. With 256 MB it still takes the events, but their queries get 507.
 
 ## What's proved, and what isn't
 The proofs about time start from a cluster's lists of events and stated times, and end at the values

@@ -1,4 +1,6 @@
 # Reviews
+The three bugs below have been fixed, and the owner has answered the questions. README.md and
+NOTES.md say what holds today.
 
 ## 2027-01-08, of 11a82e2
 I found one bug. I found no wrong bound, guess or count, no lost event and no way in for a stranger.

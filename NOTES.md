@@ -117,7 +117,7 @@ This was decided here. The owner may want it otherwise.
   open invitations, since they might be holding one.
 - A stranger gets 404 for a cluster, and a helper who tries to change one gets 403.
 - An unknown parameter gets 400 before the caller's role is looked at, as a malformed one does. An
-  empty `computer` names no computer, so it gets 400. Any other empty parameter counts as left out.
+  empty `computer` names no computer, so it gets 400. An empty time or `kind` counts as left out.
 - Quotas, which give 409: 10 clusters for an owner; 100 computers, 100 helpers and open invitations,
   200,000 events and 1,000 rulings in a cluster; 1,000 events at one uptime. Nothing is dropped to
   make room.

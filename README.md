@@ -191,9 +191,9 @@ from being used.
 A cluster holds 200,000 events. Each query works out the whole timeline, which for a full cluster
 took under a second, and up to about three with thousands of contradictions. Those hold with 1,000
 rulings too. Once a cluster has stated times, stating another or listing the rulings may take as long
-as a query. Two kinds of cluster were found to be slower: 100 computers that all drift and ping each
-other at random took about four seconds, and a page of 1,000 contradictions between clocks that
-were 98,000 reboots apart took ten.
+as a query. Two kinds of cluster were found to be slower. Some with 100 computers that all drift and
+reboot at irregular times took 3 to 7 seconds, and 8 with stated times. A page of 1,000
+contradictions took 10, in a cluster that rebooted after each of 98,000 messages.
 
 A full cluster needs about 512 MB of memory to answer one query at a time, and 1 GB for several at
 once, or if its texts are as long as they can be. `STET_MEMORY`, as in `STET_MEMORY=1G`, sets how
@@ -283,7 +283,7 @@ against a model that works those out with no guesses.
   true, and leaves none that can't.
 - An event is "possibly" inside a range only when its bounds leave that open.
 - An outage is said to definitely overlap a range whenever the rule above says so, and is counted.
-- A log that's posted in order and then whole is listed as just that log, and no id changes its event.
+- A log that's posted in order and then whole is listed as just that log, and keeps its ids.
 - However sends, receipts and computers are added, moved and deleted, each receipt has the `send`
   that plain lists give it, and deleting every event leaves no row behind. Deleting works with a full
   store.

@@ -235,9 +235,8 @@ fn longest_nanos(counted_ms: UptimeMs, counter: Counter) -> Int {
 const first_window_size = 1_024
 const window_growth = 4
 
-// Finds clashes until none is left. One loop can hide all the others that are searched with
-// it, so this looks at a few links at a time, and then at more and more, until it looks at them
-// all.
+// Finds clashes until none is left. One loop can hide all the others that are searched with it, so
+// this looks at a few links at a time, and then at more and more, until it looks at them all.
 fn sweep_clashes(
   take layout: Layout,
   events: [Event],

@@ -1,7 +1,8 @@
 import server/scenarios
 import ./main
 import ./scenes {
-  checked, column, Home, home_without_clock, new_home, post_events, power_cut, received, sent,
+  checked, column, happened_at, Home, home_without_clock, logged, new_home, post_events, power_cut,
+  received, sent,
 }
 import ./served
 
@@ -92,6 +93,33 @@ test "uptimes that don't fit a round trip are reported until the counter's setti
 
     _ = home.owner.patch("{home.path}/computers/nas", `{"tick_ms":1000}`)
     expect home.get("/contradictions").int_at("total") == 0
+  })
+}
+
+test "five kinds of contradiction share one list, in the order that their evidence is set aside" {
+  scenarios.run(main.main, () => {
+    (home, one_o_clock) = (home_without_clock("ann"), "2026-12-01T01:00:00Z")
+    _ = post_events(home.add_usual_computer("a"), [
+      checked(1_000, "2026-12-01T02:00:00Z"),
+      checked(2_000, one_o_clock),
+    ])
+    _ = post_events(home.add_usual_computer("b"), [checked(1_000, one_o_clock)])
+    _ = home.rule(happened_at("b:1:1000:0", "2026-12-01T01:00:05Z"))
+    _ = post_events(home.add_usual_computer("c"), [logged(1_000)])
+    _ = home.rule(happened_at("c:1:1000:0", one_o_clock))
+    _ = home.rule(happened_at("c:1:1000:0", "2026-12-01T01:00:07Z"))
+    _ = post_events(home.add_usual_computer("d"), [sent(1_000, "q"), received(1_000, "e", "r")])
+    _ = post_events(home.add_usual_computer("e"), [received(1_000, "d", "q"), sent(2_000, "r")])
+    _ = post_events(home.add_usual_computer("f"), [received(1_000, "f", "m"), sent(2_000, "m")])
+
+    pages = [0, 2, 4].map(offset => home.get("/contradictions?limit=2&offset={offset}"))
+    expect pages.all(page => page.int_at("total") == 5)
+    expect pages.map(page => page.json_at("next")) == ["2", "4", "null"]
+    expect pages.map(page => column(page, "contradictions", "kind").join(" "))
+      == ["message_loop uptimes_disagree", "rulings_disagree overruled", "checks_disagree"]
+    expect column(pages[1], "contradictions", "by_ms") == ["7000", "5000"]
+    expect column(pages[1], "contradictions", "event_count") == ["1", "1"]
+    expect column(pages[2], "contradictions", "by_ms") == ["3600990"]
   })
 }
 

@@ -62,3 +62,18 @@ test "a helper who's removed can't come back with a spare code, and one may leav
     expect bo.get("{home.path}/events").status() == 404
   })
 }
+
+test "helpers and open invitations share a quota, and one who leaves withdraws no code" {
+  scenarios.run(main.main, () => {
+    (home, bo, cy) = (new_home("ann"), sign_up("bo"), sign_up("cy"))
+    (codes, path) = (List.filled_by(100, _ => home.invite()), "{home.path}/invitations")
+    expect home.owner.post(path, "").status() == 409
+    expect accept_code(bo, codes[0]).status() == 200
+    expect home.owner.post(path, "").status() == 409
+
+    bo_id = home.get("/members").text_at("members.1.id")
+    expect bo.delete("{home.path}/members/{bo_id}").status() == 204
+    expect home.owner.post(path, "").status() == 201
+    expect accept_code(cy, codes[1]).status() == 200
+  })
+}

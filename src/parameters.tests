@@ -1,6 +1,6 @@
 import server/scenarios
 import ./main
-import ./scenes { Home, home_without_clock, logged, post_events, sign_up }
+import ./scenes { accept_code, Home, home_without_clock, logged, post_events, sign_up }
 
 with scenarios
 
@@ -48,6 +48,22 @@ test "a stranger can't tell which computers a cluster has" {
       unknown = bo.get("{home.path}{path}?computer=nope")
       expect known.status() == 404 and unknown.status() == 404 and known.body == unknown.body
     }
+  })
+}
+
+test "a mistyped parameter is refused before the caller's role is looked at" {
+  scenarios.run(main.main, () => {
+    (home, helper, stranger) = (home_without_clock("ann"), sign_up("bo"), sign_up("cy"))
+    _ = post_events(home.add_usual_computer("a"), [logged(1_000)])
+    _ = accept_code(helper, home.invite())
+    real = stranger.get("{home.path}/events?form=x")
+    missing = stranger.get("/clusters/nope/events?form=x")
+    expect refuses(real, "form") and refuses(missing, "form") and real.body == missing.body
+
+    deletion = "{home.path}/computers/a/events?before_boot=2"
+    expect refuses(helper.delete("{deletion}&before_uptime=5"), "before_uptime")
+    expect helper.delete(deletion).status() == 403
+    expect home.get("/events").int_at("events.size") == 1
   })
 }
 

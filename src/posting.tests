@@ -3,7 +3,7 @@ import tasks
 import time
 import server/scenarios { anonymous, as_user, power_loss, start }
 import ./main
-import ./scenes { checked, column, new_home, post_events }
+import ./scenes { checked, column, new_home, post_events, sent }
 
 with scenarios
 
@@ -58,6 +58,22 @@ test "a batch with one bad event is refused whole" {
     }
 
     expect post_events(pi, [line(5, "fine")]).int_at("added") == 1
+  })
+}
+
+test "the limits on a text and a message id count bytes" {
+  scenarios.run(main.main, () => {
+    pi = new_home("ann").add_usual_computer("pi")
+    (text, message) = ("é".repeat(1_000), "é".repeat(64))
+    expect post_events(pi, [line(5, text), sent(6, message)]).int_at("added") == 2
+    for (bad, field) in [
+      (line(5, "{text}x"), "text"),
+      (sent(6, "{message}x"), "message"),
+      (sent(6, ""), "message"),
+    ] {
+      refused = post_events(pi, [bad])
+      expect refused.status() == 400 and refused.text_at("field") == "events[0].{field}"
+    }
   })
 }
 

@@ -166,6 +166,45 @@ test "an event isn't dated by the posting of a line that it's later put before" 
   })
 }
 
+test "a moved event is dated by the batch that moved it, if that came within a tick" {
+  scenarios.run(main.main, () => {
+    home = new_home("ann")
+    a = home.add_usual_computer("a")
+    _ = home.owner.patch(home.path, `{"server_clock_error_ms":0}`)
+    _ = home.owner.patch("{home.path}/computers/a", `{"tick_ms":60000}`)
+    _ = post_words(a, "A")
+    wait(2s)
+    posted = Clock.now()
+    _ = post_words(a, "B A")
+    answered = Clock.now()
+
+    expect listed(home, "id") == ["a:1:5:1", "a:1:5:0"]
+    before_restart = home.get("/events")
+    for found in json.decode<served.Events>(before_restart.body).events {
+      expect found.event.earliest is none
+      expect found.event.latest is some(latest) and posted <= latest <= answered + 1ms
+    }
+
+    kill()
+    start([])
+    expect home.get("/events").body == before_restart.body
+  })
+}
+
+test "a repeated boot number merges two boots unnoticed" {
+  scenarios.run(main.main, () => {
+    home = home_without_clock("ann")
+    a = home.add_usual_computer("a")
+    disk = `{"boot":1,"uptime_ms":5000,"kind":"failure","text":"disk"}`
+    _ = post_events(a, [`{"boot":1,"uptime_ms":3000,"text":"first"}`, disk])
+    again = post_events(a, [`{"boot":1,"uptime_ms":2000,"text":"second"}`, disk])
+    expect again.int_at("added") == 1
+    expect listed(home, "text") == ["second", "first", "disk"]
+    expect home.get("/outages").int_at("outages.size") == 0
+    expect home.get("/contradictions").int_at("total") == 0
+  })
+}
+
 // Each run has a different fault, such as a power cut, and another order of the posts.
 test "whatever fails, posts that race to put a log in order leave it in order" {
   scenarios.run(main.main, () => {

@@ -58,10 +58,28 @@ fn check_smaller_cluster(owner: web.Client) {
   check_that(found == expected.reversed(), "a cluster's contradictions have changed")
 }
 
+// Which clashes are found, and in what order, depends on the searches and on what they cost.
+fn check_clashes(owner: web.Client, shape: Shape, count: Int, first: [Str], last: [Str]) {
+  found = contradictions(owner, fill(owner, shape))
+  check_that(found.size == count, "the number of clashes has changed")
+  check_that(
+    found.all(each => each.kind == "uptimes_disagree" and each.set_aside.size == 2),
+    "a contradiction isn't a clash of two boots",
+  )
+  check_that(
+    found[0].set_aside == first.map(boot => "uptimes of {boot}")
+      and found[count - 1].set_aside == last.map(boot => "uptimes of {boot}"),
+    "the order of the clashes has changed",
+  )
+}
+
 fn main() {
   server = built.start()
   owner = built.sign_up()
   check_smaller_cluster(owner)
+  (half_full, chain) = (Shape { events: 100_000 }, Shape { computers: 10, gain_ppm: 20 })
+  check_clashes(owner, half_full, 260, first: ["c0:259", "c1:259"], last: ["c0:238", "c1:238"])
+  check_clashes(owner, chain, 272, first: ["c3:58", "c4:58"], last: ["c6:56", "c7:56"])
   plain = fill(owner, Shape { gain_ppm: 0 })
   check_every_query(owner, plain)
   _ = exec.stop(server, :kill, 0s)

@@ -9,7 +9,12 @@ const max_slowdown = 10
 // Once a minute, each computer but the last pings the next, which answers at once. They reboot a
 // quarter of a boot apart. None is allowed to drift, but every other one's counter gains
 // `gain_ppm`.
-pub data Shape { computers: Int = 2, boot_minutes: Int = 96, gain_ppm: Int = 8, events: Int = 200_000 }
+pub data Shape {
+  computers: Int = 2,
+  boot_minutes: Int = 96,
+  gain_ppm: Int = 8,
+  events: Int = 200_000,
+}
 
 fn Shape.event_json(self, computer: Int, minute: Int, ms: Int, from: Int, to: Int) -> Text {
   shifted = minute + computer * @boot_minutes / 4

@@ -6,10 +6,9 @@ import sha256
 import server/http
 import server/private_rows { Private, Reader }
 import server/saved_state { Tx }
-import ./event { BootNumber, Name, Place, UptimeMs }
-import ./placing { Kept }
+import ./event { BootNumber, Name, Tie, UptimeMs }
 import ./ruling { Ruling }
-import ./state { Cluster, Computer, EventKey, Role, State }
+import ./state { Cluster, Computer, Move, Report, Role, State }
 
 // Who may make an account.
 pub type SignUp = anyone | with_code(Secret)
@@ -78,15 +77,6 @@ pub fn Viewer.computer(self, state: State, name: Name) -> Computer {
   @open(stored)
 }
 
-// Sorts one computer's events in the order that they happened, which their keys may not.
-pub type Order = (BootNumber, UptimeMs, Place)
-
-pub fn Viewer.order_of(self, state: State, key: EventKey) -> Order {
-  (_, _, boot, uptime_ms, tie) = key
-  stored = state.moves.get(key) else return (boot, uptime_ms, tie)
-  (boot, uptime_ms, @open(stored).place)
-}
-
 // By id, and oldest first.
 pub fn Viewer.rulings(self, state: State) -> Map<Text, Ruling> {
   rows = state.rulings.all().under(@cluster_id()).to_list()
@@ -111,14 +101,19 @@ fn Poster.open<T>(self, stored: Private<T>) -> read T {
   stored.read(@reader) else panic("the row is another cluster's")
 }
 
-// Its events with this boot and uptime, in their order.
-pub fn Poster.kept_at(self, state: State, boot: BootNumber, uptime_ms: UptimeMs) -> List<Kept> {
-  var kept = state.events.all().under((@cluster_id(), @computer, boot, uptime_ms)).map(row => {
-    (key, stored) = (row.key(), row.value())
-    place = if state.moves.get(key) is some(move) { @open(move).place } else { key.4 }
-    Kept { tie: key.4, place, report: @open(stored).report }
-  })
+pub data OwnEvent { tie: Tie, report: Report, move: Move? }
 
-  kept.sort_by(each => each.place)
-  kept
+// What's saved of its events with this boot and uptime.
+pub fn Poster.own_events(
+  self,
+  state: State,
+  boot: BootNumber,
+  uptime_ms: UptimeMs,
+) -> List<OwnEvent> {
+  state.events.all().under((@cluster_id(), @computer, boot, uptime_ms)).map(row => {
+    (key, stored) = (row.key(), row.value())
+    (_, _, _, _, tie) = key
+    move = state.moves.get(key).map(found => copy @open(found))
+    OwnEvent { tie, report: @open(stored).report, move }
+  })
 }

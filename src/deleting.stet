@@ -10,6 +10,7 @@ import server/verbs { Verbs }
 import ./access
 import ./event { BootNumber, EventId, Name, UptimeMs }
 import ./losses
+import ./ordering
 import ./parameters
 import ./state { database, event_key, instant_of, State }
 
@@ -111,7 +112,7 @@ fn delete_before(
     keys.append(state.events.all().under(instant_of(last)).after(last).keys())
   }
 
-  keys.sort_by(key => owner.order_of(state, key))
+  keys.sort_by(key => ordering.order_of(state, owner, key))
   doomed = keys.first_items(limit)
   losses.remove_events(edit state, owner, doomed)
   tx.allow_when_full()

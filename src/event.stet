@@ -17,7 +17,7 @@ pub const max_per_uptime = 1_000
 // Tells apart the events of one boot that have the same uptime.
 pub type Tie = Int where 0 <= it < max_per_uptime
 
-// Puts those events in order. An event's place is its tie, unless a batch has moved it.
+// Puts those events in order (see ordering.stet).
 pub type Place = Int where 0 <= it < max_per_uptime
 
 // As text, one is like "pi:3:1500:0".

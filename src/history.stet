@@ -3,14 +3,14 @@ import json { Json }
 import server/http
 import ./access { Viewer }
 import ./causality { Causality }
-import ./event { Counter, Event, EventId }
+import ./event { Event, EventId }
+import ./evidence
 import ./guess { are_in_order }
 import ./hearing
 import ./honesty { Reality }
-import ./losses
 import ./ruling { Ruling }
 import ./span { Span }
-import ./state { event_key, Move, SavedEvent, State }
+import ./state { event_key, State }
 import ./timeline { could_be, Timeline }
 import ./timing { Timing }
 
@@ -33,55 +33,11 @@ pub fn rulings_set_aside(state: State, viewer: Viewer, rulings: Map<Text, Ruling
   hearing.disputed(ruling.stated_times(rulings, events), Timing(events, Causality(events)))
 }
 
+// The cluster's events in order, without what the owner distrusts.
 fn events_for(state: State, viewer: Viewer, rulings: Map<Text, Ruling>) -> List<Event> {
-  cluster = viewer.cluster_id()
-
-  // A saved time is cut to whole milliseconds, hence the extra one.
-  allowance = viewer.cluster(state).server_clock_error_ms.map(ms => Duration.from_ms(ms + 1))
-  has_losses =
-    state.deleted_sends.count_under(cluster) + state.deleted_computers.count_under(cluster) > 0
-  var events = List<Event>()
-  for ((_, computer), stored) in state.computers.all().under(cluster).to_list() {
-    counter = viewer.open(stored).counter
-    orphan_keys = state.orphaned_resends.all().under((cluster, computer)).keys()
-    orphans = Set.of(orphan_keys.map(((_, _, boot, uptime_ms, tie)) => (boot, uptime_ms, tie)))
-    moves = Map.of(state.moves.all().under((cluster, computer)).to_list(), ((key, move)) => {
-      ((key.2, key.3, key.4), copy viewer.open(move))
-    })
-
-    first = events.size
-    for row in state.events.all().under((cluster, computer)) {
-      ((_, _, boot, uptime_ms, tie), stored_event) = (row.key(), row.value())
-      saved = viewer.open(stored_event)
-      happened_by = happened_by_posting(saved, moves.get((boot, uptime_ms, tie)), counter)
-      events.push(Event {
-        id: EventId { computer, boot, uptime_ms, tie },
-        kind: saved.report.kind,
-        counter,
-        posted_by: allowance.map(extra => happened_by + extra),
-        is_orphaned_resend: orphans.has((boot, uptime_ms, tie)),
-        fingerprint: losses.fingerprint(saved.report),
-        lost: if has_losses { losses.of(state, viewer, saved) } else { none },
-      })
-    }
-
-    if moves.is_empty() { continue }
-    events[first..].sort_by(each => {
-      EventId { boot, uptime_ms, tie, .. } = each.id
-      (boot, uptime_ms, moves.get((boot, uptime_ms, tie))?.place else tie)
-    })
-  }
-
+  var events = evidence.read_events(state, viewer)
   ruling.apply_distrust(rulings.map((_, each) => each.verdict), edit events)
   events
-}
-
-// A moved event may have been taken for a later copy of its line, which hadn't happened when the
-// first was posted. But the two have one uptime, so they're at most a tick apart.
-fn happened_by_posting(saved: SavedEvent, move: Move?, counter: Counter) -> Moment {
-  moved_at = move?.posted_at else return saved.posted_at
-  longest_tick_ms = (counter.tick_ms * (1_000_000 + counter.drift_ppm)).ceil_div(1_000_000)
-  min(moved_at, saved.posted_at + Duration.from_ms(longest_tick_ms))
 }
 
 // A disputed receipt is distrusted, or would have come before its own send.

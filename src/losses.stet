@@ -6,8 +6,9 @@
 import sha256
 import xxh
 import server/private_rows { Private }
-import ./access { Order, Viewer }
-import ./event { DeletedSend, Loss, Name }
+import ./access { Viewer }
+import ./event { BootNumber, DeletedSend, EventId, Loss, Name, Tie, UptimeMs }
+import ./ordering { Order, order_of }
 import ./state { Deletion, Era, EventKey, instant_of, MessageKey, Report, SavedEvent, State }
 
 // Its sender, and its id.
@@ -28,8 +29,27 @@ fn first_since(deletions: [Deletion], era: Era) -> Size {
   deletions.partition_point(deletion => deletion.era <= era)
 }
 
+// What deletions have done to one computer's events.
+pub type Losses { orphaned_resends: Set<(BootNumber, UptimeMs, Tie)>, concern_receipts: Bool }
+
+pub fn Losses.new(state: State, viewer: Viewer, computer: Name) -> Losses {
+  cluster = viewer.cluster_id()
+  keys = state.orphaned_resends.all().under((cluster, computer)).keys()
+  deletions =
+    state.deleted_sends.count_under(cluster) + state.deleted_computers.count_under(cluster)
+  Losses {
+    orphaned_resends: Set.of(keys.map(((_, _, boot, uptime_ms, tie)) => (boot, uptime_ms, tie))),
+    concern_receipts: deletions > 0,
+  }
+}
+
+pub fn Losses.is_orphaned_resend(self, id: EventId) -> Bool {
+  @orphaned_resends.has((id.boot, id.uptime_ms, id.tie))
+}
+
 // What an event has lost, if it's a receipt.
-pub fn of(state: State, viewer: Viewer, saved: SavedEvent) -> Loss? {
+pub fn Losses.lost_by(self, saved: SavedEvent, state: State, viewer: Viewer) -> Loss? {
+  if not @concern_receipts { return none }
   :received(from, id) = saved.report.kind else return none
   if is_sender_gone(state, viewer, from, saved.era) { return Loss.sender }
   stored = try state.deleted_sends.get(message_key(viewer.cluster_id(), from, id))
@@ -64,7 +84,7 @@ fn forget_computers(edit state: State, owner: Viewer, take deleted: Map<Name, Er
 // Removes a run of one computer's events, given in their order, and the rulings that name them.
 pub fn remove_events(edit state: State, owner: Viewer, keys: [EventKey]) {
   (first, last) = (keys.first() else return, keys[keys.size - 1])
-  (start, end) = (owner.order_of(state, first), owner.order_of(state, last))
+  (start, end) = (order_of(state, owner, first), order_of(state, owner, last))
   var sends = Map<Message, DeletedSend>(), changed = Set<Message>(), senders = Map<Name, Era>()
   for key in keys {
     (cluster, computer, boot, uptime_ms, _) = key
@@ -106,7 +126,7 @@ fn orphan_resends(edit state: State, owner: Viewer, ids: Set<Text>, last: EventK
     stored = row.value()
     :sent(id) = owner.open(stored).report.kind else continue
     if not ids.has(id) { continue }
-    order = owner.order_of(state, row.key())
+    order = order_of(state, owner, row.key())
     if order > end and (next.get(id) is not some((found, _)) or order < found) {
       next[id] = (order, row.key())
     }
@@ -129,7 +149,7 @@ fn keep_first_sends(
     if sends.is_empty() { break }
     stored = row.value()
     :sent(id) = owner.open(stored).report.kind else continue
-    if sends.has((computer, id)) and owner.order_of(state, row.key()) < start {
+    if sends.has((computer, id)) and order_of(state, owner, row.key()) < start {
       _ = sends.swap_remove((computer, id))
     }
   }

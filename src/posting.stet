@@ -7,9 +7,9 @@ import server/saved_state { Tx }
 import server/verbs { Verbs }
 import ./access { Poster }
 import ./event { BootNumber, ErrorMs, EventId, Kind, KindName, MessageId, Name, Tie, UptimeMs }
-import ./placing { Spot }
+import ./ordering
 import ./span { WritableTime }
-import ./state { database, event_key, EventText, Move, Report, SavedEvent, State }
+import ./state { database, event_key, EventText, Report, SavedEvent, State }
 
 pub const max_events_per_cluster = 200_000
 
@@ -84,24 +84,16 @@ fn save(edit state: State, tx: Tx, poster: Poster, events: [NewEvent]) -> Saved 
 
   cluster = poster.cluster_id()
   for (boot, uptime_ms), positions in instants {
-    kept = poster.kept_at(state, boot, uptime_ms)
-    spots = placing.spots_for(positions.map(at => reports[at]), kept)
+    batch = positions.map(at => reports[at])
+    placed = ordering.place_batch(edit state, poster, boot, uptime_ms, batch, tx.now)
       else fail error.conflict("too many events have the same boot and uptime", code: "over_quota")
-    old_places = Map.of(kept, each => (each.tie, each.place))
     for i, at in positions {
-      Spot { tie, place } = spots[i]
-      saved.ids[at].tie = tie
-      key = event_key(cluster, saved.ids[at])
-      if place != (old_places.get(tie) else tie) {
-        state.moves.put(key, Private(cluster, Move { place, posted_at: tx.now }))
-      }
-
-      if old_places.has(tie) { continue }
-      state.events.insert(key, Private(cluster, SavedEvent {
-        report: reports[at],
-        posted_at: tx.now,
-        era: state.era,
-      }))
+      saved.ids[at].tie = placed[i].tie
+      if not placed[i].is_new { continue }
+      state.events.insert(
+        event_key(cluster, saved.ids[at]),
+        Private(cluster, SavedEvent { report: reports[at], posted_at: tx.now, era: state.era }),
+      )
 
       saved.added += 1
     }

@@ -6,33 +6,47 @@ import ./state { Report }
 pub data Kept { tie: Tie, place: Place, report: Report }
 pub data Spot { tie: Tie, place: Place }
 
+fn Kept.spot(self) -> Spot { Spot { tie: @tie, place: @place } }
+
+// For each line of a batch, its place, and the saved event that it repeats, if there is one.
+data Fit { places: List<Int>, repeats: List<Spot?> }
+
 // Returns none if there's no room. `kept` is what's saved, in its order. Each of those stands for
 // just one of the batch, which keeps both copies of a line that was logged twice in one tick.
 pub fn spots_for(batch: [Report], kept: [Kept]) -> List<Spot>? {
-  var places = places_around(batch, Map.of(kept, each => (each.place, each.report)))
-  if first_fit(batch, kept) is some(repeats) {
-    if not can_be_order(places) { places = make_room(repeats) }
-    return with_ties(places, repeats, kept)
-  }
+  require batch.size <= max_per_uptime  // A longer one could leave no tie free.
 
-  by_place = Map.of(kept, each => (Int(each.place), Spot { tie: each.tie, place: each.place }))
-  with_ties(places, places.map(place => by_place.get(place)), kept)
+  fit = settle_order(batch, kept) else fit_around(batch, kept)
+  with_ties(fit, kept)
 }
 
-// If the batch has all of `kept` in the same order, returns the one that each of its lines repeats.
+// A batch that has all that's saved, in the saved order, settles the order of its uptime. Returns
+// none for any other.
+//
+// Such a batch gives every saved event its place afresh, so any rising places go with any repeats.
+// The repeats decide which lines keep the saved ids, and the places only where gaps are left for
+// deleted events to come back to.
+fn settle_order(batch: [Report], kept: [Kept]) -> Fit? {
+  repeats = try first_fit(batch, kept)
+  has_line_to_insert = repeats[..kept.size].any(repeat => repeat is none)
+  if has_line_to_insert and unbroken_run(batch, kept, kept.size) is some(places) {
+    return Fit { places, repeats }
+  }
+
+  Fit { places: make_room(repeats), repeats }
+}
+
+// Takes each saved event in turn for the first line that it could be. Returns none if there isn't
+// one.
 fn first_fit(batch: [Report], kept: [Kept]) -> List<Spot?>? {
   var repeats = List<Spot?>.filled(batch.size, none), from: Size = 0
   for each in kept {
     at = from + (try batch[from..].find(each.report))
-    repeats[at] = Spot { tie: each.tie, place: each.place }
+    repeats[at] = each.spot()
     from = at + 1
   }
 
   repeats
-}
-
-fn can_be_order(places: [Int]) -> Bool {
-  places.is_sorted() and places.all(place => place < max_per_uptime)
 }
 
 // Moves saved events along to fit the new ones in. The gaps that deleted events left are kept if
@@ -49,49 +63,54 @@ fn make_room(repeats: [Spot?]) -> List<Int> {
     next += 1
   }
 
-  if can_be_order(places) { places } else { List.filled_by(repeats.size, i => i) }
+  if next <= max_per_uptime { places } else { List.filled_by(repeats.size, i => i) }
 }
 
-// Gives each new event the first free tie from its place on, going round to 0 if need be.
-fn with_ties(places: [Int], repeats: [Spot?], kept: [Kept]) -> List<Spot>? {
-  var taken = Set.of(kept.map(each => each.tie)), spots = List<Spot>()
-  for i, repeat in repeats {
-    place = try Place.of(places[i])
-    var tie: Tie = repeat?.tie else place
-
-    // There are as many ties as places, so one is free.
-    while repeat is none and taken.has(tie) { tie = (tie + 1) % max_per_uptime }
-    taken.add(tie)
-    spots.push(Spot { tie, place })
+// Any other batch moves nothing, so a line repeats whatever is saved in the place that it gets. New
+// lines go last, unless that would break the batch's order and it fits the gaps instead.
+fn fit_around(batch: [Report], kept: [Kept]) -> Fit {
+  var places = new_lines_last(batch, kept)
+  if not places.is_sorted() {
+    repeat_count = places.count(place => place < end_of(kept))
+    if unbroken_run(batch, kept, repeat_count) is some(run) { places = run }
   }
 
-  spots
+  by_place = Map.of(kept, each => (Int(each.place), each.spot()))
+  Fit { repeats: places.map(place => by_place.get(place)), places }
 }
 
-// Places a batch without moving what's saved. `kept` is by place, and in that order.
-fn places_around(batch: [Report], kept: Map<Place, Report>) -> List<Int> {
-  var unmatched = kept.keys(), places = List<Int>(), added = 0
-  end = if unmatched.last() is some(place) { place + 1 } else { 0 }
+// The place after the last saved event's.
+fn end_of(kept: [Kept]) -> Int {
+  if kept.last() is some(last) { last.place + 1 } else { 0 }
+}
+
+// Gives each line the place of the first saved copy that's left, or else the next one at the end.
+fn new_lines_last(batch: [Report], kept: [Kept]) -> List<Int> {
+  var unmatched = List<Size>.filled_by(kept.size, at => at)
+  var places = List<Int>(), next = end_of(kept)
   for report in batch {
-    if unmatched.find_where(place => kept[place] == report) is some(at) {
-      places.push(unmatched.remove(at))
+    if unmatched.find_where(at => kept[at].report == report) is some(found) {
+      places.push(kept[unmatched.remove(found)].place)
     } else {
-      places.push(end + added)
-      added += 1
-    }
-  }
-
-  if places.is_sorted() { return places }
-
-  // That would break the batch's order, so look for where it was saved before. Some of its
-  // events may have been deleted since.
-  for first in 0..end {
-    if repeats_from(first, batch, kept) == batch.size - added {
-      return List.filled_by(batch.size, i => first + i)
+      places.push(next)
+      next += 1
     }
   }
 
   places
+}
+
+// Looks for where the batch was saved before some of its events were deleted. That's the first run
+// of places in which `repeat_count` of its lines meet their saved copies, and the rest find gaps.
+fn unbroken_run(batch: [Report], kept: [Kept], repeat_count: Int) -> List<Int>? {
+  by_place = Map.of(kept, each => (each.place, each.report))
+  for first in 0..end_of(kept) {
+    if repeats_from(first, batch, by_place) == repeat_count {
+      return List.filled_by(batch.size, i => first + i)
+    }
+  }
+
+  none
 }
 
 // How many of the batch are repeats if it's placed from `first`, or none if it doesn't fit there.
@@ -104,4 +123,20 @@ fn repeats_from(first: Int, batch: [Report], kept: Map<Place, Report>) -> Int? {
   }
 
   repeats
+}
+
+// Gives each new event the first free tie from its place on, going round to 0 if need be.
+fn with_ties(fit: Fit, kept: [Kept]) -> List<Spot>? {
+  var taken = Set.of(kept.map(each => each.tie)), spots = List<Spot>()
+  for i, repeat in fit.repeats {
+    place = try Place.of(fit.places[i])
+    var tie: Tie = repeat?.tie else place
+
+    // There are as many ties as places, so one is free.
+    while repeat is none and taken.has(tie) { tie = (tie + 1) % max_per_uptime }
+    taken.add(tie)
+    spots.push(Spot { tie, place })
+  }
+
+  spots
 }

@@ -27,6 +27,15 @@ pub spec fn obeys(truth: Truth, links: [Link]) -> Bool {
   }
 }
 
+// The same, for times that the program can hold.
+pub spec fn allows(links: [Link], times: [Nanos]) -> Bool {
+  every link in links {
+    link.from < times.size
+      and link.to < times.size
+      and times[link.to] >= times[link.from] + link.gap
+  }
+}
+
 pub spec fn is_above(truth: Truth, floors: [Bound?]) -> Bool {
   truth.times.size == floors.size and every point in 0..floors.size {
     if floors[point] is some(floor) { floor.time <= truth.times[point] }
@@ -86,14 +95,11 @@ pub spec fn follows_from(raised: [Bound?], floors: [Bound?], links: [Link]) -> B
   }
 }
 
-// What a search cost, in visits to a link. Unlike the time that it took, that's always the same.
-pub type Work = Int
-
 // A bound often has to zigzag, as when it's handed from one computer to another at each reboot. If
 // each turn took a pass over all the links, that would be quadratic. So this settles a short
 // stretch of them before it moves on to the next, which overlaps it, and goes through them both
-// ways.
-fn raise_by_stretches(edit floors: [Bound?], links: [Link]) -> Work {
+// ways. Returns how many visits it made to a link, as the next two do.
+pub fn raise_by_stretches(edit floors: [Bound?], links: [Link]) -> Int {
   claim follows_from(floors, old floors, links) and is_no_lower(floors, old floors)
 
   by_stretches(links, (stretch, is_forward) => {
@@ -106,19 +112,19 @@ fn raise_by_stretches(edit floors: [Bound?], links: [Link]) -> Work {
 }
 
 // `pass` goes through a stretch one way, and returns whether it raised anything.
-inline fn by_stretches(links: [Link], pass: fn([Link], Bool) -> Bool) -> Work {
-  var work = 0
+pub inline fn by_stretches(links: [Link], pass: fn([Link], Bool) -> Bool) -> Int {
+  var visits = 0
   steps = links.size.ceil_div(stretch_size / 2)
   for step in 0..2 * steps {
     start = min(step, 2 * steps - 1 - step) * (stretch_size / 2)
     stretch = links[start..min(start + stretch_size, links.size)]
     for done in 0..2 * max_turns_per_stretch {
-      work += stretch.size
+      visits += stretch.size
       if not pass(stretch, done % 2 == 0) { break }
     }
   }
 
-  work
+  visits
 }
 
 const stretch_size = 1_024
@@ -127,30 +133,26 @@ const max_turns_per_stretch = 32
 // A zigzag whose turns are wider than a stretch would still take a pass for each. So this finishes
 // the job, by visiting just the points that change. It's slower than a pass where many do, and it
 // gives up if it meets an impossible loop.
-fn raise_by_agenda(edit floors: [Bound?], links: [Link]) -> Work {
+pub fn raise_by_agenda(edit floors: [Bound?], links: [Link]) -> Int {
   claim follows_from(floors, old floors, links) and is_no_lower(floors, old floors)
 
   ends = links.map(link => (Int(link.from), Int(link.to)))
   outgoing = graph.Network.from_edges(floors.size, ends) else panic("each link joins two points")
-  var agenda = Agenda(floors.size), work = links.size * work_per_agenda_link
+  var agenda = Agenda(floors.size), visits = 0
   for link in links { agenda.add(link.from) }
   while agenda.next() is some(point) {
     for number in outgoing.out_edges(point) {
       link = links[number]
-      work += work_per_agenda_visit
-      if raise(edit floors, link) and not agenda.note_raise(link.to, point) { return work }
+      visits += 1
+      if raise(edit floors, link) and not agenda.note_raise(link.to, point) { return visits }
     }
   }
 
-  work
+  visits
 }
 
-// Setting an agenda up is costly, and it jumps about in memory, so its visits are slow too.
-const work_per_agenda_link = 10
-const work_per_agenda_visit = 40
-
 // Each of these three returns whether it raised a floor.
-fn raise_forward(edit floors: [Bound?], links: [Link]) -> Bool {
+pub fn raise_forward(edit floors: [Bound?], links: [Link]) -> Bool {
   claim follows_from(floors, old floors, links) and is_no_lower(floors, old floors)
   claim result or every link in links { carries_floor(link, floors) }
 
@@ -162,7 +164,7 @@ fn raise_forward(edit floors: [Bound?], links: [Link]) -> Bool {
   has_raised
 }
 
-fn raise_backward(edit floors: [Bound?], links: [Link]) -> Bool {
+pub fn raise_backward(edit floors: [Bound?], links: [Link]) -> Bool {
   claim follows_from(floors, old floors, links) and is_no_lower(floors, old floors)
 
   var has_raised = false
@@ -318,137 +320,4 @@ fn trail(carried_from: [Size?], point: Size) -> List<Size> {
   var points: List<Size> = [point]
   while carried_from[points[points.size - 1]] is some(via) { points.push(via) }
   points
-}
-
-// Either a time for each point that the links allow, counted from no particular date, or loops of
-// links that would put a point after itself. Each loop is its points in the links' order. They
-// share no point, and there may be others.
-pub type Schedule = possible(List<Nanos>) | impossible(List<List<Size>>)
-
-pub spec fn allows(links: [Link], times: [Nanos]) -> Bool {
-  every link in links {
-    link.from < times.size
-      and link.to < times.size
-      and times[link.to] >= times[link.from] + link.gap
-  }
-}
-
-// Adds what it cost to `work`.
-pub fn schedule(point_count: Size, links: [Link], edit work: Work) -> Schedule {
-  claim if result is :possible(times) { allows(links, times) }
-
-  var floors = raised_from_zero(point_count, links, edit work)
-  loop {
-    work += links.size * work_to_find_circles
-
-    // Points can only have raised each other in a circle if the gaps add up to more than 0.
-    loops = circles(floors)
-    if not loops.is_empty() { return :impossible(loops) }
-    if not raise_forward(edit floors, links) {
-      return :possible(
-        floors.map(floor => floor?.time else panic("every point began with a floor"))
-      )
-    }
-
-    work += raise_by_agenda(edit floors, links)
-    work += raise_by_stretches(edit floors, links)
-  }
-}
-
-// What `raise_by_stretches` makes of floors that are all 0. Searching for loops spends most of its
-// time here, and plain Ints are nearly twice as fast, so this uses them unless a time won't fit.
-fn raised_from_zero(point_count: Size, links: [Link], edit work: Work) -> List<Bound?> {
-  var times = List<Int>.filled(point_count, 0), vias = List<Size>.filled(point_count, 0)
-  work += by_stretches(
-    links,
-    (stretch, is_forward) => raise_ints(edit times, edit vias, stretch, is_forward),
-  )
-  if times.has(Int.max_value()) {
-    var floors = List<Bound?>.filled(point_count, Bound { time: 0, source: 0 })
-    work += raise_by_stretches(edit floors, links)
-    return floors
-  }
-
-  List<Bound?>.filled_by(point_count, point => Bound {
-    time: times[point],
-    source: 0,
-    via: if times[point] > 0 { vias[point] } else { none },
-  })
-}
-
-fn raise_ints(edit times: [Int], edit vias: [Size], links: [Link], is_forward: Bool) -> Bool {
-  var has_raised = false
-  if is_forward {
-    for link in links {
-      if raise_int(edit times, edit vias, link) { has_raised = true }
-    }
-  } else {
-    for link in reverse links {
-      if raise_int(edit times, edit vias, link) { has_raised = true }
-    }
-  }
-
-  has_raised
-}
-
-// A time that won't fit stays at the largest Int, where the caller will see it.
-inline fn raise_int(edit times: [Int], edit vias: [Size], link: Link) -> Bool {
-  time = times[link.from].checked_add(link.gap) else Int.max_value()
-  if times[link.to] >= time { return false }
-  times[link.to] = time
-  vias[link.to] = link.from
-  true
-}
-
-// Finds loops as `schedule` does, but starts from a floor for each point, and stops at the first
-// pass that shows any. That's far cheaper if it's asked again each time that some have been broken.
-pub fn find_loops(edit floors: [Bound?], links: [Link], edit work: Work) -> List<List<Size>> {
-  // The links that raised them may be gone.
-  for edit floor in floors {
-    if edit floor is some(bound) { bound.via = none }
-  }
-
-  loop {
-    for _ in 0..turns_before_agenda {
-      work += links.size * (2 + work_to_find_circles)
-      if not raise_forward(edit floors, links) or not raise_backward(edit floors, links) {
-        return []
-      }
-
-      loops = circles(floors)
-      if not loops.is_empty() { return loops }
-    }
-
-    work += raise_by_agenda(edit floors, links)
-    loops = circles(floors)
-    if not loops.is_empty() { return loops }
-  }
-}
-
-const turns_before_agenda = 8
-const work_to_find_circles = 5  // For each link.
-
-// Follows `via` back from every point, and returns the circles that this runs into.
-fn circles(floors: [Bound?]) -> List<List<Size>> {
-  var reached_from = List<Size?>.filled(floors.size, none), found = List<List<Size>>()
-  for start in 0..floors.size {
-    var point: Size = start
-    while reached_from[point] is none and floors[point]?.via is some(via) {
-      reached_from[point] = start
-      point = via
-    }
-
-    if reached_from[point] == start { found.push(circle_through(point, floors)) }
-  }
-
-  found
-}
-
-fn circle_through(start: Size, floors: [Bound?]) -> List<Size> {
-  var circle = List<Size>(), point = start
-  loop {
-    point = floors[point]?.via else panic("each point of a circle was raised")
-    circle.push(point)
-    if point == start { return circle.reversed() }
-  }
 }

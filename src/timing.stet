@@ -7,8 +7,10 @@
 import ./causality { Causality }
 import ./event { Counter, Event, UptimeMs }
 import ./honesty { Reality }
-import ./network { Link, Nanos, Truth, Work }
+import ./loops { Work }
+import ./network { Link, Nanos, Truth }
 import ./sweep { Sweep }
+import ./whole_search
 
 // The positions of a boot's first and last events.
 pub data Boot { first: Size, last: Size }
@@ -82,7 +84,8 @@ pub spec fn allows_honest_timings(links: [Link], boots: [Boot], events: [Event])
 }
 
 // About as much as a query has time for. Where clashes overlap, which are found depends on how
-// they're looked for, so changing this, or how `network.schedule` searches, changes some answers.
+// they're looked for, so changing this, or how `whole_search.schedule` searches, changes some
+// answers.
 const usual_max_work = 1_200_000_000
 
 // Searches the whole network for clashes, again and again until none is left. But a search may find
@@ -104,7 +107,7 @@ pub fn Timing.new(
   point_count = 2 * events.size + layout.boots.size
   loop {
     links = layout.links(events, causality)
-    loops = match take network.schedule(point_count, links, edit work) {
+    loops = match take whole_search.schedule(point_count, links, edit work) {
       :possible(schedule) => return Timing {
         boots: layout.boots,
         links,

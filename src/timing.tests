@@ -95,7 +95,7 @@ test "whenever a sweep takes over, each clash is real, and just its boots are se
   expect timing.clashes.sum(clash => clash.boots.size) == layout.is_trusted.count(it => not it)
   for clash in timing.clashes {
     layout.is_trusted = List.filled_by(layout.boots.size, boot => clash.boots.has(boot))
-    expect network.schedule(timing.point_count, layout.links(events, causality), edit work)
+    expect whole_search.schedule(timing.point_count, layout.links(events, causality), edit work)
       is :impossible(_)
   }
 }

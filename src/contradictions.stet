@@ -6,11 +6,11 @@ import ./access
 import ./dating { Disagreement, Witness }
 import ./hearing { Dispute, Miss, Overruling }
 import ./history { EventView }
+import ./layout { Clash }
 import ./network { Nanos }
 import ./parameters { Paging }
 import ./state { database }
 import ./timeline { Timeline }
-import ./timing { Clash }
 
 pub fn add_routes(edit router: http.Router<Text>) {
   router.with(history.limits, group => group.read("GET /clusters/:cluster/contradictions", list))

@@ -1,9 +1,9 @@
 // What definitely happened before a given event.
 import ./causality { Causality }
 import ./honesty { Reality }
+import ./layout { links_causes }
 import ./network { Bound, Link, Nanos, Truth }
 import ./timeline { could_be, Timeline }
-import ./timing
 
 // `order` means that a chain of messages and same-computer steps leads from it to the event, which
 // holds whatever any clock says. `clocks` means that uptimes and dates leave no other way.
@@ -79,8 +79,7 @@ proof fn causes_lead(
   links: [Link],
   leads: [Nanos?],
 ) {
-  require timing.links_causes(links, causality.previous),
-    timing.links_causes(links, causality.sender)
+  require links_causes(links, causality.previous), links_causes(links, causality.sender)
   require network.carries_leads(links, target, leads)
   require to < causality.rank.size, to < leads.size, leads[to] is some(own) and own >= 0
   decreases causality.rank[to]

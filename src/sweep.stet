@@ -1,10 +1,44 @@
-// Looks for impossible loops in one window of links after another. A window's points are numbered
-// afresh, so that a search costs no more than the window's size calls for. Each point keeps its
-// time from one window to the next, which leaves less to settle.
+// The quick search for clashes. One impossible loop can hide all the others that are searched with
+// it, so this looks at a few links at a time, and then at more and more, until it looks at them
+// all.
+import ./causality { Causality }
+import ./event { Event }
+import ./layout { Layout }
 import ./loops { circles, run_agenda, Work, work_to_find_circles }
 import ./network { Bound, Link, Nanos, raise_backward, raise_forward }
 
-pub type Sweep {
+const first_window_size = 1_024
+const window_growth = 4
+
+// A layout with no clash left, and what finding them cost.
+pub data Swept { layout: Layout, work: Work }
+
+pub fn set_aside_clashes(take layout: Layout, events: [Event], causality: Causality) -> Swept {
+  proved require layout.describes(events) and causality.describes(events)
+  claim result.layout.describes(events)
+
+  var window = Window(layout.point_count()), size = first_window_size, work = 0
+  loop {
+    links = layout.links(events, causality)
+    for chunk in links.chunks(size) {
+      window.move_to(chunk)
+      loop {
+        window.loosen(link => layout.gap_now(link))
+        found = window.find_loops(edit work)
+        if found.is_empty() { break }
+        layout.break_loops(found, causality)
+      }
+    }
+
+    if size >= links.size { return Swept { layout, work } }
+    size *= window_growth
+  }
+}
+
+// The links that are being searched. Their points are numbered afresh, so that a search costs no
+// more than the window's size calls for. Each point keeps its time when the window moves on, which
+// leaves less to settle.
+type Window {
   times: List<Nanos>,
   numbers: List<Size?>,  // Each point's number in the window, if it's in it.
 
@@ -14,11 +48,11 @@ pub type Sweep {
   links: List<Link> = [],
 }
 
-pub fn Sweep.new(point_count: Size) -> Sweep {
-  Sweep { times: List.filled(point_count, 0), numbers: List.filled(point_count, none) }
+fn Window.new(point_count: Size) -> Window {
+  Window { times: List.filled(point_count, 0), numbers: List.filled(point_count, none) }
 }
 
-pub fn Sweep.move_to(edit self, window: [Link]) {
+fn Window.move_to(edit self, window: [Link]) {
   for number, point in @points {
     @times[point] = @floors[number]?.time else panic("every point began with a floor")
     @numbers[point] = none
@@ -34,7 +68,7 @@ pub fn Sweep.move_to(edit self, window: [Link]) {
   }
 }
 
-fn Sweep.number(edit self, point: Size) -> Size {
+fn Window.number(edit self, point: Size) -> Size {
   if @numbers[point] is some(number) { return number }
   @numbers[point] = @points.size
   @points.push(point)
@@ -43,12 +77,12 @@ fn Sweep.number(edit self, point: Size) -> Size {
 }
 
 // Returns some of the window's impossible loops, and none just if its links can all hold.
-pub fn Sweep.find_loops(edit self, edit work: Work) -> List<List<Size>> {
+fn Window.find_loops(edit self, edit work: Work) -> List<List<Size>> {
   loops_from(edit @floors, @links, edit work).map(found => found.map(number => @points[number]))
 }
 
 // Gives each of the window's links a new gap, or removes it if that's none.
-pub fn Sweep.loosen(edit self, new_gap: fn(Link) -> Int?) {
+fn Window.loosen(edit self, new_gap: fn(Link) -> Int?) {
   var kept: Size = 0
   for at in 0..@links.size {
     Link { from, to, gap } = @links[at]

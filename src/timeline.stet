@@ -5,9 +5,10 @@ import ./event { Event, EventId, StatedTime }
 import ./guess
 import ./hearing { Hearing }
 import ./honesty { Reality }
+import ./layout { are_boots, links_causes, truth_of }
 import ./network { Nanos, Trails }
 import ./span { Span }
-import ./timing { are_boots, links_causes, Timing, truth_of }
+import ./timing { Timing }
 
 // An event is named by its position in `events`.
 pub type Timeline {

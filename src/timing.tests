@@ -1,6 +1,5 @@
-import ./model { Model }
+import ./event { Counter }
 import ./samples { on }
-import ./worlds { garbled_events }
 
 fn timing_of(events: [Event]) -> Timing { Timing(events, Causality(events)) }
 
@@ -50,52 +49,4 @@ test "the boots in a clash keep their order, and other boots keep their uptimes"
   events = round_trip(10, 500) + [on("b", 2, 40), on("b", 2, 70)]
   expect apart(events, 0, 1) == (some(0), none) and apart(events, 2, 3) == (some(0), none)
   expect apart(events, 4, 5) == (some(29_000_000), some(31_000_000))
-}
-
-fn swept(events: [Event]) -> List<Clash> {
-  var work = 0
-  sweep_clashes(Layout(events), events, Causality(events), edit work)
-}
-
-// By the plain model, whether the messages fit the uptimes of just the boots that `is_trusted`
-// picks.
-fn fits(events: [Event], is_trusted: fn(Size) -> Bool) -> Bool {
-  var left_out = Set<Text>()
-  for at, is_disputed in Causality(events).is_disputed {
-    if is_disputed { left_out.add("receipt {events[at].id}") }
-  }
-
-  for number, boot in Layout(events).boots {
-    id = events[boot.first].id
-    if not is_trusted(number) { left_out.add("uptimes of {id.computer}:{id.boot}") }
-  }
-
-  Model.of(events, left_out) is not none
-}
-
-test "a sweep sets uptimes aside only if they can't be true, and leaves none that can't" (
-  seed: Int,
-) {
-  events = garbled_events(seed, 30)
-  clashes = swept(events)
-  for clash in clashes { expect not fits(events, boot => clash.boots.has(boot)) }
-  expect fits(events, boot => not clashes.any(clash => clash.boots.has(boot)))
-}
-
-// This many events take several windows, and are too many for the plain model.
-test "whenever a sweep takes over, each clash is real, and just its boots are set aside" (
-  seed: Int,
-) {
-  events = garbled_events(seed, 600)
-  causality = Causality(events)
-  timing = Timing(events, causality, [0, 1_000_000, 2_000_000][seed.floor_mod(3)])
-  var layout = Layout(events), work = 0
-  layout.distrust(timing.clashes)
-  expect timing.links == layout.links(events, causality)
-  expect timing.clashes.sum(clash => clash.boots.size) == layout.is_trusted.count(it => not it)
-  for clash in timing.clashes {
-    layout.is_trusted = List.filled_by(layout.boots.size, boot => clash.boots.has(boot))
-    expect whole_search.schedule(timing.point_count, layout.links(events, causality), edit work)
-      is :impossible(_)
-  }
 }

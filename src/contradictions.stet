@@ -3,11 +3,11 @@ import json { Json }
 import server/http { Request, SignedIn }
 import server/verbs { Verbs }
 import ./access
-import ./dating { Disagreement, Witness }
-import ./hearing { Dispute, Miss, Overruling }
+import ./dating { Miss, Witness }
+import ./hearing { Dispute }
 import ./history { EventView }
 import ./layout { Clash }
-import ./network { Nanos }
+import ./network { Nanos, Trails }
 import ./parameters { Paging }
 import ./state { database }
 import ./timeline { Timeline }
@@ -55,36 +55,29 @@ fn of_clash(timeline: Timeline, clash: Clash) -> Contradiction {
 }
 
 fn of_dispute(timeline: Timeline, found: Dispute) -> Contradiction {
-  Miss { from, to, by_nanos } = found.miss
   Contradiction {
-    kind: :rulings_disagree,
-    events: timeline.events_involved(from, to, timeline.hearing.dispute_trails),
-    by_ms: ms_rounded_up(by_nanos),
+    ..of_miss(timeline, :rulings_disagree, found.miss, timeline.hearing.dispute_trails),
     set_aside: ["ruling {found.first}", "ruling {found.second}"],
   }
 }
 
-fn of_overruling(timeline: Timeline, found: Overruling) -> Contradiction {
-  Miss { from, to, by_nanos } = found.miss
-  Contradiction {
-    kind: :overruled,
-    events: timeline.events_involved(from, to, timeline.hearing.overruling_trails),
-    by_ms: ms_rounded_up(by_nanos),
-    set_aside: [name_of(timeline, found.clock)],
-  }
+fn of_overruling(timeline: Timeline, miss: Miss) -> Contradiction {
+  of_miss(timeline, :overruled, miss, timeline.hearing.overruling_trails)
 }
 
-fn of_clocks(timeline: Timeline, found: Disagreement) -> Contradiction {
-  witnesses: List<Witness> = [:check(found.check), found.witness]
-  set_aside = witnesses
-    .filter(witness => timeline.dating.set_aside.has(witness))
-    .map(witness => name_of(timeline, witness))
+fn of_clocks(timeline: Timeline, miss: Miss) -> Contradiction {
+  kind: Kind = if miss.early.kind is :posting { :check_after_posting } else { :checks_disagree }
+  of_miss(timeline, kind, miss, timeline.dating.trails)
+}
 
+// `trails` are those of the bounds that showed the miss.
+fn of_miss(timeline: Timeline, kind: Kind, miss: Miss, trails: Trails) -> Contradiction {
+  unused = miss.witnesses().filter(clock => timeline.dating.set_aside.has(clock))
   Contradiction {
-    kind: if found.witness is :service { :check_after_posting } else { :checks_disagree },
-    events: timeline.events_involved(found.check, found.other, timeline.dating.trails),
-    by_ms: ms_rounded_up(found.by_nanos),
-    set_aside,
+    kind,
+    events: timeline.events_involved(miss.late.at, miss.early.at, trails),
+    by_ms: ms_rounded_up(miss.by_nanos),
+    set_aside: unused.map(clock => name_of(timeline, clock)),
   }
 }
 

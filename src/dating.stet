@@ -8,15 +8,32 @@ import ./timing { Timing }
 // Something that tells the date: the clock check at a position, or the service's own clock.
 pub type Witness = check(Size) | service
 
-// The clock check at `check` needs the event at `other` to be later than `witness` allows, by
-// `by_nanos`. That witness is either `other` itself, or the service, which it had been posted to.
-pub data Disagreement { check: Size, other: Size, witness: Witness, by_nanos: Nanos }
+// One thing that's said about when the event at `at` happened. A stated time has its position in
+// `Dating.stated`.
+pub data Source { at: Size, kind: SourceKind }
+pub type SourceKind = check | posting | stated(Size)
+
+// A stated time has none, since it has no vote.
+pub fn Source.witness(self) -> Witness? {
+  match @kind {
+    :check => Witness.check(@at)
+    :posting => Witness.service
+    :stated(_) => none
+  }
+}
+
+// Two times that disagree. By what `late` says, the event of `early` happened `by_nanos` later than
+// `early` allows.
+pub data Miss { late: Source, early: Source, by_nanos: Nanos }
+
+pub fn Miss.witnesses(self) -> List<Witness> { [@late, @early].filter_map(each => each.witness()) }
 
 pub data Dating {
   floors: List<Bound?>,
   ceilings: List<Bound?>,
+  sources: List<Source>,     // A bound's `source` is a position in this.
   stated: List<StatedTime>,  // Those that are used.
-  disagreements: List<Disagreement> = [],
+  disagreements: List<Miss> = [],
   set_aside: Set<Witness> = Set(),
 
   // Where the bounds came from that showed the disagreements, if there are any.
@@ -114,7 +131,7 @@ pub fn Dating.new(
 }
 
 fn settle(
-  first: Disagreement,
+  first: Miss,
   contradicted: Set<Witness>,
   overruled: Set<Witness>,
   stated: [StatedTime],
@@ -126,7 +143,7 @@ fn settle(
 
   // A lone witness is outvoted by two or more that agree. It would be in every disagreement.
   if contradicted.size > 2 {
-    for suspect in [Witness.check(first.check), first.witness] {
+    for suspect in first.witnesses() {
       dating = dating_without(overruled.union(Set.of([suspect])), stated, events, timing)
       if dating.contradicted(events).is_empty() { return dating }
     }
@@ -136,13 +153,10 @@ fn settle(
   dating_without(contradicted.union(overruled), stated, events, timing)
 }
 
-// A bound's source is then a position in `stated`.
 pub fn Dating.by_stated_times(stated: [StatedTime], timing: Timing) -> Dating {
   dating_without(Set(), stated, [], timing)
 }
 
-// A bound's source is the position of its clock check. For a posting, it's the event's position
-// plus the number of events. The stated times are numbered after those.
 fn dating_without(
   take set_aside: Set<Witness>,
   stated: [StatedTime],
@@ -154,6 +168,7 @@ fn dating_without(
   claim result.stated == stated and keep_to(result.floors, result.ceilings, stated)
 
   var floors = List<Bound?>.filled(timing.point_count, none), ceilings = copy floors
+  var sources = List<Source>()
   for at, each in events {
     invariant every truth: Truth {
       if is_possible(truth, events, timing, set_aside) {
@@ -162,30 +177,39 @@ fn dating_without(
     }
 
     if each.posted_by is some(posted) and not set_aside.has(:service) {
-      ceilings[at] = Bound { time: nanos_of(posted), source: events.size + at }
+      source = add_source(edit sources, at, :posting)
+      ceilings[at] = Bound { time: nanos_of(posted), source }
     }
 
     if checked_range(each) is some((low, high)) and not set_aside.has(:check(at)) {
-      floors[at] = Bound { time: low, source: at }
+      source = add_source(edit sources, at, :check)
+      floors[at] = Bound { time: low, source }
       if ceilings[at] is some(ceiling) and ceiling.time < high { continue }
-      ceilings[at] = Bound { time: high, source: at }
+      ceilings[at] = Bound { time: high, source }
     }
   }
 
-  narrow(edit floors, edit ceilings, stated, 2 * events.size)
+  narrow(edit floors, edit ceilings, edit sources, stated)
   Dating {
     floors: network.earliest(timing.links, floors),
     ceilings: network.latest(timing.links, ceilings),
+    sources,
     stated,
     set_aside,
   }
 }
 
+// Returns its position.
+fn add_source(edit sources: List<Source>, at: Size, kind: SourceKind) -> Size {
+  sources.push(Source { at, kind })
+  sources.size - 1
+}
+
 fn narrow(
   edit floors: [Bound?],
   edit ceilings: [Bound?],
+  edit sources: List<Source>,
   stated: [StatedTime],
-  first_source: Size,
 ) {
   claim floors.size == (old floors).size and ceilings.size == (old ceilings).size
   claim keep_to(floors, ceilings, stated)
@@ -198,7 +222,8 @@ fn narrow(
   }
 
   for number, each in stated {
-    ((low, high), source) = (range_around(each.time, each.error_ms), first_source + number)
+    (low, high) = range_around(each.time, each.error_ms)
+    source = add_source(edit sources, each.at, :stated(number))
     if floors[each.at] is not some(floor) or floor.time < low {
       floors[each.at] = Bound { time: low, source }
     }
@@ -209,7 +234,7 @@ fn narrow(
   }
 }
 
-pub fn nanos_of(moment: Moment) -> Nanos { i128(moment.micros()) * 1_000 }
+fn nanos_of(moment: Moment) -> Nanos { i128(moment.micros()) * 1_000 }
 
 pub fn range_around(time: Moment, error_ms: ErrorMs) -> (Nanos, Nanos) {
   error = error_ms * 1_000_000
@@ -217,7 +242,7 @@ pub fn range_around(time: Moment, error_ms: ErrorMs) -> (Nanos, Nanos) {
 }
 
 // When a clock check says that it happened.
-pub fn checked_range(checked: Event) -> (Nanos, Nanos)? {
+fn checked_range(checked: Event) -> (Nanos, Nanos)? {
   :clock_check(time, error_ms) = checked.kind else return none
   range_around(time, error_ms)
 }
@@ -227,7 +252,7 @@ fn Dating.contradicted(self, events: [Event]) -> Set<Witness> {
   var found = Set<Witness>()
   if @worst_posting(events) is not none { found.add(:service) }
   for at in 0..events.size {
-    if not @disagreements_with(at, events).is_empty() { found.add(:check(at)) }
+    if not @misses_of_check(at, events).is_empty() { found.add(:check(at)) }
   }
 
   found
@@ -245,59 +270,75 @@ pub spec fn Dating.agrees_with(self, truth: Truth, events: [Event]) -> Bool {
 }
 
 // Pairs each contradicted witness with whichever one it misses by the most.
-fn Dating.find_disagreements(self, events: [Event]) -> List<Disagreement> {
+fn Dating.find_disagreements(self, events: [Event]) -> List<Miss> {
   claim every truth: Truth {
     if @agrees_with(truth, events) { result.is_empty() }
   }
 
-  var found = Set<Disagreement>()
-  for at in 0..events.size { found.extend(@disagreements_with(at, events)) }
+  var found = Set<Miss>()
+  for at in 0..events.size { found.extend(@misses_of_check(at, events)) }
 
   // The checks that contradict the service may all miss other checks by more.
-  if not found.any(each => each.witness is :service) and @worst_posting(events) is some(worst) {
+  if not found.any(each => each.early.kind is :posting) and @worst_posting(events) is some(worst) {
     found.add(worst)
   }
 
   found.keys()
 }
 
-// The event that the checks put furthest after its own posting, if they put any after it.
-fn Dating.worst_posting(self, events: [Event]) -> Disagreement? {
+// The posting that's furthest before its event's floor, if any is before it.
+pub fn Dating.worst_posting(self, events: [Event]) -> Miss? {
   claim every truth: Truth {
     if @agrees_with(truth, events) { result is none }
   }
 
   if @set_aside.has(:service) { return none }
-  var worst: Disagreement? = none
+  var worst: Miss? = none
   for at, each in events {
-    (posted, floor) = (each.posted_by else continue, @floors[at] else continue)
-    by_nanos = floor.time - nanos_of(posted)
-    if by_nanos > (worst?.by_nanos else 0) {
-      worst = Disagreement { check: floor.source, other: at, witness: :service, by_nanos }
-    }
+    posted = each.posted_by else continue
+    miss = @too_early(Source { at, kind: :posting }, nanos_of(posted)) else continue
+    if miss.by_nanos > (worst?.by_nanos else 0) { worst = miss }
   }
 
   worst
 }
 
-fn Dating.disagreements_with(self, at: Size, events: [Event]) -> List<Disagreement> {
+// There are none unless the event is a check that's in use.
+pub fn Dating.misses_of_check(self, at: Size, events: [Event]) -> List<Miss> {
   claim every truth: Truth {
     if @agrees_with(truth, events) { result.is_empty() }
   }
 
   (low, high) = checked_range(events[at]) else return []
   if @set_aside.has(:check(at)) { return [] }
-  var found = List<Disagreement>()
-  if @ceilings[at] is some(ceiling) and low > ceiling.time {
-    other = ceiling.source % events.size
-    witness: Witness = if ceiling.source < events.size { :check(other) } else { :service }
-    found.push(Disagreement { check: at, other, witness, by_nanos: low - ceiling.time })
+  @misses_of(Source { at, kind: :check }, low, high)
+}
+
+// `source` says that its event happened from `low` to `high`. This pairs it with the source that
+// it's most too late for, and then the one that it's most too early for, if there are any.
+pub fn Dating.misses_of(self, source: Source, low: Nanos, high: Nanos) -> List<Miss> {
+  claim every truth: Truth {
+    if @agrees_with(truth, [])
+        and truth.times.get(source.at) is some(time)
+        and low <= time <= high {
+      result.is_empty()
+    }
   }
 
-  if @floors[at] is some(floor) and floor.time > high {
-    by_nanos = floor.time - high
-    found.push(Disagreement { check: floor.source, other: at, witness: :check(at), by_nanos })
-  }
-
+  var found = List<Miss>()
+  if @too_late(source, low) is some(miss) { found.push(miss) }
+  if @too_early(source, high) is some(miss) { found.push(miss) }
   found
+}
+
+fn Dating.too_late(self, late: Source, time: Nanos) -> Miss? {
+  ceiling = try @ceilings[late.at]
+  if time <= ceiling.time { return none }
+  Miss { late, early: @sources[ceiling.source], by_nanos: time - ceiling.time }
+}
+
+fn Dating.too_early(self, early: Source, time: Nanos) -> Miss? {
+  floor = try @floors[early.at]
+  if time >= floor.time { return none }
+  Miss { late: @sources[floor.source], early, by_nanos: floor.time - time }
 }

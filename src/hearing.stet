@@ -1,24 +1,20 @@
 // Holds the times that the owner has stated against each other, and then each clock against those
 // that are left. The vote between clocks comes afterwards.
-import ./dating { are_true, Dating, is_possible, Witness }
+import ./dating { are_true, Dating, is_possible, Miss, Source }
 import ./event { Event, StatedTime }
-import ./network { Nanos, Trails, Truth }
+import ./network { Trails, Truth }
 import ./timing { Timing }
 
-// What's said of the event at `from` puts the one at `to` later than what's said of that allows.
-pub data Miss { from: Size, to: Size, by_nanos: Nanos }
-
-// The ids of two rulings that can't both be true, in the order of their events in `miss`.
+// The ids of two rulings that can't both be true, with the late one of `miss` first.
 pub data Dispute { first: Text, second: Text, miss: Miss }
-
-// A clock, and how it misses the stated time that it misses by the most.
-pub data Overruling { clock: Witness, miss: Miss }
 
 pub data Hearing {
   upheld: List<StatedTime> = [],
   disputes: List<Dispute> = [],
   dispute_trails: Trails = Trails {},
-  overrulings: List<Overruling> = [],
+
+  // Each is between a clock and the stated time that it misses by the most.
+  overrulings: List<Miss> = [],
   overruling_trails: Trails = Trails {},
 }
 
@@ -81,56 +77,30 @@ fn find_disputes(bounds: Dating) -> List<Dispute> {
   }
 
   var found = Set<Dispute>()
-  for each in bounds.stated {
+  for number, each in bounds.stated {
     (low, high) = dating.range_around(each.time, each.error_ms)
-    if too_late(bounds, each.at, low) is some((other, miss)) {
-      found.add(Dispute { first: each.ruling, second: bounds.stated[other].ruling, miss })
-    }
-
-    if too_early(bounds, each.at, high) is some((other, miss)) {
-      found.add(Dispute { first: bounds.stated[other].ruling, second: each.ruling, miss })
+    for miss in bounds.misses_of(Source { at: each.at, kind: :stated(number) }, low, high) {
+      (first, second) = (ruling_of(miss.late, bounds), ruling_of(miss.early, bounds))
+      found.add(Dispute { first, second, miss })
     }
   }
 
   found.keys()
 }
 
+fn ruling_of(source: Source, bounds: Dating) -> Str {
+  :stated(number) = source.kind else panic("only stated times gave these bounds")
+  bounds.stated[number].ruling
+}
+
 // The stated times agree with each other by now, so no check is both too late and too early.
-fn find_overrulings(bounds: Dating, events: [Event]) -> List<Overruling> {
+fn find_overrulings(bounds: Dating, events: [Event]) -> List<Miss> {
   claim every truth: Truth {
     if bounds.agrees_with(truth, events) { result.is_empty() }
   }
 
-  var found = List<Overruling>(), worst_posting: Miss? = none
-  for at, each in events {
-    if each.posted_by is some(posted)
-        and too_early(bounds, at, dating.nanos_of(posted)) is some((_, miss))
-        and miss.by_nanos > (worst_posting?.by_nanos else 0) {
-      worst_posting = miss
-    }
-
-    (low, high) = dating.checked_range(each) else continue
-    if (too_late(bounds, at, low) else too_early(bounds, at, high)) is some((_, miss)) {
-      found.push(Overruling { clock: :check(at), miss })
-    }
-  }
-
-  if worst_posting is some(miss) { found.push(Overruling { clock: :service, miss }) }
+  var found = List<Miss>()
+  for at in 0..events.size { found.append(bounds.misses_of_check(at, events)) }
+  if bounds.worst_posting(events) is some(miss) { found.push(miss) }
   found
-}
-
-// If the event at `at` can't be as late as `time`, returns the position of the stated time that
-// this misses by the most, and how.
-fn too_late(bounds: Dating, at: Size, time: Nanos) -> (Size, Miss)? {
-  ceiling = try bounds.ceilings[at]
-  if time <= ceiling.time { return none }
-  to = bounds.stated[ceiling.source].at
-  (ceiling.source, Miss { from: at, to, by_nanos: time - ceiling.time })
-}
-
-fn too_early(bounds: Dating, at: Size, time: Nanos) -> (Size, Miss)? {
-  floor = try bounds.floors[at]
-  if time >= floor.time { return none }
-  from = bounds.stated[floor.source].at
-  (floor.source, Miss { from, to: at, by_nanos: floor.time - time })
 }

@@ -1,3 +1,4 @@
+import ./dating { Witness }
 import ./samples { exactly, ms, on }
 import ./span { Span }
 import ./timeline { Timeline }
@@ -28,8 +29,8 @@ test "a clock is overruled once, by the stated time that it misses by the most" 
     [on("a", 1, 100), on("a", 1, 200), on("a", 1, 300, exactly(0))],
     [stating("near", 0, 5_000, 10), stating("vague", 1, 5_100, 500)],
   )
-  expect timeline.hearing.overrulings
-    == [Overruling { clock: :check(2), miss: Miss { from: 0, to: 2, by_nanos: 5_189_000_000 } }]
+  (late, early) = (Source { at: 0, kind: :stated(0) }, Source { at: 2, kind: :check })
+  expect timeline.hearing.overrulings == [Miss { late, early, by_nanos: 5_189_000_000 }]
 }
 
 test "neither a stated time nor an overruled clock has a vote" {

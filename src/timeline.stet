@@ -107,7 +107,7 @@ pub fn Timeline.new(take events: List<Event>, stated: [StatedTime] = []) -> Time
   causality = Causality(events)
   timing = Timing(events, causality)
   hearing = Hearing(stated, events, timing)
-  overruled = Set.of(hearing.overrulings.map(each => each.clock))
+  overruled = Set.of(hearing.overrulings.flat_map(miss => miss.witnesses()))
   dating = Dating(events, timing, hearing.upheld, overruled)
   spans = List.filled_by(
     causality.rank.size,

@@ -119,8 +119,8 @@ test "a bound that's too far off to write is loosened" {
 test "a disagreement's chain runs along links from one of its events to the other" (seed: Int) {
   timeline = Timeline(garbled_events(seed, 40))
   for found in timeline.dating.disagreements {
-    chain = timeline.dating.trails.chain(found.check, found.other)
-    expect chain.first() == found.check and chain.last() == found.other
+    chain = timeline.dating.trails.chain(found.late.at, found.early.at)
+    expect chain.first() == found.late.at and chain.last() == found.early.at
     for i in 1..chain.size {
       expect timeline.timing.links.any(link => link.from == chain[i - 1] and link.to == chain[i])
     }

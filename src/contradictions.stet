@@ -10,7 +10,7 @@ import ./layout { Clash }
 import ./network { Nanos, Trails }
 import ./parameters { Paging }
 import ./state { database }
-import ./timeline { Timeline }
+import ./timeline { Finding, Timeline }
 
 pub fn add_routes(edit router: http.Router<Text>) {
   router.with(history.limits, group => group.read("GET /clusters/:cluster/contradictions", list))
@@ -28,18 +28,15 @@ table Kind            | explanation: Str {
 // `set_aside` names what the timeline leaves out because of it.
 data Contradiction { kind: Kind, events: List<Size>, by_ms: Int? = none, set_aside: List<Text> }
 
-// They're in the order that their evidence is set aside. Only those on the page that's asked for
-// are worked out, since tracing one may take a walk through the whole timeline.
-fn nth(timeline: Timeline, position: Size) -> Contradiction {
-  (loops, clashes) = (timeline.causality.loops[..], timeline.timing.clashes[..])
-  if loops.get(position) is some(events) { return of_loop(timeline, events) }
-  if clashes.get(position - loops.size) is some(clash) { return of_clash(timeline, clash) }
-
-  rest = position - loops.size - clashes.size
-  (disputes, overrulings) = (timeline.hearing.disputes[..], timeline.hearing.overrulings[..])
-  if disputes.get(rest) is some(found) { return of_dispute(timeline, found) }
-  if overrulings.get(rest - disputes.size) is some(found) { return of_overruling(timeline, found) }
-  of_clocks(timeline, timeline.dating.disagreements[rest - disputes.size - overrulings.size])
+// Tracing one may take a walk through the whole timeline, so this is only for those on the page.
+fn describe(timeline: Timeline, finding: Finding) -> Contradiction {
+  match finding {
+    :message_loop(events) => of_loop(timeline, events)
+    :clash(clash) => of_clash(timeline, clash)
+    :dispute(dispute) => of_dispute(timeline, dispute)
+    :overruling(miss) => of_miss(timeline, :overruled, miss, timeline.hearing.overruling_trails)
+    :disagreement(miss) => of_clocks(timeline, miss)
+  }
 }
 
 fn of_loop(timeline: Timeline, events: [Size]) -> Contradiction {
@@ -59,10 +56,6 @@ fn of_dispute(timeline: Timeline, found: Dispute) -> Contradiction {
     ..of_miss(timeline, :rulings_disagree, found.miss, timeline.hearing.dispute_trails),
     set_aside: ["ruling {found.first}", "ruling {found.second}"],
   }
-}
-
-fn of_overruling(timeline: Timeline, miss: Miss) -> Contradiction {
-  of_miss(timeline, :overruled, miss, timeline.hearing.overruling_trails)
 }
 
 fn of_clocks(timeline: Timeline, miss: Miss) -> Contradiction {
@@ -119,9 +112,9 @@ fn list(
   database.read(request, state => {
     viewer = access.viewer_for(state, caller, cluster)
     timeline = history.timeline_for(state, viewer)
-    total = timeline.contradiction_count()
-    contradictions = paging.items_of(List<Size>.filled_by(total, at => at)).map(position => {
-      found = nth(timeline, position)
+    findings = timeline.findings()
+    contradictions = paging.items_of(findings).map(finding => {
+      found = describe(timeline, finding)
       ContradictionView {
         kind: found.kind,
         explanation: found.kind.explanation,
@@ -133,6 +126,6 @@ fn list(
       }
     })
 
-    Contradictions { total, contradictions, next: paging.next(total) }
+    Contradictions { total: findings.size, contradictions, next: paging.next(findings.size) }
   })
 }

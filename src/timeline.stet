@@ -1,11 +1,11 @@
 // Gives every event of a cluster its earliest and latest time, and lists the events in order.
 import ./causality { Causality }
-import ./dating { Dating, is_possible }
+import ./dating { Dating, is_possible, Miss }
 import ./event { Event, EventId, StatedTime }
 import ./guess
-import ./hearing { Hearing }
+import ./hearing { Dispute, Hearing }
 import ./honesty { Reality }
-import ./layout { are_boots, links_causes, truth_of }
+import ./layout { are_boots, Clash, links_causes, truth_of }
 import ./network { Nanos, Trails }
 import ./span { Span }
 import ./timing { Timing }
@@ -128,13 +128,26 @@ pub fn Timeline.best_guess(self, at: Size) -> Moment? { @guesses[at] }
 
 pub fn Timeline.find(self, id: EventId) -> Size? { @events.find_where(each => each.id == id) }
 
-pub fn Timeline.contradiction_count(self) -> Int {
-  @causality.loops.size
-    + @timing.clashes.size
-    + @hearing.disputes.size
-    + @hearing.overrulings.size
-    + @dating.disagreements.size
+// Evidence that can't all be true, as the step that found it recorded it.
+pub type Finding =
+  | message_loop([Size])
+  | clash(read Clash)
+  | dispute(read Dispute)
+  | overruling(read Miss)
+  | disagreement(read Miss)
+
+// They're in the order that their evidence is set aside.
+pub fn Timeline.findings(self) -> List<Finding> {
+  var all = List<Finding>()
+  for events in @causality.loops { all.push(:message_loop(events)) }
+  for clash in @timing.clashes { all.push(:clash(clash)) }
+  for dispute in @hearing.disputes { all.push(:dispute(dispute)) }
+  for miss in @hearing.overrulings { all.push(:overruling(miss)) }
+  for miss in @dating.disagreements { all.push(:disagreement(miss)) }
+  all
 }
+
+pub fn Timeline.contradiction_count(self) -> Int { @findings().size }
 
 // The two events that disagree, and then the sends and receipts that connect them.
 pub fn Timeline.events_involved(self, first: Size, second: Size, trails: Trails) -> List<Size> {

@@ -25,6 +25,9 @@ const events_when_memory_is_short = 1_000
 const events_per_small_step = 4
 const time_for_small_steps = 2s
 
+// Nobody waits for a purge, so it always takes small steps, with this many rows from each table.
+const rows_per_purge = 1_000
+
 pub fn add_routes(edit router: http.Router<Text>) {
   // These may go through all of a cluster's events, to find the receipts that they concern.
   router.with(http.Options { cpu: 5s }, group => {
@@ -178,11 +181,11 @@ fn close_cluster(edit state: State, edit tx: Tx, cluster: Str) {
 
 fn purge(edit state: State, edit tx: Tx, cluster: Str) {
   _ = state.rulings.remove_range(:under(cluster))
-  _ = state.events.remove_range(:under(cluster), events_when_memory_is_short)
-  _ = state.moves.remove_range(:under(cluster), events_when_memory_is_short)
-  _ = state.orphaned_resends.remove_range(:under(cluster), events_when_memory_is_short)
-  _ = state.deleted_sends.remove_range(:under(cluster), events_when_memory_is_short)
-  _ = state.deleted_computers.remove_range(:under(cluster), events_when_memory_is_short)
+  _ = state.events.remove_range(:under(cluster), rows_per_purge)
+  _ = state.moves.remove_range(:under(cluster), rows_per_purge)
+  _ = state.orphaned_resends.remove_range(:under(cluster), rows_per_purge)
+  _ = state.deleted_sends.remove_range(:under(cluster), rows_per_purge)
+  _ = state.deleted_computers.remove_range(:under(cluster), rows_per_purge)
 
   // None of those tables has more rows left than there are events.
   if state.events.count_under(cluster) == 0 {

@@ -213,12 +213,12 @@ test "a helper who closes their account leaves the cluster as it was" {
 test "a deleted cluster's events are purged in steps, and no others are" {
   var state = State {}, tx = saved_state.fake_tx("", Moment.epoch())
   saved = SavedEvent { report: Report { kind: :log, text: "" }, posted_at: Moment.epoch() }
-  for uptime_ms in 0..=events_when_memory_is_short {
+  for uptime_ms in 0..=rows_per_purge {
     state.events.put(("c", "pi", 1, uptime_ms, 0), Private("c", saved))
   }
 
   state.events.put(("c2", "pi", 1, 0, 0), Private("c2", saved))
-  state.orphaned_resends.put(("c", "pi", 1, events_when_memory_is_short, 0), ())
+  state.orphaned_resends.put(("c", "pi", 1, rows_per_purge, 0), ())
   state.deleted_sends.put(("c", "pi", [0; 32]), Private("c", []))
   state.deleted_computers.put(("c", "nas"), Private("c", 1))
   state.purges.put("c", Moment.epoch())

@@ -3,6 +3,11 @@
 //
 // A deletion begins a new era, and concerns the receipts that were posted in earlier ones. So it's
 // saved once, however many of those there are, and is forgotten with the last of them.
+//
+// Eras only protect the receipts that are already saved. One that's posted after the deletion is of
+// the new era, but may still have come before a saved resend. So that resend is marked as orphaned,
+// and then passes for the first send to no receipt. Marks alone wouldn't do either, since a resend
+// that's posted after the deletion isn't there to be marked.
 import sha256
 import xxh
 import server/private_rows { Private }
@@ -81,53 +86,68 @@ fn forget_computers(edit state: State, owner: Viewer, take deleted: Map<Name, Er
   for name, _ in deleted { state.deleted_computers.remove((owner.cluster_id(), name)) }
 }
 
-// Removes a run of one computer's events, given in their order, and the rulings that name them.
+// Removes a run of one computer's events, given in their order, and remembers what that loses.
 pub fn remove_events(edit state: State, owner: Viewer, keys: [EventKey]) {
-  (first, last) = (keys.first() else return, keys[keys.size - 1])
+  run = Run.of(state, owner, keys) else return
+  for key in keys { remove_rows(edit state, key) }
+  orphan_resends(edit state, owner, run)
+  update_deleted_sends(edit state, owner, lost_sends(state, owner, run), run.receipts)
+  forget_computers(edit state, owner, deleted_senders(state, owner, run))
+}
+
+// Removes an event and all that's saved about it, which withdraws the rulings that name it.
+fn remove_rows(edit state: State, key: EventKey) {
+  (cluster, _, _, _, _) = key
+  state.events.remove(key)
+  state.moves.remove(key)
+  state.orphaned_resends.remove(key)
+  for id in state.rulings_naming(key) { state.rulings.remove((cluster, id)) }
+}
+
+// What has to be known of a run of events once their rows are gone.
+data Run {
+  computer: Name,
+  start: Order,
+  end: Order,
+  sends: Map<Text, DeletedSend> = Map(),  // Its first send of each message, by the message's id.
+  receipts: Set<Message> = Set(),
+}
+
+// Returns none if there are no keys.
+fn Run.of(state: State, owner: Viewer, keys: [EventKey]) -> Run? {
+  (first, last) = (try keys.first(), try keys.last())
+  (_, computer, _, _, _) = first
   (start, end) = (order_of(state, owner, first), order_of(state, owner, last))
-  var sends = Map<Message, DeletedSend>(), changed = Set<Message>(), senders = Map<Name, Era>()
+  var run = Run { computer, start, end }
   for key in keys {
-    (cluster, computer, boot, uptime_ms, _) = key
+    (_, _, boot, uptime_ms, _) = key
     stored = state.events.get(key) else panic("the key came from this state")
     report = owner.open(stored).report
     match report.kind {
       :sent(id) => {
         own = if state.orphaned_resends.has(key) { none } else { fingerprint(report) }
-        _ = sends.get_or_insert((computer, id), DeletedSend { boot, uptime_ms, fingerprint: own })
+        _ = run.sends.get_or_insert(id, DeletedSend { boot, uptime_ms, fingerprint: own })
       }
-      :received(from, id) => {
-        if state.deleted_sends.has(message_key(cluster, from, id)) { changed.add((from, id)) }
-        if state.deleted_computers.get((cluster, from)) is some(era) {
-          senders[from] = owner.open(era)
-        }
-      }
+      :received(from, id) => run.receipts.add((from, id))
       else => {}
     }
-
-    state.events.remove(key)
-    state.moves.remove(key)
-    state.orphaned_resends.remove(key)
-    for id in state.rulings_naming(key) { state.rulings.remove((cluster, id)) }
   }
 
-  orphan_resends(edit state, owner, Set.of(sends.map((message, _) => message.1)), last, end)
-  keep_first_sends(state, owner, edit sends, first, start)
-  changed.extend(sends.keys())
-  save_deletions(edit state, owner, sends, changed)
-  forget_computers(edit state, owner, senders)
+  run
 }
 
-// Marks the next send of each message, or it would pass for the first to a receipt that's posted
-// later.
-fn orphan_resends(edit state: State, owner: Viewer, ids: Set<Text>, last: EventKey, end: Order) {
-  if ids.is_empty() { return }
+// Marks the next saved send of each message that the run sent.
+fn orphan_resends(edit state: State, owner: Viewer, run: Run) {
+  if run.sends.is_empty() { return }
+  (cluster, (boot, uptime_ms, _)) = (owner.cluster_id(), run.end)
+  rows = state.events.all().under((cluster, run.computer))
   var next = Map<Text, (Order, EventKey)>()
-  for row in state.events.all().under((last.0, last.1)).from(instant_of(last)) {
+  for row in rows.from((cluster, run.computer, boot, uptime_ms)) {
     stored = row.value()
     :sent(id) = owner.open(stored).report.kind else continue
-    if not ids.has(id) { continue }
+    if not run.sends.has(id) { continue }
     order = order_of(state, owner, row.key())
-    if order > end and (next.get(id) is not some((found, _)) or order < found) {
+    if order > run.end and (next.get(id) is not some((found, _)) or order < found) {
       next[id] = (order, row.key())
     }
   }
@@ -135,45 +155,60 @@ fn orphan_resends(edit state: State, owner: Viewer, ids: Set<Text>, last: EventK
   for _, (_, key) in next { state.orphaned_resends.put(key, ()) }
 }
 
-// A receipt loses nothing if an earlier send of its message is still saved.
-fn keep_first_sends(
-  state: State,
-  owner: Viewer,
-  edit sends: Map<Message, DeletedSend>,
-  first: EventKey,
-  start: Order,
-) {
-  (cluster, computer, boot, uptime_ms, _) = first
-  rows = state.events.all().under((cluster, computer))
-  for row in rows.through((cluster, computer, boot, uptime_ms, event.max_per_uptime - 1)) {
-    if sends.is_empty() { break }
-    stored = row.value()
-    :sent(id) = owner.open(stored).report.kind else continue
-    if sends.has((computer, id)) and order_of(state, owner, row.key()) < start {
-      _ = sends.swap_remove((computer, id))
-    }
+// The run's sends that were the first of their messages. A receipt loses nothing while an earlier
+// send of its message is saved.
+fn lost_sends(state: State, owner: Viewer, run: Run) -> Map<Message, DeletedSend> {
+  earlier = also_sent_earlier(state, owner, run)
+  var lost = Map<Message, DeletedSend>()
+  for id, send in run.sends {
+    if not earlier.has(id) { lost[(run.computer, id)] = send }
   }
+
+  lost
 }
 
-// Adds `sends` to the deletions of the `changed` messages, and keeps those that concern a receipt.
-fn save_deletions(
+// The ids of the run's messages that have a saved send before it.
+fn also_sent_earlier(state: State, owner: Viewer, run: Run) -> Set<Text> {
+  (cluster, (boot, uptime_ms, _)) = (owner.cluster_id(), run.start)
+  rows = state.events.all().under((cluster, run.computer))
+  var ids = Set<Text>()
+  for row in rows.through((cluster, run.computer, boot, uptime_ms, event.max_per_uptime - 1)) {
+    if ids.size == run.sends.size { break }
+    stored = row.value()
+    :sent(id) = owner.open(stored).report.kind else continue
+    if run.sends.has(id) and order_of(state, owner, row.key()) < run.start { ids.add(id) }
+  }
+
+  ids
+}
+
+// The deleted computers that the run's receipts name, and the era that each deletion began.
+fn deleted_senders(state: State, owner: Viewer, run: Run) -> Map<Name, Era> {
+  var senders = Map<Name, Era>()
+  for (from, _) in run.receipts {
+    stored = state.deleted_computers.get((owner.cluster_id(), from)) else continue
+    senders[from] = owner.open(stored)
+  }
+
+  senders
+}
+
+// Records the deletions of `sends` that concern a receipt, and forgets those that concern none now
+// that receipts of the messages in `received` are gone.
+fn update_deleted_sends(
   edit state: State,
   owner: Viewer,
   sends: Map<Message, DeletedSend>,
-  changed: Set<Message>,
+  received: Set<Message>,
 ) {
-  if changed.is_empty() { return }
   cluster = owner.cluster_id()
-  var receipt_eras = Map.of(changed.keys(), message => (message, List<Era>()))
-  for row in state.events.all().under(cluster) {
-    stored = row.value()
-    saved = owner.open(stored)
-    :received(from, id) = saved.report.kind else continue
-    if edit receipt_eras.get((from, id)) is some(eras) { eras.push(saved.era) }
-  }
+  recorded =
+    received.keys().filter(((from, id)) => state.deleted_sends.has(message_key(cluster, from, id)))
+  changed = recorded + sends.keys()
+  if changed.is_empty() { return }
 
   state.era += 1
-  for message, eras in receipt_eras {
+  for message, eras in receipt_eras(state, owner, changed) {
     key = message_key(cluster, message.0, message.1)
     was = state.deleted_sends.get(key)
     var deletions = List<Deletion>()
@@ -192,4 +227,17 @@ fn save_deletions(
       state.deleted_sends.put(key, Private(cluster, kept))
     }
   }
+}
+
+// The eras of the saved receipts of each of these messages.
+fn receipt_eras(state: State, owner: Viewer, messages: [Message]) -> Map<Message, List<Era>> {
+  var found = Map.of(messages, message => (message, List<Era>()))
+  for row in state.events.all().under(owner.cluster_id()) {
+    stored = row.value()
+    saved = owner.open(stored)
+    :received(from, id) = saved.report.kind else continue
+    if edit found.get((from, id)) is some(eras) { eras.push(saved.era) }
+  }
+
+  found
 }

@@ -1,5 +1,4 @@
 // The one time that the queries show for each event.
-import json
 import server/scenarios { kill, start }
 import ./main
 import ./scenes {
@@ -8,20 +7,6 @@ import ./scenes {
 }
 
 with scenarios
-
-fn log_in(boot: Int, uptime_ms: Int) -> Text {
-  json.object().put("boot", boot).put("uptime_ms", uptime_ms).finish()
-}
-
-fn check_in(boot: Int, uptime_ms: Int, time: Str, error_ms: Int = 0) -> Text {
-  json.object()
-    .put("boot", boot)
-    .put("uptime_ms", uptime_ms)
-    .put("kind", "clock_check")
-    .put("time", time)
-    .put("error_ms", error_ms)
-    .finish()
-}
 
 // Every event's guess on 1 December 2026, in the order that they're listed.
 fn guesses(home: Home) -> List<Text> {
@@ -36,8 +21,8 @@ test "an event's guess is halfway between its bounds, in every query" {
     home = home_without_clock("ann")
     _ = post_events(home.add_computer("a"), [
       logged(4_000),
-      logged(9_000, "failure"),
-      check_in(1, 60_000, "2026-12-01T03:01:00Z", 50),
+      logged(9_000, kind: "failure"),
+      checked(60_000, "2026-12-01T03:01:00Z", 50),
     ])
     expect home.bounds_of("a:1:4000:0") == "03:00:03.949 to 03:00:04.051"
     expect guesses(home) == ["03:00:04.000", "03:00:09.000", "03:01:00.000"]
@@ -60,8 +45,8 @@ test "a guess that falls between two milliseconds is the earlier, even before 19
     home = home_without_clock("ann")
     _ = post_events(home.add_computer("a"), [
       checked(1_000, "{first_hour}:00:00Z"),
-      log_in(2, 2_000),
-      check_in(3, 5_000, "{second_hour}:00:00.001Z"),
+      logged(2_000, boot: 2),
+      checked(5_000, "{second_hour}:00:00.001Z", boot: 3),
     ])
     log = home.get("/events?kind=log")
     expect log.text_at("events.0.event.earliest") == "{first_hour}:00:02.000Z"
@@ -75,8 +60,8 @@ test "an event with one bound is guessed at that bound" {
     home = home_without_clock("ann")
     _ = post_events(home.add_computer("a"), [
       logged(1_000),
-      check_in(2, 60_000, "2026-12-01T03:01:00Z", 50),
-      log_in(3, 5_000),
+      checked(60_000, "2026-12-01T03:01:00Z", 50, boot: 2),
+      logged(5_000, boot: 3),
     ])
     expect home.bounds_of("a:1:1000:0") == "null to 03:00:00.050"
     expect home.bounds_of("a:3:5000:0") == "03:01:04.950 to null"
@@ -88,7 +73,7 @@ test "a guess comes and goes with a stated time, and a helper sees it after a re
   scenarios.run(main.main, () => {
     (home, bo) = (home_without_clock("ann"), sign_up("bo"))
     _ = accept_code(bo, home.invite())
-    _ = post_events(home.add_computer("a"), [logged(1_000), logged(61_000, "failure")])
+    _ = post_events(home.add_computer("a"), [logged(1_000), logged(61_000, kind: "failure")])
     expect guesses(home) == ["null", "null"]
 
     ruling = home.rule(happened_at("a:1:61000:0", "2026-12-01T03:00:00Z", 60_000)).text_at("id")
@@ -156,9 +141,9 @@ test "the boots on each side of a vague check aren't guessed on its wrong side" 
     home = home_without_clock("ann")
     _ = post_events(home.add_computer("a"), [
       logged(1_000),
-      check_in(2, 5_000, "2026-12-01T03:00:00Z", 60_000),
-      log_in(3, 5_000),
-      log_in(3, 65_000),
+      checked(5_000, "2026-12-01T03:00:00Z", 60_000, boot: 2),
+      logged(5_000, boot: 3),
+      logged(65_000, boot: 3),
     ])
     expect home.bounds_of("a:1:1000:0") == "null to 03:00:55.000"
     expect home.bounds_of("a:3:5000:0") == "02:59:05.000 to null"

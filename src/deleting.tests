@@ -262,7 +262,7 @@ test "a deletion that stops among one uptime's events takes the oldest, whatever
 fn post_many(computer: TestClient, count: Int, event: fn(Int) -> Text) {
   for from in 0..count by 1_000 {
     batch = List.filled_by(1_000, i => event(from + i))
-    expect post_events(computer, batch.map(text => text[..])).status() == 200
+    expect post_events(computer, batch).status() == 200
   }
 }
 
@@ -272,7 +272,7 @@ fn fill_disk(computer: TestClient) {
   var uptime_ms = 1_000_000
   loop {
     batch = List.filled_by(100, i => sent(uptime_ms + i, "filler"))
-    status = post_events(computer, batch.map(text => text[..])).status()
+    status = post_events(computer, batch).status()
     if status == 507 { return }
     expect status == 200
     uptime_ms += batch.size

@@ -5,7 +5,8 @@ import server/request_search
 import server/scenarios { anonymous }
 import server/two_worlds
 import ./scenes {
-  accept_code, distrust_clock, distrust_event, happened_at, new_home, post_events, sign_up,
+  accept_code, checked, distrust_clock, distrust_event, happened_at, new_home, post_events,
+  received, sent, sign_up,
 }
 
 with scenarios
@@ -18,19 +19,11 @@ fn set_up_customer(name: Str) -> Customer {
   (pi, nas) = (home.add_computer("{name}-pi"), home.add_computer("{name}-nas"))
   for (computer, own_name) in [(pi, "{name}-pi"), (nas, "{name}-nas")] {
     // Each has an outage, and a message that it received before it sent it.
-    receipt = json.object()
-      .put("boot", 1)
-      .put("uptime_ms", 5)
-      .put("text", name)
-      .put("kind", "received")
-      .put("from", own_name)
-      .put("message", "m")
-      .finish()
     _ = post_events(computer, [
-      receipt,
-      `{"boot":1,"uptime_ms":6,"kind":"sent","message":"m"}`,
-      `{"boot":1,"uptime_ms":7,"kind":"clock_check","time":"2027-02-01T00:00:00Z","error_ms":5}`,
-      `{"boot":2,"uptime_ms":8,"kind":"clock_check","time":"2027-02-02T00:00:00Z"}`,
+      received(5, own_name, "m", text: name),
+      sent(6, "m"),
+      checked(7, "2027-02-01T00:00:00Z", error_ms: 5),
+      checked(8, "2027-02-02T00:00:00Z", error_ms: none, boot: 2),
     ])
   }
 

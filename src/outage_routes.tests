@@ -1,6 +1,6 @@
 import server/scenarios
 import ./main
-import ./scenes { column, home_without_clock, logged, new_home, post_events, power_cut }
+import ./scenes { checked, column, home_without_clock, logged, new_home, post_events, power_cut }
 
 with scenarios
 
@@ -79,7 +79,10 @@ test "a shared outage leaves out the computers that had come back, or were still
   scenarios.run(main.main, () => {
     home = new_home("ann")
     for (name, down, up) in [("a", 1, 7), ("b", 2, 3), ("c", 4, 5)] {
-      _ = post_events(home.add_computer(name), [check_at(1, down), check_at(2, up)])
+      _ = post_events(home.add_computer(name), [
+        checked(0, "2027-02-28T0{down}:00:00Z", error_ms: none),
+        checked(0, "2027-02-28T0{up}:00:00Z", error_ms: none, boot: 2),
+      ])
     }
 
     found = home.get("/shared-outages")
@@ -93,23 +96,16 @@ test "a range shows a shared outage, though a third computer only joined it late
   scenarios.run(main.main, () => {
     home = new_home("ann")
     for (name, down, up) in [("a", 1, 7), ("b", 1, 7), ("c", 4, 5)] {
-      _ = post_events(home.add_computer(name), [check_at(1, down), check_at(2, up)])
+      _ = post_events(home.add_computer(name), [
+        checked(0, "2027-02-28T0{down}:00:00Z", error_ms: none),
+        checked(0, "2027-02-28T0{up}:00:00Z", error_ms: none, boot: 2),
+      ])
     }
 
     found = home.get("/shared-outages?from=2027-02-28T02:00:00Z&to=2027-02-28T03:00:00Z")
     expect found.int_at("total") == 1
     expect found.json_at("outages.0.computers") == `["a","b"]`
   })
-}
-
-// A clock check at the very start of a boot.
-fn check_at(boot: Int, hour: Int) -> Text {
-  json.object()
-    .put("boot", boot)
-    .put("uptime_ms", 0)
-    .put("kind", "clock_check")
-    .put("time", "2027-02-28T0{hour}:00:00Z")
-    .finish()
 }
 
 test "an outage counts the boots that it skips, and says whether it began with a shutdown" {
@@ -130,7 +126,7 @@ test "a shutdown counts though a line was logged after it, until it's deleted" {
   scenarios.run(main.main, () => {
     home = home_without_clock("ann")
     _ = post_events(home.add_usual_computer("a"), [
-      logged(1_000, "shutdown"),
+      logged(1_000, kind: "shutdown"),
       logged(1_005),
       `{"boot":2,"uptime_ms":10}`,
       `{"boot":3,"uptime_ms":10}`,

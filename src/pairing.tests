@@ -5,7 +5,7 @@ import random
 import server/scenarios { power_loss, start, stored_rows, TestClient }
 import ./event { EventId }
 import ./main
-import ./scenes { Home, home_without_clock, post_events }
+import ./scenes { Home, home_without_clock, post_events, received, sent }
 import ./served { Events }
 
 with scenarios
@@ -76,20 +76,10 @@ fn Trial.add_if_missing(edit self, name: Str) {
 }
 
 // Returns none if the event was a repeat.
-fn Trial.post(edit self, name: Str, take fields: json.Writer) -> EventId? {
+fn Trial.post(edit self, name: Str, line: Str) -> EventId? {
   @add_if_missing(name)
-  saved = post_events(@computers[name], [fields.finish()])
+  saved = post_events(@computers[name], [line])
   if saved.int_at("added") == 0 { none } else { EventId.read(saved.text_at("ids.0")) }
-}
-
-fn Send.to_json(self) -> Text {
-  json.object()
-    .put("boot", @id.boot)
-    .put("uptime_ms", @id.uptime_ms)
-    .put("kind", "sent")
-    .put("message", @message)
-    .put("text", @text)
-    .finish()
 }
 
 // Posts a new send just before the one at `at`, in a batch with all the others of that uptime.
@@ -97,8 +87,8 @@ fn Trial.insert_send(edit self, at: Size, message: Str, text: Str) {
   next = copy @lists.sends[at].id
   @lists.sends.insert(at, Send { id: next, message, text })
   batch = @lists.sends.filter(each => EventId { ..each.id, tie: next.tie } == next)
-  lines = batch.map(each => each.to_json())
-  saved = post_events(@computers[next.computer], lines.map(line => line[..]))
+  lines = batch.map(each => sent(each.id.uptime_ms, each.message, each.text, each.id.boot))
+  saved = post_events(@computers[next.computer], lines)
   new = batch.find_where(each => each.id == next) else panic("it's in its batch")
   @lists.sends[at].id = EventId.read(saved.text_at("ids.{new}")) else panic("it isn't an id")
 }
@@ -130,14 +120,13 @@ fn either(edit rng: random.Rng, usual: Str, other: Str) -> Text {
 fn Trial.step(edit self, edit rng: random.Rng) {
   (sender, message) = (either(edit rng, "a", "b"), either(edit rng, "x", "y"))
   (boot, uptime_ms, text) = (rng.below(2), rng.below(2), either(edit rng, "", "again"))
-  fields = json.object().put("uptime_ms", uptime_ms).put("message", message).put("text", text)
   match rng.below(22) {
     0..=5 => {
-      id = @post(sender, fields.put("boot", boot).put("kind", "sent")) else return
+      id = @post(sender, sent(uptime_ms, message, text, boot)) else return
       @lists.sends.push(Send { id, message, text })
     }
     6..=8 => {
-      receipt = fields.put("boot", 2).put("kind", "received").put("from", sender)
+      receipt = received(uptime_ms, sender, message, text, boot: 2)
       id = @post(either(edit rng, "b", "a"), receipt) else return
       @lists.receipts.push(Receipt { id, from: sender, message })
     }

@@ -3,21 +3,17 @@ import tasks
 import time
 import server/scenarios { anonymous, as_user, power_loss, start }
 import ./main
-import ./scenes { checked, column, new_home, post_events, sent }
+import ./scenes { checked, column, logged, new_home, post_events, sent }
 
 with scenarios
-
-fn line(uptime_ms: Int, text: Str) -> Text {
-  json.object().put("boot", 1).put("uptime_ms", uptime_ms).put("text", text).finish()
-}
 
 test "events with the same uptime keep the order they were posted in, and a repeat adds nothing" {
   scenarios.run(main.main, () => {
     pi = new_home("ann").add_computer("pi")
-    first = post_events(pi, [line(5, "z"), line(5, "a"), line(5, "a"), line(2, "early")])
+    first = post_events(pi, [logged(5, "z"), logged(5, "a"), logged(5, "a"), logged(2, "early")])
     expect first.json_at("ids") == `["pi:1:5:0","pi:1:5:1","pi:1:5:2","pi:1:2:0"]`
 
-    again = post_events(pi, [line(5, "a"), line(5, "a"), line(5, "new")])
+    again = post_events(pi, [logged(5, "a"), logged(5, "a"), logged(5, "new")])
     expect again.json_at("ids") == `["pi:1:5:1","pi:1:5:2","pi:1:5:3"]`
     expect first.int_at("added") == 4 and again.int_at("added") == 1
   })
@@ -26,7 +22,7 @@ test "events with the same uptime keep the order they were posted in, and a repe
 test "a deleted event that's posted again comes back in its place" {
   scenarios.run(main.main, () => {
     home = new_home("ann")
-    (pi, first, second) = (home.add_computer("pi"), line(5, "first"), line(5, "second"))
+    (pi, first, second) = (home.add_computer("pi"), logged(5, "first"), logged(5, "second"))
     _ = post_events(pi, [first, second])
     expect home.owner.delete("{home.path}/events/pi:1:5:0").status() == 204
     _ = post_events(pi, [first, second])
@@ -36,7 +32,7 @@ test "a deleted event that's posted again comes back in its place" {
 
 test "a repeat of the end of a batch gets the ids that those events were given" {
   scenarios.run(main.main, () => {
-    (pi, a, b) = (new_home("ann").add_computer("pi"), line(5, "a"), line(5, "b"))
+    (pi, a, b) = (new_home("ann").add_computer("pi"), logged(5, "a"), logged(5, "b"))
     _ = post_events(pi, [a, b, a])
     expect post_events(pi, [b, a]).body == `{"added":0,"ids":["pi:1:5:1","pi:1:5:2"]}`
   })
@@ -53,11 +49,11 @@ test "a batch with one bad event is refused whole" {
       `{"boot":1,"uptime_ms":0,"kind":"clock_check"}`,
       `{"boot":1,"uptime_ms":0,"time":"2027-01-01T00:00:00Z"}`,
     ] {
-      refused = post_events(pi, [line(5, "fine"), bad])
+      refused = post_events(pi, [logged(5, "fine"), bad])
       expect refused.status() == 400 and refused.text_at("field").starts_with("events[1].")
     }
 
-    expect post_events(pi, [line(5, "fine")]).int_at("added") == 1
+    expect post_events(pi, [logged(5, "fine")]).int_at("added") == 1
   })
 }
 
@@ -65,9 +61,9 @@ test "the limits on a text and a message id count bytes" {
   scenarios.run(main.main, () => {
     pi = new_home("ann").add_usual_computer("pi")
     (text, message) = ("é".repeat(1_000), "é".repeat(64))
-    expect post_events(pi, [line(5, text), sent(6, message)]).int_at("added") == 2
+    expect post_events(pi, [logged(5, text), sent(6, message)]).int_at("added") == 2
     for (bad, field) in [
-      (line(5, "{text}x"), "text"),
+      (logged(5, "{text}x"), "text"),
       (sent(6, "{message}x"), "message"),
       (sent(6, ""), "message"),
     ] {
@@ -82,12 +78,12 @@ test "a clock check outside the years 0000 to 9999 is refused with its batch" {
     home = new_home("ann")
     pi = home.add_computer("pi")
     for bad in ["9999-12-31T23:59:59-10:00", "0000-01-01T00:00:00+10:00", "9999-12-31T23:59:60Z"] {
-      refused = post_events(pi, [line(5, "fine"), checked(6, bad)])
+      refused = post_events(pi, [logged(5, "fine"), checked(6, bad)])
       expect refused.status() == 400 and refused.text_at("field") == "events[1].time"
       expect home.get("/events").int_at("events.size") == 0
     }
 
-    expect post_events(pi, [line(5, "fine"), checked(6, "9999-12-31T23:59:59Z")]).int_at("added")
+    expect post_events(pi, [logged(5, "fine"), checked(6, "9999-12-31T23:59:59Z")]).int_at("added")
       == 2
   })
 }
@@ -123,9 +119,9 @@ test "a check is accepted just if its time can be written in UTC, and then it re
 test "a batch, and one uptime, can have 1,000 events" {
   scenarios.run(main.main, () => {
     pi = new_home("ann").add_computer("pi")
-    lines = List.filled_by(1_001, i => line(5, "{i}"))
-    expect post_events(pi, lines.map(text => text[..])).status() == 400
-    expect post_events(pi, lines[1..].map(text => text[..])).int_at("added") == 1_000
+    lines = List.filled_by(1_001, i => logged(5, "{i}"))
+    expect post_events(pi, lines).status() == 400
+    expect post_events(pi, lines[1..]).int_at("added") == 1_000
     expect post_events(pi, [lines[0]]).status() == 409
   })
 }
@@ -135,13 +131,13 @@ test "only a computer's current key posts, and it does nothing else" {
     home = new_home("ann")
     old_pi = home.add_computer("pi")
     expect old_pi.get("{home.path}/computers").status() == 401
-    expect post_events(home.owner, [line(5, "a")]).status() == 401
-    expect post_events(anonymous(), [line(5, "a")]).status() == 401
+    expect post_events(home.owner, [logged(5, "a")]).status() == 401
+    expect post_events(anonymous(), [logged(5, "a")]).status() == 401
 
     replaced = home.owner.post("{home.path}/computers/pi/key", "")
-    expect post_events(old_pi, [line(5, "a")]).status() == 401
+    expect post_events(old_pi, [logged(5, "a")]).status() == 401
     new_pi = as_user("pi").with_login(replaced, token_at: "key")
-    expect post_events(new_pi, [line(5, "a")]).text_at("ids.0") == "pi:1:5:0"
+    expect post_events(new_pi, [logged(5, "a")]).text_at("ids.0") == "pi:1:5:0"
   })
 }
 
@@ -149,12 +145,14 @@ test "only a computer's current key posts, and it does nothing else" {
 test "whatever fails, an acknowledged event is kept and a retry doesn't double it" {
   scenarios.run(main.main, () => {
     pi = new_home("ann").add_computer("pi")
-    replies =
-      simulate(() => tasks.map_index(3, i => post_events(pi, [line(5, "shared"), line(5, "{i}")])))
+    replies = simulate(() => tasks.map_index(3, i => post_events(pi, [
+      logged(5, "shared"),
+      logged(5, "{i}"),
+    ])))
 
     var ids = Set<Text>()
     for i, reply in replies {
-      retry = post_events(pi, [line(5, "shared"), line(5, "{i}")])
+      retry = post_events(pi, [logged(5, "shared"), logged(5, "{i}")])
       if reply.end is :status(200) {
         expect retry.int_at("added") == 0 and retry.json_at("ids") == reply.json_at("ids")
       }
@@ -168,41 +166,41 @@ test "whatever fails, an acknowledged event is kept and a retry doesn't double i
 
 // With so few values, posts often repeat each other in part.
 type Few = Int where 0 <= it < 2
-data Logged { uptime_ms: Few, word: Few }
-type Lines = List<Logged> where it.size <= 4
+data Line { uptime_ms: Few, word: Few }
+type Lines = List<Line> where it.size <= 4
 type Step = post(Lines) | delete(uptime_ms: Few, tie: Few) | lose_power
 type Steps = List<Step> where it.size <= 10
 
 // `place` orders the events of one uptime, and a deleted one leaves a gap.
-data Kept { logged: Logged, place: Int, tie: Int? = none }
+data Kept { line: Line, place: Int, tie: Int? = none }
 
 fn Kept.id(self) -> Text {
-  "pi:1:{@logged.uptime_ms}:{@tie else panic("it's been numbered")}"
+  "pi:1:{@line.uptime_ms}:{@tie else panic("it's been numbered")}"
 }
 
 // The nth copy of a line in a batch stands for the nth that's kept, and is new if there's none.
-fn place_last(kept: [Kept], lines: [Logged]) -> List<Kept> {
+fn place_last(kept: [Kept], lines: [Line]) -> List<Kept> {
   var all = copy kept, placed = List<Kept>()
-  for at, logged in lines {
-    nth = lines[..at].count(earlier => earlier == logged)
-    if all.count(each => each.logged == logged) == nth {
-      all.push(Kept { logged, place: (all.map(each => each.place).max() else -1) + 1 })
+  for at, line in lines {
+    nth = lines[..at].count(earlier => earlier == line)
+    if all.count(each => each.line == line) == nth {
+      all.push(Kept { line, place: (all.map(each => each.place).max() else -1) + 1 })
     }
 
-    placed.push(all.filter(each => each.logged == logged)[nth])
+    placed.push(all.filter(each => each.line == line)[nth])
   }
 
   placed
 }
 
 // If that's out of order, they go in the first run of places that adds as many, and replaces none.
-fn place(kept: [Kept], lines: [Logged]) -> List<Kept> {
+fn place(kept: [Kept], lines: [Line]) -> List<Kept> {
   last = place_last(kept, lines)
   if last.map(each => each.place).is_sorted() { return last }
   for first in 0..kept[kept.size - 1].place + 1 {
     run = List.filled_by(lines.size, i => {
       tie = kept.first_where(each => each.place == first + i)?.tie
-      Kept { logged: lines[i], place: first + i, tie }
+      Kept { line: lines[i], place: first + i, tie }
     })
 
     new = run.filter(each => not kept.has(each))
@@ -215,16 +213,16 @@ fn place(kept: [Kept], lines: [Logged]) -> List<Kept> {
 
 // If the batch has all that's kept, in its order, each new line is squeezed in where the batch has
 // it. Returns none for any other batch.
-fn settle(kept: [Kept], lines: [Logged]) -> List<Kept>? {
+fn settle(kept: [Kept], lines: [Line]) -> List<Kept>? {
   var all = copy kept
-  for at, logged in lines {
-    if all.get(at)?.logged == logged { continue }
+  for at, line in lines {
+    if all.get(at)?.line == line { continue }
     free = if at == 0 { 0 } else { all[at - 1].place + 1 }
     if all.get(at)?.place == free {
       for edit later in all[at..] { later.place += 1 }
     }
 
-    all.insert(at, Kept { logged, place: free })
+    all.insert(at, Kept { line, place: free })
   }
 
   if all.size > lines.size { return none }
@@ -248,14 +246,14 @@ fn number(take placed: List<Kept>, kept: [Kept]) -> List<Kept> {
   placed
 }
 
-fn post_to_list(edit kept: List<Kept>, lines: [Logged]) -> List<Text> {
+fn post_to_list(edit kept: List<Kept>, lines: [Line]) -> List<Text> {
   var by_uptime = List.filled_by(2, ms => {
     (own, batch) =
-      (kept.filter(it => it.logged.uptime_ms == ms), lines.filter(it => it.uptime_ms == ms))
+      (kept.filter(it => it.line.uptime_ms == ms), lines.filter(it => it.uptime_ms == ms))
     number(settle(own, batch) else place(own, batch), own)
   })
 
-  placed = lines.map(logged => by_uptime[logged.uptime_ms].remove(0))
+  placed = lines.map(line => by_uptime[line.uptime_ms].remove(0))
   ids = placed.map(each => each.id())
   kept = (kept.filter(each => not ids.has(each.id())) + placed).sorted_by(each => each.place)
   ids
@@ -271,7 +269,7 @@ test "so are those of one uptime, as longer and longer batches are posted" (seed
   compare_with_list(List<Step>.filled_by(10, done => {
     if rng.below(3) == 0 { return :delete(0, rng.below(2)) }
     size = 1 + rng.below(min(done + 1, 4))
-    :post(List.filled_by(size, _ => Logged { uptime_ms: 0, word: rng.below(2) }))
+    :post(List.filled_by(size, _ => Line { uptime_ms: 0, word: rng.below(2) }))
   }))
 }
 
@@ -283,8 +281,8 @@ fn compare_with_list(steps: Steps) {
     for step in steps {
       match step {
         :post(lines) => {
-          (texts, had) = (lines.map(each => line(each.uptime_ms, "{each.word}")), kept.size)
-          saved = post_events(pi, texts.map(text => text[..]))
+          (texts, had) = (lines.map(each => logged(each.uptime_ms, "{each.word}")), kept.size)
+          saved = post_events(pi, texts)
           expect saved.json_at("ids") == json.encode(post_to_list(edit kept, lines))
           expect saved.int_at("added") == kept.size - had
         }
@@ -300,9 +298,9 @@ fn compare_with_list(steps: Steps) {
         }
       }
 
-      (listed, in_order) = (home.get("/events"), kept.sorted_by(each => each.logged.uptime_ms))
+      (listed, in_order) = (home.get("/events"), kept.sorted_by(each => each.line.uptime_ms))
       expect column(listed, "events", "event.id") == in_order.map(each => each.id())
-      expect column(listed, "events", "event.text") == in_order.map(each => "{each.logged.word}")
+      expect column(listed, "events", "event.text") == in_order.map(each => "{each.line.word}")
     }
   })
 }
@@ -312,13 +310,13 @@ test "a log that's posted again is in its own order, whatever was deleted from i
   is_deleted = List.filled_by(4, _ => each(false, true))
   scenarios.run(main.main, () => {
     home = new_home("ann")
-    (pi, lines) = (home.add_computer("pi"), log.map(text => line(5, text)))
-    _ = post_events(pi, lines.map(text => text[..]))
+    (pi, lines) = (home.add_computer("pi"), log.map(text => logged(5, text)))
+    _ = post_events(pi, lines)
     for tie in 0..log.size {
       if is_deleted[tie] { _ = home.owner.delete("{home.path}/events/pi:1:5:{tie}") }
     }
 
-    again = post_events(pi, lines.map(text => text[..]))
+    again = post_events(pi, lines)
     listed = home.get("/events")
     expect column(listed, "events", "event.text") == log
     expect json.encode(column(listed, "events", "event.id")) == again.json_at("ids")

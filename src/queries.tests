@@ -98,7 +98,7 @@ test "a send that may be just before a failure is listed ahead of what came an h
     _ = post_events(home.add_usual_computer("m"), [
       received(1_000, "z", "y"),
       received(3_600_000, "a", "x"),
-      logged(3_601_000, "failure"),
+      logged(3_601_000, kind: "failure"),
     ])
 
     all = home.get("/events/m:1:3601000:0/preceding")

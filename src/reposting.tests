@@ -2,10 +2,11 @@
 import json
 import tasks
 import time
-import server/scenarios { kill, start, stored_rows, TestClient, wait }
+import server/scenarios { kill, start, stored_rows, wait }
 import ./main
 import ./scenes {
-  checked, column, distrust_event, Home, home_without_clock, new_home, post_events, received, sent,
+  checked, column, distrust_event, Home, home_without_clock, logged, logged_words, new_home,
+  post_events, received, sent,
 }
 import ./served
 
@@ -15,25 +16,18 @@ fn listed(home: Home, field: Str) -> List<Text> {
   column(home.get("/events?limit=1000"), "events", "event.{field}")
 }
 
-// Posts a batch of logs at the uptime 5, with one for each word.
-fn post_words(computer: TestClient, words: Str) -> scenarios.Reply {
-  lines = words.words()
-    .map(word => json.object().put("boot", 1).put("uptime_ms", 5).put("text", word).finish())
-  post_events(computer, lines.map(line => line[..]))
-}
-
 fn delete(home: Home, id: Str) {
   expect home.owner.delete("{home.path}/events/{id}").status() == 204
 }
 
-const failure = `{"boot":1,"uptime_ms":9000,"kind":"failure","text":"I/O error"}`
+const failure = logged(9_000, "I/O error", kind: "failure")
 
 test "a failure that was logged twice comes before a later check, once the whole log is posted" {
   scenarios.run(main.main, () => {
     home = home_without_clock("ann")
     (a, check) = (home.add_usual_computer("a"), checked(9_000, "2026-12-01T03:00:00.900Z"))
     _ = home.owner.patch("{home.path}/computers/a", `{"tick_ms":1000}`)
-    for line in [failure, failure, check[..]] { _ = post_events(a, [line]) }
+    for line in [failure, failure, check] { _ = post_events(a, [line]) }
 
     ids: List<Text> = ["a:1:9000:0", "a:1:9000:2", "a:1:9000:1"]
     for added in [1, 0] {
@@ -58,7 +52,7 @@ test "a ruling stays on its event when another is put before that" {
   scenarios.run(main.main, () => {
     home = home_without_clock("ann")
     (a, check) = (home.add_usual_computer("a"), checked(9_000, "2026-12-01T03:00:00.900Z"))
-    for line in [failure, failure, check[..]] { _ = post_events(a, [line]) }
+    for line in [failure, failure, check] { _ = post_events(a, [line]) }
     ruling = home.rule(distrust_event("a:1:9000:1")).text_at("id")
     _ = post_events(a, [failure, failure, check])
     expect listed(home, "kind") == ["failure", "failure", "clock_check"]
@@ -89,11 +83,11 @@ test "a saved event is the first line that fits" {
   scenarios.run(main.main, () => {
     home = home_without_clock("ann")
     a = home.add_usual_computer("a")
-    for batch in ["A", "B A"] { _ = post_words(a, batch) }
+    for batch in ["A", "B A"] { _ = post_events(a, logged_words(5, batch)) }
     expect listed(home, "text") == ["B", "A"]
-    _ = post_words(a, "A B A")
+    _ = post_events(a, logged_words(5, "A B A"))
     expect listed(home, "text") == ["A", "B", "A"] and listed(home, "id")[2] == "a:1:5:0"
-    _ = post_words(a, "A A B A A")
+    _ = post_events(a, logged_words(5, "A A B A A"))
     expect listed(home, "id") == ["a:1:5:2", "a:1:5:3", "a:1:5:1", "a:1:5:0", "a:1:5:4"]
   })
 }
@@ -107,7 +101,7 @@ test "a batch settles no order if it lacks a saved event, or has them in another
     home = home_without_clock("ann")
     a = home.add_usual_computer("a")
     for (batch, expected) in steps {
-      _ = post_words(a, batch)
+      _ = post_events(a, logged_words(5, batch))
       expect listed(home, "text").join(" ") == expected
     }
   })
@@ -117,8 +111,8 @@ test "a deleted event that's posted again alone goes last" {
   scenarios.run(main.main, () => {
     home = home_without_clock("ann")
     a = home.add_usual_computer("a")
-    delete(home, post_words(a, "A B").text_at("ids.0"))
-    _ = post_words(a, "A")
+    delete(home, post_events(a, logged_words(5, "A B")).text_at("ids.0"))
+    _ = post_events(a, logged_words(5, "A"))
     expect listed(home, "text") == ["B", "A"]
   })
 }
@@ -127,8 +121,8 @@ test "a deleted event comes back where its batch shows, though others have been 
   scenarios.run(main.main, () => {
     home = home_without_clock("ann")
     a = home.add_usual_computer("a")
-    delete(home, post_words(a, "B C D").text_at("ids.1"))
-    for batch in ["A B D", "C D"] { _ = post_words(a, batch) }
+    delete(home, post_events(a, logged_words(5, "B C D")).text_at("ids.1"))
+    for batch in ["A B D", "C D"] { _ = post_events(a, logged_words(5, batch)) }
     expect listed(home, "text") == ["A", "B", "C", "D"]
 
     expect home.owner.delete(home.path).status() == 204
@@ -141,13 +135,13 @@ test "a full uptime takes a batch's order too, and each of its events has its ow
   scenarios.run(main.main, () => {
     home = home_without_clock("ann")
     (a, words) = (home.add_usual_computer("a"), List<Text>.filled_by(1_000, i => "{i}"))
-    delete(home, post_words(a, words.join(" ")).text_at("ids.0"))
+    delete(home, post_events(a, logged_words(5, words.join(" "))).text_at("ids.0"))
     log = words[1..500] + ["new"] + words[500..]
-    expect post_words(a, log.join(" ")).text_at("ids.499") == "a:1:5:0"
+    expect post_events(a, logged_words(5, log.join(" "))).text_at("ids.499") == "a:1:5:0"
     expect json.decode<served.Events>(home.get("/events?limit=1000").body).events
         .map(found => found.event.text)
       == log
-    expect post_words(a, "more").status() == 409
+    expect post_events(a, logged_words(5, "more")).status() == 409
   })
 }
 
@@ -156,11 +150,11 @@ test "an event isn't dated by the posting of a line that it's later put before" 
     home = new_home("ann")
     a = home.add_usual_computer("a")
     _ = home.owner.patch("{home.path}/computers/a", `{"tick_ms":60000}`)
-    _ = post_words(a, "A")
+    _ = post_events(a, logged_words(5, "A"))
     wait(59s)
     happened = Clock.now()
     wait(1h)
-    id = post_words(a, "B A").text_at("ids.0")
+    id = post_events(a, logged_words(5, "B A")).text_at("ids.0")
     shown = home.get("/events/{id}/preceding").text_at("of.latest")
     expect time.parse(shown) is some(latest) and happened <= latest < happened + 4s
   })
@@ -172,10 +166,10 @@ test "a moved event is dated by the batch that moved it, if that came within a t
     a = home.add_usual_computer("a")
     _ = home.owner.patch(home.path, `{"server_clock_error_ms":0}`)
     _ = home.owner.patch("{home.path}/computers/a", `{"tick_ms":60000}`)
-    _ = post_words(a, "A")
+    _ = post_events(a, logged_words(5, "A"))
     wait(2s)
     posted = Clock.now()
-    _ = post_words(a, "B A")
+    _ = post_events(a, logged_words(5, "B A"))
     answered = Clock.now()
 
     expect listed(home, "id") == ["a:1:5:1", "a:1:5:0"]
@@ -195,9 +189,9 @@ test "a repeated boot number merges two boots unnoticed" {
   scenarios.run(main.main, () => {
     home = home_without_clock("ann")
     a = home.add_usual_computer("a")
-    disk = `{"boot":1,"uptime_ms":5000,"kind":"failure","text":"disk"}`
-    _ = post_events(a, [`{"boot":1,"uptime_ms":3000,"text":"first"}`, disk])
-    again = post_events(a, [`{"boot":1,"uptime_ms":2000,"text":"second"}`, disk])
+    disk = logged(5_000, "disk", kind: "failure")
+    _ = post_events(a, [logged(3_000, "first"), disk])
+    again = post_events(a, [logged(2_000, "second"), disk])
     expect again.int_at("added") == 1
     expect listed(home, "text") == ["second", "first", "disk"]
     expect home.get("/outages").int_at("outages.size") == 0
@@ -210,10 +204,12 @@ test "whatever fails, posts that race to put a log in order leave it in order" {
   scenarios.run(main.main, () => {
     home = new_home("ann")
     a = home.add_usual_computer("a")
-    _ = post_words(a, "C")
-    _ = simulate(() => tasks.map_index(2, i => post_words(a, ["B C", "A B C"][i])))
+    _ = post_events(a, logged_words(5, "C"))
+    _ = simulate(
+      () => tasks.map_index(2, i => post_events(a, logged_words(5, ["B C", "A B C"][i])))
+    )
     expect listed(home, "text").is_sorted() and listed(home, "id").last() == "a:1:5:0"
-    _ = post_words(a, "A B C")
+    _ = post_events(a, logged_words(5, "A B C"))
     expect listed(home, "text") == ["A", "B", "C"]
   })
 }
@@ -226,10 +222,10 @@ test "a log that's posted in any batches and then whole is just that log, and it
   scenarios.run(main.main, () => {
     home = home_without_clock("ann")
     a = home.add_usual_computer("a")
-    for batch in batches.split(',') { _ = post_words(a, batch) }
+    for batch in batches.split(',') { _ = post_events(a, logged_words(5, batch)) }
     (old_ids, old_texts) = (listed(home, "id"), listed(home, "text"))
 
-    whole = post_words(a, log.join(" "))
+    whole = post_events(a, logged_words(5, log.join(" ")))
     ids = listed(home, "id")
     expect listed(home, "text") == log and whole.json_at("ids") == json.encode(ids)
     expect ids.filter(id => old_ids.has(id)) == old_ids

@@ -37,26 +37,36 @@ pub fn Home.add_usual_computer(self, name: Str) -> TestClient {
 }
 
 // Posts events, which are written as JSON objects.
-pub fn post_events(computer: TestClient, events: [Str]) -> scenarios.Reply {
+pub fn post_events(computer: TestClient, events: [Text]) -> scenarios.Reply {
   computer.post("/events", "\{\"events\":[{events.join(",")}]}")
 }
 
-fn in_first_boot(uptime_ms: Int, kind: Str) -> json.Writer {
-  json.object().put("boot", 1).put("uptime_ms", uptime_ms).put("kind", kind)
+fn start_event(boot: Int, uptime_ms: Int, kind: Str, text: Str?) -> json.Writer {
+  start = json.object().put("boot", boot).put("uptime_ms", uptime_ms).put("kind", kind)
+  if text is some(given) { start.put("text", given) } else { start }
 }
 
-pub fn logged(uptime_ms: Int, kind: Str = "log") -> Text { in_first_boot(uptime_ms, kind).finish() }
-
-pub fn sent(uptime_ms: Int, message: Str) -> Text {
-  in_first_boot(uptime_ms, "sent").put("message", message).finish()
+pub fn logged(uptime_ms: Int, text: Str? = none, kind: Str = "log", boot: Int = 1) -> Text {
+  start_event(boot, uptime_ms, kind, text).finish()
 }
 
-pub fn received(uptime_ms: Int, from: Str, message: Str) -> Text {
-  in_first_boot(uptime_ms, "received").put("from", from).put("message", message).finish()
+// A log for each word, all at one uptime.
+pub fn logged_words(uptime_ms: Int, words: Str) -> List<Text> {
+  words.words().map(word => logged(uptime_ms, word))
 }
 
-pub fn checked(uptime_ms: Int, time: Str) -> Text {
-  in_first_boot(uptime_ms, "clock_check").put("time", time).put("error_ms", 0).finish()
+pub fn sent(uptime_ms: Int, message: Str, text: Str? = none, boot: Int = 1) -> Text {
+  start_event(boot, uptime_ms, "sent", text).put("message", message).finish()
+}
+
+pub fn received(uptime_ms: Int, from: Str, message: Str, text: Str? = none, boot: Int = 1) -> Text {
+  start_event(boot, uptime_ms, "received", text).put("from", from).put("message", message).finish()
+}
+
+// With no `error_ms`, it gets the service's default.
+pub fn checked(uptime_ms: Int, time: Str, error_ms: Int? = 0, boot: Int = 1) -> Text {
+  start = start_event(boot, uptime_ms, "clock_check", none).put("time", time)
+  if error_ms is some(ms) { start.put("error_ms", ms).finish() } else { start.finish() }
 }
 
 pub fn Home.rule(self, body: Str) -> scenarios.Reply { @owner.post("{@path}/rulings", body) }

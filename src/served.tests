@@ -28,7 +28,7 @@ pub fn post_history(history: [Event]) -> Served {
     early_ms = posting_ms(batch[0]) - 1 - server_clock_error_ms - checkpoint().at
     if early_ms > 0 { move_clock(1ms * early_ms) }
     lines = batch.map(each => to_json(each))
-    saved = post_events(keys[batch[0].id.computer], lines.map(line => line[..]))
+    saved = post_events(keys[batch[0].id.computer], lines)
     expect saved.json_at("ids") == json.encode(batch.map(each => each.id))
   }
 

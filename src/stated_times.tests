@@ -34,7 +34,7 @@ test "a check that just fits a stated time narrows it, and one that just misses 
   scenarios.run(main.main, () => {
     home = home_without_clock("ann")
     a = home.add_computer("a")
-    _ = post_events(a, [logged(1_000), logged(61_000, "failure")])
+    _ = post_events(a, [logged(1_000), logged(61_000, kind: "failure")])
     made = home.rule(happened_at("a:1:61000:0", "2026-12-01T03:00:00Z", none))
     expect made.body.replace(made.text_at("id"), "")
       == `{"id":"","kind":"happened_at","event":"a:1:61000:0","time":"2026-12-01T03:00:00.000Z",`

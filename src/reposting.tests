@@ -1,8 +1,9 @@
 // What posting a log again does to the order of the events that have one boot and uptime.
 import json
+import random
 import tasks
 import time
-import server/scenarios { kill, start, stored_rows, wait }
+import server/scenarios { kill, power_loss, start, stored_rows, wait }
 import ./main
 import ./scenes {
   checked, column, distrust_event, Home, home_without_clock, logged, logged_words, new_home,
@@ -104,6 +105,25 @@ test "a batch settles no order if it lacks a saved event, or has them in another
       _ = post_events(a, logged_words(5, batch))
       expect listed(home, "text").join(" ") == expected
     }
+  })
+}
+
+test "a deleted event that's posted again comes back in its place" {
+  scenarios.run(main.main, () => {
+    home = new_home("ann")
+    (pi, first, second) = (home.add_computer("pi"), logged(5, "first"), logged(5, "second"))
+    _ = post_events(pi, [first, second])
+    expect home.owner.delete("{home.path}/events/pi:1:5:0").status() == 204
+    _ = post_events(pi, [first, second])
+    expect column(home.get("/events"), "events", "event.text") == ["first", "second"]
+  })
+}
+
+test "a repeat of the end of a batch gets the ids that those events were given" {
+  scenarios.run(main.main, () => {
+    (pi, a, b) = (new_home("ann").add_computer("pi"), logged(5, "a"), logged(5, "b"))
+    _ = post_events(pi, [a, b, a])
+    expect post_events(pi, [b, a]).body == `{"added":0,"ids":["pi:1:5:1","pi:1:5:2"]}`
   })
 }
 
@@ -230,5 +250,167 @@ test "a log that's posted in any batches and then whole is just that log, and it
     expect listed(home, "text") == log and whole.json_at("ids") == json.encode(ids)
     expect ids.filter(id => old_ids.has(id)) == old_ids
     expect old_ids.filter_map(id => log[try ids.find(id)]) == old_texts
+  })
+}
+
+test "a log that's posted again is in its own order, whatever was deleted from it" {
+  log = List<Text>.filled_by(4, at => if at == 0 { "a" } else { each("a", "b") })
+  is_deleted = List.filled_by(4, _ => each(false, true))
+  scenarios.run(main.main, () => {
+    home = new_home("ann")
+    (pi, lines) = (home.add_computer("pi"), log.map(text => logged(5, text)))
+    _ = post_events(pi, lines)
+    for tie in 0..log.size {
+      if is_deleted[tie] { _ = home.owner.delete("{home.path}/events/pi:1:5:{tie}") }
+    }
+
+    again = post_events(pi, lines)
+    listed = home.get("/events")
+    expect column(listed, "events", "event.text") == log
+    expect json.encode(column(listed, "events", "event.id")) == again.json_at("ids")
+  })
+}
+
+// The rest of this file is a slow, plain model of reposting, which shares no code with
+// placing.stet.
+
+// With so few values, posts often repeat each other in part.
+type Few = Int where 0 <= it < 2
+data Line { uptime_ms: Few, word: Few }
+type Lines = List<Line> where it.size <= 4
+type Step = post(Lines) | delete(uptime_ms: Few, tie: Few) | lose_power
+type Steps = List<Step> where it.size <= 10
+
+// `place` orders the events of one uptime, and a deleted one leaves a gap.
+data Kept { line: Line, place: Int, tie: Int? = none }
+
+fn Kept.id(self) -> Text {
+  "pi:1:{@line.uptime_ms}:{@tie else panic("it's been numbered")}"
+}
+
+// The nth copy of a line in a batch stands for the nth that's kept, and is new if there's none.
+fn place_last(kept: [Kept], lines: [Line]) -> List<Kept> {
+  var all = copy kept, placed = List<Kept>()
+  for at, line in lines {
+    nth = lines[..at].count(earlier => earlier == line)
+    if all.count(each => each.line == line) == nth {
+      all.push(Kept { line, place: (all.map(each => each.place).max() else -1) + 1 })
+    }
+
+    placed.push(all.filter(each => each.line == line)[nth])
+  }
+
+  placed
+}
+
+// If that's out of order, they go in the first run of places that adds as many, and replaces none.
+fn place(kept: [Kept], lines: [Line]) -> List<Kept> {
+  last = place_last(kept, lines)
+  if last.map(each => each.place).is_sorted() { return last }
+  for first in 0..kept[kept.size - 1].place + 1 {
+    run = List.filled_by(lines.size, i => {
+      tie = kept.first_where(each => each.place == first + i)?.tie
+      Kept { line: lines[i], place: first + i, tie }
+    })
+
+    new = run.filter(each => not kept.has(each))
+    is_free = new.all(each => each.tie is none)
+    if is_free and new.size == last.count(each => not kept.has(each)) { return run }
+  }
+
+  last
+}
+
+// If the batch has all that's kept, in its order, each new line is squeezed in where the batch has
+// it. Returns none for any other batch.
+fn settle(kept: [Kept], lines: [Line]) -> List<Kept>? {
+  var all = copy kept
+  for at, line in lines {
+    if all.get(at)?.line == line { continue }
+    free = if at == 0 { 0 } else { all[at - 1].place + 1 }
+    if all.get(at)?.place == free {
+      for edit later in all[at..] { later.place += 1 }
+    }
+
+    all.insert(at, Kept { line, place: free })
+  }
+
+  if all.size > lines.size { return none }
+  usual = place(kept, lines).map(each => each.place)
+  if usual.is_sorted() {
+    List.filled_by(all.size, i => Kept { ..all[i], place: usual[i] })
+  } else {
+    all
+  }
+}
+
+// A new event's tie is the first free one from its place on.
+fn number(take placed: List<Kept>, kept: [Kept]) -> List<Kept> {
+  for at in 0..placed.size {
+    if placed[at].tie is not none { continue }
+    var tie = placed[at].place
+    while (kept + placed).any(each => each.tie == tie) { tie += 1 }
+    placed[at].tie = tie
+  }
+
+  placed
+}
+
+fn post_to_list(edit kept: List<Kept>, lines: [Line]) -> List<Text> {
+  var by_uptime = List.filled_by(2, ms => {
+    (own, batch) =
+      (kept.filter(it => it.line.uptime_ms == ms), lines.filter(it => it.uptime_ms == ms))
+    number(settle(own, batch) else place(own, batch), own)
+  })
+
+  placed = lines.map(line => by_uptime[line.uptime_ms].remove(0))
+  ids = placed.map(each => each.id())
+  kept = (kept.filter(each => not ids.has(each.id())) + placed).sorted_by(each => each.place)
+  ids
+}
+
+test "the events are those of a plain list, however they're repeated and deleted" (steps: Steps) {
+  compare_with_list(steps)
+}
+
+// Batches that grow are the likeliest to have all that's saved.
+test "so are those of one uptime, as longer and longer batches are posted" (seed: Int) {
+  var rng = random.new(seed)
+  compare_with_list(List<Step>.filled_by(10, done => {
+    if rng.below(3) == 0 { return :delete(0, rng.below(2)) }
+    size = 1 + rng.below(min(done + 1, 4))
+    :post(List.filled_by(size, _ => Line { uptime_ms: 0, word: rng.below(2) }))
+  }))
+}
+
+fn compare_with_list(steps: Steps) {
+  scenarios.run(main.main, () => {
+    home = new_home("ann")
+    pi = home.add_computer("pi")
+    var kept = List<Kept>()
+    for step in steps {
+      match step {
+        :post(lines) => {
+          (texts, had) = (lines.map(each => logged(each.uptime_ms, "{each.word}")), kept.size)
+          saved = post_events(pi, texts)
+          expect saved.json_at("ids") == json.encode(post_to_list(edit kept, lines))
+          expect saved.int_at("added") == kept.size - had
+        }
+        :delete(uptime_ms, tie) => {
+          id = "pi:1:{uptime_ms}:{tie}"
+          status = home.owner.delete("{home.path}/events/{id}").status()
+          expect status == if kept.any(each => each.id() == id) { 204 } else { 404 }
+          kept.retain(each => each.id() != id)
+        }
+        :lose_power => {
+          power_loss()
+          start([])
+        }
+      }
+
+      (listed, in_order) = (home.get("/events"), kept.sorted_by(each => each.line.uptime_ms))
+      expect column(listed, "events", "event.id") == in_order.map(each => each.id())
+      expect column(listed, "events", "event.text") == in_order.map(each => "{each.line.word}")
+    }
   })
 }

@@ -2,9 +2,8 @@
 // how to run it.
 import exec
 import random
-import web
-import /test/built
-import /test/drifting { fill, is_fast, Shape }
+import /test/support/built
+import /test/support/drifting_cluster { fill, keeps_up_with, Shape }
 
 fn main() {
   server = built.start()
@@ -16,11 +15,11 @@ fn main() {
     gain_ppm = (50 + rng.below(70)) * 1_000_000 / (boot_minutes * 60_000)
     shape = Shape { computers: [2, 3, 4, 100][rng.below(4)], boot_minutes, gain_ppm }
     cluster = fill(owner, shape)
-    if not is_fast(owner, plain, "/clusters/{cluster}/events") {
+    if not keeps_up_with(owner, plain, "/clusters/{cluster}/events") {
       panic("a query is slow for {shape}")
     }
 
-    _ = owner.request("/clusters/{cluster}", web.Request { method: "DELETE" })
+    _ = built.delete(owner, "/clusters/{cluster}")
   }
 
   _ = exec.stop(server, :kill, 0s)

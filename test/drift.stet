@@ -3,8 +3,8 @@
 import exec
 import json { Json }
 import web
-import ./built { check_that, Counts }
-import ./drifting { fill, is_fast, Shape }
+import ./support/built { check_that, Counts }
+import ./support/drifting_cluster { fill, keeps_up_with, Shape }
 
 data Shown { id: Text }
 data Contradiction { kind: Text, set_aside: List<Text>, events: List<Shown> }
@@ -28,7 +28,9 @@ fn check_every_query(owner: web.Client, plain: Str) {
     "/clusters/{cluster}/shared-outages?limit=1000",
     "/clusters/{cluster}/contradictions?limit=1000",
   ]
-  for query in queries { check_that(is_fast(owner, plain, query), "a query is slow") }
+  for query in queries {
+    check_that(keeps_up_with(owner, plain, query), "a query is slow")
+  }
 
   // Only the second has to be held against another.
   for id in ["c0:0:0:0", "c0:1:0:0"] {
@@ -37,7 +39,11 @@ fn check_every_query(owner: web.Client, plain: Str) {
       .put("event", id)
       .put("time", "2020-01-01T00:00:00Z")
       .finish()
-    check_that(is_fast(owner, plain, "/clusters/{cluster}/rulings", body), "stating a time is slow")
+    post = web.Request { method: "POST", body: :json(body) }
+    check_that(
+      keeps_up_with(owner, plain, "/clusters/{cluster}/rulings", post),
+      "stating a time is slow",
+    )
   }
 }
 

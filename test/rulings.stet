@@ -3,7 +3,9 @@
 import exec
 import json { Json }
 import web
-import ./built { check_that, Counts, Saved }
+import ./support/batches
+import ./support/built { check_that, Counts }
+import ./support/stopwatch
 
 data Ruling is Json { id: Text, event_count: Int, set_aside: Bool }
 data Rulings is Json { rulings: List<Ruling> }
@@ -20,22 +22,15 @@ fn true_time(number: Int) -> Moment { Moment.from_ms(1_577_836_800_000 + uptime_
 
 // Every 50th event is a check, and computer 1's say 1970.
 fn event_json(computer: Int, number: Int) -> Text {
-  start = json.object().put("boot", 1).put("uptime_ms", uptime_ms(number))
-  whole = if number % 50 == 0 {
+  start = batches.event(1, uptime_ms(number))
+  if number % 50 == 0 {
     time = if computer == 0 { true_time(number) } else { Moment.from_ms(uptime_ms(number)) }
-    start.put("kind", "clock_check").put("time", "{time}")
+    batches.checked(start, "{time}")
   } else if number % 2 == computer {
-    start.put("kind", "sent").put("message", "{number / 2}")
+    batches.sent(start, "{number / 2}")
   } else {
-    start.put("kind", "received").put("from", "c{1 - computer}").put("message", "{number / 2}")
+    batches.received(start, 1 - computer, "{number / 2}")
   }
-
-  whole.finish()
-}
-
-fn post(key: web.Client, computer: Int, numbers: [Int]) {
-  body: Text = "\{\"events\":[{numbers.map(number => event_json(computer, number)).join(",")}]}"
-  _ = key.post_json<Saved>("/events", body)
 }
 
 fn happened_at(number: Int, time: Moment) -> Text {
@@ -47,17 +42,11 @@ fn happened_at(number: Int, time: Moment) -> Text {
     .finish()
 }
 
-// The best of three tries, since other work on the machine may hold one up.
 fn query_time(owner: web.Client, cluster: Str, contradictions: Int) -> Duration {
-  var best = 1h
-  for _ in 0..3 {
-    start = Clock.monotonic()
+  stopwatch.best_time(() => {
     counts = owner.get_json<Counts>("/clusters/{cluster}/events?limit=1000")
     check_that(counts.contradictions == contradictions, "the wrong evidence is reported")
-    best = min(best, Clock.monotonic() - start)
-  }
-
-  best
+  })
 }
 
 fn main() {
@@ -68,7 +57,7 @@ fn main() {
 
   // Stating a time takes a pass over the events, so most are stated before the cluster is full.
   numbers = List.filled_by(999, i => i * 100 + 2)
-  post(keys[0], 0, numbers)
+  _ = batches.post(keys[0], numbers.map(number => event_json(0, number)))
   for number in numbers {
     _ = owner.post_json<Ruling>(
       "/clusters/{cluster}/rulings",
@@ -77,9 +66,7 @@ fn main() {
   }
 
   for computer, key in keys {
-    for from in 0..events_each by 1_000 {
-      post(key, computer, List.filled_by(1_000, i => from + i))
-    }
+    _ = batches.post(key, List.filled_by(events_each, number => event_json(computer, number)))
   }
 
   // Each of computer 1's checks is overruled.
@@ -94,7 +81,7 @@ fn main() {
   disagreeing = query_time(owner, cluster, reported)
 
   for each in rulings {
-    _ = owner.request("/clusters/{cluster}/rulings/{each.id}", web.Request { method: "DELETE" })
+    _ = built.delete(owner, "/clusters/{cluster}/rulings/{each.id}")
   }
 
   plain = query_time(owner, cluster, reported - 999)

@@ -3,7 +3,8 @@ import exec
 import json { Json }
 import unix
 import web
-import ./built { check_that, Counts, Saved, start }
+import ./support/batches
+import ./support/built { check_that, Counts }
 
 data Total is Json { total: Int }
 data Outages is Json { next: Int }
@@ -20,54 +21,34 @@ fn event_json(computer: Int, number: Int) -> Text {
   uptime_ms = shifted % events_per_boot / 2 * 2_000 + 500
   (ping, is_first) = (number / 2, number % 2 == 0)
   text = if number < 1_000 { "x".repeat(2_000) } else { "round trip {ping}" }
-  start = json.object()
-    .put("boot", shifted / events_per_boot)
-    .put("uptime_ms", uptime_ms)
-    .put("text", text)
-  if computer == 0 and number == 0 {
-    return start.put("kind", "clock_check").put("time", "2020-01-01T00:00:00Z").finish()
-  }
-
-  if is_first == (computer == 0) {
-    return start.put("kind", "sent").put("message", "{ping}").finish()
-  }
-
-  start.put("kind", "received").put("from", "c{1 - computer}").put("message", "{ping}").finish()
-}
-
-fn batch(computer: Int, from: Int, count: Size) -> Text {
-  "\{\"events\":[{List.filled_by(count, i => event_json(computer, from + i)).join(",")}]}"
+  start = batches.event(shifted / events_per_boot, uptime_ms).put("text", text)
+  if computer == 0 and number == 0 { return batches.checked(start, "2020-01-01T00:00:00Z") }
+  if is_first == (computer == 0) { return batches.sent(start, "{ping}") }
+  batches.received(start, 1 - computer, "{ping}")
 }
 
 fn main() {
-  var server = start()
+  var server = built.start()
   api = built.sign_up()
   id = built.add_cluster(api)
 
   var computers = List<web.Client>()
   for number in 0..2 {
     computer = built.add_computer(api, id, number)
-    for from in 0..events_each by 1_000 {
-      check_that(
-        computer.post_json<Saved>("/events", batch(number, from, 1_000)).added == 1_000,
-        "an event wasn't added",
-      )
-    }
-
+    log = List.filled_by(events_each, i => event_json(number, i))
+    check_that(batches.post(computer, log) == events_each, "an event wasn't added")
     computers.push(computer)
   }
 
   // A full cluster refuses a new event, but still acknowledges a repeat.
-  one_more = web.Request { method: "POST", body: :json(batch(0, events_each, 1)) }
+  body = batches.body_of([event_json(0, events_each)])
+  one_more = web.Request { method: "POST", body: :json(body) }
   check_that(computers[0].send("/events", one_more).status() == 409, "the quota wasn't kept")
-  check_that(
-    computers[0].post_json<Saved>("/events", batch(0, 0, 1)).added == 0,
-    "a repeat was added",
-  )
+  check_that(batches.post(computers[0], [event_json(0, 0)]) == 0, "a repeat was added")
 
   // The events are really on the disk.
   _ = exec.stop(server, :kill, 0s)
-  server = start()
+  server = built.start()
   counts = api.get_json<Counts>(
     "/clusters/{id}/events?from=2019-12-31T00:00:00Z&to=2020-01-03T00:00:00Z&limit=1000"
   )
@@ -94,28 +75,16 @@ fn main() {
   )
 
   // Deleting makes room.
-  reply = api.request("/clusters/{id}/computers/c1/events?before_boot=1000", web.Request {
-    method: "DELETE",
-  })
-
+  reply = built.delete(api, "/clusters/{id}/computers/c1/events?before_boot=1000")
   check_that(
-    json.decode<Deleted>(reply.body) == Deleted { deleted: 10_000, has_more: true },
+    json.decode<Deleted>(reply) == Deleted { deleted: 10_000, has_more: true },
     "the wrong events were deleted",
   )
   check_that(computers[0].send("/events", one_more).status() == 200, "there's still no room")
 
   // A receipt whose send was deleted would be disputed if it paired with one of these resends.
-  resends = List.filled_by(1_000, ping => {
-    json.object()
-      .put("boot", 2_000)
-      .put("uptime_ms", ping)
-      .put("kind", "sent")
-      .put("message", "{ping * 5}")
-      .finish()
-  })
-
-  body: Text = "\{\"events\":[{resends.join(",")}]}"
-  _ = computers[1].post_json<Saved>("/events", body)
+  resends = List.filled_by(1_000, ping => batches.sent(batches.event(2_000, ping), "{ping * 5}"))
+  _ = batches.post(computers[1], resends)
   check_that(
     api.get_json<Counts>("/clusters/{id}/events").contradictions == 0,
     "a resend passed for a first send",

@@ -1,10 +1,11 @@
 // Checks that the way a full cluster's computers reboot and talk doesn't make its queries much
 // slower. Each is timed beside a cluster that never reboots, so the machine's speed doesn't matter.
 import exec
-import json
 import random
 import web
-import ./built { check_that, Counts, Saved }
+import ./support/batches
+import ./support/built { check_that, Counts }
+import ./support/stopwatch
 
 const event_count = 198_000
 
@@ -44,21 +45,19 @@ fn Shape.uptime(self, computer: Int, second: Int) -> (Int, Int) {
 
 fn Shape.event_json(self, computer: Int, second: Int) -> Text {
   (boot, up) = @uptime(computer, second)
-  start = json.object().put("boot", boot).put("uptime_ms", up * 1_000)
+  start = batches.event(boot, up * 1_000)
   (sender, sent) = ((computer + @computers - 1) % @computers, second - @delay)
-  whole = if computer == 0 and second == @dated_at {
-    start.put("kind", "clock_check").put("time", "2020-01-01T00:00:00Z")
+  if computer == 0 and second == @dated_at {
+    batches.checked(start, "2020-01-01T00:00:00Z")
   } else if computer == 0 and second == @dated_at - 1 {
-    start.put("kind", "received").put("from", "c{@computers}").put("message", "hello")
+    batches.received(start, @computers, "hello")
   } else if up == @hello_at {
-    start.put("kind", "sent").put("message", "{second}")
+    batches.sent(start, "{second}")
   } else if sent >= 0 and @uptime(sender, sent).1 == @hello_at {
-    start.put("kind", "received").put("from", "c{sender}").put("message", "{sent}")
+    batches.received(start, sender, "{sent}")
   } else {
-    start
+    start.finish()
   }
-
-  whole.finish()
 }
 
 // Returns the id of a new cluster that has this shape.
@@ -66,28 +65,21 @@ fn fill(owner: web.Client, shape: Shape) -> Text {
   cluster = built.add_cluster(owner)
   for number in 0..shape.computers {
     computer = built.add_computer(owner, cluster, number)
-    for from in 0..shape.events_each() by 1_000 {
-      post(computer, List.filled_by(1_000, i => shape.event_json(number, from + i)))
-    }
+    post_new(computer, List.filled_by(shape.events_each(), i => shape.event_json(number, i)))
   }
 
-  post(built.add_computer(owner, cluster, shape.computers), [
-    `{"boot":1,"uptime_ms":100000000000,"kind":"sent","message":"hello"}`,
-  ])
+  hello = batches.sent(batches.event(1, 100_000_000_000), "hello")
+  post_new(built.add_computer(owner, cluster, shape.computers), [hello])
   cluster
 }
 
-fn post(computer: web.Client, events: [Text]) {
-  body: Text = "\{\"events\":[{events.join(",")}]}"
-  saved = computer.post_json<Saved>("/events", body)
-  check_that(saved.added == events.size, "an event wasn't added")
+fn post_new(computer: web.Client, events: [Text]) {
+  check_that(batches.post(computer, events) == events.size, "an event wasn't added")
 }
 
-fn query_time(owner: web.Client, cluster: Str) -> Duration {
-  start = Clock.monotonic()
+fn query(owner: web.Client, cluster: Str) {
   counts = owner.get_json<Counts>("/clusters/{cluster}/events")
   check_that(counts.contradictions == 0, "honest events contradict each other")
-  Clock.monotonic() - start
 }
 
 fn main() {
@@ -98,12 +90,10 @@ fn main() {
   shapes.push(Shape { computers: 2, events_per_boot: 200, dated_at: event_count / 2 - 1 })
   for shape in shapes {
     cluster = fill(owner, shape)
-
-    // It gets three tries, since other work on the machine may hold one up.
     is_fast =
-      [1, 2, 3].any(_ => query_time(owner, cluster) < query_time(owner, plain) * max_slowdown)
+      stopwatch.is_fast(() => query(owner, cluster), () => query(owner, plain), max_slowdown)
     if not is_fast { panic("a query is slow for {shape}") }
-    _ = owner.request("/clusters/{cluster}", web.Request { method: "DELETE" })
+    _ = built.delete(owner, "/clusters/{cluster}")
   }
 
   _ = exec.stop(server, :kill, 0s)

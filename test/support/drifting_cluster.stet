@@ -1,7 +1,8 @@
-// Fills clusters whose uptimes drift, and times their queries.
-import json
+// Fills clusters whose uptimes drift, for test/drift.stet and slow/drift_shapes.stet.
 import web
-import ./built { Saved }
+import ./batches
+import ./built
+import ./stopwatch
 
 // A query that searches the whole cluster for each clash is over 50 times as slow.
 const max_slowdown = 10
@@ -19,12 +20,10 @@ pub data Shape {
 fn Shape.event_json(self, computer: Int, minute: Int, ms: Int, from: Int, to: Int) -> Text {
   shifted = minute + computer * @boot_minutes / 4
   up = shifted % @boot_minutes * 60_000 + ms
-  start = json.object()
-    .put("boot", shifted / @boot_minutes)
-    .put("uptime_ms", up + up * (computer % 2) * @gain_ppm / 1_000_000)
-    .put("message", "{minute} to {to}")
-  if computer == from { return start.put("kind", "sent").finish() }
-  start.put("kind", "received").put("from", "c{from}").finish()
+  start = batches.event(shifted / @boot_minutes, up + up * (computer % 2) * @gain_ppm / 1_000_000)
+  message: Text = "{minute} to {to}"
+  if computer == from { return batches.sent(start, message) }
+  batches.received(start, from, message)
 }
 
 // Returns the id of a new cluster that has this shape.
@@ -44,27 +43,24 @@ pub fn fill(owner: web.Client, shape: Shape) -> Text {
     computer = built.add_computer(owner, cluster, number)
     no_drift = web.Request { method: "PATCH", body: :json(`{"drift_ppm":0}`) }
     _ = owner.request("/clusters/{cluster}/computers/c{number}", no_drift)
-    for batch in log.chunks(1_000) {
-      body: Text = "\{\"events\":[{batch.join(",")}]}"
-      _ = computer.post_json<Saved>("/events", body)
-    }
+    _ = batches.post(computer, log)
   }
 
   cluster
 }
 
-// A request with a body is a POST.
-fn time_of(owner: web.Client, path: Url, body: Str? = none) -> Duration {
-  var request = web.Request {}
-  if body is some(text) { request = web.Request { method: "POST", body: :json(text) } }
-  start = Clock.monotonic()
-  _ = owner.request(path, request)
-  Clock.monotonic() - start
-}
-
-// It gets three tries, since other work on the machine may hold one up.
-pub fn is_fast(owner: web.Client, plain: Str, path: Url, body: Str? = none) -> Bool {
-  [1, 2, 3].any(
-    _ => time_of(owner, path, body) < time_of(owner, "/clusters/{plain}/events") * max_slowdown
+// `plain` is the id of a full cluster that doesn't drift.
+pub fn keeps_up_with(
+  owner: web.Client,
+  plain: Str,
+  path: Url,
+  request: web.Request = web.Request {},
+) -> Bool {
+  stopwatch.is_fast(
+    () => { _ = owner.request(path, request) },
+    () => {
+      _ = owner.request("/clusters/{plain}/events", web.Request {})
+    },
+    max_slowdown,
   )
 }

@@ -10,7 +10,6 @@ data Joined is Json { token: Text }
 data Cluster is Json { id: Text }
 data Computer is Json { key: Text }
 
-pub data Saved is Json { added: Int }
 pub data Counts is Json { definitely_inside: Int, possibly_inside: Int, contradictions: Int }
 
 // Starts the server, and waits until it says that it's ready.
@@ -45,6 +44,11 @@ pub fn add_computer(owner: web.Client, cluster: Str, number: Int) -> web.Client 
   body = json.object().put("name", "c{number}").finish()
   added = owner.post_json<Computer>("/clusters/{cluster}/computers", body)
   client(added.key)
+}
+
+// Returns the reply's body.
+pub fn delete(owner: web.Client, path: Url) -> List<u8> {
+  owner.request(path, web.Request { method: "DELETE" }).body
 }
 
 pub fn check_that(is_true: Bool, what: Literal) {

@@ -9,9 +9,16 @@ import ./timing { Timing }
 pub type Witness = check(Size) | service
 
 // One thing that's said about when the event at `at` happened. A stated time has its position in
-// `Dating.stated`.
-pub data Source { at: Size, kind: SourceKind }
-pub type SourceKind = check | posting | stated(Size)
+// `Dating.stated`. A full cluster has one or two for each event, so these take just eight bytes.
+pub data Source { at: u32, kind: SourceKind }
+pub type SourceKind = check | posting | stated(u16)
+
+fn Source.check(at: Size) -> Source { Source { at: u32(at), kind: :check } }
+fn Source.posting(at: Size) -> Source { Source { at: u32(at), kind: :posting } }
+
+pub fn Source.stated(at: Size, number: Size) -> Source {
+  Source { at: u32(at), kind: :stated(u16(number)) }
+}
 
 // A stated time has none, since it has no vote.
 pub fn Source.witness(self) -> Witness? {
@@ -177,12 +184,12 @@ fn dating_without(
     }
 
     if each.posted_by is some(posted) and not set_aside.has(:service) {
-      source = add_source(edit sources, at, :posting)
+      source = add_source(edit sources, Source.posting(at))
       ceilings[at] = Bound { time: nanos_of(posted), source }
     }
 
     if checked_range(each) is some((low, high)) and not set_aside.has(:check(at)) {
-      source = add_source(edit sources, at, :check)
+      source = add_source(edit sources, Source.check(at))
       floors[at] = Bound { time: low, source }
       if ceilings[at] is some(ceiling) and ceiling.time < high { continue }
       ceilings[at] = Bound { time: high, source }
@@ -200,8 +207,8 @@ fn dating_without(
 }
 
 // Returns its position.
-fn add_source(edit sources: List<Source>, at: Size, kind: SourceKind) -> Size {
-  sources.push(Source { at, kind })
+fn add_source(edit sources: List<Source>, source: Source) -> Size {
+  sources.push(source)
   sources.size - 1
 }
 
@@ -223,7 +230,7 @@ fn narrow(
 
   for number, each in stated {
     (low, high) = range_around(each.time, each.error_ms)
-    source = add_source(edit sources, each.at, :stated(number))
+    source = add_source(edit sources, Source.stated(each.at, number))
     if floors[each.at] is not some(floor) or floor.time < low {
       floors[each.at] = Bound { time: low, source }
     }
@@ -296,7 +303,7 @@ pub fn Dating.worst_posting(self, events: [Event]) -> Miss? {
   var worst: Miss? = none
   for at, each in events {
     posted = each.posted_by else continue
-    miss = @too_early(Source { at, kind: :posting }, nanos_of(posted)) else continue
+    miss = @too_early(Source.posting(at), nanos_of(posted)) else continue
     if miss.by_nanos > (worst?.by_nanos else 0) { worst = miss }
   }
 
@@ -311,7 +318,7 @@ pub fn Dating.misses_of_check(self, at: Size, events: [Event]) -> List<Miss> {
 
   (low, high) = checked_range(events[at]) else return []
   if @set_aside.has(:check(at)) { return [] }
-  @misses_of(Source { at, kind: :check }, low, high)
+  @misses_of(Source.check(at), low, high)
 }
 
 // `source` says that its event happened from `low` to `high`. This pairs it with the source that

@@ -18,8 +18,6 @@ fn posted(at_ms: Int, take posted_event: Event) -> Event {
   Event { ..posted_event, posted_by: ms(at_ms) }
 }
 
-fn check_of(at: Size) -> Source { Source { at, kind: :check } }
-
 test "a clock check dates the events before it, on other computers too" {
   dating = dating_of([
     on("a", 1, 100, :sent("hi")),
@@ -39,7 +37,7 @@ test "an event happened before it and the later events were posted" {
 test "neither of two checks that disagree is used" {
   dating = dating_of([on("a", 1, 100, exactly(5_000)), on("a", 1, 200, exactly(9_000))])
   expect dating.disagreements
-    == [Miss { late: check_of(1), early: check_of(0), by_nanos: 3_899_000_000 }]
+    == [Miss { late: Source.check(1), early: Source.check(0), by_nanos: 3_899_000_000 }]
   expect dating.ms_at(0) == (none, none) and dating.ms_at(1) == (none, none)
 }
 
@@ -63,8 +61,8 @@ test "the service's clock is a witness like any other" {
   (first, second) = (on("a", 1, 100, exactly(5_000)), on("a", 1, 200, exactly(5_100)))
 
   tied = dating_of([posted(1_000, first)])
-  posting = Source { at: 0, kind: :posting }
-  expect tied.disagreements == [Miss { late: check_of(0), early: posting, by_nanos: 4_000_000_000 }]
+  expect tied.disagreements
+    == [Miss { late: Source.check(0), early: Source.posting(0), by_nanos: 4_000_000_000 }]
   expect tied.ms_at(0) == (none, none)
 
   outvoted = dating_of([posted(1_000, first), posted(1_000, second)])

@@ -79,7 +79,7 @@ fn find_disputes(bounds: Dating) -> List<Dispute> {
   var found = Set<Dispute>()
   for number, each in bounds.stated {
     (low, high) = dating.range_around(each.time, each.error_ms)
-    for miss in bounds.misses_of(Source { at: each.at, kind: :stated(number) }, low, high) {
+    for miss in bounds.misses_of(Source.stated(each.at, number), low, high) {
       (first, second) = (ruling_of(miss.late, bounds), ruling_of(miss.early, bounds))
       found.add(Dispute { first, second, miss })
     }

@@ -1,10 +1,22 @@
 # Home Cluster Event Timeline
 
-An HTTP service that orders events from small computers with unreliable clocks. Each computer posts
-its boot number and uptime with every event, including the messages that it sends and receives and
-its clock checks. From those, the service works out the earliest and latest time of every event.
+After a power cut, small computers often wake up with the wrong date, and their logs make no sense
+together. This HTTP service puts their events on one timeline, so that you can see what happened
+when, how long each computer was out, and what came before a failure.
+
+Each computer posts its boot number and its uptime with every event, including the messages that it
+sends and receives, and each time that it checks its clock. A message is received after it's sent,
+so one computer's clock check can date the others' events too. The service gives every event an
+earliest and a latest time, which are called its *bounds*, and tells you if the evidence contradicts
+itself.
+
+The main promises are proved. No message is shown as received before the send that it's paired with,
+a computer's events keep their order, and if the evidence is true, each event happened within its
+bounds. That the bounds are tight, and that events are saved and read back rightly, is only tested.
+[The last section](#whats-proved-and-whats-only-tested) has the details.
 
 ## Running it
+These commands build the service and start it:
 
     stet build
     tmp/main
@@ -14,28 +26,76 @@ those, and `HOSTS` lists the names that it's called by. Anyone who can reach it 
 you set `SIGNUP_CODE`. `POST /join` then needs the same `signup_code` in its body. Guesses aren't
 limited, so choose a long, random one.
 
-This signs up, adds a computer, posts three events and asks what came before the failure:
+## An example
+A computer called pi failed to mount a share from one called nas. Was nas's disk already slow by
+then? pi never learned the date, so its log alone can't say.
+
+In another terminal, sign up, create a cluster and add the two computers. Each gets a key to post
+with. This needs bash, curl and Python.
 
     field() { python3 -c "import json, sys; print(json.load(sys.stdin)['$1'])"; }
     send() { curl -s "127.0.0.1:8080$2" -H "Authorization: Bearer $1" ${3:+--json "$3"}; }
 
     TOKEN=$(curl -s 127.0.0.1:8080/join --json '{"name": "ann", "password": "a long password"}' | field token)
     CLUSTER=$(send $TOKEN /clusters '{"name": "attic"}' | field id)
-    KEY=$(send $TOKEN /clusters/$CLUSTER/computers '{"name": "pi"}' | field key)
-    send $KEY /events '{"events": [
-      {"boot": 8, "uptime_ms": 4000, "text": "disk is slow"},
-      {"boot": 8, "uptime_ms": 9000, "kind": "failure", "text": "mount failed"},
-      {"boot": 8, "uptime_ms": 60000, "kind": "clock_check", "time": "2026-12-01T03:01:00Z", "error_ms": 50}
+    PI=$(send $TOKEN /clusters/$CLUSTER/computers '{"name": "pi"}' | field key)
+    NAS=$(send $TOKEN /clusters/$CLUSTER/computers '{"name": "nas"}' | field key)
+
+Post their logs. pi pinged nas and got an answer, and only nas checked its clock.
+
+    send $PI /events '{"events": [
+      {"boot": 8, "uptime_ms": 5000, "kind": "sent", "message": "ping-1"},
+      {"boot": 8, "uptime_ms": 5100, "kind": "received", "from": "nas", "message": "pong-1"},
+      {"boot": 8, "uptime_ms": 15000, "kind": "failure", "text": "mount failed"}
     ]}'
-    send $TOKEN /clusters/$CLUSTER/events/pi:8:9000:0/preceding
+    send $NAS /events '{"events": [
+      {"boot": 3, "uptime_ms": 20000, "kind": "received", "from": "pi", "message": "ping-1"},
+      {"boot": 3, "uptime_ms": 20010, "kind": "sent", "message": "pong-1"},
+      {"boot": 3, "uptime_ms": 25000, "text": "disk is slow"},
+      {"boot": 3, "uptime_ms": 60000, "kind": "clock_check", "time": "2026-12-01T03:01:00Z", "error_ms": 50}
+    ]}'
+
+Each reply gives the events' ids. An id is the computer, the boot, the uptime, and a number that
+tells apart events with the same uptime. This is pi's reply:
+
+    {"added":3,"ids":["pi:8:5000:0","pi:8:5100:0","pi:8:15000:0"]}
+
+Now ask which log lines definitely came before the failure:
+
+    send $TOKEN "/clusters/$CLUSTER/events/pi:8:15000:0/preceding?kind=log"
+
+This is the answer, with line breaks added:
+
+    {
+      "of": {
+        "id": "pi:8:15000:0", "computer": "pi", "boot": 8, "uptime_ms": 15000, "kind": "failure",
+        "earliest": "2026-12-01T03:00:29.815Z", "latest": "2026-12-01T03:00:30.096Z",
+        "best_guess": "2026-12-01T03:00:29.955Z", "text": "mount failed"
+      },
+      "total": 1,
+      "events": [{
+        "because": "clocks",
+        "at_least_ms_before": 4882,
+        "event": {
+          "id": "nas:3:25000:0", "computer": "nas", "boot": 3, "uptime_ms": 25000, "kind": "log",
+          "earliest": "2026-12-01T03:00:24.922Z", "latest": "2026-12-01T03:00:25.078Z",
+          "best_guess": "2026-12-01T03:00:25.000Z", "text": "disk is slow"
+        }
+      }],
+      "contradictions": 0,
+      "next": null
+    }
+
+So the mount failed between 03:00:29.815 and 03:00:30.096, and the disk was slow at least 4.882
+seconds before that. The ping and its answer tied pi's uptime to nas's, and nas's check dated them
+both. No message leads from the slow disk to the failure, so their order is known `because` of the
+`clocks`, which includes the uptimes. None of the evidence is contradictory, and there's no `next`
+page.
 
 ## Posting events
 A computer sends `POST /events` with its key, and up to 1,000 events in 4 MiB. Each has a `boot`
 number that goes up at every boot, its `uptime_ms`, which has to include any time spent suspended,
 and a `text` of up to 2,000 bytes if you like. Posting an event again is harmless.
-
-A repeated boot number merges two boots unnoticed. Their events are mixed by uptime, no outage is
-shown between them, and a line that both logged at one uptime may be taken for a repeat.
 
 | `kind` | Its other fields |
 |-|-|
@@ -44,30 +104,12 @@ shown between them, and a line that both logged at one uptime may be taken for a
 | `received` | `from`, the sender's name, and its `message` |
 | `clock_check` | `time`, the true time of this event, give or take `error_ms` (1,000 by default). It has to be in the years 0000 to 9999 in UTC |
 
-Events aren't numbered, so post those that have the same uptime in the order that they happened, or
-a true receipt may be disputed. A line that's logged twice at one uptime is kept once, unless both
-copies are in one batch.
+Events aren't numbered, so those that have the same uptime are taken to have happened in the order
+that they're posted. If a computer posts its log in order, in any batches, and then whole in one,
+you see just that log.
 
-When a batch has all that's saved at a boot and uptime, in the saved order, that uptime's events end
-up in the batch's order. So if a computer posts its log in order, in any batches, and then whole in
-one, you see just that log. Saved events keep their ids, their rulings and their order among
-themselves, so an id's last number needn't show its place. That has limits:
-- If several identical lines could be the saved one, it's the first that fits. The batches [A] and
-  [B, A] list B, A, even if the log was A, B, A. Posting that whole puts a new A first, and any
-  ruling on the saved one stays with the last.
-- A batch that lacks a saved event of that uptime, or has them in another order, settles nothing.
-  Its new events go last, unless it shows that they fill a gap that deleted ones left. So [A, C] and
-  [B, A] list A, C, B, and a deleted event that's posted again alone goes last.
-- No batch can mend saved events that are out of order, such as those that an earlier version
-  misplaced. Delete the misplaced ones, and post the log again.
-
-A receipt is dated by the first `sent` of its message. If you delete that, the receipts that you
-have keep a `send` of `null` until it's posted again, or an earlier one is. But if the first send
-was never posted, or was deleted before both the receipt and a resend were posted, the resend passes
-for it, and can date the receipt too late. So it's safest to post a resend as a `log`.
-
-If you delete a computer, the receipts that you have from it never pair with the sends of a later
-computer of that name. Receipts that are posted afterwards do, so let the others post theirs first.
+A receipt is paired with the first `sent` of its message, which it shows as its `send`. That's
+`null` if the send is unknown. [Limits](#limits) says where reposting and pairing can go wrong.
 
 ## Queries
 The owner and helpers may `GET` these under `/clusters/:id`. An `earliest` or `latest` of `null`
@@ -90,10 +132,22 @@ Those five, and deleting old events, refuse a parameter that they don't take, wi
 `field` names it. A `computer` that's none of the cluster's gets 400 too. A refused deletion deletes
 nothing.
 
+A contradiction has one of these kinds:
+
+| `kind` | Meaning |
+|-|-|
+| `message_loop` | Some messages would have been received before they were sent |
+| `uptimes_disagree` | Some messages don't fit the uptimes of the boots that exchanged them |
+| `rulings_disagree` | Two times that you stated can't both be right |
+| `overruled` | A clock can't be right if a time that you stated is |
+| `checks_disagree` | Two clock checks can't both be right |
+| `check_after_posting` | By a clock check, an event happened after the service had received it |
+
 An outage `definitely_overlaps` a range if it's definitely inside, or if `last_heard.latest` is
 before `to` and `came_up.earliest` is after `from`. An end that the range doesn't give is always
-met, and a `null` bound never meets one that it gives. A computer's `definitely_overlapping` counts
-those, over all pages.
+met, and a `null` bound never meets one that it gives. So an outage that covers a whole range is
+only `possibly` inside it, but definitely overlaps it. A computer's `definitely_overlapping` counts
+those that do, over all pages.
 
 An outage's `was_shut_down` is true just if the boot that ended has a saved `shutdown` anywhere in
 it. So a shutdown that was called off counts too.
@@ -144,25 +198,25 @@ Only the owner changes them, and a cluster holds 1,000. They take effect in this
 An event's `rulings` are the ids of those that distrust it or state its time, if there are any.
 
 ### Recovering from a 1970 boot
-Going on from the example above, pi reboots and posts two checks that say 1970. They outvote its
+Going on from the example above, nas reboots and posts two checks that say 1970. They outvote its
 right one, and drag the failure back to 1969. `/contradictions` shows which boot they came from:
 
-    send $KEY /events '{"events": [
-      {"boot": 9, "uptime_ms": 5000, "kind": "clock_check", "time": "1970-01-01T00:00:05Z"},
-      {"boot": 9, "uptime_ms": 6000, "kind": "clock_check", "time": "1970-01-01T00:00:06Z"}
+    send $NAS /events '{"events": [
+      {"boot": 4, "uptime_ms": 5000, "kind": "clock_check", "time": "1970-01-01T00:00:05Z"},
+      {"boot": 4, "uptime_ms": 6000, "kind": "clock_check", "time": "1970-01-01T00:00:06Z"}
     ]}'
     send $TOKEN /clusters/$CLUSTER/contradictions
 
-Distrust that boot's clock, and the right check counts again, however often pi reposts. If the clock
-was put right later in that boot, use `distrust_event` on just the wrong checks instead.
+Distrust that boot's clock, and the right check counts again, however often nas reposts. If the
+clock was put right later in that boot, use `distrust_event` on just the wrong checks instead.
 
     RULING=$(send $TOKEN /clusters/$CLUSTER/rulings \
-      '{"kind": "distrust_clock", "computer": "pi", "boot": 9, "note": "woke up in 1970"}' | field id)
+      '{"kind": "distrust_clock", "computer": "nas", "boot": 4, "note": "woke up in 1970"}' | field id)
 
 If you know when the power came back, say so, to date that boot too:
 
     send $TOKEN /clusters/$CLUSTER/rulings \
-      '{"kind": "happened_at", "event": "pi:9:5000:0", "time": "2026-12-01T04:00:00Z", "error_ms": 60000}'
+      '{"kind": "happened_at", "event": "nas:4:5000:0", "time": "2026-12-01T04:00:00Z", "error_ms": 60000}'
     send $TOKEN /clusters/$CLUSTER/outages
 
 To take a ruling back:
@@ -170,6 +224,8 @@ To take a ruling back:
     curl -sX DELETE 127.0.0.1:8080/clusters/$CLUSTER/rulings/$RULING -H "Authorization: Bearer $TOKEN"
 
 ## Managing a cluster
+Whoever creates a cluster owns it, and may invite helpers, who can read it but change nothing.
+
 | Request | What it does |
 |-|-|
 | `POST /join`, `/login`, `/logout`, `DELETE /me` | Accounts, with a `name` and a `password` |
@@ -185,21 +241,57 @@ To take a ruling back:
 
 The bounds are only as true as three settings. Each millisecond of a computer's uptime may really
 be longer or shorter by `drift_ppm` (500) parts in a million, and a reading may be up to `tick_ms`
-(10) behind. The service's clock may be `server_clock_error_ms` (2,000) slow, and `null` stops it
-from being used.
+(10) behind. The service's own clock is evidence too, since an event happened before it was posted.
+That clock may be `server_clock_error_ms` (2,000) slow, and `null` stops it from being used.
 
+## Limits
+
+### Size, speed and memory
 A cluster holds 200,000 events. Each query works out the whole timeline, which for a full cluster
 took under a second, and up to about three with thousands of contradictions. Those hold with 1,000
-rulings too. Once a cluster has stated times, stating another or listing the rulings may take as long
-as a query. Two kinds of cluster were found to be slower. Some with 100 computers that all drift and
-reboot at irregular times took 3 to 7 seconds, and 8 with stated times. A page of 1,000
+rulings too. Once a cluster has stated times, stating another or listing the rulings may take as
+long as a query. Two kinds of cluster were found to be slower. Some with 100 computers that all
+drift and reboot at irregular times took 3 to 7 seconds, and 8 with stated times. A page of 1,000
 contradictions took 10, in a cluster that rebooted after each of 98,000 messages.
 
 A full cluster needs about 512 MB of memory to answer one query at a time, and 1 GB for several at
 once, or if its texts are as long as they can be. `STET_MEMORY`, as in `STET_MEMORY=1G`, sets how
 much the service uses. With 256 MB it still takes the events, but their queries get 507.
 
-## What's proved, and what isn't
+### Repeated boot numbers
+A repeated boot number merges two boots unnoticed. Their events are mixed by uptime, no outage is
+shown between them, and a line that both logged at one uptime may be taken for a repeat.
+
+### Reposting events that have one uptime
+Post them in the order that they happened, or a true receipt may be disputed. A line that's logged
+twice at one uptime is kept once, unless both copies are in one batch.
+
+When a batch has all that's saved at a boot and uptime, in the saved order, that uptime's events end
+up in the batch's order. Saved events keep their ids, their rulings and their order among themselves,
+so an id's last number needn't show its place. That has limits:
+- If several identical lines could be the saved one, it's the first that fits. The batches [A] and
+  [B, A] list B, A, even if the log was A, B, A. Posting that whole puts a new A first, and any
+  ruling on the saved one stays with the last.
+- A batch that lacks a saved event of that uptime, or has them in another order, settles nothing.
+  Its new events go last, unless it's an unbroken run of that uptime's events, and shows that they
+  fill a gap that deleted ones left. So [A, C] and [B, A] list A, C, B, and a deleted event that's
+  posted again alone goes last.
+- No batch can mend saved events that are out of order, such as those that an earlier version
+  misplaced. Delete the misplaced ones, and post the log again.
+
+### Resends and deleted senders
+A receipt is dated by the first `sent` of its message. If you delete that, the receipts that you
+have keep a `send` of `null` until it's posted again, or an earlier one is. But if the first send
+was never posted, or was deleted before both the receipt and a resend were posted, the resend passes
+for it, and can date the receipt too late. So it's safest to post a resend as a `log`.
+
+If you delete a computer, the receipts that you have from it never pair with the sends of a later
+computer of that name. Receipts that are posted afterwards do, so let the others post theirs first.
+
+## What's proved, and what's only tested
+What's proved holds for every input, and `stet prove` checks it. What's only tested held for the
+inputs that `stet test --scripts` tries.
+
 The proofs about time start from a cluster's lists of events and stated times, and end at the values
 that a route puts in its reply. Reading those lists from the store, filtering, paging and writing
 the reply are only tested.
@@ -230,7 +322,7 @@ the reply are only tested.
 **Proved, if the evidence is true.** That means all of the cluster's boot numbers, uptimes (within
 `drift_ppm` and `tick_ms`) and trusted messages, and each clock and stated time that isn't set aside.
 It also means that no receipt is paired with a resend, or with a new computer's send, in place of its
-own (see NOTES.md). src/honesty.stet defines it. So while an `uptimes_disagree` or a `message_loop` is
+own (see [Limits](#limits)). src/honesty.stet defines it. So while an `uptimes_disagree` or a `message_loop` is
 reported, don't count on these for any event of the cluster: its answers are then only tested.
 - Each event happened between its earliest and latest time.
 - The number of events that happened in a range is at least `definitely_inside`, and at most that
@@ -261,8 +353,8 @@ only a computer's own key adds or moves its events, no event or ruling is edited
 event leaves no ruling that names it.
 
 **Checked by the compiler:** only src/timeline.stet makes guesses, and only src/history.stet, which
-shows an event, may ask it for one. That they change no bound, count or contradiction is only tested,
-against a model that works those out with no guesses.
+shows an event, may ask it for one. That they change no bound, count or contradiction is only
+tested, against a model that works those out with no guesses.
 
 **Only tested.** The first five post made-up histories to the server, and ask its routes.
 - With true evidence, bounds, counts, outages, totals and shared outages fit what really happened,

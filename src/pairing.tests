@@ -1,5 +1,5 @@
 // Adds and deletes sends, receipts and computers in any order, and holds each receipt's `send`
-// against plain lists, which are written from NOTES.md.
+// against plain lists, which are written from README.md and NOTES.md.
 import json
 import random
 import server/scenarios { power_loss, start, stored_rows, TestClient }

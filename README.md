@@ -322,8 +322,9 @@ the reply are only tested.
 **Proved, if the evidence is true.** That means all of the cluster's boot numbers, uptimes (within
 `drift_ppm` and `tick_ms`) and trusted messages, and each clock and stated time that isn't set aside.
 It also means that no receipt is paired with a resend, or with a new computer's send, in place of its
-own (see [Limits](#limits)). src/honesty.stet defines it. So while an `uptimes_disagree` or a `message_loop` is
-reported, don't count on these for any event of the cluster: its answers are then only tested.
+own (see [Limits](#limits)). src/honesty.stet defines it. So while an `uptimes_disagree` or a
+`message_loop` is reported, don't count on these for any event of the cluster: its answers are then
+only tested.
 - Each event happened between its earliest and latest time.
 - The number of events that happened in a range is at least `definitely_inside`, and at most that
   plus `possibly_inside`. An event or an outage that's called definitely inside was, and one that's

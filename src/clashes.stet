@@ -15,8 +15,8 @@ import ./whole_search
 // About as much as a query has time for.
 const usual_max_work = 1_200_000_000
 
-// A sweep costs about this fraction of that, so one isn't tried until the whole search has cost as
-// much.
+// That would pay for about this many sweeps. One isn't tried until the whole search has cost as
+// much as it would.
 const sweeps_per_budget = 8
 
 // A round may find one clash or many, so the pace so far is only a rough guide to the rest. This

@@ -2,7 +2,7 @@
 //
 // An event's tie names it and never changes, so keys can't show that a batch has put a new event
 // before a saved one. An event's place is therefore its move's, or else its tie. placing.stet
-// chooses the places, and only this module reads and records the moves.
+// chooses the places, and only this module records moves and says what they mean.
 import server/private_rows { Private }
 import ./access { Poster, Viewer }
 import ./event { BootNumber, Counter, Event, EventId, Name, Place, Tie, UptimeMs }
